@@ -1,0 +1,43 @@
+const example: [u8] = embed "../examples/rules.json"
+
+fn refusal(source: Str) -> Text {
+  _ = read(source) catch e { return "{e}" }
+  "accepted"
+}
+
+test "the example rules are read in order" {
+  listed = read(example)
+  expect listed.size == 10
+  expect listed[0].first == [:does_not_coordinate] and listed[0].before == [:coordinates]
+  expect listed[9] == Rule { name: "Longer coverage", earlier: :covered_since }
+}
+
+test "traits of one topic are alternatives, and other topics don't matter" {
+  rule = Rule {
+    name: "Working parent",
+    when: [:child, :stepchild],
+    first: [:active],
+    before: [:retired],
+    earlier: none,
+  }
+
+  expect rule.accepts_first(each(:child, :stepchild, :active, :custodial))
+  expect not rule.accepts_first(each(:spouse, :retired, :laid_off))
+  expect rule.accepts_second(each(:child, :retired, :coordinates))
+  expect not rule.accepts_second(each(:holder, :active))
+}
+
+test "a rule that could put each plan before the other is refused" {
+  parts = each(
+    `"when": ["child"]`,
+    `"first": ["active"]`,
+    `"first": ["active"], "before": ["child"]`,
+    `"first": ["active", "retired"], "before": ["retired"]`,
+  )
+  expect refusal(`[{"name": "Vague", ` + parts + "}]").contains("needs `earlier`")
+}
+
+test "a misspelled field or trait is refused" {
+  expect refusal(`[{"name": "A", "earlier": "birthday", "wen": ["child"]}]`).contains("wen")
+  expect refusal(`[{"name": "A", "earlier": "birthday", "when": ["kid"]}]`).contains("when[0]")
+}

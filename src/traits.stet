@@ -1,0 +1,38 @@
+// The vocabulary of the rules: what can be true of a plan, for one member on one day.
+import json { Json }
+
+// A plan has exactly one trait under each topic, though it may not be known which.
+pub type Topic = coordination | relationship | employment | custody | court_order
+
+// A shared trait describes the member's situation, so if one of their plans has it, all of them do.
+pub table Trait       | topic: Topic  | is_shared: Bool {
+  coordinates         | :coordination | false
+  does_not_coordinate | :coordination | false
+  holder              | :relationship | false
+  spouse              | :relationship | false
+  child               | :relationship | false
+  stepchild           | :relationship | false
+  other_dependent     | :relationship | false
+  active              | :employment   | false
+  laid_off            | :employment   | false
+  retired             | :employment   | false
+  continuation        | :employment   | false
+  not_through_a_job   | :employment   | false
+  parents_together    | :custody      | true
+  joint_custody       | :custody      | true
+  custodial           | :custody      | false
+  noncustodial        | :custody      | false
+  no_court_order      | :court_order  | true
+  responsible         | :court_order  | false
+  not_responsible     | :court_order  | false
+}
+
+pub Trait is Json
+
+// The dates that a rule can compare.
+pub type DateKind =
+  | birthday       // the month and day of the holder's birth, without the year
+  | held_since     // when the holder joined the plan
+  | covered_since  // when the member's unbroken coverage by the plan began
+
+pub DateKind is Json
