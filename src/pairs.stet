@@ -1,0 +1,87 @@
+// Compares two of a member's plans, by trying the rules in order.
+import time { Date }
+import ./names { Name }
+import ./profiles { Fact, Profile, go_together }
+import ./rules { Rule }
+import ./traits { DateKind, Topic, Trait }
+
+pub type Side = left | right
+
+// `rule` is a position in the list of rules.
+pub type Ruling =
+  | decided(rule: Size, first: Side)
+  | waiting(rule: Size, needs: List<Fact>)  // that rule could apply, but lacks these facts
+  | tied                                    // no rule applies, whatever the unknown facts are
+
+pub fn compare(rules: [Rule], member: Name, left: Profile, right: Profile) -> Ruling {
+  for at, rule in rules {
+    var needs = List<Fact>()
+    if could_put_first(rule, left, right) {
+      needs = doubts(rule, member, left, right)
+      if needs.is_empty() { return :decided(at, :left) }
+    }
+
+    if could_put_first(rule, right, left) {
+      more = doubts(rule, member, right, left)
+      if more.is_empty() { return :decided(at, :right) }
+      for fact in more { needs.push_unique(fact) }
+    }
+
+    if not needs.is_empty() { return :waiting(at, needs) }
+  }
+
+  :tied
+}
+
+// Whether some values of the unknown facts would make the rule put `first` before `second`. No fact
+// is read by two parts of a rule, so each part can be judged alone.
+fn could_put_first(rule: Rule, first: Profile, second: Profile) -> Bool {
+  if rule.different_holders and first.holder == second.holder { return false }
+  if rule.earlier is some(kind) and not could_be_earlier(kind, first, second) { return false }
+  Topic.all.all(topic => could_match(rule, topic, first, second))
+}
+
+fn could_match(rule: Rule, topic: Topic, first: Profile, second: Profile) -> Bool {
+  has_same_holder = first.holder == second.holder
+  Trait.all.any(one => {
+    one.topic == topic
+      and first.could_have(one)
+      and rule.accepts_first(one)
+      and Trait.all.any(other => {
+        go_together(one, other, has_same_holder)
+          and second.could_have(other)
+          and rule.accepts_second(other)
+      })
+  })
+}
+
+const earliest = Date { year: 0, month: 1, day: 1 }
+const latest = Date { year: 9999, month: 12, day: 31 }
+
+fn could_be_earlier(kind: DateKind, first: Profile, second: Profile) -> Bool {
+  if kind == :birthday and first.holder == second.holder { return false }
+  one = first.known_date(kind) else earliest
+  other = second.known_date(kind) else latest
+  if kind == :birthday { (one.month, one.day) < (other.month, other.day) } else { one < other }
+}
+
+// The unknown facts that could keep the rule from putting `first` before `second`.
+fn doubts(rule: Rule, member: Name, first: Profile, second: Profile) -> List<Fact> {
+  var facts = List<Fact>()
+  for candidate in Trait.all {
+    if first.could_have(candidate) and not rule.accepts_first(candidate) {
+      facts.push_unique(first.trait_fact(candidate.topic, member))
+    }
+
+    if second.could_have(candidate) and not rule.accepts_second(candidate) {
+      facts.push_unique(second.trait_fact(candidate.topic, member))
+    }
+  }
+
+  if rule.earlier is some(kind) {
+    if first.missing_date(kind) is some(fact) { facts.push_unique(fact) }
+    if second.missing_date(kind) is some(fact) { facts.push_unique(fact) }
+  }
+
+  facts
+}
