@@ -1,0 +1,86 @@
+import ./samples { date, usual_rules }
+
+const four: List<Name> = ["A", "B", "C", "D"]
+
+const rulings: List<Ruling> = [
+  :decided(0, :left),
+  :decided(0, :right),
+  :waiting(0, [:custody("Mia")]),
+  :tied,
+]
+
+// Whether decided pairs lead from one plan to the other in at most this many steps.
+fn leads(compared: [Pair], from: Name, to: Name, steps: Int) -> Bool {
+  steps > 0 and compared.any(pair => {
+    :decided(_, side) = pair.ruling else return false
+    (first, second) = if side == :left { (pair.left, pair.right) } else { (pair.right, pair.left) }
+    first == from and (second == to or leads(compared, second, to, steps - 1))
+  })
+}
+
+test "every way of ruling on four plans has the right outcome" {
+  for code in 0..4096 {
+    var compared = List<Pair>()
+    for at, left in four {
+      for right in four[at + 1..] {
+        compared.push(Pair { left, right, ruling: rulings[(code >> (2 * compared.size)) & 3] })
+      }
+    }
+
+    circling = four.filter(plan => leads(compared, plan, plan, 4))
+    ties = compared.filter(pair => pair.ruling == :tied)
+    outcome = assemble(four, compared)
+    if not circling.is_empty() {
+      expect outcome == :review([circling], ties)  // Four plans are too few for two circles.
+    } else if not ties.is_empty() {
+      expect outcome == :review([], ties)
+    } else if compared.any(pair => pair.ruling is :waiting(_, _)) {
+      expect outcome == :open([:custody("Mia")])
+    } else {
+      :completed(line) = outcome else panic("every pair is decided")
+      expect line.sorted() == four
+      for at in 1..4 { expect leads(compared, line[at - 1], line[at], 1) }
+    }
+  }
+}
+
+test "separate circles are reported separately, without the plan between them" {
+  plans: List<Name> = ["A", "B", "C", "M", "X", "Y", "Z"]
+  var compared = List<Pair>()
+  for at, left in plans {
+    for right in plans[at + 1..] {
+      closes_circle = "{left}{right}" is "AC" | "XZ"
+      compared.push(Pair { left, right, ruling: rulings[if closes_circle { 1 } else { 0 }] })
+    }
+  }
+
+  expect assemble(plans, compared) == :review([["A", "B", "C"], ["X", "Y", "Z"]], [])
+}
+
+fn own_plan(plan: Name, since: Str) -> Profile {
+  Profile {
+    plan,
+    holder: "Ray",
+    covered_since: date(since),
+    coordination: :coordinates,
+    relationship: :holder,
+  }
+}
+
+test "no plan or one plan is a completed order, whatever is unknown" {
+  expect settle(usual_rules(), "Ray", []).outcome == :completed([])
+  expect settle(usual_rules(), "Ray", [own_plan("Fund", "2020-01-01")]).outcome
+    == :completed(["Fund"])
+}
+
+test "the usual rules can make a circle" {
+  // Length of coverage puts the private plan between the other two, but the wrong way round.
+  active = [
+    Profile { ..own_plan("Fund", "2020-01-01"), employment: :active },
+    Profile { ..own_plan("Former job", "2005-01-01"), employment: :retired },
+    Profile { ..own_plan("Private", "2012-01-01"), employment: :not_through_a_job },
+  ]
+  expect settle(usual_rules(), "Ray", active).outcome
+    == :review([["Former job", "Fund", "Private"]], [])
+  expect settle(usual_rules(), "Ray", active[..2]).outcome == :completed(["Fund", "Former job"])
+}
