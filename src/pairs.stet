@@ -1,8 +1,8 @@
 // Compares two of a member's plans, by trying the rules in order.
-import time { Date }
 import ./names { Name }
 import ./profiles { Fact, Profile, go_together }
 import ./rules { Rule }
+import ./spans { first_day, last_day }
 import ./traits { DateKind, Topic, Trait }
 
 pub type Side = left | right
@@ -55,13 +55,10 @@ fn could_match(rule: Rule, topic: Topic, first: Profile, second: Profile) -> Boo
   })
 }
 
-const earliest = Date { year: 0, month: 1, day: 1 }
-const latest = Date { year: 9999, month: 12, day: 31 }
-
 fn could_be_earlier(kind: DateKind, first: Profile, second: Profile) -> Bool {
   if kind == :birthday and first.holder == second.holder { return false }
-  one = first.known_date(kind) else earliest
-  other = second.known_date(kind) else latest
+  one = first.known_date(kind) else first_day
+  other = second.known_date(kind) else last_day
   if kind == :birthday { (one.month, one.day) < (other.month, other.day) } else { one < other }
 }
 

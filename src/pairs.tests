@@ -1,3 +1,4 @@
+import time { Date }
 import ./samples { date, usual_rules }
 
 // A parent's plan, where the parents live together.

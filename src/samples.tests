@@ -7,3 +7,13 @@ const example_rules: [u8] = embed "../examples/rules.json"
 pub fn usual_rules() -> List<Rule> { rules.read(example_rules) }
 
 pub fn date(text: Str) -> Date { Date.parse(text) else panic("not a date") }
+
+const example_family_bytes: [u8] = embed "../examples/family.json"
+
+pub fn example_family() -> Text { example_family_bytes.utf8_lossy() }
+
+// The example family, with a piece of its text replaced.
+pub fn example_family_with(piece: Str, replacement: Str) -> Text {
+  if not example_family().contains(piece) { panic("the example has no such piece") }
+  example_family().replace(piece, replacement)
+}

@@ -1,0 +1,122 @@
+// What the clerk supplies about a family, and the checks on it.
+import format { Flat }
+import json { Json }
+import time { Date }
+import ./names { Name }
+import ./spans { Span, last_day }
+import ./traits { Trait }
+
+pub data Records {
+  people: List<Person>,
+  plans: List<Plan>,
+  relationships: List<Relationship> = [],
+  custody: List<Custody> = [],
+  court_orders: List<CourtOrder> = [],
+}
+
+pub Records is Json
+
+pub data Person { name: Name, born: Date? = none }
+
+pub data Plan {
+  name: Name,
+  holder: Name,
+  coordinates: Bool? = none,  // whether it has a coordination clause
+  held_since: Date? = none,
+  employment: List<Employment> = [],
+  covers: List<Coverage>,
+}
+
+// Unlike other records, this needs its first day, which rules compare.
+pub data Coverage { member: Name, from: Date, through: Date = last_day }
+  where from <= through, "`through` is before `from`"
+
+pub fn Coverage.days(self) -> Span { Span { from: @from, through: @through } }
+
+// How the holder stands with the employer or union behind a plan.
+pub data Employment { status: Trait, days: Flat<Span> }
+  where status.topic == :employment,
+    "`status` must be active, laid_off, retired, continuation or not_through_a_job"
+
+// Says that `person` is the spouse, child, stepchild or other dependent of `of`.
+pub data Relationship { person: Name, kind: Trait, of: Name, days: Flat<Span> }
+  where kind.topic == :relationship and kind != :holder and person != of,
+    "a person must be the spouse, child, stepchild or other_dependent of someone else"
+
+pub Relationship is Json { kind as "is" }
+
+pub type Arrangement = parents_together | joint_custody | sole_custody
+
+// `household` is the custodial parent, and any other holder in that parent's home.
+pub data Custody {
+  child: Name,
+  arrangement: Arrangement,
+  household: List<Name> = [],
+  days: Flat<Span>,
+}
+  where (arrangement == :sole_custody) == (household.size > 0),
+    "sole_custody needs a `household`, and other arrangements have none"
+
+// Who a court has made responsible for a child's coverage. An empty list says that it hasn't.
+pub data CourtOrder { child: Name, responsible: List<Name>, days: Flat<Span> }
+
+pub type Mistake = repeated_person(Name) | repeated_plan(Name) | unknown_person(Name)
+
+pub Mistake is Shown {
+  fn text(self) -> Text {
+    match self {
+      :repeated_person(name) => "\"{name}\" is listed twice in `people`"
+      :repeated_plan(name) => "\"{name}\" is listed twice in `plans`"
+      :unknown_person(name) => "\"{name}\" isn't listed in `people`"
+    }
+  }
+}
+
+// An unknown field is refused, since skipping a misspelled `through` would extend a record forever.
+pub fn read(source: [u8]) -> Records { json.decode_strict<Records>(source) }
+
+// Fails unless each name stands for exactly one person or plan.
+pub fn Records.check_names(self) {
+  people = @people.map(person => person.name)
+  if first_repeated(people) is some(name) { fail Mistake.repeated_person(name) }
+  if first_repeated(@plans.map(plan => plan.name)) is some(name) {
+    fail Mistake.repeated_plan(name)
+  }
+
+  for name in @people_mentioned() {
+    if not people.has(name) { fail Mistake.unknown_person(name) }
+  }
+}
+
+fn first_repeated(listed: [Name]) -> Name? {
+  for at, name in listed {
+    if listed[..at].has(name) { return name }
+  }
+
+  none
+}
+
+fn Records.people_mentioned(self) -> List<Name> {
+  var mentioned = List<Name>()
+  for plan in @plans {
+    mentioned.push(plan.holder)
+    for coverage in plan.covers { mentioned.push(coverage.member) }
+  }
+
+  for relationship in @relationships {
+    mentioned.push(relationship.person)
+    mentioned.push(relationship.of)
+  }
+
+  for custody in @custody {
+    mentioned.push(custody.child)
+    mentioned.extend(custody.household)
+  }
+
+  for order in @court_orders {
+    mentioned.push(order.child)
+    mentioned.extend(order.responsible)
+  }
+
+  mentioned
+}

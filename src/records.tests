@@ -1,0 +1,52 @@
+import ./samples { date, example_family, example_family_with }
+
+fn refusal(piece: Str, replacement: Str) -> Text {
+  read(example_family_with(piece, replacement)).check_names() catch e { return "{e}" }
+  "accepted"
+}
+
+test "the example family is read, and dates that are left out are open" {
+  supplied = read(example_family())
+  supplied.check_names()
+  expect supplied.plans[0].covers[1].days() == Span { from: date("2024-04-01") }
+  expect supplied.relationships[0].days.value == Span { through: date("2026-06-30") }
+  expect supplied.relationships[1].days.value == Span {}
+}
+
+test "a name can't stand for two people or two plans" {
+  expect refusal(`"name": "Dana"`, `"name": "Ray"`) == "\"Ray\" is listed twice in `people`"
+  expect refusal("Acme Paving", "Laborers Fund") == "\"Laborers Fund\" is listed twice in `plans`"
+}
+
+test "a person who isn't listed is refused, wherever they're mentioned" {
+  (field, name) = each(
+    (`"holder": "`, "Dana"),
+    (`"member": "`, "Mia"),
+    (`"person": "`, "Dana"),
+    (`"of": "`, "Dana"),
+    (`"household": ["`, "Dana"),
+    (`"responsible": ["`, "Ray"),
+  )
+  expect refusal(field + name, field + "Zed") == "\"Zed\" isn't listed in `people`"
+  rest = each(`", "arrangement`, `", "responsible`)
+  expect refusal("Mia" + rest, "Zed" + rest) == "\"Zed\" isn't listed in `people`"
+}
+
+test "a record that makes no sense is refused, with its place" {
+  (piece, replacement, place, why) = each(
+    ("2025-09-30", "2015-12-31", "plans[2].covers[0]", "is before"),
+    (`"2026-10-01"`, `"2026-10-01", "through": "2026-09-30"`, "court_orders[0]", "is before"),
+    ("2025-09-30", "2025-02-30", "plans[2].covers[0].through", "date"),
+    (`"through": "2025-09-30"`, `"until": "2025-09-30"`, "plans[2].covers[0]", "isn't allowed"),
+    (`"through": "2024-03-31"`, `"until": "2024-03-31"`, "plans[2].employment[0]", "isn't allowed"),
+    (`, "from": "2016-01-01"`, "", "plans[2].covers[0]", "from"),
+    ("continuation", "child", "plans[2].employment[1]", "must be active"),
+    ("spouse", "holder", "relationships[0]", "someone else"),
+    (`"person": "Dana"`, `"person": "Ray"`, "relationships[0]", "someone else"),
+    (`["Dana"]`, "[]", "custody[1]", "household"),
+    ("sole_custody", "joint_custody", "custody[1]", "household"),
+    ("Acme Paving", `Acme\nPaving`, "plans[2].name", "one line"),
+  )
+  message = refusal(piece, replacement)
+  expect message.contains(place) and message.contains(why)
+}
