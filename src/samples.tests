@@ -1,6 +1,7 @@
 // Helpers that several modules' tests share.
 import time { Date }
 import ./rules { Rule }
+import ./spans { Span }
 
 const example_rules: [u8] = embed "../examples/rules.json"
 
@@ -17,3 +18,5 @@ pub fn example_family_with(piece: Str, replacement: Str) -> Text {
   if not example_family().contains(piece) { panic("the example has no such piece") }
   example_family().replace(piece, replacement)
 }
+
+pub fn span(from: Str, through: Str) -> Span { Span { from: date(from), through: date(through) } }

@@ -19,3 +19,17 @@ pub fn Span.overlap(self, other: Span) -> Span? {
   through = if @through < other.through { @through } else { other.through }
   if from <= through { Span { from, through } } else { none }
 }
+
+// The same days as unbroken runs, in order. Spans that overlap or touch become one.
+pub fn merged(spans: [Span]) -> List<Span> {
+  var runs = List<Span>()
+  for span in spans.sorted_by(it => it.from) {
+    if runs.last() is some(run) and time.days_between(run.through, span.from) <= 1 {
+      if run.through < span.through { runs[runs.size - 1] = Span { ..run, through: span.through } }
+    } else {
+      runs.push(span)
+    }
+  }
+
+  runs
+}

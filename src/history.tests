@@ -1,0 +1,44 @@
+import ./samples { date, example_family, example_family_with, span }
+
+fn history_of(source: Str) -> History { History.of(records.read(source)) }
+
+test "a fact holds from its first day through its last, and is unknown outside them" {
+  history = history_of(example_family())
+  expect history.trait_on(:employment("Acme Paving"), "Ray", date("2024-03-31")) == :active
+  expect history.trait_on(:employment("Acme Paving"), "Ray", date("2024-04-01")) == :continuation
+  expect history.trait_on(:court_order("Mia"), "Ray", date("2026-09-30")) is none
+  expect history.contradictions().is_empty()
+}
+
+test "custody and court orders depend on who holds the plan" {
+  history = history_of(example_family())
+  day = date("2026-10-01")
+  expect history.trait_on(:custody("Mia"), "Dana", day) == :custodial
+  expect history.trait_on(:custody("Mia"), "Ray", day) == :noncustodial
+  expect history.trait_on(:court_order("Mia"), "Dana", day) == :not_responsible
+  expect history.trait_on(:court_order("Mia"), "Ray", day) == :responsible
+  without_order = history_of(example_family_with(`["Ray"]`, "[]"))
+  expect without_order.trait_on(:court_order("Mia"), "Ray", day) == :no_court_order
+}
+
+test "only a marriage holds in both directions" {
+  history = history_of(example_family())
+  expect history.trait_on(:relationship("Ray", "Dana"), "Dana", date("2020-01-01")) == :spouse
+  expect history.trait_on(:relationship("Ray", "Mia"), "Mia", date("2020-01-01")) is none
+}
+
+test "a fact is unknown on the days when records disagree, and those are reported" {
+  history = history_of(example_family_with(`"from": "2026-07-01"`, `"from": "2026-06-15"`))
+  expect history.contradictions()
+    == [Contradiction { fact: :custody("Mia"), days: span("2026-06-15", "2026-06-30") }]
+  expect history.trait_on(:custody("Mia"), "Ray", date("2026-06-14")) == :parents_together
+  expect history.trait_on(:custody("Mia"), "Ray", date(each("2026-06-15", "2026-06-30"))) is none
+  expect history.trait_on(:custody("Mia"), "Ray", date("2026-07-01")) == :noncustodial
+}
+
+test "records that say the same in other words don't disagree" {
+  twice = `["Ray", "Dana", "Ray"]}, {"child": "Mia", "responsible": ["Dana", "Ray"]`
+  history = history_of(example_family_with(`["Ray"]`, twice))
+  expect history.contradictions().is_empty()
+  expect history.trait_on(:court_order("Mia"), "Dana", date("2027-01-01")) == :responsible
+}
