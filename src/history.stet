@@ -92,3 +92,8 @@ pub fn History.contradictions(self) -> List<Contradiction> {
 
   found
 }
+
+// The days of every record.
+pub fn History.spans(self) -> List<Span> {
+  @statements.values().flat_map(statements => statements.map(statement => statement.days))
+}

@@ -1,0 +1,81 @@
+// A family whose records have been checked, and what they say about any one day.
+import time { Date }
+import ./history { Contradiction, History }
+import ./names { Name }
+import ./profiles { Profile }
+import ./records { Person, Plan, Records }
+import ./spans { Span }
+
+pub type Family {
+  pub readonly people: List<Person>,
+  pub readonly plans: List<Plan>,
+  history: History,
+}
+
+pub fn Family.of(supplied: Records) -> Family {
+  supplied.check_names()
+  Family { people: supplied.people, plans: supplied.plans, history: History.of(supplied) }
+}
+
+// Reads a family from JSON.
+pub fn read(source: [u8]) -> Family { Family.of(records.read(source)) }
+
+pub fn Family.has_member(self, name: Str) -> Bool { @people.any(person => person.name == name) }
+
+pub fn Family.contradictions(self) -> List<Contradiction> { @history.contradictions() }
+
+// What's known about each plan that covers the member on that day.
+pub fn Family.active_plans(self, member: Name, day: Date) -> List<Profile> {
+  @plans.filter(plan => covers(plan, member, day)).map(plan => @profile(plan, member, day))
+}
+
+fn covers(plan: Plan, member: Name, day: Date) -> Bool {
+  plan.covers.any(coverage => coverage.member == member and coverage.days().has(day))
+}
+
+fn Family.profile(self, plan: Plan, member: Name, day: Date) -> Profile {
+  holder = plan.holder
+  person = @people.first_where(it => it.name == holder) else panic("every holder is listed")
+  Profile {
+    plan: plan.name,
+    holder,
+    covered_since: covered_since(plan, member, day) else panic("the plan covers the member"),
+    held_since: plan.held_since else covered_since(plan, holder, day),
+    holder_born: person.born,
+    coordination: match plan.coordinates {
+      some(true) => :coordinates
+      some(false) => :does_not_coordinate
+      none => none
+    },
+    relationship: if member == holder {
+      :holder
+    } else {
+      @history.trait_on(:relationship(member, holder), holder, day)
+    },
+    employment: @history.trait_on(:employment(plan.name), holder, day),
+    custody: @history.trait_on(:custody(member), holder, day),
+    court_order: @history.trait_on(:court_order(member), holder, day),
+  }
+}
+
+// The start of the person's unbroken coverage, or none if they aren't covered on that day.
+fn covered_since(plan: Plan, person: Name, day: Date) -> Date? {
+  covered = plan.covers.filter_map(it => if it.member == person { it.days() } else { none })
+  spans.merged(covered).first_where(run => run.has(day))?.from
+}
+
+// The days on which a record starts or has just ended, in order. Nothing changes on any other day.
+pub fn Family.turning_points(self) -> List<Date> {
+  var dated: List<Span> = @history.spans()
+  for plan in @plans {
+    for coverage in plan.covers { dated.push(coverage.days()) }
+  }
+
+  var days = Set<Date>()
+  for span in dated {
+    days.add(span.from)
+    if span.through.plus_days(1) is some(next) { days.add(next) }
+  }
+
+  days.keys().sorted()
+}
