@@ -1,11 +1,13 @@
 // Assembles one member's order for one day from the ruling on each pair of their plans.
 import graph
+import ./grounds { Ground }
 import ./names { Name }
 import ./pairs { Ruling }
 import ./profiles { Fact, Profile }
 import ./rules { Rule }
 
-pub data Pair { left: Name, right: Name, ruling: Ruling }
+// `grounds` has the facts that the deciding rule read, and is empty if no rule has decided.
+pub data Pair { left: Name, right: Name, ruling: Ruling, grounds: List<Ground> = [] }
 
 pub type Outcome =
   | completed(line: List<Name>)  // the plans, starting with the one that pays first
@@ -35,13 +37,21 @@ pub fn settle(rules: [Rule], member: Name, active: [Profile]) -> Order {
 fn compare_all(rules: [Rule], member: Name, active: [Profile]) -> List<Pair> {
   var compared = List<Pair>()
   for at, left in active {
-    for right in active[at + 1..] {
-      ruling = pairs.compare(rules, member, left, right)
-      compared.push(Pair { left: left.plan, right: right.plan, ruling })
-    }
+    for right in active[at + 1..] { compared.push(explained_pair(rules, member, left, right)) }
   }
 
   compared
+}
+
+fn explained_pair(rules: [Rule], member: Name, left: Profile, right: Profile) -> Pair {
+  ruling = pairs.compare(rules, member, left, right)
+  found: List<Ground> = match ruling {
+    :decided(at, :left) => grounds.of(rules[at], left, right)
+    :decided(at, :right) => grounds.of(rules[at], right, left)
+    :waiting(_, _) | :tied => []
+  }
+
+  Pair { left: left.plan, right: right.plan, ruling, grounds: found }
 }
 
 fn assemble(plans: [Name], compared: [Pair]) -> Outcome {

@@ -84,3 +84,15 @@ test "the usual rules can make a circle" {
     == :review([["Former job", "Fund", "Private"]], [])
   expect settle(usual_rules(), "Ray", active[..2]).outcome == :completed(["Fund", "Former job"])
 }
+
+test "a decision comes with the facts that its rule read, and no others" {
+  fund = Profile { ..own_plan("Fund", "2020-01-01"), employment: :active }
+  former = Profile { ..own_plan("Former job", "2005-01-01"), employment: :retired }
+  expect settle(usual_rules(), "Ray", [former, fund]).pairs[0].grounds == [
+    Ground { plan: "Fund", holder: "Ray", detail: :has(:active) },
+    Ground { plan: "Former job", holder: "Ray", detail: :has(:retired) },
+  ]
+  working = Profile { ..former, employment: :active }
+  expect settle(usual_rules(), "Ray", [working, fund]).pairs[0].grounds.map(it => it.detail)
+    == [:dated(:covered_since, date("2005-01-01")), :dated(:covered_since, date("2020-01-01"))]
+}

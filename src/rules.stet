@@ -38,6 +38,10 @@ pub fn Rule.accepts_second(self, candidate: Trait) -> Bool {
   accepts(@when, candidate) and accepts(@before, candidate)
 }
 
+pub fn Rule.mentions(self, topic: Topic) -> Bool {
+  (@when + @first + @before).any(listed => listed.topic == topic)
+}
+
 // Reads a JSON list of rules. An unknown field is refused, since skipping a misspelled condition
 // would widen its rule.
 pub fn read(source: [u8]) -> List<Rule> { json.decode_strict<List<Rule>>(source) }
