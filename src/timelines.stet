@@ -1,0 +1,54 @@
+// The library's entry points: a member's order on one day, and over time.
+import time { Date }
+import ./families { Family }
+import ./names { Name }
+import ./orders { Order }
+import ./records { Mistake }
+import ./rules { Rule }
+import ./spans { Span }
+
+// Days on which the plans, the rulings and the facts behind them all stay the same.
+pub data Period { days: Span, order: Order }
+
+// The periods follow one another with no gaps, so days without coverage have one too.
+pub data Timeline { member: Name, periods: List<Period> }
+
+pub fn order_on(family: Family, rules: [Rule], member: Name, day: Date) -> Order {
+  if not family.has_member(member) { fail Mistake.unknown_person(member) }
+  orders.settle(rules, member, family.active_plans(member, day))
+}
+
+pub fn of(family: Family, rules: [Rule], member: Name, window: Span = Span {}) -> Timeline {
+  var periods = List<Period>(), from = window.from
+  var order = order_on(family, rules, member, from)
+  for day in family.turning_points() {
+    if day <= window.from or window.through < day { continue }
+    next = order_on(family, rules, member, day)
+    if next == order { continue }
+    through = day.plus_days(-1) else panic("the window starts before this day")
+    periods.push(Period { days: Span { from, through }, order })
+    from = day
+    order = next
+  }
+
+  periods.push(Period { days: Span { from, through: window.through }, order })
+  Timeline { member, periods }
+}
+
+// The days on which a plan starts or ends, or a pair changes places, opens or is settled. A new
+// reason for the same order starts a period, but isn't one of these.
+pub fn Timeline.changes(self) -> List<Date> {
+  var days = List<Date>()
+  for at in 1..@periods.size {
+    if not is_same_order(@periods[at - 1].order, @periods[at].order) {
+      days.push(@periods[at].days.from)
+    }
+  }
+
+  days
+}
+
+fn is_same_order(one: Order, other: Order) -> Bool {
+  one.plans == other.plans
+    and one.pairs.map(pair => pair.precedence()) == other.pairs.map(pair => pair.precedence())
+}
