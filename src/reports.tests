@@ -1,0 +1,67 @@
+import ./samples { example_family, example_family_with, span, usual_rules }
+
+fn report_on(source: Str, day: Str) -> Report {
+  of(families.read(source), usual_rules(), span(day, day))
+}
+
+test "a timeline shows each order, its rule, the facts behind it and what's still open" {
+  report = of(families.read(example_family()), usual_rules())
+  expect not report.is_settled()
+  expect report.timeline_text(report.timelines[2]) == """
+    Mia
+      The order changes on 2019-09-01, 2024-04-01, 2026-07-01, 2026-10-01.
+      2019-09-01 through 2024-03-31: County Schools only
+      2024-04-01 through 2026-06-30: County Schools, then Laborers Fund
+        County Schools before Laborers Fund, by rule 4 (Birthday rule)
+          Mia is Dana's child.
+          Mia is Ray's child.
+          Mia's parents are together.
+          Dana's birthday is March 14.
+          Ray's birthday is July 2.
+      2026-07-01 through 2026-09-30: OPEN, no order yet for Laborers Fund, County Schools
+        Question: Has a court made anyone responsible for Mia's coverage, and whom?
+        Laborers Fund and County Schools: rule 3 (Court order) could apply, but lacks a fact
+      From 2026-10-01: Laborers Fund, then County Schools
+        Laborers Fund before County Schools, by rule 3 (Court order)
+          Mia is Ray's child.
+          Mia is Dana's child.
+          Ray isn't in Mia's custodial household.
+          Dana is in Mia's custodial household.
+          A court has made Ray responsible for Mia's coverage.
+          The court's order doesn't name Dana.
+
+    """
+}
+
+test "a member who was never covered is shown as that" {
+  family = families.read(`{"people": [{"name": "Al"}, {"name": "Bo"}], "plans": []}`)
+  report = of(family, [])
+  expect report.text() == "Al\n  All dates: no coverage\n\nBo\n  All dates: no coverage\n"
+  expect report.is_settled()
+}
+
+test "a contradiction is shown if it touches the window, even if no order depends on it" {
+  source = example_family_with(`"through": "2024-03-31"`, `"through": "2024-04-02"`)
+    .replace("2025-09-30", "2020-01-01")
+  report = report_on(source, "2024-04-02")
+  expect report.text().starts_with("""
+    CONTRADICTIONS: the records give different answers to these
+      2024-04-01 through 2024-04-02: What is the holder's employment status under Acme Paving?
+
+    Ray
+      2024-04-02: Laborers Fund, then County Schools
+    """)
+  expect not report.is_settled()
+  expect report_on(source, "2024-04-03").is_settled()
+}
+
+test "a tie is shown for review" {
+  report = of(families.read(example_family()), [], span("2027-01-01", "2027-01-31"))
+  expect not report.is_settled()
+  expect report.timeline_text(report.timelines[2]) == """
+    Mia
+      2027-01-01 through 2027-01-31: REVIEW, no order for Laborers Fund, County Schools
+        Laborers Fund and County Schools: tied, since no rule applies
+
+    """
+}
