@@ -1,0 +1,71 @@
+// These tests run the real main on a simulated machine.
+import server/scenarios { CommandResult, run_command, write_file }
+import ./samples { example_family, example_family_with }
+
+const example_rules: [u8] = embed "../examples/rules.json"
+const example_circle: [u8] = embed "../examples/circle.json"
+
+fn with_examples(scene: fn()) {
+  scenarios.run(main, autostart: false, () => {
+    write_file("rules", example_rules)
+    write_file("family", example_family())
+    write_file("circle", example_circle)
+    scene()
+  })
+}
+
+fn refusal(message: Str) -> CommandResult {
+  CommandResult { exit_code: 2, stderr: "pays-first: {message}\n" }
+}
+
+test "the exit code says whether the days that are shown need attention" with scenarios {
+  with_examples(() => {
+    expect run_command("rules family").exit_code == 1
+    expect run_command("rules family --through 2026-06-30").exit_code == 0
+    expect run_command("rules family --through 2026-07-01").exit_code == 1
+    expect run_command("rules family --from 2026-09-30").exit_code == 1
+    expect run_command("rules family --from 2026-10-01").exit_code == 0
+    expect run_command("rules family --on 2017-01-01") == CommandResult {
+      stdout: "Ray\n  2017-01-01: Acme Paving only\n\n"
+        + "Dana\n  2017-01-01: no coverage\n\n"
+        + "Mia\n  2017-01-01: no coverage\n",
+    }
+  })
+}
+
+test "a circle is shown with the rule behind each of its links" with scenarios {
+  with_examples(() => {
+    shown = run_command("rules circle --on 2027-01-07")
+    expect shown.exit_code == 1
+    expect shown.stdout.lines().filter(line => not line.starts_with("      ")) == [
+      "Luis",
+      "  2027-01-07: REVIEW, no order for Ironworkers Fund, Steel Co Retirees, Private Policy",
+      "    Circular precedence among Ironworkers Fund, Private Policy, Steel Co Retirees",
+      "    Ironworkers Fund before Steel Co Retirees, by rule 8 (Active employee)",
+      "    Private Policy before Ironworkers Fund, by rule 10 (Longer coverage)",
+      "    Steel Co Retirees before Private Policy, by rule 10 (Longer coverage)",
+    ]
+  })
+}
+
+test "bad input is refused, and no order is shown" with scenarios {
+  with_examples(() => {
+    write_file("typo", example_family_with(`"holder": "Dana"`, `"holder": "Danna"`))
+    expect run_command("rules typo")
+      == refusal(`can't use the family: "Danna" isn't listed in ` + "`people`")
+    expect run_command("rules x") == refusal(`can't use the family: "x": no such file or folder`)
+    expect run_command("family rules") == refusal("can't use the rules: must be a list")
+    expect run_command("rules family --on 2020-01-01 --from 2020-01-01")
+      == refusal("--on can't go with --from or --through (see --help)")
+    expect run_command("rules family --from 2020-01-02 --through 2020-01-01")
+      == refusal("--through is before --from (see --help)")
+  })
+}
+
+test "damaged records are refused or reported on, and never crash" (position: u16, new_byte: u8?) {
+  var source = example_family().into_bytes()
+  at = Int(position) % source.size
+  if new_byte is some(byte) { source[at] = byte } else { source.truncate(at) }
+  family = families.read(source) catch _ { return }
+  expect reports.of(family, rules.read(example_rules)).text().size > 0
+}
