@@ -1,0 +1,261 @@
+// Checks rulings and questions against the spec's words, by brute force. Each case makes up a whole
+// world, hides a few of its facts, and tries the rules on every way of filling them back in.
+import format { Flat }
+import random { Rng }
+import time { Date }
+import ./families { Family }
+import ./names { Name }
+import ./pairs { Ruling, Side }
+import ./profiles { Fact }
+import ./records { CourtOrder, Coverage, Custody, Employment, Person, Plan, Records, Relationship }
+import ./rules { Rule }
+import ./samples { date, usual_rules }
+import ./spans { Span }
+import ./timelines
+import ./traits { DateKind, Topic, Trait }
+
+// One of Mia's two plans.
+data Cover { plan: Name, holder: Name, since: Date }
+
+// Each fact's value, as a position in its list below.
+type World = Map<Fact, Int>
+
+const relationships: List<Trait> = [:spouse, :child, :stepchild, :other_dependent]
+const statuses: List<Trait> = [:active, :laid_off, :retired, :continuation, :not_through_a_job]
+const births: List<Text> = ["1990-01-01", "1980-03-14", "1970-12-31"]
+const joinings: List<Text> = ["0000-01-01", "2010-01-01", "9999-12-31"]
+
+// For custody, the first two stand for parents together and joint custody.
+const groups: List<List<Name>> = [
+  [],
+  [],
+  ["Gran"],
+  ["Ray"],
+  ["Dana"],
+  ["Mia"],
+  ["Ray", "Dana"],
+  ["Ray", "Mia"],
+  ["Dana", "Mia"],
+]
+
+fn value_count(fact: Fact) -> Int {
+  match fact {
+    :coordination(_) => 2
+    :relationship(_, _) => relationships.size
+    :employment(_) => statuses.size
+    :custody(_) | :court_order(_) => groups.size
+    :birthday(_) => births.size
+    :held_since(_) => joinings.size
+  }
+}
+
+fn value(world: World, fact: Fact) -> Int { world.get(fact) else panic("a world is complete") }
+
+fn traits_in(world: World, cover: Cover) -> List<Trait> {
+  custody = value(world, :custody("Mia"))
+  named = groups[value(world, :court_order("Mia"))]
+  var found: List<Trait> = [statuses[value(world, :employment(cover.plan))]]
+  found.push(
+    if value(world, :coordination(cover.plan)) == 1 { :coordinates } else { :does_not_coordinate }
+  )
+  found.push(match cover.holder {
+    "Mia" => :holder
+    else => relationships[value(world, :relationship("Mia", cover.holder))]
+  })
+
+  found.push(match custody {
+    0 => :parents_together
+    1 => :joint_custody
+    else => if groups[custody].has(cover.holder) { :custodial } else { :noncustodial }
+  })
+
+  found.push(match named {
+    [] => :no_court_order
+    else => if named.has(cover.holder) { :responsible } else { :not_responsible }
+  })
+
+  found
+}
+
+// A number that's smaller for an earlier date.
+fn date_in(world: World, cover: Cover, kind: DateKind) -> Int {
+  match kind {
+    :birthday => value(world, :birthday(cover.holder))
+    :held_since => value(world, :held_since(cover.plan))
+    :covered_since => cover.since.year
+  }
+}
+
+fn fits(listed: [Trait], actual: [Trait]) -> Bool {
+  listed.all(wanted => actual.any(it => it.topic == wanted.topic and listed.has(it)))
+}
+
+fn puts_first(rule: Rule, world: World, one: Cover, other: Cover) -> Bool {
+  if rule.different_holders and one.holder == other.holder { return false }
+  if rule.earlier is some(kind) and date_in(world, one, kind) >= date_in(world, other, kind) {
+    return false
+  }
+
+  (mine, theirs) = (traits_in(world, one), traits_in(world, other))
+  fits(rule.when, mine)
+    and fits(rule.when, theirs)
+    and fits(rule.first, mine)
+    and fits(rule.before, theirs)
+}
+
+fn verdict(rule: Rule, world: World, covers: [Cover]) -> Side? {
+  if puts_first(rule, world, covers[0], covers[1]) { return :left }
+  if puts_first(rule, world, covers[1], covers[0]) { :right } else { none }
+}
+
+fn variations(world: World, fact: Fact) -> List<World> {
+  List.filled_by(value_count(fact), choice => {
+    var changed = copy world
+    changed[fact] = choice
+    changed
+  })
+}
+
+fn expected_ruling(listed: [Rule], world: World, hidden: [Fact], covers: [Cover]) -> Ruling {
+  var possible: List<World> = [world]
+  for fact in hidden { possible = possible.flat_map(it => variations(it, fact)) }
+  for at, rule in listed {
+    actual = verdict(rule, world, covers)
+    if possible.any(it => verdict(rule, it, covers) != actual) {
+      // A fact is needed if changing it alone can change the verdict.
+      return :waiting(at, hidden.filter(fact => possible.any(base => {
+        unchanged = verdict(rule, base, covers)
+        variations(base, fact).any(it => verdict(rule, it, covers) != unchanged)
+      })))
+    }
+
+    if actual is some(side) { return :decided(at, side) }
+  }
+
+  :tied
+}
+
+fn records_of(known: World, covers: [Cover]) -> Records {
+  days = Flat(Span {})
+  var supplied = Records { people: [], plans: [] }
+  for name in ["Mia", "Ray", "Dana", "Gran"] {
+    supplied.people.push(Person {
+      name,
+      born: known.get(:birthday(name)).map(at => date(births[at])),
+    })
+
+    if known.get(:relationship("Mia", name)) is some(at) {
+      supplied.relationships.push(Relationship {
+        person: "Mia",
+        kind: relationships[at],
+        of: name,
+        days,
+      })
+    }
+  }
+
+  for cover in covers {
+    status = known.get(:employment(cover.plan))
+    supplied.plans.push(Plan {
+      name: cover.plan,
+      holder: cover.holder,
+      coordinates: known.get(:coordination(cover.plan)).map(at => at == 1),
+      held_since: known.get(:held_since(cover.plan)).map(at => date(joinings[at])),
+      employment: if status is some(at) { [Employment { status: statuses[at], days }] } else { [] },
+      covers: [Coverage { member: "Mia", from: cover.since }],
+    })
+  }
+
+  if known.get(:custody("Mia")) is some(at) {
+    arrangement = records.Arrangement.all[min(at, 2)]
+    supplied.custody.push(Custody { child: "Mia", arrangement, household: groups[at], days })
+  }
+
+  if known.get(:court_order("Mia")) is some(at) {
+    supplied.court_orders.push(CourtOrder { child: "Mia", responsible: groups[at], days })
+  }
+
+  supplied
+}
+
+fn any_traits(edit rng: Rng) -> List<Trait> {
+  var chosen = List<Trait>()
+  for topic in Topic.all {
+    if rng.below(5) > 0 { continue }
+    for candidate in Trait.all {
+      if candidate.topic == topic and rng.below(3) > 0 { chosen.push(candidate) }
+    }
+  }
+
+  chosen
+}
+
+fn any_rule(edit rng: Rng) -> Rule {
+  loop {
+    first = any_traits(edit rng)
+    before = any_traits(edit rng)
+    earlier = DateKind.all.get(rng.below(30))
+    if earlier is none and not Topic.all.any(it => rules.separates(first, before, it)) { continue }
+    when = any_traits(edit rng)
+    return Rule { name: "Any", when, first, before, earlier, different_holders: rng.below(4) == 0 }
+  }
+}
+
+fn any_cover(edit rng: Rng, plan: Name) -> Cover {
+  holder = ["Ray", "Ray", "Dana", "Dana", "Mia"][rng.below(5)]
+  Cover { plan, holder, since: date(["2020-01-01", "2021-01-01"][rng.below(2)]) }
+}
+
+fn any_world(edit rng: Rng, covers: [Cover]) -> World {
+  var facts: List<Fact> = [:custody("Mia"), :court_order("Mia")]
+  for cover in covers {
+    facts += [:coordination(cover.plan), :employment(cover.plan), :held_since(cover.plan)]
+    facts.push(:birthday(cover.holder))
+    if cover.holder != "Mia" { facts.push(:relationship("Mia", cover.holder)) }
+  }
+
+  var world = Map<Fact, Int>()
+  for fact in facts { world[fact] = rng.below(value_count(fact)) }
+  world
+}
+
+fn check_case(edit rng: Rng, listed: [Rule]) {
+  covers = [any_cover(edit rng, "A"), any_cover(edit rng, "B")]
+  world = any_world(edit rng, covers)
+
+  // When Mia joined her own plan can't be hidden, since her coverage shows it.
+  var hidden = world.keys().filter(fact => {
+    not covers.any(cover => cover.holder == "Mia" and fact == :held_since(cover.plan))
+  })
+
+  rng.shuffle(edit hidden)
+  hidden.truncate(rng.below(5))
+  var known = copy world
+  known.retain((fact, _) => not hidden.has(fact))
+
+  family = Family.of(records_of(known, covers))
+  actual = timelines.order_on(family, listed, "Mia", date("2027-01-01")).pairs[0].ruling
+  expected = expected_ruling(listed, world, hidden, covers)
+  if actual is :waiting(at, needs) and expected is :waiting(expected_at, expected_needs) {
+    expect at == expected_at and needs.size == expected_needs.size
+    expect Set.of(needs) == Set.of(expected_needs)
+  } else {
+    expect actual == expected
+  }
+}
+
+test "the usual rules decide, wait and ask exactly as brute force does" {
+  set_time_limit(120s)
+  var rng = random.new(1)
+  listed = usual_rules()
+  for _ in 0..1000 { check_case(edit rng, listed[rng.below(3)..]) }
+}
+
+test "made-up rules decide, wait and ask exactly as brute force does" {
+  set_time_limit(120s)
+  var rng = random.new(2)
+  for _ in 0..2000 {
+    listed = [any_rule(edit rng), any_rule(edit rng), any_rule(edit rng)]
+    check_case(edit rng, listed)
+  }
+}
