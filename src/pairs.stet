@@ -1,4 +1,7 @@
 // Compares two of a member's plans, by trying the rules in order.
+part proofs/pairs
+
+import ./meaning { Truth, is_earlier, is_possible, none_applies, puts_first, trait_of }
 import ./names { Name }
 import ./profiles { Fact, Profile, go_together }
 import ./rules { Rule }
@@ -14,7 +17,18 @@ pub type Ruling =
   | tied                                    // no rule applies, whatever the unknown facts are
 
 pub fn compare(rules: [Rule], member: Name, left: Profile, right: Profile) -> Ruling {
+  claim match result {
+    :decided(at, :left) => at < rules.size and is_certain(rules[at], left, right)
+    :decided(at, :right) => at < rules.size and is_certain(rules[at], right, left)
+    :waiting(at, needs) => at < rules.size and not needs.is_empty()
+    :tied => true
+  }
+
+  claim every rule in rules[..rules_passed(result, rules)] { is_ruled_out(rule, left, right) }
+
   for at, rule in rules {
+    invariant every passed in rules[..at] { is_ruled_out(passed, left, right) }
+
     var needs = List<Fact>()
     if could_put_first(rule, left, right) {
       needs = doubts(rule, member, left, right)
@@ -24,13 +38,45 @@ pub fn compare(rules: [Rule], member: Name, left: Profile, right: Profile) -> Ru
     if could_put_first(rule, right, left) {
       more = doubts(rule, member, right, left)
       if more.is_empty() { return :decided(at, :right) }
-      for fact in more { needs.push_unique(fact) }
+      for count, fact in more {
+        invariant count == 0 or not needs.is_empty()
+
+        needs.push_unique(fact)
+      }
     }
 
     if not needs.is_empty() { return :waiting(at, needs) }
   }
 
   :tied
+}
+
+// However the unknown facts turn out, no rule that was passed over applies, and a deciding rule
+// says what it was found to say.
+pub proof fn no_answer_overturns_a_ruling(
+  rules: [Rule],
+  member: Name,
+  left: Profile,
+  right: Profile,
+  one: Truth,
+  other: Truth,
+) {
+  require is_possible(one, other, left, right)
+  claim match compare(rules, member, left, right) {
+    :decided(at, :left) =>
+      none_applies(rules[..at], one, other) and puts_first(rules[at], one, other)
+    :decided(at, :right) =>
+      none_applies(rules[..at], one, other) and puts_first(rules[at], other, one)
+    :waiting(at, _) => none_applies(rules[..at], one, other)
+    :tied => none_applies(rules, one, other)
+  }
+
+  spec ruling = compare(rules, member, left, right)
+  none_missed(rules[..rules_passed(ruling, rules)], left, right, one, other)
+  if ruling is :decided(at, _) {
+    never_guessed(rules[at], left, right, one, other)
+    never_guessed(rules[at], right, left, other, one)
+  }
 }
 
 // Whether some values of the unknown facts would make the rule put `first` before `second`. No fact
@@ -64,8 +110,14 @@ fn could_be_earlier(kind: DateKind, first: Profile, second: Profile) -> Bool {
 
 // The unknown facts that could keep the rule from putting `first` before `second`.
 fn doubts(rule: Rule, member: Name, first: Profile, second: Profile) -> List<Fact> {
+  claim if result.is_empty() { leaves_no_doubt(rule, first, second) }
+
   var facts = List<Fact>()
-  for candidate in Trait.all {
+  for at, candidate in Trait.all {
+    invariant if facts.is_empty() {
+      every done in Trait.all[..at] { is_harmless(rule, first, second, done) }
+    }
+
     if first.could_have(candidate) and not rule.accepts_first(candidate) {
       facts.push_unique(first.trait_fact(candidate.topic, member))
     }

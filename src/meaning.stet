@@ -1,0 +1,92 @@
+// What a rule means when every fact is known. Only claims use this, to say what the code may
+// conclude while some are missing. It deliberately shares no logic with that code.
+import time { Date }
+import ./profiles { Profile }
+import ./rules { Rule }
+import ./traits { DateKind, Topic, Trait }
+
+// All that's true of a plan for one member on one day, whether or not the clerk knows it.
+pub data Truth {
+  holder: Text,
+  coordination: Trait,
+  relationship: Trait,
+  employment: Trait,
+  custody: Trait,
+  court_order: Trait,
+  holder_born: Date,
+  held_since: Date,
+  covered_since: Date,
+}
+
+pub spec fn trait_of(truth: Truth, topic: Topic) -> Trait {
+  match topic {
+    :coordination => truth.coordination
+    :relationship => truth.relationship
+    :employment => truth.employment
+    :custody => truth.custody
+    :court_order => truth.court_order
+  }
+}
+
+spec fn agrees(known: Trait?, actual: Trait, topic: Topic) -> Bool {
+  actual.topic == topic and if known is some(it) { actual == it } else { actual != :holder }
+}
+
+// Whether the truth is one way of filling in what the profile lacks.
+pub spec fn fills_in(truth: Truth, known: Profile) -> Bool {
+  truth.holder == known.holder
+    and agrees(known.coordination, truth.coordination, :coordination)
+    and agrees(known.relationship, truth.relationship, :relationship)
+    and agrees(known.employment, truth.employment, :employment)
+    and agrees(known.custody, truth.custody, :custody)
+    and agrees(known.court_order, truth.court_order, :court_order)
+    and (known.holder_born is none or known.holder_born == truth.holder_born)
+    and (known.held_since is none or known.held_since == truth.held_since)
+    and known.covered_since == truth.covered_since
+}
+
+// Whether both can be true of one member's plans on one day.
+pub spec fn coexist(one: Truth, other: Truth) -> Bool {
+  (one.custody == :parents_together) == (other.custody == :parents_together)
+    and (one.custody == :joint_custody) == (other.custody == :joint_custody)
+    and (one.court_order == :no_court_order) == (other.court_order == :no_court_order)
+    and if one.holder == other.holder {
+      one.holder_born == other.holder_born
+        and one.relationship == other.relationship
+        and one.custody == other.custody
+        and one.court_order == other.court_order
+    }
+}
+
+pub spec fn is_possible(one: Truth, other: Truth, known: Profile, other_known: Profile) -> Bool {
+  fills_in(one, known) and fills_in(other, other_known) and coexist(one, other)
+}
+
+// For each trait that's listed, the plan has it or another listed one of the same topic.
+pub spec fn fits(truth: Truth, listed: [Trait]) -> Bool {
+  every wanted in listed { listed.has(trait_of(truth, wanted.topic)) }
+}
+
+pub spec fn is_earlier(kind: DateKind, one: Truth, other: Truth) -> Bool {
+  match kind {
+    :birthday => one.holder_born.month * 100 + one.holder_born.day
+      < other.holder_born.month * 100 + other.holder_born.day
+    :held_since => one.held_since < other.held_since
+    :covered_since => one.covered_since < other.covered_since
+  }
+}
+
+pub spec fn puts_first(rule: Rule, first: Truth, second: Truth) -> Bool {
+  fits(first, rule.when)
+    and fits(second, rule.when)
+    and fits(first, rule.first)
+    and fits(second, rule.before)
+    and (not rule.different_holders or first.holder != second.holder)
+    and if rule.earlier is some(kind) { is_earlier(kind, first, second) }
+}
+
+pub spec fn none_applies(listed: [Rule], one: Truth, other: Truth) -> Bool {
+  every rule in listed {
+    not puts_first(rule, one, other) and not puts_first(rule, other, one)
+  }
+}
