@@ -27,23 +27,130 @@ pub fn Pair.precedence(self) -> (Name, Name)? {
   }
 }
 
+// Whether the line has `first` ahead of `second`, wherever it has both.
+pub spec fn is_ahead(line: [Name], first: Name, second: Name) -> Bool {
+  every i, one in line {
+    every j, other in line {
+      if one == first and other == second { i < j }
+    }
+  }
+}
+
+// Whether a rule has decided the pair, and the line goes along with it.
+pub spec fn obeys(line: [Name], left: Name, right: Name, ruling: Ruling) -> Bool {
+  match ruling {
+    :decided(_, :left) => is_ahead(line, left, right)
+    :decided(_, :right) => is_ahead(line, right, left)
+    :waiting(_, _) | :tied => false
+  }
+}
+
 // `active` has a profile for each plan that covers the member, and no two have the same plan.
 pub fn settle(rules: [Rule], member: Name, active: [Profile]) -> Order {
+  claim if result.outcome is :completed(line) {
+    is_permutation(line, active.map(profile => profile.plan))
+  }
+
+  claim if result.outcome is :completed(line) {
+    every pair in result.pairs { obeys(line, pair.left, pair.right, pair.ruling) }
+  }
+
+  claim every j in 0..active.size {
+    every i in 0..j {
+      reports(
+        result.pairs,
+        active[i].plan,
+        active[j].plan,
+        pairs.compare(rules, member, active[i], active[j]),
+      )
+    }
+  }
+
   plans = active.map(profile => profile.plan)
   compared = compare_all(rules, member, active)
   Order { plans, pairs: compared, outcome: assemble(plans, compared) }
 }
 
+pub spec fn reports(compared: [Pair], left: Name, right: Name, ruling: Ruling) -> Bool {
+  any pair in compared {
+    pair.left == left and pair.right == right and pair.ruling == ruling
+  }
+}
+
+// A circle is a list of plans in which each was ruled to pay before the next, and the last is the
+// first again. No order that has one is completed.
+pub proof fn a_circle_is_never_broken(
+  rules: [Rule],
+  member: Name,
+  active: [Profile],
+  circle: [Name],
+) {
+  require circle.size >= 2, circle[0] == circle[circle.size - 1]
+  require every plan in circle { active.map(profile => profile.plan).has(plan) }
+  claim if has_chain(settle(rules, member, active).pairs, circle) {
+    settle(rules, member, active).outcome is not :completed(_)
+  }
+
+  spec order = settle(rules, member, active)
+  if order.outcome is :completed(line) and has_chain(order.pairs, circle) {
+    chain_moves_forward(line, order.pairs, circle)
+  }
+}
+
+pub spec fn has_chain(compared: [Pair], chain: [Name]) -> Bool {
+  every at in 1..chain.size {
+    any pair in compared { pair.precedence() == (chain[at - 1], chain[at]) }
+  }
+}
+
+proof fn chain_moves_forward(line: [Name], compared: [Pair], chain: [Name]) {
+  require chain.size >= 2, has_chain(compared, chain), every plan in chain { line.has(plan) }
+  require every pair in compared { obeys(line, pair.left, pair.right, pair.ruling) }
+  claim is_ahead(line, chain[0], chain[chain.size - 1])
+
+  prove is_ahead(line, chain[chain.size - 2], chain[chain.size - 1])
+
+  if chain.size > 2 {
+    chain_moves_forward(line, compared, chain[..chain.size - 1])
+    prove line.has(chain[chain.size - 2])
+  }
+}
+
 fn compare_all(rules: [Rule], member: Name, active: [Profile]) -> List<Pair> {
+  claim every j in 0..active.size {
+    every i in 0..j {
+      reports(
+        result,
+        active[i].plan,
+        active[j].plan,
+        pairs.compare(rules, member, active[i], active[j]),
+      )
+    }
+  }
+
   var compared = List<Pair>()
   for at, left in active {
-    for right in active[at + 1..] { compared.push(explained_pair(rules, member, left, right)) }
+    invariant every j in 0..active.size {
+      every i in 0..min(j, at) {
+        reports(
+          compared,
+          active[i].plan,
+          active[j].plan,
+          pairs.compare(rules, member, active[i], active[j]),
+        )
+      }
+    }
+
+    compared += active[at + 1..].map(right => explained_pair(rules, member, left, right))
   }
 
   compared
 }
 
 fn explained_pair(rules: [Rule], member: Name, left: Profile, right: Profile) -> Pair {
+  claim result.left == left.plan and result.right == right.plan
+  claim result.ruling == pairs.compare(rules, member, left, right)
+
   ruling = pairs.compare(rules, member, left, right)
   found: List<Ground> = match ruling {
     :decided(at, :left) => grounds.of(rules[at], left, right)
@@ -55,6 +162,11 @@ fn explained_pair(rules: [Rule], member: Name, left: Profile, right: Profile) ->
 }
 
 fn assemble(plans: [Name], compared: [Pair]) -> Outcome {
+  claim if result is :completed(line) {
+    is_permutation(line, plans)
+      and every pair in compared { obeys(line, pair.left, pair.right, pair.ruling) }
+  }
+
   if line_up(plans, compared) is some(line) { return :completed(line) }
   circles = find_circles(plans, compared)
   ties = compared.filter(pair => pair.ruling is :tied)
@@ -71,6 +183,11 @@ fn assemble(plans: [Name], compared: [Pair]) -> Outcome {
 // The order that every pair has decided on, if there is one. In such an order, a plan's place is
 // the number of plans that pay before it.
 fn line_up(plans: [Name], compared: [Pair]) -> List<Name>? {
+  claim if result is some(line) { is_permutation(line, plans) }
+  claim if result is some(line) {
+    every pair in compared { obeys(line, pair.left, pair.right, pair.ruling) }
+  }
+
   var places = Map<Name, Int>()
   for pair in compared {
     (_, second) = try pair.precedence()
