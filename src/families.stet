@@ -11,6 +11,24 @@ pub type Family {
   pub readonly plans: List<Plan>,
   history: History,
 }
+  claim records.have_different_names(@plans)
+
+// Whether the plan has a record of covering the member on that day.
+pub spec fn is_active(plan: Plan, member: Name, day: Date) -> Bool {
+  any coverage in plan.covers {
+    coverage.member == member and not (day < coverage.from) and not (coverage.through < day)
+  }
+}
+
+// Whether these are the names of the member's active plans, each exactly once, and nothing else.
+pub spec fn Family.are_the_active_plans(self, listed: [Name], member: Name, day: Date) -> Bool {
+  (every plan in @plans {
+    listed.count_of(plan.name) == if is_active(plan, member, day) { 1 } else { 0 }
+  })
+    and every name in listed {
+      any plan in @plans { plan.name == name }
+    }
+}
 
 pub fn Family.of(supplied: Records) -> Family {
   supplied.check_names()
@@ -26,6 +44,8 @@ pub fn Family.contradictions(self) -> List<Contradiction> { @history.contradicti
 
 // What's known about each plan that covers the member on that day.
 pub fn Family.active_plans(self, member: Name, day: Date) -> List<Profile> {
+  claim @are_the_active_plans(result.map(profile => profile.plan), member, day)
+
   @plans.filter(plan => covers(plan, member, day)).map(plan => @profile(plan, member, day))
 }
 
@@ -34,6 +54,8 @@ fn covers(plan: Plan, member: Name, day: Date) -> Bool {
 }
 
 fn Family.profile(self, plan: Plan, member: Name, day: Date) -> Profile {
+  claim result.plan == plan.name
+
   holder = plan.holder
   person = @people.first_where(it => it.name == holder) else panic("every holder is listed")
   Profile {

@@ -75,8 +75,16 @@ pub Mistake is Shown {
 // An unknown field is refused, since skipping a misspelled `through` would extend a record forever.
 pub fn read(source: [u8]) -> Records { json.decode_strict<Records>(source) }
 
+pub spec fn have_different_names(plans: [Plan]) -> Bool {
+  every j in 0..plans.size {
+    every i in 0..j { plans[i].name != plans[j].name }
+  }
+}
+
 // Fails unless each name stands for exactly one person or plan.
 pub fn Records.check_names(self) {
+  claim if succeeds { have_different_names(@plans) }
+
   people = @people.map(person => person.name)
   if first_repeated(people) is some(name) { fail Mistake.repeated_person(name) }
   if first_repeated(@plans.map(plan => plan.name)) is some(name) {
@@ -89,6 +97,12 @@ pub fn Records.check_names(self) {
 }
 
 fn first_repeated(listed: [Name]) -> Name? {
+  claim if result is none {
+    every j in 0..listed.size {
+      every i in 0..j { listed[i] != listed[j] }
+    }
+  }
+
   for at, name in listed {
     if listed[..at].has(name) { return name }
   }

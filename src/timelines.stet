@@ -14,6 +14,11 @@ pub data Period { days: Span, order: Order }
 pub data Timeline { member: Name, periods: List<Period> }
 
 pub fn order_on(family: Family, rules: [Rule], member: Name, day: Date) -> Order {
+  claim fails == not family.people.any(person => person.name == member)
+  claim if succeeds and result.outcome is :completed(line) {
+    family.are_the_active_plans(line, member, day)
+  }
+
   if not family.has_member(member) { fail Mistake.unknown_person(member) }
   orders.settle(rules, member, family.active_plans(member, day))
 }
