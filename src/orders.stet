@@ -1,4 +1,6 @@
 // Assembles one member's order for one day from the ruling on each pair of their plans.
+part proofs/orders
+
 import graph
 import ./grounds { Ground }
 import ./names { Name }
@@ -57,7 +59,7 @@ pub fn settle(rules: [Rule], member: Name, active: [Profile]) -> Order {
 
   claim every j in 0..active.size {
     every i in 0..j {
-      reports(
+      has_ruling(
         result.pairs,
         active[i].plan,
         active[j].plan,
@@ -71,7 +73,7 @@ pub fn settle(rules: [Rule], member: Name, active: [Profile]) -> Order {
   Order { plans, pairs: compared, outcome: assemble(plans, compared) }
 }
 
-pub spec fn reports(compared: [Pair], left: Name, right: Name, ruling: Ruling) -> Bool {
+pub spec fn has_ruling(compared: [Pair], left: Name, right: Name, ruling: Ruling) -> Bool {
   any pair in compared {
     pair.left == left and pair.right == right and pair.ruling == ruling
   }
@@ -97,29 +99,17 @@ pub proof fn a_circle_is_never_broken(
   }
 }
 
+// Whether each plan in the chain was ruled to pay before the next.
 pub spec fn has_chain(compared: [Pair], chain: [Name]) -> Bool {
   every at in 1..chain.size {
     any pair in compared { pair.precedence() == (chain[at - 1], chain[at]) }
   }
 }
 
-proof fn chain_moves_forward(line: [Name], compared: [Pair], chain: [Name]) {
-  require chain.size >= 2, has_chain(compared, chain), every plan in chain { line.has(plan) }
-  require every pair in compared { obeys(line, pair.left, pair.right, pair.ruling) }
-  claim is_ahead(line, chain[0], chain[chain.size - 1])
-
-  prove is_ahead(line, chain[chain.size - 2], chain[chain.size - 1])
-
-  if chain.size > 2 {
-    chain_moves_forward(line, compared, chain[..chain.size - 1])
-    prove line.has(chain[chain.size - 2])
-  }
-}
-
 fn compare_all(rules: [Rule], member: Name, active: [Profile]) -> List<Pair> {
   claim every j in 0..active.size {
     every i in 0..j {
-      reports(
+      has_ruling(
         result,
         active[i].plan,
         active[j].plan,
@@ -132,7 +122,7 @@ fn compare_all(rules: [Rule], member: Name, active: [Profile]) -> List<Pair> {
   for at, left in active {
     invariant every j in 0..active.size {
       every i in 0..min(j, at) {
-        reports(
+        has_ruling(
           compared,
           active[i].plan,
           active[j].plan,

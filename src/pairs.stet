@@ -27,8 +27,6 @@ pub fn compare(rules: [Rule], member: Name, left: Profile, right: Profile) -> Ru
   claim every rule in rules[..rules_passed(result, rules)] { is_ruled_out(rule, left, right) }
 
   for at, rule in rules {
-    invariant every passed in rules[..at] { is_ruled_out(passed, left, right) }
-
     var needs = List<Fact>()
     if could_put_first(rule, left, right) {
       needs = doubts(rule, member, left, right)
@@ -73,6 +71,8 @@ pub proof fn no_answer_overturns_a_ruling(
 
   spec ruling = compare(rules, member, left, right)
   none_missed(rules[..rules_passed(ruling, rules)], left, right, one, other)
+
+  // The same argument covers whichever plan was put first.
   if ruling is :decided(at, _) {
     never_guessed(rules[at], left, right, one, other)
     never_guessed(rules[at], right, left, other, one)
@@ -113,11 +113,7 @@ fn doubts(rule: Rule, member: Name, first: Profile, second: Profile) -> List<Fac
   claim if result.is_empty() { leaves_no_doubt(rule, first, second) }
 
   var facts = List<Fact>()
-  for at, candidate in Trait.all {
-    invariant if facts.is_empty() {
-      every done in Trait.all[..at] { is_harmless(rule, first, second, done) }
-    }
-
+  for candidate in Trait.all {
     if first.could_have(candidate) and not rule.accepts_first(candidate) {
       facts.push_unique(first.trait_fact(candidate.topic, member))
     }

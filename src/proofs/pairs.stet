@@ -45,8 +45,7 @@ proof fn truth_matches(
   prove mine.topic == topic and theirs.topic == topic
   prove first.could_have(mine) and second.could_have(theirs)
   prove rule.accepts_first(mine) and rule.accepts_second(theirs)
-  prove go_together(mine, theirs, first.holder == second.holder) by { cases topic }
-  prove Trait.all.has(mine) and Trait.all.has(theirs)
+  prove go_together(mine, theirs, first.holder == second.holder)
 }
 
 // A rule that does apply is never passed over.
@@ -58,8 +57,6 @@ proof fn never_missed(rule: Rule, first: Profile, second: Profile, one: Truth, o
     prove every topic in Topic.all { could_match(rule, topic, first, second) } by {
       truth_matches(rule, topic, first, second, one, other)
     }
-
-    prove if rule.earlier is some(kind) { could_be_earlier(kind, first, second) }
   }
 }
 
@@ -72,7 +69,7 @@ proof fn none_missed(passed: [Rule], left: Profile, right: Profile, one: Truth, 
     not puts_first(rule, one, other) and not puts_first(rule, other, one)
   } by {
     never_missed(rule, left, right, one, other)
-    never_missed(rule, right, left, other, one)
+    never_missed(rule, right, left, other, one)  // A rule could apply in either direction.
   }
 }
 
@@ -85,14 +82,12 @@ proof fn never_guessed(rule: Rule, first: Profile, second: Profile, one: Truth, 
     prove every topic: Topic {
       trait_of(one, topic).topic == topic and rule.accepts_first(trait_of(one, topic))
     } by {
-      prove Trait.all.has(trait_of(one, topic))
       prove is_harmless(rule, first, second, trait_of(one, topic))
     }
 
     prove every topic: Topic {
       trait_of(other, topic).topic == topic and rule.accepts_second(trait_of(other, topic))
     } by {
-      prove Trait.all.has(trait_of(other, topic))
       prove is_harmless(rule, first, second, trait_of(other, topic))
     }
 
