@@ -13,3 +13,16 @@
 4. I'm only asked for facts that could settle an open order, and an open order always comes with a question.
 5. The order that's shown for a date is the right one for that date: no change is missed, or shown a day early or late.
 6. Nothing is guessed. A fact that's left out, or that two records disagree on, is unknown.
+
+## Other rules that a user would notice
+- A rule decides without a fact if every value of it gives the same answer, and is passed over if no value would make it apply.
+- A pair waits for an earlier rule's fact even if a later rule would put the same plan first.
+- A pair asks at once for all that its rule lacks, and for nothing that only later rules need.
+- A marriage needs recording only once. Other relationships hold only in the direction that's given, and none is inferred from others.
+- Coverage records that touch or overlap count as unbroken. A gap of one day starts the length of coverage again.
+- A plan's `held_since` is used if it's given. Otherwise it's the start of the holder's own unbroken coverage, and is unknown if they aren't covered that day.
+- Employment belongs to a plan, so continuation coverage for just one dependent is entered as a plan of its own.
+- Nobody ages out of coverage or custody by their birth date. Only the records' dates end them.
+- A contradiction is reported if it touches the dates shown, even if no order depends on it.
+- A new reason for the same order starts a new period, but isn't listed as a change of order.
+- Names are matched exactly. A repeated or unlisted name, an unknown field, and dates in the wrong order are refused, as is a rule that could put each of two plans before the other.
