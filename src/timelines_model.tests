@@ -6,6 +6,7 @@ import time { Date }
 import ./families { Family }
 import ./names { Name }
 import ./orders { Order }
+import ./profiles { Fact, Profile }
 import ./records { CourtOrder, Coverage, Custody, Employment, Person, Plan, Records, Relationship }
 import ./samples { date, usual_rules }
 import ./spans { Span }
@@ -29,48 +30,190 @@ fn any_spans(edit rng: Rng) -> List<Flat<Span>> {
   List.filled_by(rng.below(4), _ => Flat(any_span(edit rng)))
 }
 
-const parents: List<Name> = ["Ray", "Dana"]
+const everyone: List<Name> = ["Ray", "Dana", "Sam", "Mia"]
 const statuses: List<Trait> = [:active, :retired, :not_through_a_job]
+const kinds: List<Trait> = [:child, :child, :stepchild, :spouse, :other_dependent]
+
+fn anyone(edit rng: Rng) -> Name { everyone[rng.below(everyone.size)] }
+
+// The names are in no order, and may repeat.
+fn any_group(edit rng: Rng, size: Size) -> List<Name> {
+  List.filled_by(size, _ => everyone[rng.below(3)])
+}
 
 fn any_plan(edit rng: Rng, name: Name) -> Plan {
-  holder = parents[rng.below(2)]
-  covers = List.filled_by(rng.below(6), _ => {
+  holder = anyone(edit rng)
+  covers = List.filled_by(rng.below(9), _ => {
     days = any_span(edit rng)
-    member = if rng.below(3) == 0 { holder } else { "Mia" }
+    member: Name = match rng.below(4) {
+      0 => holder
+      1 => anyone(edit rng)
+      else => "Mia"
+    }
+
     Coverage { member, from: days.from, through: days.through }
   })
 
-  employment = any_spans(edit rng).map(days => Employment { status: statuses[rng.below(3)], days })
-  Plan { name, holder, coordinates: rng.below(8) > 0, employment, covers }
+  Plan {
+    name,
+    holder,
+    coordinates: if rng.below(8) > 0 { rng.below(8) > 0 } else { none },
+    held_since: if rng.below(3) == 0 { day_at(rng.below(14)) } else { none },
+    employment: any_spans(edit rng)
+      .map(days => Employment { status: statuses[rng.below(3)], days }),
+    covers,
+  }
 }
 
-fn any_records(edit rng: Rng) -> Records {
-  var supplied = Records { people: [Person { name: "Mia" }], plans: [] }
-  for name in ["A", "B", "C", "D"] { supplied.plans.push(any_plan(edit rng, name)) }
-  for name in parents {
-    supplied.people.push(Person { name, born: day_at(rng.below(2)) })
+// Mia is mostly Ray and Dana's child and Sam's stepchild, and Dana marries each of the men. Some
+// records say otherwise.
+fn any_relationships(edit rng: Rng) -> List<Relationship> {
+  usual: List<(Name, Trait, Name)> = [
+    ("Mia", :child, "Ray"),
+    ("Mia", :child, "Dana"),
+    ("Mia", :stepchild, "Sam"),
+    ("Dana", :spouse, "Ray"),
+    ("Ray", :spouse, "Dana"),
+    ("Sam", :spouse, "Dana"),
+  ]
+  var links = List<Relationship>()
+  for (person, usual_kind, of) in usual {
     for days in any_spans(edit rng) {
-      supplied.relationships.push(Relationship { person: "Mia", kind: :child, of: name, days })
+      kind = if rng.below(3) > 0 { usual_kind } else { kinds[rng.below(kinds.size)] }
+      links.push(Relationship { person, kind, of, days })
     }
   }
 
-  for days in any_spans(edit rng) {
-    arrangement = records.Arrangement.all[rng.below(3)]
-    household = if arrangement == :sole_custody { [parents[rng.below(2)]] } else { List<Name>() }
-    supplied.custody.push(Custody { child: "Mia", arrangement, household, days })
+  links
+}
+
+fn any_records(edit rng: Rng) -> Records {
+  var supplied = Records { people: [], plans: [], relationships: any_relationships(edit rng) }
+  for name in ["A", "B", "C", "D"] { supplied.plans.push(any_plan(edit rng, name)) }
+  for name in everyone {
+    born: Date? = if rng.below(6) > 0 { day_at(rng.below(2)) } else { none }
+    supplied.people.push(Person { name, born })
   }
 
-  for days in any_spans(edit rng) {
-    responsible = copy parents[..rng.below(3)]
-    supplied.court_orders.push(CourtOrder { child: "Mia", responsible, days })
+  // Sam has such records too, so that a mix-up of two people's would show.
+  for child in everyone[2..] {
+    for days in any_spans(edit rng) {
+      arrangement = records.Arrangement.all[min(rng.below(4), 2)]
+      size = if arrangement == :sole_custody { 1 + rng.below(3) } else { 0 }
+      supplied.custody.push(Custody {
+        child,
+        arrangement,
+        household: any_group(edit rng, size),
+        days,
+      })
+    }
+
+    for days in any_spans(edit rng) {
+      size = rng.below(4)
+      supplied.court_orders.push(CourtOrder { child, responsible: any_group(edit rng, size), days })
+    }
   }
 
   supplied
 }
 
-fn is_covered(plan: Plan, offset: Int) -> Bool {
+fn is_covered(plan: Plan, member: Name, offset: Int) -> Bool {
   day = day_at(offset)
-  plan.covers.any(it => it.member == "Mia" and not (day < it.from) and not (it.through < day))
+  plan.covers.any(it => it.member == member and not (day < it.from) and not (it.through < day))
+}
+
+fn start_of_coverage(plan: Plan, member: Name, offset: Int) -> Date? {
+  if not is_covered(plan, member, offset) { return none }
+  var since = offset
+  while is_covered(plan, member, since - 1) { since -= 1 }
+  day_at(since)
+}
+
+// What one record says, as the trait that it would give a plan of each person in `everyone`.
+type Answer = List<Trait>
+
+fn for_all(known: Trait) -> Answer { everyone.map(_ => known) }
+
+fn for_group(group: [Name], inside: Trait, outside: Trait) -> Answer {
+  everyone.map(name => if group.has(name) { inside } else { outside })
+}
+
+// Every dated record, as the fact that it's about, its days and its answer.
+fn statements(supplied: Records) -> List<(Fact, Span, Answer)> {
+  var said = List<(Fact, Span, Answer)>()
+  for plan in supplied.plans {
+    for job in plan.employment {
+      said.push((:employment(plan.name), job.days.value, for_all(job.status)))
+    }
+  }
+
+  for link in supplied.relationships {
+    said.push((:relationship(link.person, link.of), link.days.value, for_all(link.kind)))
+  }
+
+  for link in supplied.relationships.filter(it => it.kind == :spouse) {
+    said.push((:relationship(link.of, link.person), link.days.value, for_all(:spouse)))
+  }
+
+  for custody in supplied.custody {
+    answer = match custody.arrangement {
+      :parents_together => for_all(:parents_together)
+      :joint_custody => for_all(:joint_custody)
+      :sole_custody => for_group(custody.household, :custodial, :noncustodial)
+    }
+
+    said.push((:custody(custody.child), custody.days.value, answer))
+  }
+
+  for order in supplied.court_orders {
+    outside: Trait = if order.responsible.is_empty() { :no_court_order } else { :not_responsible }
+    answer = for_group(order.responsible, :responsible, outside)
+    said.push((:court_order(order.child), order.days.value, answer))
+  }
+
+  said
+}
+
+// The different answers that each fact is given on one day.
+type Answers = Map<Fact, List<Answer>>
+
+fn answers_on(supplied: Records, day: Date) -> Answers {
+  var answers = Map<Fact, List<Answer>>()
+  for (fact, days, answer) in statements(supplied) {
+    if day < days.from or days.through < day { continue }
+    answers.get_or_insert(fact, []).push_unique(answer)
+  }
+
+  answers
+}
+
+fn agreed(answers: Answers, fact: Fact, holder: Name) -> Trait? {
+  [only] = try answers.get(fact) else return none
+  only[everyone.find(holder) else panic("a holder is in the family")]
+}
+
+fn expected_profiles(supplied: Records, member: Name, offset: Int) -> List<Profile> {
+  answers = answers_on(supplied, day_at(offset))
+  supplied.plans.filter_map(plan => {
+    holder = plan.holder
+    related = agreed(answers, :relationship(member, holder), holder)
+    Profile {
+      plan: plan.name,
+      holder,
+      covered_since: try start_of_coverage(plan, member, offset),
+      held_since: plan.held_since else start_of_coverage(plan, holder, offset),
+      holder_born: supplied.people.first_where(person => person.name == holder)?.born,
+      coordination: plan.coordinates.map(it => if it {
+        Trait.coordinates
+      } else {
+        :does_not_coordinate
+      }),
+      relationship: if member == holder { :holder } else { related },
+      employment: agreed(answers, :employment(plan.name), holder),
+      custody: agreed(answers, :custody(member), holder),
+      court_order: agreed(answers, :court_order(member), holder),
+    }
+  })
 }
 
 // Who pays before whom, which doesn't depend on the order of the records.
@@ -81,21 +224,23 @@ fn precedences(order: Order) -> List<(Name, Name)> {
 test "a timeline gives each day the order that it has by itself, and marks every change" (
   seed: u32,
 ) {
+  member: Name = each("Mia", "Dana")
   var rng = random.new(seed)
   family = Family.of(any_records(edit rng))
   listed = usual_rules()
   (start, end) = (rng.below(8) - 2, 8 + rng.below(16))
-  timeline = timelines.of(family, listed, "Mia", Span { from: day_at(start), through: day_at(end) })
+  timeline =
+    timelines.of(family, listed, member, Span { from: day_at(start), through: day_at(end) })
   expect timeline.periods.flat_map(period => period.days.from.through(period.days.through))
     == day_at(start).through(day_at(end))
 
   var changes = List<Date>()
   for offset in start..=end {
     day = day_at(offset)
-    today = timelines.order_on(family, listed, "Mia", day)
+    today = timelines.order_on(family, listed, member, day)
     expect timeline.periods.first_where(period => period.days.has(day))?.order == today
     expect today.outcome != :open([])
-    yesterday = timelines.order_on(family, listed, "Mia", day_at(offset - 1))
+    yesterday = timelines.order_on(family, listed, member, day_at(offset - 1))
     has_changed = today.plans != yesterday.plans or precedences(today) != precedences(yesterday)
     if offset > start and has_changed { changes.push(day) }
   }
@@ -103,41 +248,61 @@ test "a timeline gives each day the order that it has by itself, and marks every
   expect timeline.changes() == changes
 }
 
-test "each day's facts and contradictions are what its records say" (seed: u32) {
+test "each day's facts are what its records say, for every member" (seed: u32) {
   var rng = random.new(seed)
   supplied = any_records(edit rng)
   family = Family.of(supplied)
-  contradictions = family.contradictions()
-  for offset in -1..24 {
-    day = day_at(offset)
-    covering = supplied.plans.filter(plan => is_covered(plan, offset))
-    active = family.active_plans("Mia", day)
-    expect active.map(profile => profile.plan) == covering.map(plan => plan.name)
-    for at, plan in covering {
-      var since = offset
-      while is_covered(plan, since - 1) { since -= 1 }
-      expect active[at].covered_since == day_at(since)
-
-      said = Set.of(plan.employment.filter(job => job.days.value.has(day)).map(job => job.status))
-      expect active[at].employment == if said.size == 1 { said.keys()[0] } else { none }
-      expect contradictions.count(it => it.fact == :employment(plan.name) and it.days.has(day))
-        == if said.size > 1 { 1 } else { 0 }
+  for member in everyone {
+    for offset in -1..24 {
+      expect family.active_plans(member, day_at(offset))
+        == expected_profiles(supplied, member, offset)
     }
   }
 }
 
+test "each day's contradictions are the facts that its records answer differently" (seed: u32) {
+  var rng = random.new(seed)
+  supplied = any_records(edit rng)
+  contradictions = Family.of(supplied).contradictions()
+  for offset in -1..24 {
+    day = day_at(offset)
+    var disputed = answers_on(supplied, day)
+    disputed.retain((_, answers) => answers.size > 1)
+    reported = contradictions.filter(it => it.days.has(day)).map(it => it.fact)
+    expect Set.of(reported) == Set.of(disputed.keys()) and reported.size == disputed.size
+  }
+}
+
+test "the made-up families have every relationship, and dispute every kind of dated fact" {
+  var rng = random.new(1), related = Set<Trait>(), disputed = Set<Fact>()
+  for _ in 0..60 {
+    family = Family.of(any_records(edit rng))
+    disputed.extend(family.contradictions().map(it => it.fact))
+    for member in everyone {
+      related.extend(family.active_plans(member, day_at(10)).filter_map(it => it.relationship))
+    }
+  }
+
+  expect related == Set.of(Trait.all.filter(it => it.topic == :relationship))
+  expect disputed.has(:relationship("Mia", "Sam")) and disputed.has(:relationship("Ray", "Dana"))
+  expect disputed.has(:custody("Mia")) and disputed.has(:court_order("Mia"))
+  expect disputed.has(:employment("A"))
+}
+
 test "the order in which records are listed decides nothing" (seed: u32) {
+  member: Name = each("Mia", "Dana")
   var rng = random.new(seed)
   var supplied = any_records(edit rng)
   family = Family.of(supplied)
   rng.shuffle(edit supplied.plans)
+  rng.shuffle(edit supplied.relationships)
   rng.shuffle(edit supplied.custody)
   rng.shuffle(edit supplied.court_orders)
   shuffled = Family.of(supplied)
   listed = usual_rules()
   for offset in 0..20 {
-    one = timelines.order_on(family, listed, "Mia", day_at(offset))
-    other = timelines.order_on(shuffled, listed, "Mia", day_at(offset))
+    one = timelines.order_on(family, listed, member, day_at(offset))
+    other = timelines.order_on(shuffled, listed, member, day_at(offset))
     expect precedences(one) == precedences(other)
     match (one.outcome, other.outcome) {
       (:open(asked), :open(also_asked)) => expect Set.of(asked) == Set.of(also_asked)
