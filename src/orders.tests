@@ -2,12 +2,11 @@ import ./samples { date, usual_rules }
 
 const four: List<Name> = ["A", "B", "C", "D"]
 
-const rulings: List<Ruling> = [
-  :decided(0, :left),
-  :decided(0, :right),
-  :waiting(0, [:custody("Mia")]),
-  :tied,
-]
+// A pair that waits lacks one fact that's its own, and one that other pairs may lack too.
+fn rulings(left: Name, right: Name) -> List<Ruling> {
+  needs: List<Fact> = [:relationship(left, right), :employment(right)]
+  [:decided(0, :left), :decided(0, :right), :waiting(0, needs), :tied]
+}
 
 // Whether decided pairs lead from one plan to the other in at most this many steps.
 fn leads(compared: [Pair], from: Name, to: Name, steps: Int) -> Bool {
@@ -23,19 +22,24 @@ test "every way of ruling on four plans has the right outcome" {
     var compared = List<Pair>()
     for at, left in four {
       for right in four[at + 1..] {
-        compared.push(Pair { left, right, ruling: rulings[(code >> (2 * compared.size)) & 3] })
+        ruling = rulings(left, right)[(code >> (2 * compared.size)) & 3]
+        compared.push(Pair { left, right, ruling })
       }
     }
 
     circling = four.filter(plan => leads(compared, plan, plan, 4))
     ties = compared.filter(pair => pair.ruling == :tied)
+    waiting = compared.filter(pair => pair.ruling is :waiting(_, _))
     outcome = assemble(four, compared)
     if not circling.is_empty() {
       expect outcome == :review([circling], ties)  // Four plans are too few for two circles.
     } else if not ties.is_empty() {
       expect outcome == :review([], ties)
-    } else if compared.any(pair => pair.ruling is :waiting(_, _)) {
-      expect outcome == :open([:custody("Mia")])
+    } else if not waiting.is_empty() {
+      :open(asked) = outcome else panic("a pair is waiting")
+      var needed = Set.of(waiting.map(pair => Fact.relationship(pair.left, pair.right)))
+      needed.extend(waiting.map(pair => Fact.employment(pair.right)))
+      expect Set.of(asked) == needed and asked.size == needed.size
     } else {
       :completed(line) = outcome else panic("every pair is decided")
       expect line.sorted() == four
@@ -50,7 +54,8 @@ test "separate circles are reported separately, without the plan between them" {
   for at, left in plans {
     for right in plans[at + 1..] {
       closes_circle = "{left}{right}" is "AC" | "XZ"
-      compared.push(Pair { left, right, ruling: rulings[if closes_circle { 1 } else { 0 }] })
+      ruling: Ruling = :decided(0, if closes_circle { :right } else { :left })
+      compared.push(Pair { left, right, ruling })
     }
   }
 

@@ -5,6 +5,7 @@ import random { Rng }
 import time { Date }
 import ./families { Family }
 import ./names { Name }
+import ./orders { Order }
 import ./pairs { Ruling, Side }
 import ./profiles { Fact }
 import ./records { CourtOrder, Coverage, Custody, Employment, Person, Plan, Records, Relationship }
@@ -14,7 +15,7 @@ import ./spans { Span }
 import ./timelines
 import ./traits { DateKind, Topic, Trait }
 
-// One of Mia's two plans.
+// One of Mia's plans.
 data Cover { plan: Name, holder: Name, since: Date }
 
 // Each fact's value, as a position in its list below.
@@ -206,7 +207,7 @@ fn any_cover(edit rng: Rng, plan: Name) -> Cover {
   Cover { plan, holder, since: date(["2020-01-01", "2021-01-01"][rng.below(2)]) }
 }
 
-fn any_world(edit rng: Rng, covers: [Cover]) -> World {
+fn facts_about(covers: [Cover]) -> List<Fact> {
   var facts: List<Fact> = [:custody("Mia"), :court_order("Mia")]
   for cover in covers {
     facts += [:coordination(cover.plan), :employment(cover.plan), :held_since(cover.plan)]
@@ -214,34 +215,47 @@ fn any_world(edit rng: Rng, covers: [Cover]) -> World {
     if cover.holder != "Mia" { facts.push(:relationship("Mia", cover.holder)) }
   }
 
+  facts
+}
+
+fn any_world(edit rng: Rng, covers: [Cover]) -> World {
   var world = Map<Fact, Int>()
-  for fact in facts { world[fact] = rng.below(value_count(fact)) }
+  for fact in facts_about(covers) { world[fact] = rng.below(value_count(fact)) }
   world
 }
 
-fn check_case(edit rng: Rng, listed: [Rule]) {
-  covers = [any_cover(edit rng, "A"), any_cover(edit rng, "B")]
-  world = any_world(edit rng, covers)
-
+fn any_hidden(edit rng: Rng, world: World, covers: [Cover], most: Size) -> List<Fact> {
   // When Mia joined her own plan can't be hidden, since her coverage shows it.
   var hidden = world.keys().filter(fact => {
     not covers.any(cover => cover.holder == "Mia" and fact == :held_since(cover.plan))
   })
 
   rng.shuffle(edit hidden)
-  hidden.truncate(rng.below(5))
+  hidden.truncate(rng.below(most + 1))
+  hidden
+}
+
+fn order_without(listed: [Rule], world: World, hidden: [Fact], covers: [Cover]) -> Order {
   var known = copy world
   known.retain((fact, _) => not hidden.has(fact))
+  timelines.order_on(Family.of(records_of(known, covers)), listed, "Mia", date("2027-01-01"))
+}
 
-  family = Family.of(records_of(known, covers))
-  actual = timelines.order_on(family, listed, "Mia", date("2027-01-01")).pairs[0].ruling
-  expected = expected_ruling(listed, world, hidden, covers)
+fn expect_ruling(actual: Ruling, expected: Ruling) {
   if actual is :waiting(at, needs) and expected is :waiting(expected_at, expected_needs) {
     expect at == expected_at and needs.size == expected_needs.size
     expect Set.of(needs) == Set.of(expected_needs)
   } else {
     expect actual == expected
   }
+}
+
+fn check_case(edit rng: Rng, listed: [Rule]) {
+  covers = [any_cover(edit rng, "A"), any_cover(edit rng, "B")]
+  world = any_world(edit rng, covers)
+  hidden = any_hidden(edit rng, world, covers, 4)
+  actual = order_without(listed, world, hidden, covers).pairs[0].ruling
+  expect_ruling(actual, expected_ruling(listed, world, hidden, covers))
 }
 
 test "the usual rules decide, wait and ask exactly as brute force does" {
@@ -257,5 +271,83 @@ test "made-up rules decide, wait and ask exactly as brute force does" {
   for _ in 0..2000 {
     listed = [any_rule(edit rng), any_rule(edit rng), any_rule(edit rng)]
     check_case(edit rng, listed)
+  }
+}
+
+// Three to five plans. Each began in a different year, so the rule of longer coverage leaves no
+// tie.
+fn several_covers(edit rng: Rng) -> List<Cover> {
+  var covers = List.filled_by(3 + rng.below(3), at => {
+    Cover { ..any_cover(edit rng, "P{at}"), since: date("202{at}-01-01") }
+  })
+
+  rng.shuffle(edit covers)
+  covers
+}
+
+fn usual_or_any_rules(edit rng: Rng) -> List<Rule> {
+  if rng.below(2) == 0 { return usual_rules() }
+  [any_rule(edit rng), any_rule(edit rng), Rule { name: "Longer", earlier: :covered_since }]
+}
+
+test "an order of several plans asks for what brute force says its pairs need, and no more" {
+  set_time_limit(120s)
+  var rng = random.new(3), beyond_one_pair = 0
+  for _ in 0..600 {
+    listed = usual_or_any_rules(edit rng)
+    covers = several_covers(edit rng)
+    world = any_world(edit rng, covers)
+    hidden = any_hidden(edit rng, world, covers, 5)
+    order = order_without(listed, world, hidden, covers)
+
+    var needed = Set<Fact>(), most_for_one = 0, count = 0
+    for at, left in covers {
+      for right in covers[at + 1..] {
+        both: List<Cover> = [left, right]
+        expected =
+          expected_ruling(listed, world, hidden.filter(it => facts_about(both).has(it)), both)
+        expect_ruling(order.pairs[count].ruling, expected)
+        count += 1
+        :waiting(_, needs) = expected else continue
+        needed.extend(needs)
+        most_for_one = max(most_for_one, needs.size)
+      }
+    }
+
+    match order.outcome {
+      :completed(_) => expect needed.is_empty()
+      :review(circles, ties) => expect not circles.is_empty() and ties.is_empty()
+      :open(asked) => {
+        expect Set.of(asked) == needed and asked.size == needed.size
+        if needed.size > most_for_one { beyond_one_pair += 1 }
+      }
+    }
+  }
+
+  // Enough of the orders need more than any one of their pairs does.
+  expect beyond_one_pair >= 20
+}
+
+test "answering only what's asked ends in the order that knowing everything would give" (
+  seed: u32,
+) {
+  var rng = random.new(seed)
+  listed = usual_or_any_rules(edit rng)
+  covers = several_covers(edit rng)
+  world = any_world(edit rng, covers)
+  var hidden = any_hidden(edit rng, world, covers, world.size)
+  var outcome = order_without(listed, world, hidden, covers).outcome
+  while outcome is :open(asked) {
+    expect not asked.is_empty() and asked.all(fact => hidden.has(fact))
+    answered = asked[rng.below(asked.size)]
+    hidden.retain(fact => fact != answered)
+    outcome = order_without(listed, world, hidden, covers).outcome
+  }
+
+  with_everything = order_without(listed, world, [], covers).outcome
+  if outcome is :review(_, _) {
+    expect with_everything is :review(_, _)  // More facts may draw more plans into a circle.
+  } else {
+    expect outcome == with_everything
   }
 }
