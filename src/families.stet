@@ -3,6 +3,7 @@ import time { Date }
 import ./history { Contradiction, History }
 import ./names { Name }
 import ./profiles { Profile }
+import ./recorded { is_active, is_start_of_coverage }
 import ./records { Person, Plan, Records }
 import ./spans { Span }
 
@@ -12,13 +13,6 @@ pub type Family {
   history: History,
 }
   claim records.have_different_names(@plans)
-
-// Whether the plan has a record of covering the member on that day.
-pub spec fn is_active(plan: Plan, member: Name, day: Date) -> Bool {
-  any coverage in plan.covers {
-    coverage.member == member and not (day < coverage.from) and not (coverage.through < day)
-  }
-}
 
 // Whether these are the names of the member's active plans, each exactly once, and nothing else.
 pub spec fn Family.are_the_active_plans(self, listed: [Name], member: Name, day: Date) -> Bool {
@@ -82,7 +76,16 @@ fn Family.profile(self, plan: Plan, member: Name, day: Date) -> Profile {
 
 // The start of the person's unbroken coverage, or none if they aren't covered on that day.
 fn covered_since(plan: Plan, person: Name, day: Date) -> Date? {
+  claim match result {
+    some(start) => is_start_of_coverage(start, plan, person, day)
+    none => not is_active(plan, person, day)
+  }
+
   covered = plan.covers.filter_map(it => if it.member == person { it.days() } else { none })
+  prove every other: Date {
+    spans.any_has(covered, other) == is_active(plan, person, other)
+  }
+
   spans.merged(covered).first_where(run => run.has(day))?.from
 }
 
@@ -96,7 +99,7 @@ pub fn Family.turning_points(self) -> List<Date> {
   var days = Set<Date>()
   for span in dated {
     days.add(span.from)
-    if span.through.plus_days(1) is some(next) { days.add(next) }
+    if spans.day_after(span.through) is some(next) { days.add(next) }
   }
 
   days.keys().sorted()

@@ -1,4 +1,6 @@
 // Runs of days.
+part proofs/spans
+
 import json { Json }
 import time { Date }
 
@@ -13,18 +15,69 @@ pub Span is Json
 
 pub fn Span.has(self, day: Date) -> Bool { @from <= day and day <= @through }
 
+pub fn day_before(day: Date) -> Date? {
+  claim every other: Date {
+    (other < day) == (result is some(before) and other <= before)
+  }
+
+  proof steps_by_one_day(day)
+  day.plus_days(-1)
+}
+
+pub fn day_after(day: Date) -> Date? {
+  claim every other: Date { (day < other) == (result is some(after) and after <= other) }
+
+  proof steps_by_one_day(day)
+  day.plus_days(1)
+}
+
 // The days that are in both spans.
 pub fn Span.overlap(self, other: Span) -> Span? {
+  claim every day: Date {
+    (result is some(both) and both.has(day)) == (@has(day) and other.has(day))
+  }
+
   from = if @from < other.from { other.from } else { @from }
   through = if @through < other.through { @through } else { other.through }
   if from <= through { Span { from, through } } else { none }
 }
 
+pub spec fn any_has(spans: [Span], day: Date) -> Bool {
+  any span in spans { span.has(day) }
+}
+
+// Whether some day is after `through` and before `from`.
+pub spec fn is_gap(through: Date, from: Date) -> Bool {
+  any day: Date { through < day and day < from }
+}
+
+fn leaves_a_gap(through: Date, from: Date) -> Bool {
+  claim result == is_gap(through, from)
+
+  proof gaps_by_number(through, from)
+  time.days_between(through, from) > 1
+}
+
 // The same days as unbroken runs, in order. Spans that overlap or touch become one.
 pub fn merged(spans: [Span]) -> List<Span> {
+  claim every day: Date { any_has(result, day) == any_has(spans, day) }
+  claim every j in 0..result.size {
+    every i in 0..j { is_gap(result[i].through, result[j].from) }
+  }
+
   var runs = List<Span>()
-  for span in spans.sorted_by(it => it.from) {
-    if runs.last() is some(run) and time.days_between(run.through, span.from) <= 1 {
+  in_order = spans.sorted_by(it => it.from)
+  for at, span in in_order {
+    invariant every day: Date { any_has(runs, day) == any_has(in_order[..at], day) }
+    invariant every j in 0..runs.size {
+      every i in 0..j { is_gap(runs[i].through, runs[j].from) }
+    }
+
+    invariant every run in runs {
+      every later in in_order[at..] { run.from <= later.from }
+    }
+
+    if runs.last() is some(run) and not leaves_a_gap(run.through, span.from) {
       if run.through < span.through { runs[runs.size - 1] = Span { ..run, through: span.through } }
     } else {
       runs.push(span)

@@ -30,7 +30,7 @@ pub fn of(family: Family, rules: [Rule], member: Name, window: Span = Span {}) -
     if day <= window.from or window.through < day { continue }
     next = order_on(family, rules, member, day)
     if next == order { continue }
-    through = day.plus_days(-1) else panic("the window starts before this day")
+    through = spans.day_before(day) else panic("the window starts before this day")
     periods.push(Period { days: Span { from, through }, order })
     from = day
     order = next
