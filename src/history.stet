@@ -1,8 +1,11 @@
 // The facts that can change over time, by what they're about, and the contradictions among them.
+part proofs/history
+
 import time { Date }
 import ./names { Name }
 import ./profiles { Fact }
-import ./records { Records }
+import ./recorded { Assertion }
+import ./records { CourtOrder, Custody, Plan, Records, Relationship }
 import ./spans { Span }
 import ./traits { Trait }
 
@@ -10,63 +13,151 @@ import ./traits { Trait }
 type Answer = for_any_holder(Trait) | household(List<Name>) | responsible(List<Name>)
 
 type Statement { days: Span, answer: Answer }
+
 pub type History { statements: Map<Fact, List<Statement>> }
+  claim every _, listed in @statements {
+    every statement in listed { is_tidy(statement.answer) }
+  }
 
 // Two records disagree about a fact on these days.
 pub data Contradiction { fact: Fact, days: Span }
 
+// Whether the history says all that the records do, and nothing else.
+pub spec fn History.is_drawn_from(self, supplied: Records) -> Bool {
+  every it: Assertion { @says(it) == recorded.says(supplied, it) }
+}
+
 pub fn History.of(supplied: Records) -> History {
+  claim result.is_drawn_from(supplied)
+
   var history = History { statements: Map() }
-  for plan in supplied.plans {
-    for job in plan.employment {
-      history.add(:employment(plan.name), job.days.value, :for_any_holder(job.status))
+  for at, plan in supplied.plans {
+    invariant every it: Assertion {
+      history.says(it) == any done in supplied.plans[..at] { recorded.plan_says(done, it) }
     }
+
+    history.add_employment(plan)
   }
 
-  for link in supplied.relationships {
+  history.add_relationships(supplied.relationships)
+  history.add_custody(supplied.custody)
+  history.add_court_orders(supplied.court_orders)
+  history
+}
+
+fn History.add_employment(edit self, plan: Plan) {
+  claim every it: Assertion {
+    @says(it) == ((old self).says(it) or recorded.plan_says(plan, it))
+  }
+
+  for at, job in plan.employment {
+    invariant every it: Assertion {
+      @says(it)
+        == ((old self).says(it)
+          or any done in plan.employment[..at] { recorded.job_says(plan.name, done, it) })
+    }
+
+    @add(:employment(plan.name), job.days.value, :for_any_holder(job.status))
+  }
+}
+
+fn History.add_relationships(edit self, links: [Relationship]) {
+  claim every it: Assertion {
+    @says(it) == ((old self).says(it) or any link in links { recorded.link_says(link, it) })
+  }
+
+  for at, link in links {
+    invariant every it: Assertion {
+      @says(it) == ((old self).says(it) or any done in links[..at] { recorded.link_says(done, it) })
+    }
+
     days = link.days.value
-    history.add(:relationship(link.person, link.of), days, :for_any_holder(link.kind))
+    @add(:relationship(link.person, link.of), days, :for_any_holder(link.kind))
     if link.kind == :spouse {
-      history.add(:relationship(link.of, link.person), days, :for_any_holder(:spouse))
+      @add(:relationship(link.of, link.person), days, :for_any_holder(:spouse))
     }
   }
+}
 
-  for custody in supplied.custody {
+fn History.add_custody(edit self, listed: [Custody]) {
+  claim every it: Assertion {
+    @says(it)
+      == ((old self).says(it) or any custody in listed { recorded.custody_says(custody, it) })
+  }
+
+  for at, custody in listed {
+    invariant every it: Assertion {
+      @says(it)
+        == ((old self).says(it) or any done in listed[..at] { recorded.custody_says(done, it) })
+    }
+
     answer: Answer = match custody.arrangement {
       :parents_together => :for_any_holder(:parents_together)
       :joint_custody => :for_any_holder(:joint_custody)
       :sole_custody => :household(as_set(custody.household))
     }
 
-    history.add(:custody(custody.child), custody.days.value, answer)
+    @add(:custody(custody.child), custody.days.value, answer)
+  }
+}
+
+fn History.add_court_orders(edit self, orders: [CourtOrder]) {
+  claim every it: Assertion {
+    @says(it) == ((old self).says(it) or any order in orders { recorded.court_says(order, it) })
   }
 
-  for order in supplied.court_orders {
+  for at, order in orders {
+    invariant every it: Assertion {
+      @says(it)
+        == ((old self).says(it) or any done in orders[..at] { recorded.court_says(done, it) })
+    }
+
     answer: Answer = if order.responsible.is_empty() {
       :for_any_holder(:no_court_order)
     } else {
       :responsible(as_set(order.responsible))
     }
 
-    history.add(:court_order(order.child), order.days.value, answer)
+    @add(:court_order(order.child), order.days.value, answer)
   }
-
-  history
 }
 
-fn as_set(people: [Name]) -> List<Name> { Set.of(people).keys().sorted() }
+fn as_set(people: [Name]) -> List<Name> {
+  claim is_ascending(result)
+  claim every name: Name { result.has(name) == people.has(name) }
+  claim result.is_empty() == people.is_empty()
+
+  Set.of(people).keys().sorted()
+}
 
 fn History.add(edit self, fact: Fact, days: Span, take answer: Answer) {
+  proved require is_tidy(answer)
+  claim every it: Assertion {
+    @says(it)
+      == ((old self).says(it)
+        or (it.fact == fact and days.has(it.day) and answer.trait_for(it.holder) == it.gives))
+  }
+
   @statements.get_or_insert(fact, []).push(Statement { days, answer })
 }
 
 // The trait that a fact gives a plan of this holder on a day. It's none if no record says, or if
 // two disagree.
 pub fn History.trait_on(self, fact: Fact, holder: Name, day: Date) -> Trait? {
+  claim every supplied: Records {
+    if @is_drawn_from(supplied) { recorded.is_known_as(result, supplied, fact, holder, day) }
+  } by {
+    disputes_agree(self, supplied, fact, day)
+  }
+
   statements = try @statements.get(fact)
   found = try statements.first_where(statement => statement.days.has(day))
   if statements.any(other => other.days.has(day) and other.answer != found.answer) { return none }
-  match found.answer {
+  found.answer.trait_for(holder)
+}
+
+fn Answer.trait_for(self, holder: Name) -> Trait {
+  match self {
     :for_any_holder(known) => known
     :household(people) => if people.has(holder) { :custodial } else { :noncustodial }
     :responsible(people) => if people.has(holder) { :responsible } else { :not_responsible }

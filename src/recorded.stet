@@ -2,8 +2,10 @@
 // find in them. It deliberately shares no logic with that code.
 import time { Date }
 import ./names { Name }
-import ./records { Plan }
-import ./spans
+import ./profiles { Fact }
+import ./records { CourtOrder, Custody, Employment, Plan, Records, Relationship }
+import ./spans { Span }
+import ./traits { Trait }
 
 // Whether the plan has a record of covering the member on that day.
 pub spec fn is_active(plan: Plan, member: Name, day: Date) -> Bool {
@@ -19,4 +21,84 @@ pub spec fn is_start_of_coverage(start: Date, plan: Plan, person: Name, day: Dat
       if start <= other and other <= day { is_active(plan, person, other) }
     })
     and if spans.day_before(start) is some(before) { not is_active(plan, person, before) }
+}
+
+// That on this day, a fact gives this trait to any plan of this holder.
+pub data Assertion { fact: Fact, day: Date, holder: Name, gives: Trait }
+
+pub spec fn is_about(it: Assertion, fact: Fact, days: Span) -> Bool {
+  it.fact == fact and not (it.day < days.from) and not (days.through < it.day)
+}
+
+pub spec fn job_says(plan: Name, job: Employment, it: Assertion) -> Bool {
+  is_about(it, :employment(plan), job.days.value) and it.gives == job.status
+}
+
+pub spec fn plan_says(plan: Plan, it: Assertion) -> Bool {
+  any job in plan.employment { job_says(plan.name, job, it) }
+}
+
+// Only a marriage holds in both directions.
+pub spec fn link_says(link: Relationship, it: Assertion) -> Bool {
+  is_forward = is_about(it, :relationship(link.person, link.of), link.days.value)
+  is_backward = is_about(it, :relationship(link.of, link.person), link.days.value)
+  it.gives == link.kind and (is_forward or (is_backward and link.kind == :spouse))
+}
+
+pub spec fn custody_says(custody: Custody, it: Assertion) -> Bool {
+  is_about(it, :custody(custody.child), custody.days.value) and match it.gives {
+    :parents_together => custody.arrangement == :parents_together
+    :joint_custody => custody.arrangement == :joint_custody
+    :custodial => custody.arrangement == :sole_custody and custody.household.has(it.holder)
+    :noncustodial => custody.arrangement == :sole_custody and not custody.household.has(it.holder)
+    else => false
+  }
+}
+
+pub spec fn court_says(order: CourtOrder, it: Assertion) -> Bool {
+  is_about(it, :court_order(order.child), order.days.value) and match it.gives {
+    :no_court_order => order.responsible.size == 0
+    :responsible => order.responsible.has(it.holder)
+    :not_responsible => order.responsible.size > 0 and not order.responsible.has(it.holder)
+    else => false
+  }
+}
+
+pub spec fn says(supplied: Records, it: Assertion) -> Bool {
+  (any plan in supplied.plans { plan_says(plan, it) })
+    or (any link in supplied.relationships { link_says(link, it) })
+    or (any custody in supplied.custody { custody_says(custody, it) })
+    or any order in supplied.court_orders { court_says(order, it) }
+}
+
+// Whether two of that day's records would give different traits to someone's plan.
+pub spec fn is_disputed(supplied: Records, fact: Fact, day: Date) -> Bool {
+  any one: Assertion {
+    one.fact == fact
+      and one.day == day
+      and says(supplied, one)
+      and any other: Assertion { are_at_odds(one, other) and says(supplied, other) }
+  }
+}
+
+pub spec fn are_at_odds(one: Assertion, other: Assertion) -> Bool {
+  one.fact == other.fact
+    and one.day == other.day
+    and one.holder == other.holder
+    and one.gives != other.gives
+}
+
+// A trait is known if a record says so and none disagrees, and otherwise it's none.
+pub spec fn is_known_as(
+  known: Trait?,
+  supplied: Records,
+  fact: Fact,
+  holder: Name,
+  day: Date,
+) -> Bool {
+  if is_disputed(supplied, fact, day) { return known is none }
+  match known {
+    some(gives) => says(supplied, Assertion { fact, day, holder, gives })
+    none => every gives: Trait { not says(supplied, Assertion { fact, day, holder, gives }) }
+  }
 }
