@@ -11,8 +11,12 @@ pub type Family {
   pub readonly people: List<Person>,
   pub readonly plans: List<Plan>,
   history: History,
+  pub readonly supplied: ProofOnly<Records>,  // what it was made from, for claims to refer to
 }
   claim records.have_different_names(@plans)
+  claim @people.all_distinct(person => person.name)
+  claim @people == @supplied.people and @plans == @supplied.plans
+  claim @history.is_drawn_from(@supplied)
 
 // Whether these are the names of the member's active plans, each exactly once, and nothing else.
 pub spec fn Family.are_the_active_plans(self, listed: [Name], member: Name, day: Date) -> Bool {
@@ -25,8 +29,16 @@ pub spec fn Family.are_the_active_plans(self, listed: [Name], member: Name, day:
 }
 
 pub fn Family.of(supplied: Records) -> Family {
+  claim succeeds == supplied.has_sound_names()
+  claim if succeeds { result.supplied == supplied }
+
   supplied.check_names()
-  Family { people: supplied.people, plans: supplied.plans, history: History.of(supplied) }
+  Family {
+    people: supplied.people,
+    plans: supplied.plans,
+    history: History.of(supplied),
+    supplied: proof_only(supplied),
+  }
 }
 
 // Reads a family from JSON.
@@ -39,6 +51,7 @@ pub fn Family.contradictions(self) -> List<Contradiction> { @history.contradicti
 // What's known about each plan that covers the member on that day.
 pub fn Family.active_plans(self, member: Name, day: Date) -> List<Profile> {
   claim @are_the_active_plans(result.map(profile => profile.plan), member, day)
+  claim recorded.are_the_profiles(result, @supplied, member, day)
 
   @plans.filter(plan => covers(plan, member, day)).map(plan => @profile(plan, member, day))
 }
@@ -49,6 +62,7 @@ fn covers(plan: Plan, member: Name, day: Date) -> Bool {
 
 fn Family.profile(self, plan: Plan, member: Name, day: Date) -> Profile {
   claim result.plan == plan.name
+  claim recorded.describes(result, @supplied, plan, member, day)
 
   holder = plan.holder
   person = @people.first_where(it => it.name == holder) else panic("every holder is listed")

@@ -2,7 +2,7 @@
 // find in them. It deliberately shares no logic with that code.
 import time { Date }
 import ./names { Name }
-import ./profiles { Fact }
+import ./profiles { Fact, Profile }
 import ./records { CourtOrder, Custody, Employment, Plan, Records, Relationship }
 import ./spans { Span }
 import ./traits { Trait }
@@ -101,4 +101,63 @@ pub spec fn is_known_as(
     some(gives) => says(supplied, Assertion { fact, day, holder, gives })
     none => every gives: Trait { not says(supplied, Assertion { fact, day, holder, gives }) }
   }
+}
+
+// Whether the profile has exactly what the records say of the plan, for that member on that day.
+pub spec fn describes(
+  profile: Profile,
+  supplied: Records,
+  plan: Plan,
+  member: Name,
+  day: Date,
+) -> Bool {
+  holder = plan.holder
+  has_held_since = match (plan.held_since, profile.held_since) {
+    (some(given), found) => found == given
+    (none, some(start)) => is_start_of_coverage(start, plan, holder, day)
+    (none, none) => not is_active(plan, holder, day)
+  }
+
+  has_coordination = match profile.coordination {
+    some(:coordinates) => plan.coordinates == true
+    some(:does_not_coordinate) => plan.coordinates == false
+    some(_) => false
+    none => plan.coordinates is none
+  }
+
+  has_relationship = if member == holder {
+    profile.relationship == :holder
+  } else {
+    is_known_as(profile.relationship, supplied, :relationship(member, holder), holder, day)
+  }
+
+  profile.plan == plan.name
+    and profile.holder == holder
+    and is_start_of_coverage(profile.covered_since, plan, member, day)
+    and has_held_since
+    and has_coordination
+    and has_relationship
+    and is_known_as(profile.employment, supplied, :employment(plan.name), holder, day)
+    and is_known_as(profile.custody, supplied, :custody(member), holder, day)
+    and is_known_as(profile.court_order, supplied, :court_order(member), holder, day)
+    and any person in supplied.people {
+      person.name == holder and person.born == profile.holder_born
+    }
+}
+
+// The plans that cover the member on that day, in the order in which they're listed.
+pub spec fn covering(supplied: Records, member: Name, day: Date) -> [Plan] {
+  supplied.plans.filter(plan => is_active(plan, member, day))
+}
+
+// Whether these are the profiles of those plans.
+pub spec fn are_the_profiles(
+  active: [Profile],
+  supplied: Records,
+  member: Name,
+  day: Date,
+) -> Bool {
+  plans = covering(supplied, member, day)
+  active.size == plans.size
+    and every at, plan in plans { describes(active[at], supplied, plan, member, day) }
 }

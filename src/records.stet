@@ -81,9 +81,28 @@ pub spec fn have_different_names(plans: [Plan]) -> Bool {
   }
 }
 
+pub spec fn Records.mentions(self, name: Name) -> Bool {
+  (any plan in @plans {
+    plan.holder == name or any coverage in plan.covers { coverage.member == name }
+  })
+    or (any link in @relationships { link.person == name or link.of == name })
+    or (any custody in @custody { custody.child == name or custody.household.has(name) })
+    or any order in @court_orders { order.child == name or order.responsible.has(name) }
+}
+
+pub spec fn Records.has_sound_names(self) -> Bool {
+  have_different_names(@plans)
+    and @people.all_distinct(person => person.name)
+    and every name: Name {
+      if @mentions(name) {
+        any person in @people { person.name == name }
+      }
+    }
+}
+
 // Fails unless each name stands for exactly one person or plan.
 pub fn Records.check_names(self) {
-  claim if succeeds { have_different_names(@plans) }
+  claim succeeds == @has_sound_names()
 
   people = @people.map(person => person.name)
   if first_repeated(people) is some(name) { fail Mistake.repeated_person(name) }
@@ -97,11 +116,7 @@ pub fn Records.check_names(self) {
 }
 
 fn first_repeated(listed: [Name]) -> Name? {
-  claim if result is none {
-    every j in 0..listed.size {
-      every i in 0..j { listed[i] != listed[j] }
-    }
-  }
+  claim (result is none) == listed.all_distinct(name => name)
 
   for at, name in listed {
     if listed[..at].has(name) { return name }
@@ -111,26 +126,17 @@ fn first_repeated(listed: [Name]) -> Name? {
 }
 
 fn Records.people_mentioned(self) -> List<Name> {
-  var mentioned = List<Name>()
-  for plan in @plans {
-    mentioned.push(plan.holder)
-    for coverage in plan.covers { mentioned.push(coverage.member) }
-  }
+  claim every name: Name { result.has(name) == @mentions(name) }
 
-  for relationship in @relationships {
-    mentioned.push(relationship.person)
-    mentioned.push(relationship.of)
-  }
+  in_plans = @plans.flat_map(plan => followed_by(plan.holder, plan.covers.map(it => it.member)))
+  in_links = @relationships.flat_map(link => followed_by(link.person, [link.of]))
+  in_custody = @custody.flat_map(custody => followed_by(custody.child, custody.household))
+  in_orders = @court_orders.flat_map(order => followed_by(order.child, order.responsible))
+  in_plans + in_links + in_custody + in_orders
+}
 
-  for custody in @custody {
-    mentioned.push(custody.child)
-    mentioned.extend(custody.household)
-  }
+fn followed_by(first: Name, others: [Name]) -> List<Name> {
+  claim every name: Name { result.has(name) == (name == first or others.has(name)) }
 
-  for order in @court_orders {
-    mentioned.push(order.child)
-    mentioned.extend(order.responsible)
-  }
-
-  mentioned
+  [first] + others
 }
