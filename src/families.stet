@@ -2,7 +2,7 @@
 import time { Date }
 import ./history { Contradiction, History }
 import ./names { Name }
-import ./profiles { Profile }
+import ./profiles { Fact, Profile }
 import ./recorded { is_active, is_start_of_coverage }
 import ./records { Person, Plan, Records }
 import ./spans { Span }
@@ -46,7 +46,15 @@ pub fn read(source: [u8]) -> Family { Family.of(records.read(source)) }
 
 pub fn Family.has_member(self, name: Str) -> Bool { @people.any(person => person.name == name) }
 
-pub fn Family.contradictions(self) -> List<Contradiction> { @history.contradictions() }
+pub fn Family.contradictions(self) -> List<Contradiction> {
+  claim every fact: Fact {
+    every day: Date {
+      history.is_listed(result, fact, day) == recorded.is_disputed(@supplied, fact, day)
+    }
+  }
+
+  @history.contradictions()
+}
 
 // What's known about each plan that covers the member on that day.
 pub fn Family.active_plans(self, member: Name, day: Date) -> List<Profile> {

@@ -164,24 +164,65 @@ fn Answer.trait_for(self, holder: Name) -> Trait {
   }
 }
 
+// Whether one of the contradictions is about that fact on that day.
+pub spec fn is_listed(found: [Contradiction], fact: Fact, day: Date) -> Bool {
+  any it in found { it.fact == fact and it.days.has(day) }
+}
+
 pub fn History.contradictions(self) -> List<Contradiction> {
-  var found = List<Contradiction>()
-  for fact, statements in @statements {
-    var disputed = List<Span>()
-    for at, one in statements {
-      for other in statements[..at] {
-        if one.days.overlap(other.days) is some(days) and one.answer != other.answer {
-          disputed.push(days)
+  claim every supplied: Records {
+    every fact: Fact {
+      every day: Date {
+        if @is_drawn_from(supplied) {
+          is_listed(result, fact, day) == recorded.is_disputed(supplied, fact, day)
         }
       }
+    }
+  } by {
+    disputes_agree(self, supplied, fact, day)
+  }
 
-      disputed = spans.merged(disputed)  // Merging as we go keeps this from holding every pair.
+  var found = List<Contradiction>()
+  for fact, statements in @statements {
+    invariant every done: Fact {
+      every day: Date {
+        is_listed(found, done, day) == (not _rest.has(done) and @differs_on(done, day))
+      }
     }
 
-    for days in disputed { found.push(Contradiction { fact, days }) }
+    found += disputed_days(statements).map(days => Contradiction { fact, days })
   }
 
   found
+}
+
+fn disputed_days(statements: [Statement]) -> List<Span> {
+  claim every day: Date { spans.any_has(result, day) == differ_on(statements, day) }
+
+  var disputed = List<Span>()
+  for at, one in statements {
+    invariant every day: Date {
+      spans.any_has(disputed, day) == differ_on(statements[..at], day)
+    }
+
+    // Merging as we go keeps this from holding every pair.
+    disputed = spans.merged(disputed + clashes(one, statements[..at]))
+  }
+
+  disputed
+}
+
+fn clashes(one: Statement, others: [Statement]) -> List<Span> {
+  claim every day: Date {
+    spans.any_has(result, day) == any other in others {
+      one.days.has(day) and other.days.has(day) and one.answer != other.answer
+    }
+  }
+
+  others.filter_map(other => {
+    days = try one.days.overlap(other.days)
+    if one.answer != other.answer { days } else { none }
+  })
 }
 
 // The days of every record.
