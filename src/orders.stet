@@ -1,7 +1,7 @@
 // Assembles one member's order for one day from the ruling on each pair of their plans.
 part proofs/orders
 
-import graph
+import ./circles
 import ./grounds { Ground }
 import ./names { Name }
 import ./pairs { Ruling }
@@ -89,13 +89,16 @@ pub proof fn a_circle_is_never_broken(
 ) {
   require circle.size >= 2, circle[0] == circle[circle.size - 1]
   require every plan in circle { active.map(profile => profile.plan).has(plan) }
-  claim if has_chain(settle(rules, member, active).pairs, circle) {
-    settle(rules, member, active).outcome is not :completed(_)
+  claim if settle(rules, member, active) returns order and has_chain(order.pairs, circle) {
+    order.outcome is not :completed(_)
   }
 
-  spec order = settle(rules, member, active)
-  if order.outcome is :completed(line) and has_chain(order.pairs, circle) {
+  if settle(rules, member, active) returns order
+      and order.outcome is :completed(line)
+      and has_chain(order.pairs, circle) {
+    same_members(line, active.map(profile => profile.plan))
     chain_moves_forward(line, order.pairs, circle)
+    prove line.has(circle[0])
   }
 }
 
@@ -158,9 +161,9 @@ fn assemble(plans: [Name], compared: [Pair]) -> Outcome {
   }
 
   if line_up(plans, compared) is some(line) { return :completed(line) }
-  circles = find_circles(plans, compared)
+  groups = circles.find(plans, compared.filter_map(pair => pair.precedence()))
   ties = compared.filter(pair => pair.ruling is :tied)
-  if not circles.is_empty() or not ties.is_empty() { return :review(circles, ties) }
+  if not groups.is_empty() or not ties.is_empty() { return :review(groups, ties) }
 
   var questions = Set<Fact>()
   for pair in compared {
@@ -194,9 +197,3 @@ fn line_up(plans: [Name], compared: [Pair]) -> List<Name>? {
 
 // A plan that never comes second has no entry.
 fn place(places: Map<Name, Int>, plan: Name) -> Int { places.get(plan) else 0 }
-
-fn find_circles(plans: [Name], compared: [Pair]) -> List<List<Name>> {
-  edges = compared.filter_map(pair => pair.precedence())
-  groups = graph.strongly_connected_components(plans, edges)
-  groups.filter(group => group.size > 1).map(group => group.sorted()).sorted()
-}

@@ -8,3 +8,8 @@ proof fn chain_moves_forward(line: [Name], compared: [Pair], chain: [Name]) {
 
   if chain.size > 2 { chain_moves_forward(line, compared, chain[..chain.size - 1]) }
 }
+
+proof fn same_members(line: [Name], plans: [Name]) {
+  require is_permutation(line, plans)
+  claim every plan: Name { line.has(plan) == plans.has(plan) }
+}
