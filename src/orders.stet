@@ -1,7 +1,7 @@
 // Assembles one member's order for one day from the ruling on each pair of their plans.
 part proofs/orders
 
-import ./circles
+import ./circles { Link }
 import ./grounds { Ground }
 import ./names { Name }
 import ./pairs { Ruling }
@@ -47,6 +47,34 @@ pub spec fn obeys(line: [Name], left: Name, right: Name, ruling: Ruling) -> Bool
   }
 }
 
+pub spec fn links_of(compared: [Pair]) -> [Link] { compared.filter_map(pair => pair.precedence()) }
+
+pub spec fn has_circle(compared: [Pair]) -> Bool {
+  any plan: Name { circles.leads(links_of(compared), plan, plan) }
+}
+
+pub spec fn is_needed(compared: [Pair], fact: Fact) -> Bool {
+  any pair in compared { pair.ruling is :waiting(_, needs) and needs.has(fact) }
+}
+
+// Whether the outcome is the one that the rulings call for. No rulings fit two of these cases, so
+// if every pair is decided and there's no circle, the order has to be completed.
+pub spec fn is_called_for(outcome: Outcome, plans: [Name], compared: [Pair]) -> Bool {
+  tied = compared.filter(pair => pair.ruling is :tied)
+  needs_review = has_circle(compared) or tied.size > 0
+  match outcome {
+    :completed(line) => not needs_review
+      and is_permutation(line, plans)
+      and every pair in compared { obeys(line, pair.left, pair.right, pair.ruling) }
+    :open(questions) => not needs_review
+      and questions.size > 0
+      and questions.all_distinct(fact => fact)
+      and every fact: Fact { questions.has(fact) == is_needed(compared, fact) }
+    :review(groups, ties) =>
+      needs_review and ties == tied and circles.are_the_circles(groups, links_of(compared))
+  }
+}
+
 // `active` has a profile for each plan that covers the member, and no two have the same plan.
 pub fn settle(rules: [Rule], member: Name, active: [Profile]) -> Order {
   claim if result.outcome is :completed(line) {
@@ -68,14 +96,32 @@ pub fn settle(rules: [Rule], member: Name, active: [Profile]) -> Order {
     }
   }
 
+  claim result.plans == active.map(profile => profile.plan)
+  claim every pair in result.pairs { is_a_comparison(pair, rules, member, active) }
+  claim if active.all_distinct(profile => profile.plan) {
+    is_called_for(result.outcome, result.plans, result.pairs)
+  }
+
   plans = active.map(profile => profile.plan)
   compared = compare_all(rules, member, active)
+  prove if active.all_distinct(profile => profile.plan) { is_round_robin(plans, compared) }
   Order { plans, pairs: compared, outcome: assemble(plans, compared) }
 }
 
 pub spec fn has_ruling(compared: [Pair], left: Name, right: Name, ruling: Ruling) -> Bool {
   any pair in compared {
     pair.left == left and pair.right == right and pair.ruling == ruling
+  }
+}
+
+// Whether the pair holds the ruling on two of these plans.
+pub spec fn is_a_comparison(pair: Pair, rules: [Rule], member: Name, active: [Profile]) -> Bool {
+  any j in 0..active.size {
+    any i in 0..j {
+      pair.left == active[i].plan
+        and pair.right == active[j].plan
+        and pair.ruling == pairs.compare(rules, member, active[i], active[j])
+    }
   }
 }
 
@@ -121,8 +167,23 @@ fn compare_all(rules: [Rule], member: Name, active: [Profile]) -> List<Pair> {
     }
   }
 
+  claim every pair in result {
+    is_a_comparison(pair, rules, member, active) and asks_if_waiting(pair)
+  }
+
+  claim if active.all_distinct(profile => profile.plan) { has_no_rematch(result) }
+
   var compared = List<Pair>()
   for at, left in active {
+    invariant every pair in compared {
+      is_a_comparison(pair, rules, member, active) and asks_if_waiting(pair)
+    }
+
+    invariant every pair in compared {
+      any i in 0..at { pair.left == active[i].plan }
+    }
+
+    invariant if active.all_distinct(profile => profile.plan) { has_no_rematch(compared) }
     invariant every j in 0..active.size {
       every i in 0..min(j, at) {
         has_ruling(
@@ -143,6 +204,7 @@ fn compare_all(rules: [Rule], member: Name, active: [Profile]) -> List<Pair> {
 fn explained_pair(rules: [Rule], member: Name, left: Profile, right: Profile) -> Pair {
   claim result.left == left.plan and result.right == right.plan
   claim result.ruling == pairs.compare(rules, member, left, right)
+  claim asks_if_waiting(result)
 
   ruling = pairs.compare(rules, member, left, right)
   found: List<Ground> = match ruling {
@@ -160,17 +222,36 @@ fn assemble(plans: [Name], compared: [Pair]) -> Outcome {
       and every pair in compared { obeys(line, pair.left, pair.right, pair.ruling) }
   }
 
+  claim if is_round_robin(plans, compared) { is_called_for(result, plans, compared) }
+
   if line_up(plans, compared) is some(line) { return :completed(line) }
   groups = circles.find(plans, compared.filter_map(pair => pair.precedence()))
+  prove if is_round_robin(plans, compared) { circles.are_among(links_of(compared), plans) }
+  prove if is_round_robin(plans, compared) { circles.are_the_circles(groups, links_of(compared)) }
+  prove if is_round_robin(plans, compared) and groups.size > 0 {
+    circles.share_a_circle(links_of(compared), groups[0][0], groups[0][0])
+  }
+
   ties = compared.filter(pair => pair.ruling is :tied)
   if not groups.is_empty() or not ties.is_empty() { return :review(groups, ties) }
+  :open(questions_for(compared))
+}
+
+fn questions_for(compared: [Pair]) -> List<Fact> {
+  claim result.all_distinct(fact => fact)
+  claim every fact: Fact { result.has(fact) == is_needed(compared, fact) }
+  claim every pair in compared {
+    if pair.ruling is :waiting(_, needs) and needs.size > 0 { result.has(needs[0]) }
+  }
 
   var questions = Set<Fact>()
-  for pair in compared {
+  for at, pair in compared {
+    invariant every fact: Fact { questions.has(fact) == is_needed(compared[..at], fact) }
+
     if pair.ruling is :waiting(_, needs) { questions.extend(needs) }
   }
 
-  :open(questions.keys())
+  questions.keys()
 }
 
 // The order that every pair has decided on, if there is one. In such an order, a plan's place is
@@ -181,18 +262,42 @@ fn line_up(plans: [Name], compared: [Pair]) -> List<Name>? {
     every pair in compared { obeys(line, pair.left, pair.right, pair.ruling) }
   }
 
-  var places = Map<Name, Int>()
+  claim if is_round_robin(plans, compared) {
+    (result is not none) == (are_all_decided(compared) and not has_circle(compared))
+  }
+
+  places = try count_places(compared)
   for pair in compared {
+    (first, second) = try pair.precedence()
+    prove if is_round_robin(plans, compared) and not has_circle(compared) {
+      losses(compared, first) < losses(compared, second)
+    } by {
+      the_first_has_fewer_losses(plans, compared, first, second)
+    }
+
+    if place(places, first) >= place(places, second) { return none }
+  }
+
+  proof rising_places_rule_out_circles(compared, places)
+  plans.sorted_by(plan => place(places, plan))
+}
+
+// How many plans pay before each, or none unless every pair is decided.
+fn count_places(compared: [Pair]) -> Map<Name, Int>? {
+  claim (result is not none) == are_all_decided(compared)
+  claim if result is some(places) {
+    every plan: Name { place(places, plan) == losses(compared, plan) }
+  }
+
+  var places = Map<Name, Int>()
+  for at, pair in compared {
+    invariant every plan: Name { place(places, plan) == losses(compared[..at], plan) }
+
     (_, second) = try pair.precedence()
     places.increment(second)
   }
 
-  for pair in compared {
-    (first, second) = try pair.precedence()
-    if place(places, first) >= place(places, second) { return none }
-  }
-
-  plans.sorted_by(plan => place(places, plan))
+  places
 }
 
 // A plan that never comes second has no entry.

@@ -183,3 +183,16 @@ proof fn group_is_a_circle(
     paths_join(links, other, one, hub)
   }
 }
+
+// Two links that end where they began are a circle, and so are three.
+pub proof fn short_circles_count(links: [Link], a: Name, b: Name, c: Name) {
+  claim if links.has((a, b)) and links.has((b, c)) and (c == a or links.has((c, a))) {
+    leads(links, a, a)
+  }
+
+  if links.has((a, b)) { a_link_leads(links, a, b) }
+  if links.has((b, c)) { a_link_leads(links, b, c) }
+  if links.has((c, a)) { a_link_leads(links, c, a) }
+  paths_join(links, a, b, c)
+  paths_join(links, a, c, a)
+}

@@ -1,4 +1,4 @@
-// Why a completed order can't hold a circle.
+// Why a completed order can't hold a circle, and why one without a circle is completed.
 part of orders
 
 proof fn chain_moves_forward(line: [Name], compared: [Pair], chain: [Name]) {
@@ -12,4 +12,153 @@ proof fn chain_moves_forward(line: [Name], compared: [Pair], chain: [Name]) {
 proof fn same_members(line: [Name], plans: [Name]) {
   require is_permutation(line, plans)
   claim every plan: Name { line.has(plan) == plans.has(plan) }
+}
+
+spec fn is_between(pair: Pair, one: Name, other: Name) -> Bool {
+  (pair.left == one and pair.right == other) or (pair.left == other and pair.right == one)
+}
+
+spec fn has_no_rematch(compared: [Pair]) -> Bool {
+  every j in 0..compared.size {
+    every i in 0..j {
+      not is_between(compared[i], compared[j].left, compared[j].right)
+    }
+  }
+}
+
+spec fn asks_if_waiting(pair: Pair) -> Bool {
+  if pair.ruling is :waiting(_, needs) { needs.size > 0 }
+}
+
+// Whether each two of the plans were compared exactly once, and nothing else was.
+spec fn is_round_robin(plans: [Name], compared: [Pair]) -> Bool {
+  plans.all_distinct(plan => plan)
+    and has_no_rematch(compared)
+    and (every pair in compared {
+      plans.has(pair.left) and plans.has(pair.right) and asks_if_waiting(pair)
+    })
+    and every j in 0..plans.size {
+      every i in 0..j {
+        any pair in compared { is_between(pair, plans[i], plans[j]) }
+      }
+    }
+}
+
+spec fn are_all_decided(compared: [Pair]) -> Bool {
+  every pair in compared { pair.ruling is :decided(_, _) }
+}
+
+spec fn beats(compared: [Pair], first: Name, second: Name) -> Bool {
+  any pair in compared { pair.precedence() == (first, second) }
+}
+
+// How many pairs put the plan second.
+spec fn losses(compared: [Pair], plan: Name) -> Int {
+  compared.count(pair => pair.precedence() is some((_, second)) and second == plan)
+}
+
+proof fn links_are_wins(compared: [Pair]) {
+  claim every first: Name {
+    every second: Name {
+      links_of(compared).has((first, second)) == beats(compared, first, second)
+    }
+  }
+}
+
+proof fn losses_count_plans(plans: [Name], compared: [Pair], plan: Name) {
+  require plans.all_distinct(it => it), has_no_rematch(compared)
+  require every pair in compared { plans.has(pair.left) and plans.has(pair.right) }
+  claim losses(compared, plan) == plans.count(other => beats(compared, other, plan))
+
+  if compared.last() is some(last) {
+    spec earlier = compared[..compared.size - 1]
+    losses_count_plans(plans, earlier, plan)
+    if last.precedence() is some((first, second))
+        and second == plan
+        and plans.find(first) is some(at) {
+      prove not beats(earlier, first, plan)
+      count_differs_at(
+        plans,
+        at,
+        other => beats(compared, other, plan),
+        other => beats(earlier, other, plan),
+      )
+    } else {
+      count_same(plans, other => beats(compared, other, plan), other => beats(earlier, other, plan))
+    }
+  }
+}
+
+// Whatever beats the first plan beats the second too, or the three would make a circle.
+proof fn wins_carry_over(plans: [Name], compared: [Pair], other: Name, first: Name, second: Name) {
+  require is_round_robin(plans, compared), are_all_decided(compared), not has_circle(compared)
+  require beats(compared, other, first), beats(compared, first, second)
+  claim beats(compared, other, second)
+
+  links_are_wins(compared)
+  circles.short_circles_count(links_of(compared), other, first, second)
+  prove other != second and not beats(compared, second, other)
+  prove plans.has(other) and plans.has(second)
+  prove any pair in compared { is_between(pair, other, second) }
+}
+
+proof fn the_first_has_fewer_losses(plans: [Name], compared: [Pair], first: Name, second: Name) {
+  require is_round_robin(plans, compared), are_all_decided(compared), not has_circle(compared)
+  require beats(compared, first, second)
+  claim losses(compared, first) < losses(compared, second)
+
+  links_are_wins(compared)
+  circles.short_circles_count(links_of(compared), first, first, first)
+  prove plans.has(first) and not beats(compared, first, first)
+  prove every other in plans {
+    if beats(compared, other, first) { beats(compared, other, second) }
+  } by {
+    wins_carry_over(plans, compared, other, first, second)
+  }
+
+  losses_count_plans(plans, compared, first)
+  losses_count_plans(plans, compared, second)
+  prove plans.count(other => beats(compared, other, first))
+    < plans.count(other => beats(compared, other, second))
+}
+
+proof fn places_rise_along(
+  path: circles.Path,
+  links: [Link],
+  places: Map<Name, Int>,
+  from: Name,
+  to: Name,
+) {
+  require circles.joins(path, links, from, to)
+  require every link in links { place(places, link.0) < place(places, link.1) }
+  claim place(places, from) < place(places, to)
+  decreases path.plans.size
+
+  spec shorter = path.plans[..path.plans.size - 1]
+  prove links.has((shorter[shorter.size - 1], to))
+  if shorter.size >= 2 {
+    places_rise_along(
+      circles.Path { plans: shorter },
+      links,
+      places,
+      from,
+      shorter[shorter.size - 1],
+    )
+  }
+}
+
+proof fn rising_places_rule_out_circles(compared: [Pair], places: Map<Name, Int>) {
+  require every pair in compared {
+    pair.precedence() is some((first, second)) and place(places, first) < place(places, second)
+  }
+
+  claim not has_circle(compared)
+
+  prove every plan: Name {
+    every path: circles.Path { not circles.joins(path, links_of(compared), plan, plan) }
+  } by {
+    if circles.joins(path, links_of(compared), plan, plan) {
+      places_rise_along(path, links_of(compared), places, plan, plan)
+    }
+  }
 }
