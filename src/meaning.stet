@@ -1,7 +1,8 @@
 // What a rule means when every fact is known. Only claims use this, to say what the code may
 // conclude while some are missing. It deliberately shares no logic with that code.
 import time { Date }
-import ./profiles { Profile }
+import ./names { Name }
+import ./profiles { Fact, Profile }
 import ./rules { Rule }
 import ./traits { DateKind, Topic, Trait }
 
@@ -88,5 +89,62 @@ pub spec fn puts_first(rule: Rule, first: Truth, second: Truth) -> Bool {
 pub spec fn none_applies(listed: [Rule], one: Truth, other: Truth) -> Bool {
   every rule in listed {
     not puts_first(rule, one, other) and not puts_first(rule, other, one)
+  }
+}
+
+// Whether two profiles agree on which of the facts that they share are known.
+pub spec fn know_the_same(one: Profile, other: Profile) -> Bool {
+  (one.custody is none) == (other.custody is none)
+    and (one.court_order is none) == (other.court_order is none)
+    and if one.holder == other.holder {
+      one.relationship == other.relationship and one.holder_born == other.holder_born
+    }
+}
+
+// Whether all that differs between two truths about a plan is the answer to this one question.
+pub spec fn differ_only_in(fact: Fact, member: Name, plan: Name, one: Truth, other: Truth) -> Bool {
+  (one.coordination == other.coordination or fact == :coordination(plan))
+    and (one.employment == other.employment or fact == :employment(plan))
+    and (one.held_since == other.held_since or fact == :held_since(plan))
+    and (one.custody == other.custody or fact == :custody(member))
+    and (one.court_order == other.court_order or fact == :court_order(member))
+    and (one.holder_born == other.holder_born or (fact is :birthday(whose) and whose == one.holder))
+    and (one.relationship == other.relationship
+      or (fact is :relationship(who, of) and who == member and of == one.holder))
+}
+
+// The truth about both plans of a pair.
+pub data World { first: Truth, second: Truth }
+
+// Whether the rule puts `first` ahead in one world and not in the other, though both agree with all
+// that's known, and they differ only in this fact.
+pub spec fn turns_on(
+  fact: Fact,
+  rule: Rule,
+  member: Name,
+  first: Profile,
+  second: Profile,
+  yes: World,
+  no: World,
+) -> Bool {
+  is_possible(yes.first, yes.second, first, second)
+    and is_possible(no.first, no.second, first, second)
+    and differ_only_in(fact, member, first.plan, yes.first, no.first)
+    and differ_only_in(fact, member, second.plan, yes.second, no.second)
+    and puts_first(rule, yes.first, yes.second)
+    and not puts_first(rule, no.first, no.second)
+}
+
+// Whether the answer to this question alone could settle if the rule puts `first` ahead.
+pub spec fn could_settle(
+  fact: Fact,
+  rule: Rule,
+  member: Name,
+  first: Profile,
+  second: Profile,
+) -> Bool {
+  opaque
+  any yes: World {
+    any no: World { turns_on(fact, rule, member, first, second, yes, no) }
   }
 }

@@ -1,7 +1,10 @@
 // Compares two of a member's plans, by trying the rules in order.
-part proofs/pairs
+part proofs/pairs, proofs/questions
 
-import ./meaning { Truth, is_earlier, is_possible, none_applies, puts_first, trait_of }
+import ./meaning {
+  Truth, World, could_settle, know_the_same, turns_on, is_earlier, is_possible, none_applies,
+  puts_first, trait_of,
+}
 import ./names { Name }
 import ./profiles { Fact, Profile, go_together }
 import ./rules { Rule }
@@ -25,6 +28,13 @@ pub fn compare(rules: [Rule], member: Name, left: Profile, right: Profile) -> Ru
   }
 
   claim every rule in rules[..rules_passed(result, rules)] { is_ruled_out(rule, left, right) }
+  claim if result is :waiting(at, needs) {
+    every fact: Fact {
+      needs.has(fact)
+        == (holds_up(fact, rules[at], member, left, right)
+          or holds_up(fact, rules[at], member, right, left))
+    }
+  }
 
   for at, rule in rules {
     var needs = List<Fact>()
@@ -36,7 +46,9 @@ pub fn compare(rules: [Rule], member: Name, left: Profile, right: Profile) -> Ru
     if could_put_first(rule, right, left) {
       more = doubts(rule, member, right, left)
       if more.is_empty() { return :decided(at, :right) }
+      spec for_left = needs
       for count, fact in more {
+        invariant every it: Fact { needs.has(it) == (for_left.has(it) or more[..count].has(it)) }
         invariant count == 0 or not needs.is_empty()
 
         needs.push_unique(fact)
@@ -79,6 +91,28 @@ pub proof fn no_answer_overturns_a_ruling(
   }
 }
 
+// A pair that waits asks for a fact just if its answer could change what that rule says.
+pub proof fn asks_just_what_could_settle(
+  rules: [Rule],
+  member: Name,
+  left: Profile,
+  right: Profile,
+  fact: Fact,
+) {
+  require know_the_same(left, right)
+  claim if compare(rules, member, left, right) is :waiting(at, needs) {
+    needs.has(fact)
+      == (could_settle(fact, rules[at], member, left, right)
+        or could_settle(fact, rules[at], member, right, left))
+  }
+
+  // The same argument covers both directions.
+  if compare(rules, member, left, right) is :waiting(at, _) {
+    doubts_are_exact(fact, rules[at], member, left, right)
+    doubts_are_exact(fact, rules[at], member, right, left)
+  }
+}
+
 // Whether some values of the unknown facts would make the rule put `first` before `second`. No fact
 // is read by two parts of a rule, so each part can be judged alone.
 fn could_put_first(rule: Rule, first: Profile, second: Profile) -> Bool {
@@ -111,9 +145,17 @@ fn could_be_earlier(kind: DateKind, first: Profile, second: Profile) -> Bool {
 // The unknown facts that could keep the rule from putting `first` before `second`.
 fn doubts(rule: Rule, member: Name, first: Profile, second: Profile) -> List<Fact> {
   claim if result.is_empty() { leaves_no_doubt(rule, first, second) }
+  claim every fact: Fact {
+    result.has(fact) == is_a_doubt(fact, rule, member, first, second)
+  }
 
   var facts = List<Fact>()
-  for candidate in Trait.all {
+  for at, candidate in Trait.all {
+    invariant every fact: Fact {
+      facts.has(fact)
+        == any done in Trait.all[..at] { is_raised_by(done, fact, rule, member, first, second) }
+    }
+
     if first.could_have(candidate) and not rule.accepts_first(candidate) {
       facts.push_unique(first.trait_fact(candidate.topic, member))
     }
