@@ -8,8 +8,25 @@ import ./traits { DateKind, Topic, Trait }
 pub data Ground { plan: Name, holder: Name, detail: Detail }
 pub type Detail = has(Trait) | dated(DateKind, Date)
 
+pub spec fn is_true_of(found: Ground, profile: Profile) -> Bool {
+  found.plan == profile.plan and found.holder == profile.holder and match found.detail {
+    :has(known) => [
+      profile.coordination,
+      profile.relationship,
+      profile.employment,
+      profile.custody,
+      profile.court_order,
+    ].has(known)
+    :dated(:birthday, day) => profile.holder_born == day
+    :dated(:held_since, day) => profile.held_since == day
+    :dated(:covered_since, day) => profile.covered_since == day
+  }
+}
+
 // Every known fact that the rule reads of the two plans.
 pub fn of(rule: Rule, first: Profile, second: Profile) -> List<Ground> {
+  claim every it in result { is_true_of(it, first) or is_true_of(it, second) }
+
   var found = List<Ground>()
   for topic in Topic.all {
     if not rule.mentions(topic) { continue }

@@ -92,6 +92,13 @@ pub spec fn none_applies(listed: [Rule], one: Truth, other: Truth) -> Bool {
   }
 }
 
+// Whether the first rule that applies to the two plans puts this one ahead.
+pub spec fn pays_first(listed: [Rule], first: Truth, second: Truth) -> Bool {
+  any at, rule in listed {
+    puts_first(rule, first, second) and none_applies(listed[..at], first, second)
+  }
+}
+
 // Whether two profiles agree on which of the facts that they share are known.
 pub spec fn know_the_same(one: Profile, other: Profile) -> Bool {
   (one.custody is none) == (other.custody is none)

@@ -3,6 +3,7 @@ part proofs/orders
 
 import ./circles { Link }
 import ./grounds { Ground }
+import ./meaning { World }
 import ./names { Name }
 import ./pairs { Ruling }
 import ./profiles { Fact, Profile }
@@ -75,6 +76,71 @@ pub spec fn is_called_for(outcome: Outcome, plans: [Name], compared: [Pair]) -> 
   }
 }
 
+// Whether the pair has the right ruling on these two plans, and shows only facts of theirs.
+pub spec fn is_right_for(
+  pair: Pair,
+  rules: [Rule],
+  member: Name,
+  left: Profile,
+  right: Profile,
+) -> Bool {
+  pair.left == left.plan
+    and pair.right == right.plan
+    and pairs.is_right(pair.ruling, rules, member, left, right)
+    and every it in pair.grounds {
+      grounds.is_true_of(it, left) or grounds.is_true_of(it, right)
+    }
+}
+
+// Whether the rules have this plan pay first, however the unknown facts turn out.
+pub spec fn surely_pays_first(rules: [Rule], first: Profile, second: Profile) -> Bool {
+  opaque
+  every it: World {
+    if meaning.is_possible(it.first, it.second, first, second) {
+      meaning.pays_first(rules, it.first, it.second)
+    }
+  }
+}
+
+// Whether no plan is billed ahead of one that the rules might have pay before it.
+pub spec fn is_safe_to_bill(line: [Name], rules: [Rule], active: [Profile]) -> Bool {
+  every first in active {
+    every second in active {
+      if is_ahead(line, first.plan, second.plan) { surely_pays_first(rules, first, second) }
+    }
+  }
+}
+
+// Whether this is the order that the rules give to these plans.
+pub spec fn follows_the_rules(
+  order: Order,
+  rules: [Rule],
+  member: Name,
+  active: [Profile],
+) -> Bool {
+  opaque
+  order.plans == active.map(profile => profile.plan)
+    and (every j in 0..active.size {
+      every i in 0..j {
+        any pair in order.pairs { is_right_for(pair, rules, member, active[i], active[j]) }
+      }
+    })
+    and (every pair in order.pairs {
+      any j in 0..active.size {
+        any i in 0..j { is_right_for(pair, rules, member, active[i], active[j]) }
+      }
+    })
+    and is_called_for(order.outcome, order.plans, order.pairs)
+    and if order.outcome is :completed(line) { is_safe_to_bill(line, rules, active) }
+}
+
+// Whether these could be the profiles of one member's different plans on one day.
+pub spec fn belong_together(active: [Profile]) -> Bool {
+  active.all_distinct(profile => profile.plan) and every one in active {
+    every other in active { meaning.know_the_same(one, other) }
+  }
+}
+
 // `active` has a profile for each plan that covers the member, and no two have the same plan.
 pub fn settle(rules: [Rule], member: Name, active: [Profile]) -> Order {
   claim if result.outcome is :completed(line) {
@@ -97,7 +163,7 @@ pub fn settle(rules: [Rule], member: Name, active: [Profile]) -> Order {
   }
 
   claim result.plans == active.map(profile => profile.plan)
-  claim every pair in result.pairs { is_a_comparison(pair, rules, member, active) }
+  claim if belong_together(active) { follows_the_rules(result, rules, member, active) }
   claim if active.all_distinct(profile => profile.plan) {
     is_called_for(result.outcome, result.plans, result.pairs)
   }
@@ -105,23 +171,17 @@ pub fn settle(rules: [Rule], member: Name, active: [Profile]) -> Order {
   plans = active.map(profile => profile.plan)
   compared = compare_all(rules, member, active)
   prove if active.all_distinct(profile => profile.plan) { is_round_robin(plans, compared) }
-  Order { plans, pairs: compared, outcome: assemble(plans, compared) }
+  order = Order { plans, pairs: compared, outcome: assemble(plans, compared) }
+  prove if belong_together(active) { follows_the_rules(order, rules, member, active) } by {
+    right_pairs_make_a_right_order(order, rules, member, active)
+  }
+
+  order
 }
 
 pub spec fn has_ruling(compared: [Pair], left: Name, right: Name, ruling: Ruling) -> Bool {
   any pair in compared {
     pair.left == left and pair.right == right and pair.ruling == ruling
-  }
-}
-
-// Whether the pair holds the ruling on two of these plans.
-pub spec fn is_a_comparison(pair: Pair, rules: [Rule], member: Name, active: [Profile]) -> Bool {
-  any j in 0..active.size {
-    any i in 0..j {
-      pair.left == active[i].plan
-        and pair.right == active[j].plan
-        and pair.ruling == pairs.compare(rules, member, active[i], active[j])
-    }
   }
 }
 
@@ -205,6 +265,11 @@ fn explained_pair(rules: [Rule], member: Name, left: Profile, right: Profile) ->
   claim result.left == left.plan and result.right == right.plan
   claim result.ruling == pairs.compare(rules, member, left, right)
   claim asks_if_waiting(result)
+  claim if meaning.know_the_same(left, right) {
+    is_right_for(result, rules, member, left, right)
+  } by {
+    pairs.rules_rightly(rules, member, left, right, result.ruling)
+  }
 
   ruling = pairs.compare(rules, member, left, right)
   found: List<Ground> = match ruling {

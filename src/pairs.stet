@@ -113,6 +113,42 @@ pub proof fn asks_just_what_could_settle(
   }
 }
 
+// Whether the ruling would stand if this were the truth.
+pub spec fn stands(ruling: Ruling, rules: [Rule], left: Truth, right: Truth) -> Bool {
+  match ruling {
+    :decided(at, side) => at < rules.size
+      and none_applies(rules[..at], left, right)
+      and if side == :left {
+        puts_first(rules[at], left, right)
+      } else {
+        puts_first(rules[at], right, left)
+      }
+    :waiting(at, _) => at < rules.size and none_applies(rules[..at], left, right)
+    :tied => none_applies(rules, left, right)
+  }
+}
+
+// What the two lemmas above say of a ruling, for the claims about whole orders.
+pub spec fn is_right(
+  ruling: Ruling,
+  rules: [Rule],
+  member: Name,
+  left: Profile,
+  right: Profile,
+) -> Bool {
+  opaque
+  (every it: World {
+    if is_possible(it.first, it.second, left, right) { stands(ruling, rules, it.first, it.second) }
+  })
+    and if ruling is :waiting(at, needs) {
+      at < rules.size and needs.size > 0 and every fact: Fact {
+        needs.has(fact)
+          == (could_settle(fact, rules[at], member, left, right)
+            or could_settle(fact, rules[at], member, right, left))
+      }
+    }
+}
+
 // Whether some values of the unknown facts would make the rule put `first` before `second`. No fact
 // is read by two parts of a rule, so each part can be judged alone.
 fn could_put_first(rule: Rule, first: Profile, second: Profile) -> Bool {

@@ -1,11 +1,17 @@
 // The library's entry points: a member's order on one day, and over time.
+part proofs/timelines
+
 import time { Date }
 import ./families { Family }
+import ./meaning
 import ./names { Name }
 import ./orders { Order }
-import ./records { Mistake }
+import ./profiles { Profile }
+import ./recorded { Assertion }
+import ./records { Mistake, Plan, Records }
 import ./rules { Rule }
 import ./spans { Span }
+import ./traits { Trait }
 
 // Days on which the plans, the rulings and the facts behind them all stay the same.
 pub data Period { days: Span, order: Order }
@@ -13,14 +19,33 @@ pub data Period { days: Span, order: Order }
 // The periods follow one another with no gaps, so days without coverage have one too.
 pub data Timeline { member: Name, periods: List<Period> }
 
+// Whether this is the order that the rules give, on what the records say of that day.
+pub spec fn is_right_on(
+  day: Date,
+  order: Order,
+  supplied: Records,
+  rules: [Rule],
+  member: Name,
+) -> Bool {
+  opaque
+  any active: List<Profile> {
+    recorded.are_the_profiles(active, supplied, member, day)
+      and orders.follows_the_rules(order, rules, member, active)
+  }
+}
+
 pub fn order_on(family: Family, rules: [Rule], member: Name, day: Date) -> Order {
   claim fails == not family.people.any(person => person.name == member)
   claim if succeeds and result.outcome is :completed(line) {
     family.are_the_active_plans(line, member, day)
   }
 
+  claim if succeeds { is_right_on(day, result, family.supplied, rules, member) }
+
   if not family.has_member(member) { fail Mistake.unknown_person(member) }
-  orders.settle(rules, member, family.active_plans(member, day))
+  active = family.active_plans(member, day)
+  proof one_days_profiles_belong_together(active, family.supplied, member, day)
+  orders.settle(rules, member, active)
 }
 
 pub fn of(family: Family, rules: [Rule], member: Name, window: Span = Span {}) -> Timeline {

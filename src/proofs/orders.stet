@@ -162,3 +162,87 @@ proof fn rising_places_rule_out_circles(compared: [Pair], places: Map<Name, Int>
     }
   }
 }
+
+spec fn compares(pair: Pair, rules: [Rule], member: Name, left: Profile, right: Profile) -> Bool {
+  pair.left == left.plan
+    and pair.right == right.plan
+    and if meaning.know_the_same(left, right) { is_right_for(pair, rules, member, left, right) }
+}
+
+spec fn is_a_comparison(pair: Pair, rules: [Rule], member: Name, active: [Profile]) -> Bool {
+  any j in 0..active.size {
+    any i in 0..j { compares(pair, rules, member, active[i], active[j]) }
+  }
+}
+
+proof fn an_obeyed_pair_is_safe(
+  line: [Name],
+  pair: Pair,
+  rules: [Rule],
+  member: Name,
+  left: Profile,
+  right: Profile,
+) {
+  require is_right_for(pair, rules, member, left, right),
+    obeys(line, pair.left, pair.right, pair.ruling)
+  require line.has(left.plan), line.has(right.plan)
+  claim is_safe_either_way(line, rules, left, right)
+
+  prove not (is_ahead(line, left.plan, right.plan) and is_ahead(line, right.plan, left.plan))
+
+  if pair.ruling is :decided(_, :right) {
+    prove every it: World {
+      if meaning.is_possible(it.first, it.second, right, left) {
+        meaning.pays_first(rules, it.first, it.second)
+      }
+    } by {
+      spec turned = World { first: it.second, second: it.first }
+      prove meaning.is_possible(turned.first, turned.second, left, right)
+      prove pairs.stands(pair.ruling, rules, turned.first, turned.second)
+    }
+  }
+}
+
+spec fn is_safe_either_way(line: [Name], rules: [Rule], one: Profile, other: Profile) -> Bool {
+  (if is_ahead(line, one.plan, other.plan) { surely_pays_first(rules, one, other) })
+    and if is_ahead(line, other.plan, one.plan) { surely_pays_first(rules, other, one) }
+}
+
+proof fn right_pairs_make_a_right_order(
+  order: Order,
+  rules: [Rule],
+  member: Name,
+  active: [Profile],
+) {
+  require belong_together(active), order.plans == active.map(profile => profile.plan)
+  require every pair in order.pairs { is_a_comparison(pair, rules, member, active) }
+  require every j in 0..active.size {
+    every i in 0..j {
+      any pair in order.pairs { pair.left == active[i].plan and pair.right == active[j].plan }
+    }
+  }
+
+  require is_called_for(order.outcome, order.plans, order.pairs)
+  claim follows_the_rules(order, rules, member, active)
+
+  prove every j in 0..active.size {
+    every i in 0..j {
+      any pair in order.pairs { is_right_for(pair, rules, member, active[i], active[j]) }
+    }
+  }
+
+  if order.outcome is :completed(line) {
+    same_members(line, order.plans)
+    prove every profile in active { line.has(profile.plan) }
+    prove every j in 0..active.size {
+      every i in 0..j { is_safe_either_way(line, rules, active[i], active[j]) }
+    } by {
+      if order.pairs.first_where(it => is_right_for(it, rules, member, active[i], active[j]))
+          is some(pair) {
+        an_obeyed_pair_is_safe(line, pair, rules, member, active[i], active[j])
+      }
+    }
+
+    prove is_safe_to_bill(line, rules, active)
+  }
+}

@@ -94,3 +94,31 @@ proof fn never_guessed(rule: Rule, first: Profile, second: Profile, one: Truth, 
     prove if rule.earlier is some(kind) { is_earlier(kind, one, other) }
   }
 }
+
+pub proof fn rules_rightly(
+  rules: [Rule],
+  member: Name,
+  left: Profile,
+  right: Profile,
+  ruling: Ruling,
+) {
+  require compare(rules, member, left, right) returns _
+  require compare(rules, member, left, right) == ruling
+  claim if know_the_same(left, right) { is_right(ruling, rules, member, left, right) }
+
+  prove every it: World {
+    if is_possible(it.first, it.second, left, right) { stands(ruling, rules, it.first, it.second) }
+  } by {
+    no_answer_overturns_a_ruling(rules, member, left, right, it.first, it.second)
+  }
+
+  if know_the_same(left, right) and ruling is :waiting(at, needs) {
+    prove every fact: Fact {
+      needs.has(fact)
+        == (could_settle(fact, rules[at], member, left, right)
+          or could_settle(fact, rules[at], member, right, left))
+    } by {
+      asks_just_what_could_settle(rules, member, left, right, fact)
+    }
+  }
+}
