@@ -113,16 +113,31 @@ fn covered_since(plan: Plan, person: Name, day: Date) -> Date? {
 
 // The days on which a record starts or has just ended, in order. Nothing changes on any other day.
 pub fn Family.turning_points(self) -> List<Date> {
-  var dated: List<Span> = @history.spans()
-  for plan in @plans {
-    for coverage in plan.covers { dated.push(coverage.days()) }
+  claim every j in 0..result.size {
+    every i in 0..j { result[i] < result[j] }
   }
 
-  var days = Set<Date>()
-  for span in dated {
-    days.add(span.from)
-    if spans.day_after(span.through) is some(next) { days.add(next) }
+  claim every one: Date {
+    every other: Date {
+      if spans.is_uninterrupted(result, one, other) { recorded.say_the_same(@supplied, one, other) }
+    }
   }
 
-  days.keys().sorted()
+  stated = @history.spans()
+  covered = @plans.flat_map(plan => plan.covers.map(coverage => coverage.days()))
+  prove every plan in @plans {
+    every coverage in plan.covers { covered.has(coverage.days()) }
+  }
+
+  prove every one: Date {
+    every other: Date {
+      if spans.treat_alike(stated + covered, one, other) {
+        recorded.say_the_same(@supplied, one, other)
+      }
+    }
+  } by {
+    prove spans.treat_alike(stated, one, other) and spans.treat_alike(covered, one, other)
+  }
+
+  spans.boundaries(stated + covered)
 }

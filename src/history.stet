@@ -227,5 +227,22 @@ fn clashes(one: Statement, others: [Statement]) -> List<Span> {
 
 // The days of every record.
 pub fn History.spans(self) -> List<Span> {
-  @statements.values().flat_map(statements => statements.map(statement => statement.days))
+  claim every supplied: Records {
+    every it: Assertion {
+      every day: Date {
+        if @is_drawn_from(supplied) and spans.treat_alike(result, it.day, day) {
+          recorded.says(supplied, it) == recorded.says(supplied, Assertion { ..it, day })
+        }
+      }
+    }
+  }
+
+  dated = @statements.values().flat_map(statements => statements.map(statement => statement.days))
+  prove every fact: Fact {
+    if @statements.get(fact) is some(listed) {
+      every statement in listed { dated.has(statement.days) }
+    }
+  }
+
+  dated
 }

@@ -161,3 +161,18 @@ pub spec fn are_the_profiles(
   active.size == plans.size
     and every at, plan in plans { describes(active[at], supplied, plan, member, day) }
 }
+
+// Whether the records say of one day just what they say of the other.
+pub spec fn say_the_same(supplied: Records, one: Date, other: Date) -> Bool {
+  opaque
+  (every it: Assertion {
+    if it.day == one {
+      says(supplied, it) == says(supplied, Assertion { ..it, day: other })
+    }
+  })
+    and every plan in supplied.plans {
+      every person: Name {
+        is_active(plan, person, one) == is_active(plan, person, other)
+      }
+    }
+}

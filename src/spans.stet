@@ -86,3 +86,42 @@ pub fn merged(spans: [Span]) -> List<Span> {
 
   runs
 }
+
+// Whether none of the days falls in the run from `from` through `through`, except on its first day.
+pub spec fn is_uninterrupted(days: [Date], from: Date, through: Date) -> Bool {
+  from <= through and every day in days { day <= from or through < day }
+}
+
+pub spec fn treat_alike(spans: [Span], one: Date, other: Date) -> Bool {
+  every span in spans { span.has(one) == span.has(other) }
+}
+
+// The days on which a span starts or has just ended, in order.
+pub fn boundaries(spans: [Span]) -> List<Date> {
+  claim every j in 0..result.size {
+    every i in 0..j { result[i] < result[j] }
+  }
+
+  claim every one: Date {
+    every other: Date {
+      if is_uninterrupted(result, one, other) { treat_alike(spans, one, other) }
+    }
+  }
+
+  var days = Set<Date>()
+  for at, span in spans {
+    invariant every done in spans[..at] {
+      days.has(done.from) and if day_after(done.through) is some(next) { days.has(next) }
+    }
+
+    days.add(span.from)
+    if day_after(span.through) is some(next) { days.add(next) }
+  }
+
+  in_order = days.keys().sorted()
+  prove every span in spans {
+    in_order.has(span.from) and if day_after(span.through) is some(next) { in_order.has(next) }
+  }
+
+  in_order
+}

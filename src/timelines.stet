@@ -6,7 +6,7 @@ import ./families { Family }
 import ./meaning
 import ./names { Name }
 import ./orders { Order }
-import ./profiles { Profile }
+import ./profiles { Fact, Profile }
 import ./recorded { Assertion }
 import ./records { Mistake, Plan, Records }
 import ./rules { Rule }
@@ -48,17 +48,91 @@ pub fn order_on(family: Family, rules: [Rule], member: Name, day: Date) -> Order
   orders.settle(rules, member, active)
 }
 
+pub spec fn is_right_throughout(
+  period: Period,
+  supplied: Records,
+  rules: [Rule],
+  member: Name,
+) -> Bool {
+  every day: Date {
+    if period.days.from <= day and day <= period.days.through {
+      is_right_on(day, period.order, supplied, rules, member)
+    }
+  }
+}
+
+// Whether each period starts on the day after the one before it ends, and has something new.
+pub spec fn follow_one_another(periods: [Period]) -> Bool {
+  every at in 1..periods.size {
+    spans.day_before(periods[at].days.from) == periods[at - 1].days.through
+      and periods[at].order != periods[at - 1].order
+  }
+}
+
+// Whether each day of the window is in exactly one period, which has the right order for that day.
+pub spec fn Timeline.is_right(self, supplied: Records, rules: [Rule], window: Span) -> Bool {
+  @periods.size > 0
+    and @periods[0].days.from == window.from
+    and @periods[@periods.size - 1].days.through == window.through
+    and follow_one_another(@periods)
+    and every period in @periods { is_right_throughout(period, supplied, rules, @member) }
+}
+
 pub fn of(family: Family, rules: [Rule], member: Name, window: Span = Span {}) -> Timeline {
+  claim fails == not family.people.any(person => person.name == member)
+  claim if succeeds {
+    result.member == member and result.is_right(family.supplied, rules, window)
+  }
+
   var periods = List<Period>(), from = window.from
   var order = order_on(family, rules, member, from)
-  for day in family.turning_points() {
+  turning_points = family.turning_points()
+  spec var latest = from  // the last day whose order was worked out
+  for at, day in turning_points {
+    invariant window.from <= from and from <= latest and latest <= window.through
+    invariant every done in turning_points[..at] { done <= latest or window.through < done }
+    invariant latest == window.from or turning_points[..at].has(latest)
+    invariant every it: Date {
+      if from <= it and it <= latest { is_right_on(it, order, family.supplied, rules, member) }
+    }
+
+    invariant every period in periods {
+      is_right_throughout(period, family.supplied, rules, member)
+    }
+
+    invariant follow_one_another(periods)
+    invariant if periods.last() is some(last) {
+      periods[0].days.from == window.from
+        and spans.day_before(from) == last.days.through
+        and last.order != order
+    } else {
+      from == window.from
+    }
+
     if day <= window.from or window.through < day { continue }
+    prove every it: Date {
+      if latest <= it and it < day { is_right_on(it, order, family.supplied, rules, member) }
+    } by {
+      prove spans.is_uninterrupted(turning_points, latest, it)
+      stays_right(latest, it, order, family.supplied, rules, member)
+    }
+
+    spec latest = day
     next = order_on(family, rules, member, day)
     if next == order { continue }
     through = spans.day_before(day) else panic("the window starts before this day")
     periods.push(Period { days: Span { from, through }, order })
     from = day
     order = next
+  }
+
+  prove every it: Date {
+    if latest <= it and it <= window.through {
+      is_right_on(it, order, family.supplied, rules, member)
+    }
+  } by {
+    prove spans.is_uninterrupted(turning_points, latest, it)
+    stays_right(latest, it, order, family.supplied, rules, member)
   }
 
   periods.push(Period { days: Span { from, through: window.through }, order })

@@ -73,3 +73,104 @@ spec fn opposite(it: Trait) -> Trait {
     else => it
   }
 }
+
+proof fn stays_known(
+  from: Date,
+  day: Date,
+  supplied: Records,
+  fact: Fact,
+  holder: Name,
+  known: Trait?,
+) {
+  require recorded.say_the_same(supplied, from, day)
+  claim recorded.is_known_as(known, supplied, fact, holder, from)
+    == recorded.is_known_as(known, supplied, fact, holder, day)
+
+  prove every it: Assertion {
+    if it.day == day {
+      recorded.says(supplied, it) == recorded.says(supplied, Assertion { ..it, day: from })
+    }
+  } by {
+    spec earlier = Assertion { ..it, day: from }
+    prove recorded.says(supplied, earlier) == recorded.says(supplied, Assertion { ..earlier, day })
+  }
+
+  stays_disputed(from, day, supplied, fact)
+  stays_disputed(day, from, supplied, fact)
+  prove every gives: Trait {
+    recorded.says(supplied, Assertion { fact, day: from, holder, gives })
+      == recorded.says(supplied, Assertion { fact, day, holder, gives })
+  }
+}
+
+proof fn stays_disputed(from: Date, day: Date, supplied: Records, fact: Fact) {
+  require every it: Assertion {
+    if it.day == from {
+      recorded.says(supplied, it) == recorded.says(supplied, Assertion { ..it, day })
+    }
+  }
+
+  claim if recorded.is_disputed(supplied, fact, from) { recorded.is_disputed(supplied, fact, day) }
+}
+
+spec fn is_steady(supplied: Records, from: Date, through: Date) -> Bool {
+  from <= through and every day: Date {
+    if from <= day and day <= through { recorded.say_the_same(supplied, from, day) }
+  }
+}
+
+proof fn stays_described(
+  from: Date,
+  day: Date,
+  profile: Profile,
+  supplied: Records,
+  plan: Plan,
+  member: Name,
+) {
+  require is_steady(supplied, from, day), supplied.plans.has(plan)
+  require recorded.describes(profile, supplied, plan, member, from)
+  claim recorded.describes(profile, supplied, plan, member, day)
+
+  spec holder = plan.holder
+  stays_known(from, day, supplied, :relationship(member, holder), holder, profile.relationship)
+  stays_known(from, day, supplied, :employment(plan.name), holder, profile.employment)
+  stays_known(from, day, supplied, :custody(member), holder, profile.custody)
+  stays_known(from, day, supplied, :court_order(member), holder, profile.court_order)
+  prove every it: Date {
+    every person: Name {
+      if from <= it and it <= day {
+        recorded.is_active(plan, person, it) == recorded.is_active(plan, person, from)
+      }
+    }
+  } by {
+    prove recorded.say_the_same(supplied, from, it)
+  }
+}
+
+// An order stays right for as long as the records say the same.
+proof fn stays_right(
+  from: Date,
+  day: Date,
+  order: Order,
+  supplied: Records,
+  rules: [Rule],
+  member: Name,
+) {
+  require is_steady(supplied, from, day), is_right_on(from, order, supplied, rules, member)
+  claim is_right_on(day, order, supplied, rules, member)
+
+  spec plans = recorded.covering(supplied, member, from)
+  prove recorded.say_the_same(supplied, from, day)
+  prove recorded.covering(supplied, member, day) == plans
+  prove every active: List<Profile> {
+    if recorded.are_the_profiles(active, supplied, member, from) {
+      recorded.are_the_profiles(active, supplied, member, day)
+    }
+  } by {
+    prove every at, plan in plans {
+      recorded.describes(active[at], supplied, plan, member, day)
+    } by {
+      stays_described(from, day, active[at], supplied, plan, member)
+    }
+  }
+}
