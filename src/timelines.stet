@@ -139,9 +139,25 @@ pub fn of(family: Family, rules: [Rule], member: Name, window: Span = Span {}) -
   Timeline { member, periods }
 }
 
+// Whether two orders have the same plans, and each pair is decided the same way in both or in
+// neither.
+pub spec fn rank_alike(one: Order, other: Order) -> Bool {
+  one.plans == other.plans
+    and one.pairs.size == other.pairs.size
+    and every at, pair in one.pairs { pair.precedence() == other.pairs[at].precedence() }
+}
+
 // The days on which a plan starts or ends, or a pair changes places, opens or is settled. A new
 // reason for the same order starts a period, but isn't one of these.
 pub fn Timeline.changes(self) -> List<Date> {
+  claim result
+    == range_list(1, @periods.size)
+      .filter(at => not rank_alike(@periods[at - 1].order, @periods[at].order))
+      .map(at => @periods[at].days.from)
+  claim every at in 1..@periods.size {
+    rank_alike(@periods[at - 1].order, @periods[at].order) or result.has(@periods[at].days.from)
+  }
+
   var days = List<Date>()
   for at in 1..@periods.size {
     if not is_same_order(@periods[at - 1].order, @periods[at].order) {
@@ -152,7 +168,36 @@ pub fn Timeline.changes(self) -> List<Date> {
   days
 }
 
+// A clerk who looks again only on the listed dates never bills by an order that has ended, and
+// never misses one that has been completed.
+pub proof fn no_change_goes_unlisted(
+  timeline: Timeline,
+  supplied: Records,
+  rules: [Rule],
+  window: Span,
+  at: Size,
+) {
+  require timeline.is_right(supplied, rules, window), 1 <= at < timeline.periods.size
+
+  spec before = timeline.periods[at - 1]
+  spec after = timeline.periods[at]
+  claim if before.order.outcome is :completed(_) or after.order.outcome is :completed(_) {
+    before.order.outcome == after.order.outcome or timeline.changes().has(after.days.from)
+  }
+
+  ranks_every_pair(before, supplied, rules, timeline.member)
+  ranks_every_pair(after, supplied, rules, timeline.member)
+
+  // The same argument covers whichever of the two is completed.
+  if rank_alike(before.order, after.order) {
+    completes_alike(before.order, after.order)
+    completes_alike(after.order, before.order)
+  }
+}
+
 fn is_same_order(one: Order, other: Order) -> Bool {
+  claim result == rank_alike(one, other)
+
   one.plans == other.plans
     and one.pairs.map(pair => pair.precedence()) == other.pairs.map(pair => pair.precedence())
 }

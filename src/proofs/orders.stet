@@ -246,3 +246,51 @@ proof fn right_pairs_make_a_right_order(
     prove is_safe_to_bill(line, rules, active)
   }
 }
+
+pub proof fn only_one_line_obeys(line: [Name], other: [Name], plans: [Name], compared: [Pair]) {
+  require is_permutation(line, plans), is_permutation(other, plans)
+  require every pair in compared {
+    obeys(line, pair.left, pair.right, pair.ruling)
+      and obeys(other, pair.left, pair.right, pair.ruling)
+  }
+
+  require every j in 0..plans.size {
+    every i in 0..j {
+      any pair in compared { pair.left == plans[i] and pair.right == plans[j] }
+    }
+  }
+
+  claim line == other
+
+  is_sorted_by_wins(line, plans, compared)
+  is_sorted_by_wins(other, plans, compared)
+  permutation_sorted(line, other, (a, b) => beats(compared, a, b))
+}
+
+proof fn is_sorted_by_wins(line: [Name], plans: [Name], compared: [Pair]) {
+  require is_permutation(line, plans)
+  require every pair in compared { obeys(line, pair.left, pair.right, pair.ruling) }
+  require every j in 0..plans.size {
+    every i in 0..j {
+      any pair in compared { pair.left == plans[i] and pair.right == plans[j] }
+    }
+  }
+
+  claim every j in 0..line.size {
+    every i in 0..j {
+      beats(compared, line[i], line[j]) and not beats(compared, line[j], line[i])
+    }
+  }
+
+  same_members(line, plans)
+  prove every plan in plans { not is_ahead(line, plan, plan) }
+  prove plans.all_distinct(plan => plan)
+  permutation_distinct(line, plans, plan => plan)
+  prove every j in 0..line.size {
+    every i in 0..j {
+      any pair in compared { is_between(pair, line[i], line[j]) }
+    }
+  } by {
+    prove plans.has(line[i]) and plans.has(line[j]) and line[i] != line[j]
+  }
+}

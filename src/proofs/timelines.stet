@@ -174,3 +174,42 @@ proof fn stays_right(
     }
   }
 }
+
+spec fn is_whole(order: Order) -> Bool {
+  orders.is_called_for(order.outcome, order.plans, order.pairs) and every j in 0..order.plans.size {
+    every i in 0..j {
+      any pair in order.pairs { pair.left == order.plans[i] and pair.right == order.plans[j] }
+    }
+  }
+}
+
+proof fn ranks_every_pair(period: Period, supplied: Records, rules: [Rule], member: Name) {
+  require is_right_throughout(period, supplied, rules, member)
+  claim is_whole(period.order)
+
+  prove is_right_on(period.days.from, period.order, supplied, rules, member)
+  prove every active: List<Profile> {
+    if orders.follows_the_rules(period.order, rules, member, active) { is_whole(period.order) }
+  }
+}
+
+proof fn completes_alike(one: Order, other: Order) {
+  require is_whole(one), is_whole(other), rank_alike(one, other)
+  claim if one.outcome is :completed(_) { one.outcome == other.outcome }
+
+  prove orders.links_of(one.pairs) == orders.links_of(other.pairs)
+
+  if one.outcome is :completed(line) {
+    prove every at, pair in other.pairs {
+      orders.obeys(line, pair.left, pair.right, pair.ruling)
+    } by {
+      prove one.pairs[at].precedence() == pair.precedence()
+    }
+
+    if other.outcome is :open(questions) { prove orders.is_needed(other.pairs, questions[0]) }
+    prove other.outcome is :completed(_)
+    if other.outcome is :completed(other_line) {
+      orders.only_one_line_obeys(line, other_line, other.plans, other.pairs)
+    }
+  }
+}
