@@ -1,8 +1,11 @@
 // A whole family's timelines, and their text for the clerk.
+import time { Date }
 import ./families { Family }
 import ./history { Contradiction }
 import ./names { Name }
 import ./orders { Outcome, Pair }
+import ./profiles { Fact }
+import ./recorded
 import ./rules { Rule }
 import ./spans { Span, first_day }
 import ./timelines { Period, Timeline }
@@ -15,6 +18,29 @@ pub type Report {
 }
 
 pub fn of(family: Family, rules: [Rule], window: Span = Span {}) -> Report {
+  claim result.rules == rules
+
+  // Each member has a timeline, which is right on every day of the window.
+  claim result.timelines.size == family.people.size
+  claim every at, timeline in result.timelines {
+    timeline.member == family.people[at].name and timeline.is_right(family.supplied, rules, window)
+  }
+
+  // No dispute in the window is left out, and each that's shown is a real one that touches it.
+  claim every fact: Fact {
+    every day: Date {
+      if window.has(day) and recorded.is_disputed(family.supplied, fact, day) {
+        history.is_listed(result.contradictions, fact, day)
+      }
+    }
+  }
+
+  claim every it in result.contradictions {
+    it.days.from <= window.through and window.from <= it.days.through and every day: Date {
+      if it.days.has(day) { recorded.is_disputed(family.supplied, it.fact, day) }
+    }
+  }
+
   Report {
     rules: copy rules,
     contradictions: family.contradictions().filter(it => it.days.overlap(window) is not none),

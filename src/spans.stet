@@ -13,7 +13,12 @@ pub data Span { from: Date = first_day, through: Date = last_day }
 
 pub Span is Json
 
-pub fn Span.has(self, day: Date) -> Bool { @from <= day and day <= @through }
+pub fn Span.has(self, day: Date) -> Bool {
+  // Claims use this too, so it has one of its own: only days beyond an end are left out.
+  claim result == not (day < @from or @through < day)
+
+  @from <= day and day <= @through
+}
 
 pub fn day_before(day: Date) -> Date? {
   claim every other: Date {
