@@ -108,7 +108,7 @@ fn covered_since(plan: Plan, person: Name, day: Date) -> Date? {
     spans.any_has(covered, other) == is_active(plan, person, other)
   }
 
-  spans.merged(covered).first_where(run => run.has(day))?.from
+  spans.run_around(covered, day)?.from
 }
 
 // The days on which a record starts or has just ended, in order. Nothing changes on any other day.
