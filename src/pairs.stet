@@ -113,6 +113,25 @@ pub proof fn asks_just_what_could_settle(
   }
 }
 
+// No rule that's accepted can put each of two plans before the other, so it doesn't matter which
+// direction `compare` tries first.
+pub proof fn no_rule_cuts_both_ways(
+  rule: Rule,
+  left: Profile,
+  right: Profile,
+  one: Truth,
+  other: Truth,
+) {
+  require is_possible(one, other, left, right)
+  claim not (puts_first(rule, one, other) and puts_first(rule, other, one))
+
+  applies_by_topic(rule, left, right, one, other)
+  applies_by_topic(rule, right, left, other, one)
+  prove every topic: Topic {
+    trait_of(one, topic).topic == topic and Trait.all.has(trait_of(one, topic))
+  }
+}
+
 // Whether the ruling would stand if this were the truth.
 pub spec fn stands(ruling: Ruling, rules: [Rule], left: Truth, right: Truth) -> Bool {
   match ruling {
@@ -128,7 +147,7 @@ pub spec fn stands(ruling: Ruling, rules: [Rule], left: Truth, right: Truth) -> 
   }
 }
 
-// What the two lemmas above say of a ruling, for the claims about whole orders.
+// Whether no answer could overturn the ruling, and it asks for just what could settle its rule.
 pub spec fn is_right(
   ruling: Ruling,
   rules: [Rule],
