@@ -8,10 +8,13 @@ import ./names { Name }
 import ./orders { Order }
 import ./profiles { Fact, Profile }
 import ./records { CourtOrder, Coverage, Custody, Employment, Person, Plan, Records, Relationship }
+import ./reports
+import ./rules { Rule }
 import ./samples { date, usual_rules }
 import ./spans { Span }
 import ./timelines
 import ./traits { Trait }
+import ./wording
 
 // The days cross a leap day.
 fn day_at(offset: Int) -> Date {
@@ -312,4 +315,56 @@ test "the order in which records are listed decides nothing" (seed: u32) {
       else => expect one.outcome == other.outcome
     }
   }
+}
+
+// The lines that the clerk has to be shown for an order, apart from the facts under each decision.
+fn expected_lines(days: Span, order: Order, listed: [Rule]) -> List<Text> {
+  start = "  {wording.days(days)}:"
+  plans = order.plans.join(", ")
+  var lines: List<Text> = match order.outcome {
+    :completed([]) => ["{start} no coverage"]
+    :completed([only]) => ["{start} {only} only"]
+    :completed(line) => ["{start} {line.join(", then ")}"]
+    :open(asked) => ["{start} OPEN, no order yet for {plans}"]
+      + asked.map(fact => "    Question: {wording.question(fact)}")
+    :review(circles, _) => ["{start} REVIEW, no order for {plans}"]
+      + circles.map(circle => "    Circular precedence among {circle.join(", ")}")
+  }
+
+  for pair in order.pairs {
+    (one, other) = pair.precedence() else (pair.left, pair.right)
+    lines.push(match pair.ruling {
+      :decided(at, _) => "    {one} before {other}, by rule {at + 1} ({listed[at].name})"
+      :waiting(at, _) =>
+        "    {one} and {other}: rule {at + 1} ({listed[at].name}) could apply, but lacks a fact"
+      :tied => "    {one} and {other}: tied, since no rule applies"
+    })
+  }
+
+  lines
+}
+
+test "a report prints every contradiction, change, period, question and pair" (seed: u32) {
+  var rng = random.new(seed)
+  listed = usual_rules()
+  window = Span { from: day_at(rng.below(8)), through: day_at(8 + rng.below(16)) }
+  report = reports.of(Family.of(any_records(edit rng)), listed, window)
+  var lines =
+    report.contradictions.map(it => "  {wording.days(it.days)}: {wording.question(it.fact)}")
+  if not lines.is_empty() {
+    lines.insert(0, "CONTRADICTIONS: the records give different answers to these")
+  }
+
+  for timeline in report.timelines {
+    lines.push(timeline.member)
+    changes = timeline.changes().map(day => "{day}").join(", ")
+    if not changes.is_empty() { lines.push("  The order changes on {changes}.") }
+    for period in timeline.periods { lines += expected_lines(period.days, period.order, listed) }
+  }
+
+  text = report.text()
+  printed = text.lines().filter(line => not line.is_empty() and not line.starts_with("      "))
+  expect printed.join("\n") == lines.join("\n")
+  expect report.is_settled()
+    == not ["OPEN", "REVIEW", "CONTRADICTIONS"].any(word => text.contains(word))
 }

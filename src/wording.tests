@@ -1,0 +1,53 @@
+import ./grounds { Detail }
+import ./samples { date, span }
+
+test days {
+  Span {}                              => "All dates"
+  Span { through: date("2024-02-29") } => "Through 2024-02-29"
+  Span { from: date("2024-02-29") }    => "From 2024-02-29"
+  span("2024-02-29", "2024-02-29")     => "2024-02-29"
+  span("2024-02-29", "2024-03-01")     => "2024-02-29 through 2024-03-01"
+}
+
+test question {
+  :coordination("Fund")       => "Does Fund have a coordination clause?"
+  :relationship("Mia", "Ray") => "How is Mia related to Ray?"
+  :employment("Fund")         => "What is the holder's employment status under Fund?"
+  :custody("Mia")             => "What is the custody arrangement for Mia?"
+  :court_order("Mia")         => "Has a court made anyone responsible for Mia's coverage, and whom?"
+  :birthday("Ray")            => "When was Ray born?"
+  :held_since("Fund")         => "When did the holder join Fund?"
+}
+
+fn sentence(detail: Detail) -> Text {
+  ground(Ground { plan: "Fund", holder: "Ray", detail }, "Mia")
+}
+
+test sentence {
+  :has(:coordinates)         => "Fund has a coordination clause."
+  :has(:does_not_coordinate) => "Fund has no coordination clause."
+  :has(:holder)              => "Mia holds Fund."
+  :has(:spouse)              => "Mia is Ray's spouse."
+  :has(:child)               => "Mia is Ray's child."
+  :has(:stepchild)           => "Mia is Ray's stepchild."
+  :has(:other_dependent)     => "Mia is Ray's dependent, but not a spouse or a child."
+  :has(:active)              => "Ray has Fund as an active employee."
+  :has(:laid_off)            => "Ray has Fund as a laid-off employee."
+  :has(:retired)             => "Ray has Fund as a retiree."
+  :has(:continuation)        => "Ray has Fund as continuation coverage."
+  :has(:not_through_a_job)   => "Ray doesn't have Fund through a job."
+  :has(:parents_together)    => "Mia's parents are together."
+  :has(:joint_custody)       => "Mia's parents have joint custody."
+  :has(:custodial)           => "Ray is in Mia's custodial household."
+  :has(:noncustodial)        => "Ray isn't in Mia's custodial household."
+  :has(:no_court_order)      => "No court has made anyone responsible for Mia's coverage."
+  :has(:responsible)         => "A court has made Ray responsible for Mia's coverage."
+  :has(:not_responsible)     => "The court's order doesn't name Ray."
+}
+
+test "a date is said of the right person" {
+  day = date("2001-12-03")
+  expect sentence(:dated(:birthday, day)) == "Ray's birthday is December 3."
+  expect sentence(:dated(:held_since, day)) == "Ray has held Fund since 2001-12-03."
+  expect sentence(:dated(:covered_since, day)) == "Fund has covered Mia since 2001-12-03."
+}
