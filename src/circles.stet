@@ -90,11 +90,6 @@ fn group_of(plans: [Name], reach: Reach, one: Size) -> List<Name> {
 
   var group = List<Name>()
   for other, plan in plans {
-    invariant every name: Name {
-      group.has(name)
-        == any at in 0..other { plans[at] == name and reach[one][at] and reach[at][one] }
-    }
-
     if reach[one][other] and reach[other][one] { group.push(plan) }
   }
 
@@ -115,7 +110,6 @@ fn reach_of(plans: [Name], links: [Link]) -> Reach {
 
     spec before = reach
     extend_through(edit reach, via)
-    proof stays_closed(before, reach, via)
     prove if are_among(links, plans) { is_sound(reach, plans, links) } by {
       stays_sound(before, reach, via, plans, links)
     }
@@ -136,7 +130,6 @@ fn direct_reach(plans: [Name], links: [Link]) -> Reach {
 
   var reach = List.filled(plans.size, List.filled(plans.size, false))
   for at, (first, second) in links {
-    invariant is_square(reach, plans.size)
     invariant if are_among(links, plans) {
       has_links(reach, plans, links[..at]) and is_sound(reach, plans, links)
     }
@@ -158,11 +151,6 @@ fn extend_through(edit reach: Reach, via: Size) {
   onward = copy reach[via]
   for at in 0..reach.size {
     invariant is_square(reach, onward.size) and reach[at..] == (old reach)[at..]
-    invariant every i in 0..at {
-      every j in 0..onward.size {
-        reach[i][j] == ((old reach)[i][j] or ((old reach)[i][via] and onward[j]))
-      }
-    }
 
     if reach[at][via] { include(edit reach[at], onward) }
   }

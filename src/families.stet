@@ -104,10 +104,6 @@ fn covered_since(plan: Plan, person: Name, day: Date) -> Date? {
   }
 
   covered = plan.covers.filter_map(it => if it.member == person { it.days() } else { none })
-  prove every other: Date {
-    spans.any_has(covered, other) == is_active(plan, person, other)
-  }
-
   spans.run_around(covered, day)?.from
 }
 
@@ -127,16 +123,6 @@ pub fn Family.turning_points(self) -> List<Date> {
   covered = @plans.flat_map(plan => plan.covers.map(coverage => coverage.days()))
   prove every plan in @plans {
     every coverage in plan.covers { covered.has(coverage.days()) }
-  }
-
-  prove every one: Date {
-    every other: Date {
-      if spans.treat_alike(stated + covered, one, other) {
-        recorded.say_the_same(@supplied, one, other)
-      }
-    }
-  } by {
-    prove spans.treat_alike(stated, one, other) and spans.treat_alike(covered, one, other)
   }
 
   spans.boundaries(stated + covered)

@@ -66,11 +66,7 @@ fn History.add_relationships(edit self, links: [Relationship]) {
     @says(it) == ((old self).says(it) or any link in links { recorded.link_says(link, it) })
   }
 
-  for at, link in links {
-    invariant every it: Assertion {
-      @says(it) == ((old self).says(it) or any done in links[..at] { recorded.link_says(done, it) })
-    }
-
+  for link in links {
     days = link.days.value
     @add(:relationship(link.person, link.of), days, :for_any_holder(link.kind))
     if link.kind == :spouse {
@@ -85,12 +81,7 @@ fn History.add_custody(edit self, listed: [Custody]) {
       == ((old self).says(it) or any custody in listed { recorded.custody_says(custody, it) })
   }
 
-  for at, custody in listed {
-    invariant every it: Assertion {
-      @says(it)
-        == ((old self).says(it) or any done in listed[..at] { recorded.custody_says(done, it) })
-    }
-
+  for custody in listed {
     answer: Answer = match custody.arrangement {
       :parents_together => :for_any_holder(:parents_together)
       :joint_custody => :for_any_holder(:joint_custody)
@@ -106,12 +97,7 @@ fn History.add_court_orders(edit self, orders: [CourtOrder]) {
     @says(it) == ((old self).says(it) or any order in orders { recorded.court_says(order, it) })
   }
 
-  for at, order in orders {
-    invariant every it: Assertion {
-      @says(it)
-        == ((old self).says(it) or any done in orders[..at] { recorded.court_says(done, it) })
-    }
-
+  for order in orders {
     answer: Answer = if order.responsible.is_empty() {
       :for_any_holder(:no_court_order)
     } else {

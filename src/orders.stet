@@ -170,7 +170,6 @@ pub fn settle(rules: [Rule], member: Name, active: [Profile]) -> Order {
 
   plans = active.map(profile => profile.plan)
   compared = compare_all(rules, member, active)
-  prove if active.all_distinct(profile => profile.plan) { is_round_robin(plans, compared) }
   order = Order { plans, pairs: compared, outcome: assemble(plans, compared) }
   prove if belong_together(active) { follows_the_rules(order, rules, member, active) } by {
     right_pairs_make_a_right_order(order, rules, member, active)
@@ -202,9 +201,7 @@ pub proof fn a_circle_is_never_broken(
   if settle(rules, member, active) returns order
       and order.outcome is :completed(line)
       and has_chain(order.pairs, circle) {
-    same_members(line, active.map(profile => profile.plan))
     chain_moves_forward(line, order.pairs, circle)
-    prove line.has(circle[0])
   }
 }
 
@@ -291,8 +288,6 @@ fn assemble(plans: [Name], compared: [Pair]) -> Outcome {
 
   if line_up(plans, compared) is some(line) { return :completed(line) }
   groups = circles.find(plans, compared.filter_map(pair => pair.precedence()))
-  prove if is_round_robin(plans, compared) { circles.are_among(links_of(compared), plans) }
-  prove if is_round_robin(plans, compared) { circles.are_the_circles(groups, links_of(compared)) }
   prove if is_round_robin(plans, compared) and groups.size > 0 {
     circles.share_a_circle(links_of(compared), groups[0][0], groups[0][0])
   }
@@ -355,9 +350,7 @@ fn count_places(compared: [Pair]) -> Map<Name, Int>? {
   }
 
   var places = Map<Name, Int>()
-  for at, pair in compared {
-    invariant every plan: Name { place(places, plan) == losses(compared[..at], plan) }
-
+  for pair in compared {
     (_, second) = try pair.precedence()
     places.increment(second)
   }

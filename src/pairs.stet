@@ -49,7 +49,6 @@ pub fn compare(rules: [Rule], member: Name, left: Profile, right: Profile) -> Ru
       spec for_left = needs
       for count, fact in more {
         invariant every it: Fact { needs.has(it) == (for_left.has(it) or more[..count].has(it)) }
-        invariant count == 0 or not needs.is_empty()
 
         needs.push_unique(fact)
       }
@@ -127,9 +126,6 @@ pub proof fn no_rule_cuts_both_ways(
 
   applies_by_topic(rule, left, right, one, other)
   applies_by_topic(rule, right, left, other, one)
-  prove every topic: Topic {
-    trait_of(one, topic).topic == topic and Trait.all.has(trait_of(one, topic))
-  }
 }
 
 // Whether the ruling would stand if this were the truth.

@@ -185,11 +185,10 @@ pub proof fn no_change_goes_unlisted(
     before.order.outcome == after.order.outcome or timeline.changes().has(after.days.from)
   }
 
-  ranks_every_pair(before, supplied, rules, timeline.member)
-  ranks_every_pair(after, supplied, rules, timeline.member)
-
   // The same argument covers whichever of the two is completed.
   if rank_alike(before.order, after.order) {
+    ranks_every_pair(before, supplied, rules, timeline.member)
+    ranks_every_pair(after, supplied, rules, timeline.member)
     completes_alike(before.order, after.order)
     completes_alike(after.order, before.order)
   }

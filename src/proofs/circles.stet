@@ -83,19 +83,7 @@ proof fn stays_among(plans: [Name], links: [Link]) {
     every to: Name {
       if are_among(links, plans) and leads(links, from, to) { plans.has(from) and plans.has(to) }
     }
-  } by {
-    prove every path: Path {
-      if joins(path, links, from, to) { plans.has(from) and plans.has(to) }
-    } by {
-      prove links.has((from, path.plans[1]))
-      prove links.has((path.plans[path.plans.size - 2], to))
-    }
   }
-}
-
-proof fn stays_closed(before: [List<Bool>], after: [List<Bool>], via: Int) {
-  require 0 <= via < before.size, is_extended(before, after, via), is_closed(before, via)
-  claim is_closed(after, via + 1)
 }
 
 proof fn stays_sound(
@@ -133,10 +121,8 @@ proof fn follows_path(
   decreases path.plans.size
 
   spec shorter = path.plans[..path.plans.size - 1]
-  prove links.has((shorter[shorter.size - 1], plans[j]))
   if shorter.size >= 2 and plans.find(shorter[shorter.size - 1]) is some(via) {
     follows_path(reach, plans, links, Path { plans: shorter }, i, via)
-    prove is_marked(reach, via, j)
   }
 }
 
@@ -170,13 +156,12 @@ proof fn group_is_a_circle(
   claim is_a_circle(group, links)
 
   spec hub = plans[at]
-  stays_among(plans, links)
   prove every other: Name { group.has(other) == share_a_circle(links, hub, other) }
-  prove group.has(hub)
+
+  // Any two plans of the group are joined by way of the hub, and so is any plan that circles one.
   prove every one in group {
     every other: Name { group.has(other) == share_a_circle(links, one, other) }
   } by {
-    prove share_a_circle(links, hub, one)
     paths_join(links, one, hub, other)
     paths_join(links, other, hub, one)
     paths_join(links, hub, one, other)
@@ -190,9 +175,12 @@ pub proof fn short_circles_count(links: [Link], a: Name, b: Name, c: Name) {
     leads(links, a, a)
   }
 
-  if links.has((a, b)) { a_link_leads(links, a, b) }
-  if links.has((b, c)) { a_link_leads(links, b, c) }
-  if links.has((c, a)) { a_link_leads(links, c, a) }
-  paths_join(links, a, b, c)
-  paths_join(links, a, c, a)
+  // Each link is a path, and those join end to end.
+  if links.has((a, b)) and links.has((b, c)) {
+    a_link_leads(links, a, b)
+    a_link_leads(links, b, c)
+    if links.has((c, a)) { a_link_leads(links, c, a) }
+    paths_join(links, a, b, c)
+    paths_join(links, a, c, a)
+  }
 }

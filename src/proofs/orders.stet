@@ -9,11 +9,6 @@ proof fn chain_moves_forward(line: [Name], compared: [Pair], chain: [Name]) {
   if chain.size > 2 { chain_moves_forward(line, compared, chain[..chain.size - 1]) }
 }
 
-proof fn same_members(line: [Name], plans: [Name]) {
-  require is_permutation(line, plans)
-  claim every plan: Name { line.has(plan) == plans.has(plan) }
-}
-
 spec fn is_between(pair: Pair, one: Name, other: Name) -> Bool {
   (pair.left == one and pair.right == other) or (pair.left == other and pair.right == one)
 }
@@ -76,7 +71,6 @@ proof fn losses_count_plans(plans: [Name], compared: [Pair], plan: Name) {
     if last.precedence() is some((first, second))
         and second == plan
         and plans.find(first) is some(at) {
-      prove not beats(earlier, first, plan)
       count_differs_at(
         plans,
         at,
@@ -95,10 +89,8 @@ proof fn wins_carry_over(plans: [Name], compared: [Pair], other: Name, first: Na
   require beats(compared, other, first), beats(compared, first, second)
   claim beats(compared, other, second)
 
-  links_are_wins(compared)
   circles.short_circles_count(links_of(compared), other, first, second)
   prove other != second and not beats(compared, second, other)
-  prove plans.has(other) and plans.has(second)
   prove any pair in compared { is_between(pair, other, second) }
 }
 
@@ -109,7 +101,6 @@ proof fn the_first_has_fewer_losses(plans: [Name], compared: [Pair], first: Name
 
   links_are_wins(compared)
   circles.short_circles_count(links_of(compared), first, first, first)
-  prove plans.has(first) and not beats(compared, first, first)
   prove every other in plans {
     if beats(compared, other, first) { beats(compared, other, second) }
   } by {
@@ -118,8 +109,6 @@ proof fn the_first_has_fewer_losses(plans: [Name], compared: [Pair], first: Name
 
   losses_count_plans(plans, compared, first)
   losses_count_plans(plans, compared, second)
-  prove plans.count(other => beats(compared, other, first))
-    < plans.count(other => beats(compared, other, second))
 }
 
 proof fn places_rise_along(
@@ -135,7 +124,6 @@ proof fn places_rise_along(
   decreases path.plans.size
 
   spec shorter = path.plans[..path.plans.size - 1]
-  prove links.has((shorter[shorter.size - 1], to))
   if shorter.size >= 2 {
     places_rise_along(
       circles.Path { plans: shorter },
@@ -188,8 +176,6 @@ proof fn an_obeyed_pair_is_safe(
   require line.has(left.plan), line.has(right.plan)
   claim is_safe_either_way(line, rules, left, right)
 
-  prove not (is_ahead(line, left.plan, right.plan) and is_ahead(line, right.plan, left.plan))
-
   if pair.ruling is :decided(_, :right) {
     prove every it: World {
       if meaning.is_possible(it.first, it.second, right, left) {
@@ -198,7 +184,6 @@ proof fn an_obeyed_pair_is_safe(
     } by {
       spec turned = World { first: it.second, second: it.first }
       prove meaning.is_possible(turned.first, turned.second, left, right)
-      prove pairs.stands(pair.ruling, rules, turned.first, turned.second)
     }
   }
 }
@@ -232,7 +217,6 @@ proof fn right_pairs_make_a_right_order(
   }
 
   if order.outcome is :completed(line) {
-    same_members(line, order.plans)
     prove every profile in active { line.has(profile.plan) }
     prove every j in 0..active.size {
       every i in 0..j { is_safe_either_way(line, rules, active[i], active[j]) }
@@ -242,8 +226,6 @@ proof fn right_pairs_make_a_right_order(
         an_obeyed_pair_is_safe(line, pair, rules, member, active[i], active[j])
       }
     }
-
-    prove is_safe_to_bill(line, rules, active)
   }
 }
 
@@ -262,6 +244,7 @@ pub proof fn only_one_line_obeys(line: [Name], other: [Name], plans: [Name], com
 
   claim line == other
 
+  // Both lines are sorted by who beats whom, and only one order of the plans is.
   is_sorted_by_wins(line, plans, compared)
   is_sorted_by_wins(other, plans, compared)
   permutation_sorted(line, other, (a, b) => beats(compared, a, b))
@@ -282,15 +265,5 @@ proof fn is_sorted_by_wins(line: [Name], plans: [Name], compared: [Pair]) {
     }
   }
 
-  same_members(line, plans)
-  prove every plan in plans { not is_ahead(line, plan, plan) }
   prove plans.all_distinct(plan => plan)
-  permutation_distinct(line, plans, plan => plan)
-  prove every j in 0..line.size {
-    every i in 0..j {
-      any pair in compared { is_between(pair, line[i], line[j]) }
-    }
-  } by {
-    prove plans.has(line[i]) and plans.has(line[j]) and line[i] != line[j]
-  }
 }

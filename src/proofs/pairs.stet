@@ -81,8 +81,6 @@ proof fn never_guessed(rule: Rule, first: Profile, second: Profile, one: Truth, 
   if is_certain(rule, first, second) {
     prove every topic: Topic {
       trait_of(one, topic).topic == topic and rule.accepts_first(trait_of(one, topic))
-    } by {
-      prove is_harmless(rule, first, second, trait_of(one, topic))
     }
 
     prove every topic: Topic {

@@ -192,8 +192,8 @@ proof fn a_trait_could_settle(
 
   spec yes = favorable_world(rule, first, second)
   applies_by_topic(rule, first, second, yes.first, yes.second)
-  prove rule.accepts_first(trait_of(yes.first, candidate.topic))
-    and rule.accepts_second(trait_of(yes.second, candidate.topic))
+
+  // Whichever plan the answer gives the trait to, the rule no longer applies.
   if could_give(fact, member, first, candidate) and not rule.accepts_first(candidate) {
     spec no = answered(yes, candidate, member, first, second)
     applies_by_topic(rule, first, second, no.first, no.second)
@@ -242,7 +242,6 @@ proof fn no_doubt_is_missed(
   claim holds_up(fact, rule, member, first, second)
 
   never_missed(rule, first, second, yes.first, yes.second)
-  applies_by_topic(rule, first, second, yes.first, yes.second)
   applies_by_topic(rule, first, second, no.first, no.second)
   if not is_a_doubt(fact, rule, member, first, second) {
     prove every topic: Topic { rule.accepts_first(trait_of(no.first, topic)) } by {
@@ -254,8 +253,6 @@ proof fn no_doubt_is_missed(
       prove rule.accepts_second(trait_of(yes.second, topic))
       prove not is_raised_by(trait_of(no.second, topic), fact, rule, member, first, second)
     }
-
-    prove if rule.earlier is some(kind) { is_earlier(kind, no.first, no.second) }
   }
 }
 

@@ -4,9 +4,6 @@ part of spans
 proof fn numbered_in_order(one: Date, other: Date) {
   claim (one < other) == (time.epoch_day(one) < time.epoch_day(other))
   claim (other < one) == (time.epoch_day(other) < time.epoch_day(one))
-
-  time.epoch_day_is_monotonic(one, other)
-  time.epoch_day_is_monotonic(other, one)
 }
 
 proof fn steps_by_one_day(day: Date) {
@@ -14,20 +11,10 @@ proof fn steps_by_one_day(day: Date) {
     (other < day) == (day.plus_days(-1) is some(before) and other <= before)
   } by {
     numbered_in_order(other, day)
-    time.epoch_day_round_trip(other)
-    time.epoch_day_round_trip(day)
-    time.date_round_trip_from_day(time.epoch_day(day) - 1)
-    if day.plus_days(-1) is some(before) { numbered_in_order(other, before) }
   }
 
   claim every other: Date {
     (day < other) == (day.plus_days(1) is some(after) and after <= other)
-  } by {
-    numbered_in_order(other, day)
-    time.epoch_day_round_trip(other)
-    time.epoch_day_round_trip(day)
-    time.date_round_trip_from_day(time.epoch_day(day) + 1)
-    if day.plus_days(1) is some(after) { numbered_in_order(other, after) }
   }
 }
 

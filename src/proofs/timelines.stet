@@ -37,41 +37,6 @@ proof fn shared_facts_are_known_to_both(
     or not recorded.is_known_as(none, supplied, :custody(member), other, day)
   claim one.court_order is none
     or not recorded.is_known_as(none, supplied, :court_order(member), other, day)
-
-  if one.custody is some(gives) {
-    speaks_of_every_holder(
-      supplied,
-      Assertion { fact: :custody(member), day, holder: one.holder, gives },
-      other,
-    )
-  }
-
-  if one.court_order is some(gives) {
-    speaks_of_every_holder(
-      supplied,
-      Assertion { fact: :court_order(member), day, holder: one.holder, gives },
-      other,
-    )
-  }
-}
-
-// A record that gives a trait to one holder's plans gives some trait to any other's.
-proof fn speaks_of_every_holder(supplied: Records, it: Assertion, holder: Name) {
-  require recorded.says(supplied, it)
-  claim any gives: Trait { recorded.says(supplied, Assertion { ..it, holder, gives }) }
-
-  prove recorded.says(supplied, Assertion { ..it, holder })
-    or recorded.says(supplied, Assertion { ..it, holder, gives: opposite(it.gives) })
-}
-
-spec fn opposite(it: Trait) -> Trait {
-  match it {
-    :custodial => :noncustodial
-    :noncustodial => :custodial
-    :responsible => :not_responsible
-    :not_responsible => :responsible
-    else => it
-  }
 }
 
 proof fn stays_known(
@@ -90,27 +55,7 @@ proof fn stays_known(
     if it.day == day {
       recorded.says(supplied, it) == recorded.says(supplied, Assertion { ..it, day: from })
     }
-  } by {
-    spec earlier = Assertion { ..it, day: from }
-    prove recorded.says(supplied, earlier) == recorded.says(supplied, Assertion { ..earlier, day })
   }
-
-  stays_disputed(from, day, supplied, fact)
-  stays_disputed(day, from, supplied, fact)
-  prove every gives: Trait {
-    recorded.says(supplied, Assertion { fact, day: from, holder, gives })
-      == recorded.says(supplied, Assertion { fact, day, holder, gives })
-  }
-}
-
-proof fn stays_disputed(from: Date, day: Date, supplied: Records, fact: Fact) {
-  require every it: Assertion {
-    if it.day == from {
-      recorded.says(supplied, it) == recorded.says(supplied, Assertion { ..it, day })
-    }
-  }
-
-  claim if recorded.is_disputed(supplied, fact, from) { recorded.is_disputed(supplied, fact, day) }
 }
 
 spec fn is_steady(supplied: Records, from: Date, through: Date) -> Bool {
@@ -142,8 +87,6 @@ proof fn stays_described(
         recorded.is_active(plan, person, it) == recorded.is_active(plan, person, from)
       }
     }
-  } by {
-    prove recorded.say_the_same(supplied, from, it)
   }
 }
 
@@ -187,7 +130,6 @@ proof fn ranks_every_pair(period: Period, supplied: Records, rules: [Rule], memb
   require is_right_throughout(period, supplied, rules, member)
   claim is_whole(period.order)
 
-  prove is_right_on(period.days.from, period.order, supplied, rules, member)
   prove every active: List<Profile> {
     if orders.follows_the_rules(period.order, rules, member, active) { is_whole(period.order) }
   }
@@ -200,14 +142,7 @@ proof fn completes_alike(one: Order, other: Order) {
   prove orders.links_of(one.pairs) == orders.links_of(other.pairs)
 
   if one.outcome is :completed(line) {
-    prove every at, pair in other.pairs {
-      orders.obeys(line, pair.left, pair.right, pair.ruling)
-    } by {
-      prove one.pairs[at].precedence() == pair.precedence()
-    }
-
     if other.outcome is :open(questions) { prove orders.is_needed(other.pairs, questions[0]) }
-    prove other.outcome is :completed(_)
     if other.outcome is :completed(other_line) {
       orders.only_one_line_obeys(line, other_line, other.plans, other.pairs)
     }
