@@ -5,6 +5,7 @@
 - **May a pair's order be inferred from other pairs?** No. If A is before B and B is before C, but A and C wait for a fact, the order stays open, since the answer could make a circle.
 - **What does "could settle an open order" cover?** A fact is asked for if its answer could change what the rule that a pair is waiting on says about that pair. The answer may still lead to a further question, a tie or a circle. Nothing is asked about days that already have a tie or a circle, since no answer would complete their order.
 - **Do all of a family's plans follow the same rules?** One ordered list is assumed to govern every pair.
+- **Is a marriage in doubt for both people if only one's record disputes it?** If Dana is Ray's spouse, and another record makes Ray her other dependent, that's reported as a contradiction, and how Ray is related to Dana is unknown. Dana still counts as Ray's spouse, since each direction is a fact of its own.
 
 ## Rules that must always hold
 1. Every active plan appears exactly once in a completed order, and no other plan does.
@@ -24,5 +25,5 @@
 - Employment belongs to a plan, so continuation coverage for just one dependent is entered as a plan of its own.
 - Nobody ages out of coverage or custody by their birth date. Only the records' dates end them.
 - A contradiction is reported if it touches the dates shown, even if no order depends on it.
-- A new reason for the same order starts a new period, but isn't listed as a change of order.
+- A new reason for the same order starts a new period, but isn't listed as a change of order. Nor is a new question, or a pair that goes from waiting to tied or back.
 - Names are matched exactly. A repeated or unlisted name, an unknown field, and dates in the wrong order are refused, as is a rule that could put each of two plans before the other.

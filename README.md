@@ -78,13 +78,26 @@ pub fn pays_first(family_json: Str, rules_json: Str, day: Date) -> Text {
 ```
 
 ## What's proved, and what's only tested
-Proved, for one member on one day:
-- A completed order has every active plan exactly once, and no other plan.
-- In a completed order, a rule has decided every pair, and the order goes along with each. So an order with circular precedence is never completed.
-- A later rule never decides while an earlier one could apply. However a pair's unknown facts turn out, no rule that was passed over applies, and the deciding rule still puts the same plan first. src/meaning.stet says what it means for a rule to apply. Gathering those facts from the records is only tested.
+The proofs run from the records and rules, once they've been read, to what `timelines.order_on`, `timelines.of` and `reports.of` return. For any family, any rules and every day of the window, these are proved:
+
+- **The facts.** An order rests on exactly what the records say of that day: coverage and its length, relationships, employment, custody, court orders, birthdays, coordination clauses and `held_since`. A fact that's left out or disputed is unknown, except that a missing `held_since` comes from the holder's own coverage if they have it.
+- **Each pair.** A later rule never decides while an earlier one could apply. However the unknown facts turn out, no rule that was passed over applies, and the deciding rule still puts the same plan first. A pair is tied only if no rule could apply. Each fact that's kept with a decision is true of one of its two plans.
+- **A completed order** has every active plan exactly once, and no other. The rules put each plan in it before all that follow, however the unknown facts turn out. An order is always completed once every pair is decided and there's no circle.
+- **Circles and ties.** An order goes to review just when it has a circle or a tie. Every tie and every plan in a circle is then listed, and two plans are listed as one circle only if each leads to the other.
+- **Questions.** An open order asks at least one. It asks for all that its waiting pairs need, once each, and for nothing else. A pair needs a fact just if that answer alone could change whether the rule that it's waiting on applies, for some values of the other unknown facts.
+- **Dates.** A report has a timeline for each member. Each day is in exactly one of its periods, and all of the above holds of that period's order on that day. The dates of change are just those where the plans, or who pays first in a pair, differ from the period before. Inside the window, a completed order never starts, ends or changes on any other date.
+- **Contradictions.** Every fact that's disputed in the window is reported, and each one that's reported is disputed on all the days given.
+- **Names and rules.** `Family.of` refuses records just when a name is repeated or unlisted. No accepted rule can put each of two plans before the other.
+
+Where the proofs stop:
+- They take src/meaning.stet's word for what a rule means and which unknown facts are possible, and src/recorded.stet's for what a record means. Those share the table of traits' topics with the code, which is only tested.
+- They're about calls that return. That none crashes or runs forever is only tested.
+- What makes one record or rule valid, such as dates that are in order, is checked at run time as it's read or built.
 
 Only tested:
-- A pair waits only if a missing fact could change what its rule says, and asks for exactly those facts. This is compared with brute force, on the example rules and on made-up ones.
-- Circles and ties are reported for review, and an order with neither is completed once every pair is decided. This is tried for every way of ruling on four plans.
-- Periods, dates of change, length of coverage and contradictions, which are checked a day at a time on made-up families.
-- Reading and refusing input, the facts shown for a decision, and the report's text.
+- Reading JSON and the command's options, the refusals' messages, the report's text, `Report.is_settled` and the exit code.
+- That a decision shows all the facts that its rule read, and no others.
+- That a circle or a contradiction is listed just once, and that the order of the records decides nothing.
+- That answering only what's asked ends in the order that knowing everything would give.
+
+The proved rules are also tested against models that use neither of those two files: facts, contradictions and timelines a day at a time on made-up families, rulings and questions by brute force on two to five plans, and outcomes for every way of ruling on four plans.
