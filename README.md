@@ -96,7 +96,7 @@ Where the proofs stop:
 
 Only tested:
 - Reading JSON and the command's options, the refusals' messages, the report's text, `Report.is_settled` and the exit code.
-- That a decision shows all the facts that its rule read, and no others.
+- That a decision shows the facts of its own rule. `grounds.of` is proved to give exactly the known facts that a rule reads.
 - That a circle or a contradiction is listed just once, and that the order of the records decides nothing.
 - That answering only what's asked ends in the order that knowing everything would give.
 

@@ -23,9 +23,22 @@ pub spec fn is_true_of(found: Ground, profile: Profile) -> Bool {
   }
 }
 
+// Whether the rule reads this fact, and it's what is known of the plan.
+pub spec fn is_read_of(found: Ground, rule: Rule, profile: Profile) -> Bool {
+  is_true_of(found, profile) and match found.detail {
+    :has(known) => any listed in rule.when + rule.first + rule.before {
+      profile.known_trait(listed.topic) == known
+    }
+    :dated(kind, _) => rule.earlier == kind
+  }
+}
+
 // Every known fact that the rule reads of the two plans.
 pub fn of(rule: Rule, first: Profile, second: Profile) -> List<Ground> {
   claim every it in result { is_true_of(it, first) or is_true_of(it, second) }
+  claim every it: Ground {
+    result.has(it) == (is_read_of(it, rule, first) or is_read_of(it, rule, second))
+  }
 
   var found = List<Ground>()
   for topic in Topic.all {
