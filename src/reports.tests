@@ -65,3 +65,60 @@ test "a tie is shown for review" {
 
     """
 }
+
+// Ray is covered by his wife's plan and his mother's. The record is one more relationship.
+fn report_on_relatives(record: Str) -> Report {
+  source = `
+    {"people": [{"name": "Ray"}, {"name": "Dana"}, {"name": "Gran"}],
+     "plans": [
+       {"name": "School", "holder": "Dana", "covers": [{"member": "Ray", "from": "2020-01-01"}]},
+       {"name": "Mill", "holder": "Gran", "covers": [{"member": "Ray", "from": "2010-01-01"}]}],
+     "relationships": [
+       {"person": "Dana", "is": "spouse", "of": "Ray"},
+       {"person": "Ray", "is": "child", "of": "Gran"},
+       MORE]}
+    `
+  family = families.read(source.replace("MORE", record))
+  listed = rules.read(`[{"name": "Spouse first", "first": ["spouse"], "before": ["child"]}]`)
+  of(family, listed, span("2026-06-30", "2026-07-01"))
+}
+
+fn Report.outcomes_for(self, member: Str) -> List<Outcome> {
+  timeline = @timelines.first_where(it => it.member == member) else panic("no such member")
+  timeline.periods.map(period => period.order.outcome)
+}
+
+test "no order rests on a marriage that a record disputes, from either side" {
+  report = report_on_relatives(
+    each(
+      `{"person": "Dana", "is": "other_dependent", "of": "Ray", "from": "2026-07-01"}`,
+      `{"person": "Ray", "is": "other_dependent", "of": "Dana", "from": "2026-07-01"}`,
+    )
+  )
+  expect report.outcomes_for("Ray")
+    == [:completed(["School", "Mill"]), :open([:relationship("Ray", "Dana")])]
+  expect Set.of(report.contradictions.map(it => it.fact))
+    == Set.of([Fact.relationship("Dana", "Ray"), Fact.relationship("Ray", "Dana")])
+}
+
+test "two people who are each recorded as the other's child are a contradiction" {
+  report = report_on_relatives(
+    each(
+      `{"person": "Gran", "is": "child", "of": "Ray", "from": "2026-07-01"}`,
+      `{"person": "Gran", "is": "stepchild", "of": "Ray", "from": "2026-07-01"}`,
+    )
+  )
+  expect report.outcomes_for("Ray")
+    == [:completed(["School", "Mill"]), :open([:relationship("Ray", "Gran")])]
+  days = span("2026-07-01", "9999-12-31")
+  expect report.contradictions == [
+    Contradiction { fact: :relationship("Ray", "Gran"), days },
+    Contradiction { fact: :relationship("Gran", "Ray"), days },
+  ]
+}
+
+test "a parent may be their child's dependent" {
+  report = report_on_relatives(`{"person": "Gran", "is": "other_dependent", "of": "Ray"}`)
+  expect report.outcomes_for("Ray") == [:completed(["School", "Mill"])]
+  expect report.contradictions.is_empty()
+}
