@@ -71,7 +71,7 @@ pub spec fn says(supplied: Records, it: Assertion) -> Bool {
     or any order in supplied.court_orders { court_says(order, it) }
 }
 
-// Whether two of that day's records would give different traits to someone's plan.
+// Whether what one of that day's records says of the fact can't be true along with another record.
 pub spec fn is_disputed(supplied: Records, fact: Fact, day: Date) -> Bool {
   any one: Assertion {
     one.fact == fact
@@ -82,10 +82,23 @@ pub spec fn is_disputed(supplied: Records, fact: Fact, day: Date) -> Bool {
 }
 
 pub spec fn are_at_odds(one: Assertion, other: Assertion) -> Bool {
-  one.fact == other.fact
-    and one.day == other.day
+  are_different_answers = one.fact == other.fact and one.gives != other.gives
+  are_impossible_relatives = one.fact is :relationship(member, holder)
+    and other.fact == :relationship(holder, member)
+    and not can_be_mutual(one.gives, other.gives)
+  one.day == other.day
     and one.holder == other.holder
-    and one.gives != other.gives
+    and (are_different_answers or are_impossible_relatives)
+}
+
+// Whether someone can be this to a person who is that to them.
+pub spec fn can_be_mutual(one: Trait, other: Trait) -> Bool {
+  match (one, other) {
+    (:spouse, :spouse) => true
+    (:spouse, _) | (_, :spouse) => false
+    (:child | :stepchild, :child | :stepchild) => false
+    else => true
+  }
 }
 
 // A trait is known if a record says so and none disagrees, and otherwise it's none.
@@ -100,6 +113,67 @@ pub spec fn is_known_as(
   match known {
     some(gives) => says(supplied, Assertion { fact, day, holder, gives })
     none => every gives: Trait { not says(supplied, Assertion { fact, day, holder, gives }) }
+  }
+}
+
+// Nobody is known to be married to a person who isn't known to be married to them, or to be the
+// child of their own child.
+pub proof fn known_relationships_fit_together(
+  supplied: Records,
+  one: Name,
+  other: Name,
+  day: Date,
+  forward: Trait?,
+  backward: Trait?,
+) {
+  require is_known_as(forward, supplied, :relationship(one, other), other, day)
+  require is_known_as(backward, supplied, :relationship(other, one), one, day)
+  claim (forward == :spouse) == (backward == :spouse)
+  claim not (forward is some(:child | :stepchild) and backward is some(:child | :stepchild))
+
+  // The same argument covers both directions.
+  a_known_trait_binds_its_converse(supplied, one, other, day, forward, backward)
+  a_known_trait_binds_its_converse(supplied, other, one, day, backward, forward)
+}
+
+proof fn a_known_trait_binds_its_converse(
+  supplied: Records,
+  one: Name,
+  other: Name,
+  day: Date,
+  forward: Trait?,
+  backward: Trait?,
+) {
+  require is_known_as(forward, supplied, :relationship(one, other), other, day)
+  require is_known_as(backward, supplied, :relationship(other, one), one, day)
+  claim if forward is some(gives) {
+    if backward is some(converse) { can_be_mutual(gives, converse) } else { gives != :spouse }
+  }
+
+  if forward is some(gives) {
+    spec said = Assertion { fact: :relationship(one, other), day, holder: other, gives }
+    prove every it: Assertion {
+      if it.fact == :relationship(other, one) and it.day == day and says(supplied, it) {
+        can_be_mutual(gives, it.gives)
+      }
+    } by {
+      spec moved = Assertion { ..it, holder: other }
+      prove says(supplied, moved)
+      prove not are_at_odds(said, moved)
+    }
+
+    if gives == :spouse {
+      prove every it: Assertion {
+        if it.fact == said.fact and it.day == day and says(supplied, it) { it.gives == :spouse }
+      } by {
+        spec moved = Assertion { ..it, holder: other }
+        prove says(supplied, moved)
+        prove not are_at_odds(said, moved)
+      }
+
+      prove not is_disputed(supplied, :relationship(other, one), day)
+      prove says(supplied, Assertion { fact: :relationship(other, one), day, holder: one, gives })
+    }
   }
 }
 

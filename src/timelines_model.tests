@@ -68,8 +68,8 @@ fn any_plan(edit rng: Rng, name: Name) -> Plan {
   }
 }
 
-// Mia is mostly Ray and Dana's child and Sam's stepchild, and Dana marries each of the men. Some
-// records say otherwise.
+// Mia is mostly Ray and Dana's child and Sam's stepchild, and Dana marries each of the men. Ray
+// depends on Mia too. Some records say otherwise.
 fn any_relationships(edit rng: Rng) -> List<Relationship> {
   usual: List<(Name, Trait, Name)> = [
     ("Mia", :child, "Ray"),
@@ -78,6 +78,7 @@ fn any_relationships(edit rng: Rng) -> List<Relationship> {
     ("Dana", :spouse, "Ray"),
     ("Ray", :spouse, "Dana"),
     ("Sam", :spouse, "Dana"),
+    ("Ray", :other_dependent, "Mia"),
   ]
   var links = List<Relationship>()
   for (person, usual_kind, of) in usual {
@@ -177,14 +178,34 @@ fn statements(supplied: Records) -> List<(Fact, Span, Answer)> {
   said
 }
 
+// All that two people can be to each other at once.
+const two_way_relationships: List<(Trait, Trait)> = [
+  (:spouse, :spouse),
+  (:child, :other_dependent),
+  (:stepchild, :other_dependent),
+  (:other_dependent, :child),
+  (:other_dependent, :stepchild),
+  (:other_dependent, :other_dependent),
+]
+
+// Stands for a record that rules another out, without giving an answer of its own.
+const denial: Answer = []
+
 // The different answers that each fact is given on one day.
 type Answers = Map<Fact, List<Answer>>
 
 fn answers_on(supplied: Records, day: Date) -> Answers {
   var answers = Map<Fact, List<Answer>>()
-  for (fact, days, answer) in statements(supplied) {
-    if day < days.from or days.through < day { continue }
+  said = statements(supplied).filter(((_, days, _)) => not (day < days.from or days.through < day))
+  for (fact, _, answer) in said {
     answers.get_or_insert(fact, []).push_unique(answer)
+    :relationship(person, of) = fact else continue
+    for (other_fact, _, converse) in said {
+      if other_fact != :relationship(of, person) { continue }
+      if not two_way_relationships.has((answer[0], converse[0])) {
+        answers[fact].push_unique(denial)
+      }
+    }
   }
 
   answers
