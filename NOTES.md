@@ -5,7 +5,6 @@
 - **May a pair's order be inferred from other pairs?** No. If A is before B and B is before C, but A and C wait for a fact, the order stays open, since the answer could make a circle.
 - **What does "could settle an open order" cover?** A fact is asked for if its answer could change what the rule that a pair is waiting on says about that pair. The answer may still lead to a further question, a tie or a circle. Nothing is asked about days that already have a tie or a circle, since no answer would complete their order.
 - **Do all of a family's plans follow the same rules?** One ordered list is assumed to govern every pair.
-- **Is a marriage in doubt for both people if only one's record disputes it?** If Dana is Ray's spouse, and another record makes Ray her other dependent, that's reported as a contradiction, and how Ray is related to Dana is unknown. Dana still counts as Ray's spouse, since each direction is a fact of its own.
 
 ## Rules that must always hold
 1. Every active plan appears exactly once in a completed order, and no other plan does.
@@ -20,6 +19,7 @@
 - A pair waits for an earlier rule's fact even if a later rule would put the same plan first.
 - A pair asks at once for all that its rule lacks, and for nothing that only later rules need.
 - A marriage needs recording only once. Other relationships hold only in the direction that's given, and none is inferred from others.
+- Two people's records must fit in both directions. If one record marries them and another relates them in any other way, or each is the other's child or stepchild, both directions are a contradiction, and are unknown.
 - Coverage records that touch or overlap count as unbroken. A gap of one day starts the length of coverage again.
 - A plan's `held_since` is used if it's given. Otherwise it's the start of the holder's own unbroken coverage, and is unknown if they aren't covered that day.
 - Employment belongs to a plan, so continuation coverage for just one dependent is entered as a plan of its own.

@@ -86,7 +86,7 @@ The proofs run from the records and rules, once they've been read, to what `time
 - **Circles and ties.** An order goes to review just when it has a circle or a tie. Every tie and every plan in a circle is then listed, and two plans are listed as one circle only if each leads to the other.
 - **Questions.** An open order asks at least one. It asks for all that its waiting pairs need, once each, and for nothing else. A pair needs a fact just if that answer alone could change whether the rule that it's waiting on applies, for some values of the other unknown facts.
 - **Dates.** A report has a timeline for each member. Each day is in exactly one of its periods, and all of the above holds of that period's order on that day. The dates of change are just those where the plans, or who pays first in a pair, differ from the period before. Inside the window, a completed order never starts, ends or changes on any other date.
-- **Contradictions.** Every fact that's disputed in the window is reported, and each one that's reported is disputed on all the days given.
+- **Contradictions.** Every fact that's disputed in the window is reported, and each one that's reported is disputed on all the days given. A marriage is known from both sides or from neither, and no two people are each known as the other's child.
 - **Names and rules.** `Family.of` refuses records just when a name is repeated or unlisted. No accepted rule can put each of two plans before the other.
 
 Where the proofs stop:

@@ -139,8 +139,27 @@ pub fn History.trait_on(self, fact: Fact, holder: Name, day: Date) -> Trait? {
   statements = try @statements.get(fact)
   found = try statements.first_where(statement => statement.days.has(day))
   if statements.any(other => other.days.has(day) and other.answer != found.answer) { return none }
+  if @converse(fact).any(other => other.days.has(day) and other.answer.rules_out(found.answer)) {
+    return none
+  }
+
   found.answer.trait_for(holder)
 }
+
+// For a relationship, what's said of the same two people the other way round.
+fn History.converse(self, fact: Fact) -> [Statement] {
+  :relationship(member, holder) = fact else return []
+  @statements.get(:relationship(holder, member)) else []
+}
+
+// Whether two people can't be related like this in one direction, and like that in the other.
+fn Answer.rules_out(self, converse: Answer) -> Bool {
+  @is_spouse() != converse.is_spouse() or (@is_child() and converse.is_child())
+}
+
+fn Answer.is_spouse(self) -> Bool { self is :for_any_holder(:spouse) }
+
+fn Answer.is_child(self) -> Bool { self is :for_any_holder(:child | :stepchild) }
 
 fn Answer.trait_for(self, holder: Name) -> Trait {
   match self {
@@ -176,23 +195,25 @@ pub fn History.contradictions(self) -> List<Contradiction> {
       }
     }
 
-    found += disputed_days(statements).map(days => Contradiction { fact, days })
+    found += disputed_days(statements, @converse(fact)).map(days => Contradiction { fact, days })
   }
 
   found
 }
 
-fn disputed_days(statements: [Statement]) -> List<Span> {
-  claim every day: Date { spans.any_has(result, day) == differ_on(statements, day) }
+fn disputed_days(statements: [Statement], converse: [Statement]) -> List<Span> {
+  claim every day: Date {
+    spans.any_has(result, day) == differ_on(statements, converse, day)
+  }
 
   var disputed = List<Span>()
   for at, one in statements {
     invariant every day: Date {
-      spans.any_has(disputed, day) == differ_on(statements[..at], day)
+      spans.any_has(disputed, day) == differ_on(statements[..at], converse, day)
     }
 
     // Merging as we go keeps this from holding every pair.
-    disputed = spans.merged(disputed + clashes(one, statements[..at]))
+    disputed = spans.merged(disputed + clashes(one, statements[..at]) + denials(one, converse))
   }
 
   disputed
@@ -208,6 +229,19 @@ fn clashes(one: Statement, others: [Statement]) -> List<Span> {
   others.filter_map(other => {
     days = try one.days.overlap(other.days)
     if one.answer != other.answer { days } else { none }
+  })
+}
+
+fn denials(one: Statement, converse: [Statement]) -> List<Span> {
+  claim every day: Date {
+    spans.any_has(result, day) == any other in converse {
+      one.days.has(day) and other.days.has(day) and other.answer.rules_out(one.answer)
+    }
+  }
+
+  converse.filter_map(other => {
+    days = try one.days.overlap(other.days)
+    if other.answer.rules_out(one.answer) { days } else { none }
   })
 }
 

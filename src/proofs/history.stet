@@ -7,16 +7,21 @@ spec fn History.says(self, it: Assertion) -> Bool {
   }
 }
 
-spec fn differ_on(listed: [Statement], day: Date) -> Bool {
-  any one in listed {
+spec fn differ_on(listed: [Statement], converse: [Statement], day: Date) -> Bool {
+  (any one in listed {
     any other in listed {
       one.days.has(day) and other.days.has(day) and one.answer != other.answer
     }
-  }
+  })
+    or any one in listed {
+      any other in converse {
+        one.days.has(day) and other.days.has(day) and other.answer.rules_out(one.answer)
+      }
+    }
 }
 
 spec fn History.differs_on(self, fact: Fact, day: Date) -> Bool {
-  @statements.get(fact) is some(listed) and differ_on(listed, day)
+  @statements.get(fact) is some(listed) and differ_on(listed, @converse(fact), day)
 }
 
 spec fn is_ascending(people: [Name]) -> Bool {
@@ -70,6 +75,29 @@ proof fn disputes_agree(history: History, supplied: Records, fact: Fact, day: Da
       prove recorded.says(supplied, first)
         and recorded.says(supplied, second)
         and recorded.are_at_odds(first, second)
+    }
+
+    if fact is :relationship(member, holder) {
+      prove every one in listed {
+        every other in history.converse(fact) {
+          if one.days.has(day) and other.days.has(day) and other.answer.rules_out(one.answer) {
+            recorded.is_disputed(supplied, fact, day)
+          }
+        }
+      } by {
+        spec first = Assertion { fact, day, holder, gives: one.answer.trait_for(holder) }
+        spec second = Assertion {
+          fact: :relationship(holder, member),
+          day,
+          holder,
+          gives: other.answer.trait_for(holder),
+        }
+
+        prove history.says(first) and history.says(second)
+        prove recorded.says(supplied, first)
+          and recorded.says(supplied, second)
+          and recorded.are_at_odds(first, second)
+      }
     }
   }
 }
