@@ -49,17 +49,26 @@ pub fn Family.has_member(self, name: Str) -> Bool { @people.any(person => person
 pub fn Family.contradictions(self) -> List<Contradiction> {
   claim every fact: Fact {
     every day: Date {
-      history.is_listed(result, fact, day) == recorded.is_disputed(@supplied, fact, day)
+      history.is_listed(result, fact, day) == recorded.is_contradicted(@supplied, fact, day)
     }
   }
 
   @history.contradictions()
 }
 
+pub spec fn has_believable_dates(profile: Profile, member: Name, day: Date) -> Bool {
+  profile.covered_since <= day and if profile.held_since is some(joined) {
+    joined <= day and if profile.holder == member { joined <= profile.covered_since }
+  }
+}
+
 // What's known about each plan that covers the member on that day.
 pub fn Family.active_plans(self, member: Name, day: Date) -> List<Profile> {
   claim @are_the_active_plans(result.map(profile => profile.plan), member, day)
   claim recorded.are_the_profiles(result, @supplied, member, day)
+
+  // No plan is ranked by a day that hasn't come yet, or as newer than its holder's own coverage.
+  claim every it in result { has_believable_dates(it, member, day) }
 
   @plans.filter(plan => covers(plan, member, day)).map(plan => @profile(plan, member, day))
 }
@@ -71,6 +80,7 @@ fn covers(plan: Plan, member: Name, day: Date) -> Bool {
 fn Family.profile(self, plan: Plan, member: Name, day: Date) -> Profile {
   claim result.plan == plan.name
   claim recorded.describes(result, @supplied, plan, member, day)
+  claim has_believable_dates(result, member, day)
 
   holder = plan.holder
   person = @people.first_where(it => it.name == holder) else panic("every holder is listed")

@@ -23,6 +23,21 @@ pub spec fn is_start_of_coverage(start: Date, plan: Plan, person: Name, day: Dat
     and if spans.day_before(start) is some(before) { not is_active(plan, person, before) }
 }
 
+// Whether the plan's coverage on that day is older than its `held_since` allows: it covers someone
+// before its holder joined, or has covered the holder without a break since before then.
+pub spec fn belies_held_since(plan: Plan, day: Date) -> Bool {
+  opaque
+  joined = plan.held_since else return false
+  eve = spans.day_before(joined) else return false
+  if day < joined {
+    any coverage in plan.covers { not (day < coverage.from) and not (coverage.through < day) }
+  } else {
+    every other: Date {
+      if eve <= other and other <= day { is_active(plan, plan.holder, other) }
+    }
+  }
+}
+
 // That on this day, a fact gives this trait to any plan of this holder.
 pub data Assertion { fact: Fact, day: Date, holder: Name, gives: Trait }
 
@@ -99,6 +114,12 @@ pub spec fn can_be_mutual(one: Trait, other: Trait) -> Bool {
     (:child | :stepchild, :child | :stepchild) => false
     else => true
   }
+}
+
+// Whether the records disagree about the fact on that day, in any way.
+pub spec fn is_contradicted(supplied: Records, fact: Fact, day: Date) -> Bool {
+  is_disputed(supplied, fact, day)
+    or any plan in supplied.plans { fact == :held_since(plan.name) and belies_held_since(plan, day) }
 }
 
 // A trait is known if a record says so and none disagrees, and otherwise it's none.
@@ -187,7 +208,7 @@ pub spec fn describes(
 ) -> Bool {
   holder = plan.holder
   has_held_since = match (plan.held_since, profile.held_since) {
-    (some(given), found) => found == given
+    (some(given), found) => if belies_held_since(plan, day) { found is none } else { found == given }
     (none, some(start)) => is_start_of_coverage(start, plan, holder, day)
     (none, none) => not is_active(plan, holder, day)
   }
@@ -245,7 +266,7 @@ pub spec fn say_the_same(supplied: Records, one: Date, other: Date) -> Bool {
     }
   })
     and every plan in supplied.plans {
-      every person: Name {
+      belies_held_since(plan, one) == belies_held_since(plan, other) and every person: Name {
         is_active(plan, person, one) == is_active(plan, person, other)
       }
     }

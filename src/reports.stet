@@ -29,7 +29,7 @@ pub fn of(family: Family, rules: [Rule], window: Span = Span {}) -> Report {
   // No dispute in the window is left out, and each that's shown is a real one that touches it.
   claim every fact: Fact {
     every day: Date {
-      if window.has(day) and recorded.is_disputed(family.supplied, fact, day) {
+      if window.has(day) and recorded.is_contradicted(family.supplied, fact, day) {
         history.is_listed(result.contradictions, fact, day)
       }
     }
@@ -37,7 +37,7 @@ pub fn of(family: Family, rules: [Rule], window: Span = Span {}) -> Report {
 
   claim every it in result.contradictions {
     it.days.from <= window.through and window.from <= it.days.through and every day: Date {
-      if it.days.has(day) { recorded.is_disputed(family.supplied, it.fact, day) }
+      if it.days.has(day) { recorded.is_contradicted(family.supplied, it.fact, day) }
     }
   }
 

@@ -133,6 +133,14 @@ fn start_of_coverage(plan: Plan, member: Name, offset: Int) -> Date? {
   day_at(since)
 }
 
+// Whether that day's coverage shows that the holder had joined before the plan says they did.
+fn had_joined_sooner(plan: Plan, offset: Int) -> Bool {
+  joined = plan.held_since else return false
+  is_in_force = everyone.any(person => is_covered(plan, person, offset))
+  (is_in_force and day_at(offset) < joined)
+    or (start_of_coverage(plan, plan.holder, offset) is some(start) and start < joined)
+}
+
 // What one record says, as the trait that it would give a plan of each person in `everyone`.
 type Answer = List<Trait>
 
@@ -221,11 +229,12 @@ fn expected_profiles(supplied: Records, member: Name, offset: Int) -> List<Profi
   supplied.plans.filter_map(plan => {
     holder = plan.holder
     related = agreed(answers, :relationship(member, holder), holder)
+    joined = plan.held_since else start_of_coverage(plan, holder, offset)
     Profile {
       plan: plan.name,
       holder,
       covered_since: try start_of_coverage(plan, member, offset),
-      held_since: plan.held_since else start_of_coverage(plan, holder, offset),
+      held_since: if had_joined_sooner(plan, offset) { none } else { joined },
       holder_born: supplied.people.first_where(person => person.name == holder)?.born,
       coordination: plan.coordinates.map(it => if it {
         Trait.coordinates
@@ -291,13 +300,17 @@ test "each day's contradictions are the facts that its records answer differentl
   for offset in -1..24 {
     day = day_at(offset)
     var disputed = answers_on(supplied, day)
-    disputed.retain((_, answers) => answers.size > 1)
+      .filter_map((fact, answers) => if answers.size > 1 { fact } else { none })
+    for plan in supplied.plans {
+      if had_joined_sooner(plan, offset) { disputed.push(:held_since(plan.name)) }
+    }
+
     reported = contradictions.filter(it => it.days.has(day)).map(it => it.fact)
-    expect Set.of(reported) == Set.of(disputed.keys()) and reported.size == disputed.size
+    expect Set.of(reported) == Set.of(disputed) and reported.size == disputed.size
   }
 }
 
-test "the made-up families have every relationship, and dispute every kind of dated fact" {
+test "the made-up families have every relationship, and dispute every kind of fact that can be" {
   var rng = random.new(1), related = Set<Trait>(), disputed = Set<Fact>()
   for _ in 0..60 {
     family = Family.of(any_records(edit rng))
@@ -310,7 +323,7 @@ test "the made-up families have every relationship, and dispute every kind of da
   expect related == Set.of(Trait.all.filter(it => it.topic == :relationship))
   expect disputed.has(:relationship("Mia", "Sam")) and disputed.has(:relationship("Ray", "Dana"))
   expect disputed.has(:custody("Mia")) and disputed.has(:court_order("Mia"))
-  expect disputed.has(:employment("A"))
+  expect disputed.has(:employment("A")) and disputed.has(:held_since("A"))
 }
 
 test "the order in which records are listed decides nothing" (seed: u32) {
