@@ -22,6 +22,7 @@
 - Two people's records must fit in both directions. If one record marries them and another relates them in any other way, or each is the other's child or stepchild, both directions are a contradiction, and are unknown.
 - Coverage records that touch or overlap count as unbroken. A gap of one day starts the length of coverage again.
 - A plan's `held_since` is used if it's given. Otherwise it's the start of the holder's own unbroken coverage, and is unknown if they aren't covered that day.
+- A `held_since` is a contradiction, and so unknown, on any earlier day when the plan covers someone, and throughout any unbroken coverage of the holder that began before it. For a holder who left and rejoined, leave it out and list each spell of their coverage.
 - Employment belongs to a plan, so continuation coverage for just one dependent is entered as a plan of its own.
 - Nobody ages out of coverage or custody by their birth date. Only the records' dates end them.
 - A contradiction is reported if it touches the dates shown, even if no order depends on it.

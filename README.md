@@ -80,13 +80,13 @@ pub fn pays_first(family_json: Str, rules_json: Str, day: Date) -> Text {
 ## What's proved, and what's only tested
 The proofs run from the records and rules, once they've been read, to what `timelines.order_on`, `timelines.of` and `reports.of` return. For any family, any rules and every day of the window, these are proved:
 
-- **The facts.** An order rests on exactly what the records say of that day: coverage and its length, relationships, employment, custody, court orders, birthdays, coordination clauses and `held_since`. A fact that's left out or disputed is unknown, except that a missing `held_since` comes from the holder's own coverage if they have it.
+- **The facts.** An order rests on exactly what the records say of that day: coverage and its length, relationships, employment, custody, court orders, birthdays, coordination clauses and `held_since`. A fact that's left out or disputed is unknown, except that a missing `held_since` comes from the holder's own coverage if they have it. No plan is ranked by a day of joining or of coverage that hasn't come yet.
 - **Each pair.** A later rule never decides while an earlier one could apply. However the unknown facts turn out, no rule that was passed over applies, and the deciding rule still puts the same plan first. A pair is tied only if no rule could apply. Each fact that's kept with a decision is true of one of its two plans.
 - **A completed order** has every active plan exactly once, and no other. The rules put each plan in it before all that follow, however the unknown facts turn out. An order is always completed once every pair is decided and there's no circle.
 - **Circles and ties.** An order goes to review just when it has a circle or a tie. Every tie and every plan in a circle is then listed, and two plans are listed as one circle only if each leads to the other.
 - **Questions.** An open order asks at least one. It asks for all that its waiting pairs need, once each, and for nothing else. A pair needs a fact just if that answer alone could change whether the rule that it's waiting on applies, for some values of the other unknown facts.
 - **Dates.** A report has a timeline for each member. Each day is in exactly one of its periods, and all of the above holds of that period's order on that day. The dates of change are just those where the plans, or who pays first in a pair, differ from the period before. Inside the window, a completed order never starts, ends or changes on any other date.
-- **Contradictions.** Every fact that's disputed in the window is reported, and each one that's reported is disputed on all the days given. A marriage is known from both sides or from neither, and no two people are each known as the other's child.
+- **Contradictions.** A fact is disputed if two records answer it differently, if two people's relationships to each other don't fit together, or if it's a `held_since` that's later than the plan's coverage allows. Every such fact in the window is reported, and each one that's reported is disputed on all the days given. A marriage is known from both sides or from neither, and no two people are each known as the other's child.
 - **Names and rules.** `Family.of` refuses records just when a name is repeated or unlisted. No accepted rule can put each of two plans before the other.
 
 Where the proofs stop:

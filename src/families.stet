@@ -53,13 +53,25 @@ pub fn Family.contradictions(self) -> List<Contradiction> {
     }
   }
 
-  @history.contradictions()
+  @history.contradictions() + @plans.flat_map(held_since_contradictions)
+}
+
+fn held_since_contradictions(plan: Plan) -> List<Contradiction> {
+  claim every fact: Fact {
+    every day: Date {
+      history.is_listed(result, fact, day)
+        == (fact == :held_since(plan.name) and recorded.belies_held_since(plan, day))
+    }
+  }
+
+  days_against_held_since(plan).map(days => Contradiction { fact: :held_since(plan.name), days })
 }
 
 pub spec fn has_believable_dates(profile: Profile, member: Name, day: Date) -> Bool {
-  profile.covered_since <= day and if profile.held_since is some(joined) {
-    joined <= day and if profile.holder == member { joined <= profile.covered_since }
-  }
+  profile.covered_since <= day
+    and if profile.held_since is some(joined) {
+      joined <= day and if profile.holder == member { joined <= profile.covered_since }
+    }
 }
 
 // What's known about each plan that covers the member on that day.
@@ -88,7 +100,7 @@ fn Family.profile(self, plan: Plan, member: Name, day: Date) -> Profile {
     plan: plan.name,
     holder,
     covered_since: covered_since(plan, member, day) else panic("the plan covers the member"),
-    held_since: plan.held_since else covered_since(plan, holder, day),
+    held_since: held_since(plan, day),
     holder_born: person.born,
     coordination: match plan.coordinates {
       some(true) => :coordinates
@@ -113,11 +125,35 @@ fn covered_since(plan: Plan, person: Name, day: Date) -> Date? {
     none => not is_active(plan, person, day)
   }
 
-  covered = plan.covers.filter_map(it => if it.member == person { it.days() } else { none })
-  spans.run_around(covered, day)?.from
+  spans.run_around(days_covered(plan, person), day)?.from
 }
 
-// The days on which a record starts or has just ended, in order. Nothing changes on any other day.
+fn days_covered(plan: Plan, person: Name) -> List<Span> {
+  claim every day: Date { spans.any_has(result, day) == is_active(plan, person, day) }
+
+  plan.covers.filter_map(it => if it.member == person { it.days() } else { none })
+}
+
+fn held_since(plan: Plan, day: Date) -> Date? {
+  given = plan.held_since else return covered_since(plan, plan.holder, day)
+  if days_against_held_since(plan).any(days => days.has(day)) { none } else { given }
+}
+
+// The days on which the plan's coverage shows that its holder had joined before its `held_since`.
+fn days_against_held_since(plan: Plan) -> List<Span> {
+  claim every day: Date {
+    spans.any_has(result, day) == recorded.belies_held_since(plan, day)
+  }
+
+  joined = plan.held_since else return []
+  eve = spans.day_before(joined) else return []
+  var too_early = plan.covers.filter_map(it => it.days().overlap(Span { through: eve }))
+  if spans.run_around(days_covered(plan, plan.holder), eve) is some(run) { too_early.push(run) }
+  spans.merged(too_early)
+}
+
+// The days on which a record or a contradiction starts or has just ended, in order. Nothing changes
+// on any other day.
 pub fn Family.turning_points(self) -> List<Date> {
   claim every j in 0..result.size {
     every i in 0..j { result[i] < result[j] }
@@ -135,5 +171,5 @@ pub fn Family.turning_points(self) -> List<Date> {
     every coverage in plan.covers { covered.has(coverage.days()) }
   }
 
-  spans.boundaries(stated + covered)
+  spans.boundaries(stated + covered + @plans.flat_map(days_against_held_since))
 }

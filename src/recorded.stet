@@ -118,8 +118,9 @@ pub spec fn can_be_mutual(one: Trait, other: Trait) -> Bool {
 
 // Whether the records disagree about the fact on that day, in any way.
 pub spec fn is_contradicted(supplied: Records, fact: Fact, day: Date) -> Bool {
-  is_disputed(supplied, fact, day)
-    or any plan in supplied.plans { fact == :held_since(plan.name) and belies_held_since(plan, day) }
+  is_disputed(supplied, fact, day) or any plan in supplied.plans {
+    fact == :held_since(plan.name) and belies_held_since(plan, day)
+  }
 }
 
 // A trait is known if a record says so and none disagrees, and otherwise it's none.
@@ -208,7 +209,11 @@ pub spec fn describes(
 ) -> Bool {
   holder = plan.holder
   has_held_since = match (plan.held_since, profile.held_since) {
-    (some(given), found) => if belies_held_since(plan, day) { found is none } else { found == given }
+    (some(given), found) => if belies_held_since(plan, day) {
+      found is none
+    } else {
+      found == given
+    }
     (none, some(start)) => is_start_of_coverage(start, plan, holder, day)
     (none, none) => not is_active(plan, holder, day)
   }

@@ -235,10 +235,24 @@ fn any_hidden(edit rng: Rng, world: World, covers: [Cover], most: Size) -> List<
   hidden
 }
 
+// The facts that are supplied but can't be believed, since Mia's own coverage began before she's
+// said to have joined.
+fn contradicted(world: World, covers: [Cover]) -> List<Fact> {
+  covers.filter_map(cover => {
+    fact: Fact = :held_since(cover.plan)
+    if cover.holder == "Mia" and cover.since < date(joinings[value(world, fact)]) {
+      fact
+    } else {
+      none
+    }
+  })
+}
+
+// The order is for the calendar's last day, by which every day of joining has come.
 fn order_without(listed: [Rule], world: World, hidden: [Fact], covers: [Cover]) -> Order {
   var known = copy world
   known.retain((fact, _) => not hidden.has(fact))
-  timelines.order_on(Family.of(records_of(known, covers)), listed, "Mia", date("2027-01-01"))
+  timelines.order_on(Family.of(records_of(known, covers)), listed, "Mia", spans.last_day)
 }
 
 fn expect_ruling(actual: Ruling, expected: Ruling) {
@@ -255,7 +269,10 @@ fn check_case(edit rng: Rng, listed: [Rule]) {
   world = any_world(edit rng, covers)
   hidden = any_hidden(edit rng, world, covers, 4)
   actual = order_without(listed, world, hidden, covers).pairs[0].ruling
-  expect_ruling(actual, expected_ruling(listed, world, hidden, covers))
+  expect_ruling(
+    actual,
+    expected_ruling(listed, world, hidden + contradicted(world, covers), covers),
+  )
 }
 
 test "the usual rules decide, wait and ask exactly as brute force does" {
@@ -299,13 +316,14 @@ test "an order of several plans asks for what brute force says its pairs need, a
     world = any_world(edit rng, covers)
     hidden = any_hidden(edit rng, world, covers, 5)
     order = order_without(listed, world, hidden, covers)
+    unknown = hidden + contradicted(world, covers)
 
     var needed = Set<Fact>(), most_for_one = 0, count = 0
     for at, left in covers {
       for right in covers[at + 1..] {
         both: List<Cover> = [left, right]
         expected =
-          expected_ruling(listed, world, hidden.filter(it => facts_about(both).has(it)), both)
+          expected_ruling(listed, world, unknown.filter(it => facts_about(both).has(it)), both)
         expect_ruling(order.pairs[count].ruling, expected)
         count += 1
         :waiting(_, needs) = expected else continue
@@ -334,12 +352,14 @@ test "answering only what's asked ends in the order that knowing everything woul
   var rng = random.new(seed)
   listed = usual_or_any_rules(edit rng)
   covers = several_covers(edit rng)
-  world = any_world(edit rng, covers)
+  var world = any_world(edit rng, covers)
   var hidden = any_hidden(edit rng, world, covers, world.size)
   var outcome = order_without(listed, world, hidden, covers).outcome
   while outcome is :open(asked) {
-    expect not asked.is_empty() and asked.all(fact => hidden.has(fact))
+    mistaken = contradicted(world, covers)
+    expect not asked.is_empty() and asked.all(fact => hidden.has(fact) or mistaken.has(fact))
     answered = asked[rng.below(asked.size)]
+    if mistaken.has(answered) { world[answered] = rng.below(2) }  // The clerk mends the record.
     hidden.retain(fact => fact != answered)
     outcome = order_without(listed, world, hidden, covers).outcome
   }

@@ -105,6 +105,10 @@ pub fn run_around(spans: [Span], day: Date) -> Span? {
     not any_has(spans, before)
   }
 
+  claim if result is some(run) and day_after(run.through) is some(after) {
+    not any_has(spans, after)
+  }
+
   runs = merged(spans)
   run = try runs.first_where(it => it.has(day))
 
