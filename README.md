@@ -59,13 +59,13 @@ In a list, traits of one topic are alternatives, so `["child", "stepchild", "joi
 | Court order | `no_court_order`, or whether the holder is `responsible` or `not_responsible` |
 
 ## The library
-Everything in src/ but main.stet is the library, which reads no files and prints nothing. `timelines.order_on` gives one day's order, `timelines.of` a member's periods, and `reports.of` the whole family's, with its contradictions and its text. `families.Family.of` takes records that you've built without JSON.
+Everything in src/ but main.stet is the library, which reads no files and prints nothing. Another project adds it with `stet add DIR/src fund/timelines`, where DIR is this folder. `timelines.order_on` gives one day's order, `timelines.of` a member's periods, and `reports.of` the whole family's, with its contradictions and its text. `families.Family.of` takes records that you've built without JSON.
 
 ```stet
 import time { Date }
-import ./families
-import ./rules
-import ./timelines
+import fund/timelines
+import fund/timelines/families
+import fund/timelines/rules
 
 pub fn pays_first(family_json: Str, rules_json: Str, day: Date) -> Text {
   order = timelines.order_on(families.read(family_json), rules.read(rules_json), "Mia", day)

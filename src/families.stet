@@ -1,11 +1,16 @@
 // A family whose records have been checked, and what they say about any one day.
+pub module
+
+import json
 import time { Date }
-import ./history { Contradiction, History }
+import ./history { History }
 import ./names { Name }
 import ./profiles { Fact, Profile }
 import ./recorded { is_active, is_start_of_coverage }
 import ./records { Person, Plan, Records }
 import ./spans { Span }
+
+pub type Contradiction = history.Contradiction
 
 pub type Family {
   pub readonly people: List<Person>,
@@ -28,7 +33,7 @@ pub spec fn Family.are_the_active_plans(self, listed: [Name], member: Name, day:
     }
 }
 
-pub fn Family.of(supplied: Records) -> Family {
+pub fn Family.of(supplied: Records) -> Family fails records.Mistake {
   claim succeeds == supplied.has_sound_names()
   claim if succeeds { result.supplied == supplied }
 
@@ -42,7 +47,9 @@ pub fn Family.of(supplied: Records) -> Family {
 }
 
 // Reads a family from JSON.
-pub fn read(source: [u8]) -> Family { Family.of(records.read(source)) }
+pub fn read(source: [u8]) -> Family fails json.Error | records.Mistake {
+  Family.of(records.read(source))
+}
 
 pub fn Family.has_member(self, name: Str) -> Bool { @people.any(person => person.name == name) }
 
@@ -75,7 +82,7 @@ pub spec fn has_believable_dates(profile: Profile, member: Name, day: Date) -> B
 }
 
 // What's known about each plan that covers the member on that day.
-pub fn Family.active_plans(self, member: Name, day: Date) -> List<Profile> {
+internal fn Family.active_plans(self, member: Name, day: Date) -> List<Profile> {
   claim @are_the_active_plans(result.map(profile => profile.plan), member, day)
   claim recorded.are_the_profiles(result, @supplied, member, day)
 
@@ -154,7 +161,7 @@ fn days_against_held_since(plan: Plan) -> List<Span> {
 
 // The days on which a record or a contradiction starts or has just ended, in order. Nothing changes
 // on any other day.
-pub fn Family.turning_points(self) -> List<Date> {
+internal fn Family.turning_points(self) -> List<Date> {
   claim every j in 0..result.size {
     every i in 0..j { result[i] < result[j] }
   }

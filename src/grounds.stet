@@ -1,4 +1,6 @@
 // The facts behind a rule's decision.
+pub module
+
 import time { Date }
 import ./names { Name }
 import ./profiles { Profile }

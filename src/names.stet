@@ -1,3 +1,5 @@
+pub module
+
 // The name of a person, a plan or a rule. Names are printed as they are, so one mustn't be able to
 // forge a line of a report.
 pub type Name = Text where is_name(it), "must be one line of text that isn't blank"

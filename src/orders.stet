@@ -1,13 +1,18 @@
 // Assembles one member's order for one day from the ruling on each pair of their plans.
+pub module
+
 part proofs/orders
 
 import ./circles { Link }
 import ./grounds { Ground }
 import ./meaning { World }
 import ./names { Name }
-import ./pairs { Ruling }
+import ./pairs
 import ./profiles { Fact, Profile }
 import ./rules { Rule }
+
+pub type Ruling = pairs.Ruling
+pub type Side = pairs.Side
 
 // `grounds` has the facts that the deciding rule read, and is empty if no rule has decided.
 pub data Pair { left: Name, right: Name, ruling: Ruling, grounds: List<Ground> = [] }
@@ -142,7 +147,7 @@ pub spec fn belong_together(active: [Profile]) -> Bool {
 }
 
 // `active` has a profile for each plan that covers the member, and no two have the same plan.
-pub fn settle(rules: [Rule], member: Name, active: [Profile]) -> Order {
+internal fn settle(rules: [Rule], member: Name, active: [Profile]) -> Order {
   claim if result.outcome is :completed(line) {
     is_permutation(line, active.map(profile => profile.plan))
   }

@@ -1,4 +1,6 @@
 // What's known about a plan for one member on one day, and what could be true where it isn't.
+pub module
+
 import time { Date }
 import ./names { Name }
 import ./traits { DateKind, Topic, Trait }

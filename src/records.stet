@@ -1,4 +1,6 @@
 // What the clerk supplies about a family, and the checks on it.
+pub module
+
 import format { Flat }
 import json { Json }
 import time { Date }
@@ -73,7 +75,7 @@ pub Mistake is Shown {
 }
 
 // An unknown field is refused, since skipping a misspelled `through` would extend a record forever.
-pub fn read(source: [u8]) -> Records { json.decode_strict<Records>(source) }
+pub fn read(source: [u8]) -> Records fails json.Error { json.decode_strict<Records>(source) }
 
 pub spec fn have_different_names(plans: [Plan]) -> Bool {
   every j in 0..plans.size {
@@ -101,7 +103,7 @@ pub spec fn Records.has_sound_names(self) -> Bool {
 }
 
 // Fails unless each name stands for exactly one person or plan.
-pub fn Records.check_names(self) {
+pub fn Records.check_names(self) fails Mistake {
   claim succeeds == @has_sound_names()
 
   people = @people.map(person => person.name)

@@ -1,7 +1,9 @@
 // A whole family's timelines, and their text for the clerk.
+pub module
+
 import time { Date }
-import ./families { Family }
-import ./history { Contradiction }
+import ./families { Contradiction, Family }
+import ./history
 import ./names { Name }
 import ./orders { Outcome, Pair }
 import ./profiles { Fact }

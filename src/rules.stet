@@ -1,4 +1,6 @@
 // The coordination rules that the clerk supplies, in the order in which they're tried.
+pub module
+
 import json { Json }
 import ./names { Name }
 import ./traits { DateKind, Topic, Trait }
@@ -44,4 +46,4 @@ pub fn Rule.mentions(self, topic: Topic) -> Bool {
 
 // Reads a JSON list of rules. An unknown field is refused, since skipping a misspelled condition
 // would widen its rule.
-pub fn read(source: [u8]) -> List<Rule> { json.decode_strict<List<Rule>>(source) }
+pub fn read(source: [u8]) -> List<Rule> fails json.Error { json.decode_strict<List<Rule>>(source) }

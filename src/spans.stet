@@ -1,11 +1,13 @@
 // Runs of days.
+pub module
+
 part proofs/spans
 
 import json { Json }
 import time { Date }
 
-pub const first_day = Date { year: 0, month: 1, day: 1 }
-pub const last_day = Date { year: 9999, month: 12, day: 31 }
+pub const first_day: Date = Date { year: 0, month: 1, day: 1 }
+pub const last_day: Date = Date { year: 9999, month: 12, day: 31 }
 
 // Both ends are included. One that's left out is the calendar's own, so `Span {}` is all time.
 pub data Span { from: Date = first_day, through: Date = last_day }

@@ -1,4 +1,6 @@
 // The library's entry points: a member's order on one day, and over time.
+pub module
+
 part proofs/timelines
 
 import time { Date }
@@ -34,7 +36,7 @@ pub spec fn is_right_on(
   }
 }
 
-pub fn order_on(family: Family, rules: [Rule], member: Name, day: Date) -> Order {
+pub fn order_on(family: Family, rules: [Rule], member: Name, day: Date) -> Order fails Mistake {
   claim fails == not family.people.any(person => person.name == member)
   claim if succeeds and result.outcome is :completed(line) {
     family.are_the_active_plans(line, member, day)
@@ -78,7 +80,8 @@ pub spec fn Timeline.is_right(self, supplied: Records, rules: [Rule], window: Sp
     and every period in @periods { is_right_throughout(period, supplied, rules, @member) }
 }
 
-pub fn of(family: Family, rules: [Rule], member: Name, window: Span = Span {}) -> Timeline {
+pub fn of(family: Family, rules: [Rule], member: Name, window: Span = Span {}) -> Timeline
+    fails Mistake {
   claim fails == not family.people.any(person => person.name == member)
   claim if succeeds {
     result.member == member and result.is_right(family.supplied, rules, window)

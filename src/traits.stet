@@ -1,4 +1,6 @@
 // The vocabulary of the rules: what can be true of a plan, for one member on one day.
+pub module
+
 import json { Json }
 
 // A plan has exactly one trait under each topic, though it may not be known which.

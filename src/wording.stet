@@ -1,4 +1,6 @@
 // Facts, questions and dates in a clerk's words.
+pub module
+
 import time { Date }
 import ./grounds { Ground }
 import ./names { Name }
