@@ -81,7 +81,7 @@ pub fn pays_first(family_json: Str, rules_json: Str, day: Date) -> Text {
 The proofs run from the records and rules, once they've been read, to what `timelines.order_on`, `timelines.of` and `reports.of` return. For any family, any rules and every day of the window, these are proved:
 
 - **The facts.** An order rests on exactly what the records say of that day: coverage and its length, relationships, employment, custody, court orders, birthdays, coordination clauses and `held_since`. A fact that's left out or disputed is unknown, except that a missing `held_since` comes from the holder's own coverage if they have it. No plan is ranked by a day of joining or of coverage that hasn't come yet.
-- **Each pair.** A later rule never decides while an earlier one could apply. However the unknown facts turn out, no rule that was passed over applies, and the deciding rule still puts the same plan first. A pair is tied only if no rule could apply. Each fact that's kept with a decision is true of one of its two plans.
+- **Each pair.** A later rule never decides while an earlier one could apply. However the unknown facts turn out, no rule that was passed over applies, and the deciding rule still puts the same plan first. A pair is tied only if no rule could apply. A decision keeps exactly the known facts that its rule reads of the two plans.
 - **A completed order** has every active plan exactly once, and no other. The rules put each plan in it before all that follow, however the unknown facts turn out. An order is always completed once every pair is decided and there's no circle.
 - **Circles and ties.** An order goes to review just when it has a circle or a tie. Every tie and every plan in a circle is then listed, and two plans are listed as one circle only if each leads to the other.
 - **Questions.** An open order asks at least one. It asks for all that its waiting pairs need, once each, and for nothing else. A pair needs a fact just if that answer alone could change whether the rule that it's waiting on applies, for some values of the other unknown facts.
@@ -96,7 +96,6 @@ Where the proofs stop:
 
 Only tested:
 - Reading JSON and the command's options, the refusals' messages, the report's text, `Report.is_settled` and the exit code.
-- That a decision shows the facts of its own rule. `grounds.of` is proved to give exactly the known facts that a rule reads.
 - That a circle or a contradiction is listed just once, and that the order of the records decides nothing.
 - That answering only what's asked ends in the order that knowing everything would give.
 

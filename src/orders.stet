@@ -81,7 +81,8 @@ pub spec fn is_called_for(outcome: Outcome, plans: [Name], compared: [Pair]) -> 
   }
 }
 
-// Whether the pair has the right ruling on these two plans, and shows only facts of theirs.
+// Whether the pair has the right ruling on these two plans, and shows just the facts of theirs that
+// its deciding rule read.
 pub spec fn is_right_for(
   pair: Pair,
   rules: [Rule],
@@ -92,9 +93,16 @@ pub spec fn is_right_for(
   pair.left == left.plan
     and pair.right == right.plan
     and pairs.is_right(pair.ruling, rules, member, left, right)
-    and every it in pair.grounds {
-      grounds.is_true_of(it, left) or grounds.is_true_of(it, right)
-    }
+    and is_explained(pair, rules, left, right)
+}
+
+pub spec fn is_explained(pair: Pair, rules: [Rule], left: Profile, right: Profile) -> Bool {
+  opaque
+  :decided(at, _) = pair.ruling else return pair.grounds.size == 0
+  at < rules.size and every it: Ground {
+    pair.grounds.has(it)
+      == (grounds.is_read_of(it, rules[at], left) or grounds.is_read_of(it, rules[at], right))
+  }
 }
 
 // Whether the rules have this plan pay first, however the unknown facts turn out.
