@@ -21,9 +21,9 @@ The second ends like this, with the facts under each decision left out:
       From 2026-10-01: Laborers Fund, then County Schools
         Laborers Fund before County Schools, by rule 3 (Court order)
 
-To answer a question, add the fact to the family's file and run it again. Here, to say that there was no court order yet, add `{"child": "Mia", "responsible": [], "through": "2026-09-30"}` to `court_orders`.
+To answer a question, add the fact to the family's file, or mend the records that contradict each other about it, and run it again. Here, to say that there was no court order yet, add `{"child": "Mia", "responsible": [], "through": "2026-09-30"}` to `court_orders`.
 
-It exits with 0 if every order shown is completed, 1 if there's a question, a tie, a circle or a contradiction, 2 for bad input, and 3 if the report couldn't be written.
+It exits with 0 if every order shown is completed, 1 if there's a question, a tie, a circle or a contradiction, 2 for bad input, and 3 if the report couldn't be written. A closed pipe ends it quietly, by the usual signal.
 
 ## The family
 examples/family.json shows the format. A record's `from` and `through` dates are both included, and one that's left out is open-ended. **A fact that's left out is unknown,** and is asked for only if an order is waiting on it.
@@ -91,6 +91,7 @@ The proofs run from the records and rules, once they've been read, to what `time
 
 Where the proofs stop:
 - They take src/meaning.stet's word for what a rule means and which unknown facts are possible, and src/recorded.stet's for what a record means. Those share the table of traits' topics with the code, which is only tested.
+- A question is proved to matter to the rule that its pair is waiting on, but not to lead to a completed order. With three plans or more, every answer may end in a circle or a tie.
 - They're about calls that return. That none crashes or runs forever is only tested.
 - What makes one record or rule valid, such as dates that are in order, is checked at run time as it's read or built.
 

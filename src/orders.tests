@@ -1,4 +1,5 @@
 import ./samples { date, usual_rules }
+import ./traits { Trait }
 
 const four: List<Name> = ["A", "B", "C", "D"]
 
@@ -100,4 +101,27 @@ test "a decision comes with the facts that its rule read, and no others" {
   working = Profile { ..former, employment: :active }
   expect settle(usual_rules(), "Ray", [working, fund]).pairs[0].grounds.map(it => it.detail)
     == [:dated(:covered_since, date("2005-01-01")), :dated(:covered_since, date("2020-01-01"))]
+}
+
+// NOTES.md puts this to the owner.
+test "a pair still waits for its fact if every answer would close a circle" {
+  fund = Profile { ..own_plan("Fund", "2022-01-01"), employment: none }
+  school = Profile { ..own_plan("School", "2016-01-01"), employment: :active }
+  mill = Profile { ..own_plan("Mill", "2019-01-01"), employment: :active }
+
+  // The birthday rule ranks the parents' plans, and doesn't reach the grandmother's.
+  dependent = [
+    plan_for_mia(fund, "Ray", :child, "1980-01-14"),
+    plan_for_mia(school, "Dana", :child, "1982-03-14"),
+    plan_for_mia(mill, "Gran", :other_dependent, "1955-06-01"),
+  ]
+  expect settle(usual_rules(), "Mia", dependent).outcome == :open([:employment("Fund")])
+
+  status: Trait = each(:active, :laid_off, :retired, :continuation, :not_through_a_job)
+  answered = [Profile { ..dependent[0], employment: status }, dependent[1], dependent[2]]
+  expect settle(usual_rules(), "Mia", answered).outcome == :review([["Fund", "Mill", "School"]], [])
+}
+
+fn plan_for_mia(plan: Profile, holder: Name, relationship: Trait, born: Str) -> Profile {
+  Profile { ..plan, holder, relationship, holder_born: date(born), custody: :parents_together }
 }
