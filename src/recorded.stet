@@ -173,28 +173,13 @@ proof fn a_known_trait_binds_its_converse(
   }
 
   if forward is some(gives) {
-    spec said = Assertion { fact: :relationship(one, other), day, holder: other, gives }
     prove every it: Assertion {
       if it.fact == :relationship(other, one) and it.day == day and says(supplied, it) {
         can_be_mutual(gives, it.gives)
       }
     } by {
-      spec moved = Assertion { ..it, holder: other }
-      prove says(supplied, moved)
-      prove not are_at_odds(said, moved)
-    }
-
-    if gives == :spouse {
-      prove every it: Assertion {
-        if it.fact == said.fact and it.day == day and says(supplied, it) { it.gives == :spouse }
-      } by {
-        spec moved = Assertion { ..it, holder: other }
-        prove says(supplied, moved)
-        prove not are_at_odds(said, moved)
-      }
-
-      prove not is_disputed(supplied, :relationship(other, one), day)
-      prove says(supplied, Assertion { fact: :relationship(other, one), day, holder: one, gives })
+      // A relationship's record says the same whoever holds the plan.
+      prove says(supplied, Assertion { ..it, holder: other })
     }
   }
 }

@@ -77,6 +77,7 @@ proof fn disputes_agree(history: History, supplied: Records, fact: Fact, day: Da
         and recorded.are_at_odds(first, second)
     }
 
+    // A statement that's ruled out from the other direction is at odds with a record too.
     if fact is :relationship(member, holder) {
       prove every one in listed {
         every other in history.converse(fact) {
@@ -93,7 +94,6 @@ proof fn disputes_agree(history: History, supplied: Records, fact: Fact, day: Da
           gives: other.answer.trait_for(holder),
         }
 
-        prove history.says(first) and history.says(second)
         prove recorded.says(supplied, first)
           and recorded.says(supplied, second)
           and recorded.are_at_odds(first, second)
