@@ -103,7 +103,7 @@ test "a decision comes with the facts that its rule read, and no others" {
     == [:dated(:covered_since, date("2005-01-01")), :dated(:covered_since, date("2020-01-01"))]
 }
 
-// NOTES.md puts this to the owner.
+// Whoever reviews the circle needs to know which rules decided.
 test "a pair still waits for its fact if every answer would close a circle" {
   fund = Profile { ..own_plan("Fund", "2022-01-01"), employment: none }
   school = Profile { ..own_plan("School", "2016-01-01"), employment: :active }
