@@ -69,3 +69,87 @@ test "damaged records are refused or reported on, and never crash" (position: u1
   family = families.read(source) catch _ { return }
   expect reports.of(family, rules.read(example_rules)).text().size > 0
 }
+
+// Runs the command for one day, on these two texts.
+fn run_on(rules_json: [u8], family_json: Str) -> CommandResult {
+  write_file("rules", rules_json)
+  write_file("family", family_json)
+  run_command("rules family --on 2027-01-07")
+}
+
+// Mia lives with her mother Dana and her stepfather Sam, whose plan has covered her for longer.
+const stepfamily = `
+  {"people": [{"name": "Mia", "born": "2014-10-09"}, {"name": "Dana"}, {"name": "Sam"}],
+  "plans": [
+    {"name": "School", "holder": "Dana", "coordinates": true, "employment": [{"status": "active"}],
+     "covers": [{"member": "Mia", "from": "2022-01-01"}]},
+    {"name": "Fund", "holder": "Sam", "coordinates": true, "employment": [{"status": "active"}],
+     "covers": [{"member": "Mia", "from": "2020-01-01"}]}],
+  "relationships": [
+    {"person": "Mia", "is": "child", "of": "Dana"},
+    {"person": "Mia", "is": "stepchild", "of": "Sam"}],
+  "custody": [{"child": "Mia", "arrangement": "sole_custody", "household": ["Dana", "Sam"]}],
+  "court_orders": [{"child": "Mia", "responsible": []}]}
+  `
+
+fn only_rule(parts: Str) -> Text { `[{"name": "Only", ` + parts + "}]" }
+
+fn never_applies(name: Str) -> CommandResult {
+  refusal(
+    "can't use the rules: the rule \"{name}\" can never apply, "
+      + "since no two plans of one member could meet all of its parts"
+  )
+}
+
+test "a slip that keeps a rule from ever applying doesn't let a later rule decide" with scenarios {
+  with_examples(() => {
+    shown = run_on(example_rules, stepfamily)
+    expect shown.exit_code == 0
+    expect shown.stdout.contains("School, then Fund\n    School before Fund, by rule 7 ")
+
+    slipped = example_rules.replace(`"when": ["custodial",`, `"when": ["child", "custodial",`)
+    expect run_on(slipped, stepfamily) == never_applies("Parent before stepparent")
+  })
+}
+
+test "a rule that can never apply is refused, whatever the family" with scenarios {
+  parts = each(
+    `"first": ["responsible"], "before": ["no_court_order"]`,
+    `"first": ["joint_custody"], "before": ["custodial"]`,
+    `"when": ["holder"], "earlier": "birthday"`,
+    `"when": ["holder"], "different_holders": true, "earlier": "held_since"`,
+    `"when": ["holder"], "first": ["custodial"], "before": ["noncustodial"]`,
+    `"first": ["holder", "responsible"], "before": ["holder", "not_responsible"]`,
+    `"when": ["child"], "first": ["spouse"], "earlier": "birthday"`,
+    `"when": ["child"], "first": ["spouse"]`,
+  )
+  with_examples(() => {
+    for family in [stepfamily, `{"people": [], "plans": []}`] {
+      expect run_on(only_rule(parts), family) == never_applies("Only")
+    }
+  })
+}
+
+test "a rule that could apply is accepted, even with a useless alternative" with scenarios {
+  (parts, exit_code, line) = each(
+    (
+      `"when": ["child", "stepchild"], "first": ["child", "spouse"], "before": ["stepchild"]`,
+      0,
+      "School, then Fund",
+    ),
+    (`"first": ["responsible"], "before": ["no_court_order", "not_responsible"]`, 1, "Fund: tied"),
+    (`"when": ["holder"], "earlier": "held_since"`, 1, "Fund: tied"),
+  )
+  with_examples(() => {
+    shown = run_on(only_rule(parts), stepfamily)
+    expect shown.exit_code == exit_code and shown.stdout.contains(line)
+  })
+}
+
+test "a rule that an earlier one always gets ahead of is accepted" with scenarios {
+  twice = `[{"name": "A", "earlier": "covered_since"}, {"name": "B", "earlier": "covered_since"}]`
+  with_examples(() => {
+    shown = run_on(twice, stepfamily)
+    expect shown.exit_code == 0 and shown.stdout.contains("Fund before School, by rule 1 ")
+  })
+}
