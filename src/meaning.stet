@@ -86,6 +86,29 @@ pub spec fn puts_first(rule: Rule, first: Truth, second: Truth) -> Bool {
     and if rule.earlier is some(kind) { is_earlier(kind, first, second) }
 }
 
+// Whether one member could have two such plans, in some family.
+pub spec fn is_conceivable(one: Truth, other: Truth) -> Bool {
+  coexist(one, other)
+    and (every topic: Topic {
+      trait_of(one, topic).topic == topic and trait_of(other, topic).topic == topic
+    })
+    and if one.relationship == :holder and other.relationship == :holder {
+      one.holder == other.holder
+    }
+}
+
+// Whether the rule could decide some pair of plans, in some family.
+pub spec fn could_decide(rule: Rule) -> Bool {
+  opaque
+  any it: World {
+    is_conceivable(it.first, it.second) and puts_first(rule, it.first, it.second)
+  }
+}
+
+pub spec fn could_each_decide(listed: [Rule]) -> Bool {
+  every rule in listed { could_decide(rule) }
+}
+
 pub spec fn none_applies(listed: [Rule], one: Truth, other: Truth) -> Bool {
   every rule in listed {
     not puts_first(rule, one, other) and not puts_first(rule, other, one)

@@ -4,6 +4,7 @@ pub module
 import time { Date }
 import ./families { Contradiction, Family }
 import ./history
+import ./meaning
 import ./names { Name }
 import ./orders { Outcome, Pair }
 import ./profiles { Fact }
@@ -20,6 +21,7 @@ pub type Report {
 }
 
 pub fn of(family: Family, rules: [Rule], window: Span = Span {}) -> Report {
+  claim succeeds == meaning.could_each_decide(rules)
   claim result.rules == rules
 
   // Each member has a timeline, which is right on every day of the window.

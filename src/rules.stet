@@ -2,6 +2,7 @@
 pub module
 
 import json { Json }
+import ./meaning
 import ./names { Name }
 import ./traits { DateKind, Topic, Trait }
 
@@ -46,4 +47,8 @@ pub fn Rule.mentions(self, topic: Topic) -> Bool {
 
 // Reads a JSON list of rules. An unknown field is refused, since skipping a misspelled condition
 // would widen its rule.
-pub fn read(source: [u8]) -> List<Rule> fails json.Error { json.decode_strict<List<Rule>>(source) }
+pub fn read(source: [u8]) -> List<Rule> fails json.Error {
+  claim if succeeds { meaning.could_each_decide(result) }
+
+  json.decode_strict<List<Rule>>(source)
+}

@@ -371,3 +371,73 @@ test "answering only what's asked ends in the order that knowing everything woul
     expect outcome == with_everything
   }
 }
+
+fn facts_under(topic: Topic, covers: [Cover]) -> List<Fact> {
+  Set.of(facts_about(covers)).keys().filter(fact => match fact {
+    :coordination(_) => topic == :coordination
+    :relationship(_, _) => topic == :relationship
+    :employment(_) => topic == :employment
+    :custody(_) => topic == :custody
+    :court_order(_) => topic == :court_order
+    :birthday(_) | :held_since(_) => false
+  })
+}
+
+// A world in which the rule puts the first of two plans ahead, if there is one. That plan gets the
+// earliest dates, and then every value of each topic's facts is tried, a topic at a time.
+fn world_that_suits(rule: Rule, covers: [Cover]) -> World? {
+  var world = Map.of(facts_about(covers), fact => (fact, 1))
+  world[:birthday(covers[0].holder)] = 0
+  world[:held_since(covers[0].plan)] = 0
+  for topic in Topic.all {
+    var possible: List<World> = [world]
+    for fact in facts_under(topic, covers) {
+      possible = possible.flat_map(it => variations(it, fact))
+    }
+
+    world = try possible.first_where(it => {
+      [(rule.when, 0), (rule.when, 1), (rule.first, 0), (rule.before, 1)].all(((listed, at)) => {
+        fits(listed.filter(wanted => wanted.topic == topic), traits_in(it, covers[at]))
+      })
+    })
+  }
+
+  if puts_first(rule, world, covers[0], covers[1]) { world } else { none }
+}
+
+// Tries every way in which Mia and others could hold two of her plans.
+fn family_that_suits(rule: Rule) -> (World, List<Cover>)? {
+  holders: List<(Name, Name)> = [
+    ("Ray", "Dana"),
+    ("Ray", "Ray"),
+    ("Ray", "Mia"),
+    ("Mia", "Ray"),
+    ("Mia", "Mia"),
+  ]
+  for (one, other) in holders {
+    covers: List<Cover> = [
+      Cover { plan: "A", holder: one, since: date("2020-01-01") },
+      Cover { plan: "B", holder: other, since: date("2021-01-01") },
+    ]
+    if world_that_suits(rule, covers) is some(world) { return (world, covers) }
+  }
+
+  none
+}
+
+test "a made-up rule decides a pair in some family, or else is refused" {
+  set_time_limit(120s)
+  var rng = random.new(4), refused = 0
+  for _ in 0..1000 {
+    var rule = any_rule(edit rng)
+    if rng.below(3) == 0 { rule.when.push(:holder) }
+    if family_that_suits(rule) is some((world, covers)) {
+      expect order_without([rule], world, [], covers).outcome == :completed(["A", "B"])
+    } else {
+      expect order_without([rule], Map(), [], []) fails _
+      refused += 1
+    }
+  }
+
+  expect 200 <= refused <= 800
+}

@@ -37,7 +37,8 @@ pub spec fn is_right_on(
 }
 
 pub fn order_on(family: Family, rules: [Rule], member: Name, day: Date) -> Order fails Mistake {
-  claim fails == not family.people.any(person => person.name == member)
+  claim succeeds
+    == (meaning.could_each_decide(rules) and family.people.any(person => person.name == member))
   claim if succeeds and result.outcome is :completed(line) {
     family.are_the_active_plans(line, member, day)
   }
@@ -82,7 +83,8 @@ pub spec fn Timeline.is_right(self, supplied: Records, rules: [Rule], window: Sp
 
 pub fn of(family: Family, rules: [Rule], member: Name, window: Span = Span {}) -> Timeline
     fails Mistake {
-  claim fails == not family.people.any(person => person.name == member)
+  claim succeeds
+    == (meaning.could_each_decide(rules) and family.people.any(person => person.name == member))
   claim if succeeds {
     result.member == member and result.is_right(family.supplied, rules, window)
   }
