@@ -10,6 +10,7 @@ None.
 4. I'm only asked for facts that could settle an open order, and an open order always comes with a question.
 5. The order that's shown for a date is the right one for that date: no change is missed, or shown a day early or late.
 6. Nothing is guessed. A fact that's left out, or that two records disagree on, is unknown.
+7. Every accepted rule could decide some pair of plans, and no rule that could is refused as one that can never apply.
 
 ## Other rules that a user would notice
 - A rule decides without a fact if every value of it gives the same answer, and is passed over if no value would make it apply.
@@ -31,3 +32,4 @@ None.
 - A contradiction is reported if it touches the dates shown, even if no order depends on it.
 - A new reason for the same order starts a new period, but isn't listed as a change of order. Nor is a new question, or going from waiting to tied, or back.
 - Names are matched exactly. A person or a plan that's listed twice, a person who isn't listed, an unknown field, and dates in the wrong order are refused, as is a rule that could put each of two plans before the other.
+- If several rules can never apply, only the first is named.

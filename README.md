@@ -58,8 +58,17 @@ In a list, traits of one topic are alternatives, so `["child", "stepchild", "joi
 | Custody | `parents_together`, `joint_custody`, or under sole custody, whether the holder is `custodial` or `noncustodial` |
 | Court order | `no_court_order`, or whether the holder is `responsible` or `not_responsible` |
 
+**A rule that can never apply is refused** as bad input, by name, whatever the family. That's a rule whose parts no two plans of one member could all meet, because:
+- `when` shares no trait with `first`, or with `before`, in a topic that both mention;
+- the member would need two custody arrangements at once, or both a court order and none; or
+- the member must hold both plans, yet the rule needs two holders: by `different_holders`, an earlier `birthday`, one holder in the custodial household and one outside it, or one responsible and one not.
+
+A rule with a useless alternative is accepted if another alternative can apply. So is a rule that earlier rules always get ahead of.
+
 ## The library
 Everything in src/ but main.stet is the library, which reads no files and prints nothing. Another project adds it with `stet add DIR/src fund/timelines`, where DIR is this folder. `timelines.order_on` gives one day's order, `timelines.of` a member's periods, and `reports.of` the whole family's, with its contradictions and its text. `families.Family.of` takes records that you've built without JSON.
+
+`rules.read` and those three entry points fail with `rules.NeverApplies` if a rule can never apply, so one that's built without JSON is refused too.
 
 ```stet
 import time { Date }
@@ -87,10 +96,10 @@ The proofs run from the records and rules, once they've been read, to what `time
 - **Questions.** An open order asks at least one. It asks for all that its waiting pairs need, once each, and for nothing else. A pair needs a fact just if that answer alone could change whether the rule that it's waiting on applies, for some values of the other unknown facts.
 - **Dates.** A report has a timeline for each member. Each day is in exactly one of its periods, and all of the above holds of that period's order on that day. The dates of change are just those where the plans, or who pays first in a pair, differ from the period before. Inside the window, a completed order never starts, ends or changes on any other date.
 - **Contradictions.** A fact is disputed if two records answer it differently, if two people's relationships to each other don't fit together, or if it's a `held_since` that's later than the plan's coverage allows. Every such fact in the window is reported, and each one that's reported is disputed on all the days given. A marriage is known from both sides or from neither, and no two people are each known as the other's child.
-- **Names and rules.** `Family.of` refuses records just when a name is repeated or unlisted. No accepted rule can put each of two plans before the other.
+- **Names and rules.** `Family.of` refuses records just when a name is repeated or unlisted. Every rule that `rules.read` or an entry point accepts could decide some pair of plans, and no rule that could is refused as one that can never apply. No accepted rule can put each of two plans before the other.
 
 Where the proofs stop:
-- They take src/meaning.stet's word for what a rule means and which unknown facts are possible, and src/recorded.stet's for what a record means. Those share the table of traits' topics with the code, which is only tested.
+- They take src/meaning.stet's word for what a rule means, which unknown facts are possible and which pairs of plans a member could have, and src/recorded.stet's for what a record means. Those share the table of traits' topics with the code, which is only tested.
 - A question is proved to matter to the rule that its pair is waiting on, but not to lead to a completed order. With three plans or more, every answer may end in a circle or a tie.
 - They're about calls that return. That none crashes or runs forever is only tested.
 - What makes one record or rule valid, such as dates that are in order, is checked at run time as it's read or built.
@@ -100,4 +109,4 @@ Only tested:
 - That a circle or a contradiction is listed just once, and that the order of the records decides nothing.
 - That answering only what's asked ends in the order that knowing everything would give.
 
-The proved rules are also tested against models that use neither of those two files: facts, contradictions and timelines a day at a time on made-up families, rulings and questions by brute force on two to five plans, and outcomes for every way of ruling on four plans.
+The proved rules are also tested against models that use neither of those two files: facts, contradictions and timelines a day at a time on made-up families, rulings and questions by brute force on two to five plans, a rule's refusal by searching for a family that it would decide, and outcomes for every way of ruling on four plans.

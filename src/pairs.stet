@@ -121,9 +121,10 @@ pub proof fn no_rule_cuts_both_ways(
   one: Truth,
   other: Truth,
 ) {
-  require is_possible(one, other, left, right)
+  require meaning.could_decide(rule), is_possible(one, other, left, right)
   claim not (puts_first(rule, one, other) and puts_first(rule, other, one))
 
+  rules.an_accepted_rule_takes_sides(rule)
   applies_by_topic(rule, left, right, one, other)
   applies_by_topic(rule, right, left, other, one)
 }

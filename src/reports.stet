@@ -9,7 +9,7 @@ import ./names { Name }
 import ./orders { Outcome, Pair }
 import ./profiles { Fact }
 import ./recorded
-import ./rules { Rule }
+import ./rules { NeverApplies, Rule, check_rules }
 import ./spans { Span, first_day }
 import ./timelines { Period, Timeline }
 import ./wording
@@ -20,36 +20,46 @@ pub type Report {
   pub readonly timelines: List<Timeline>,
 }
 
-pub fn of(family: Family, rules: [Rule], window: Span = Span {}) -> Report {
+pub fn of(family: Family, rules: [Rule], window: Span = Span {}) -> Report fails NeverApplies {
   claim succeeds == meaning.could_each_decide(rules)
-  claim result.rules == rules
+  claim if succeeds { result.rules == rules }
 
   // Each member has a timeline, which is right on every day of the window.
-  claim result.timelines.size == family.people.size
-  claim every at, timeline in result.timelines {
-    timeline.member == family.people[at].name and timeline.is_right(family.supplied, rules, window)
+  claim if succeeds { result.timelines.size == family.people.size }
+  claim if succeeds {
+    every at, timeline in result.timelines {
+      timeline.member == family.people[at].name
+        and timeline.is_right(family.supplied, rules, window)
+    }
   }
 
   // No dispute in the window is left out, and each that's shown is a real one that touches it.
-  claim every fact: Fact {
-    every day: Date {
-      if window.has(day) and recorded.is_contradicted(family.supplied, fact, day) {
-        history.is_listed(result.contradictions, fact, day)
+  claim if succeeds {
+    every fact: Fact {
+      every day: Date {
+        if window.has(day) and recorded.is_contradicted(family.supplied, fact, day) {
+          history.is_listed(result.contradictions, fact, day)
+        }
       }
     }
   }
 
-  claim every it in result.contradictions {
-    it.days.from <= window.through and window.from <= it.days.through and every day: Date {
-      if it.days.has(day) { recorded.is_contradicted(family.supplied, it.fact, day) }
+  claim if succeeds {
+    every it in result.contradictions {
+      it.days.from <= window.through and window.from <= it.days.through and every day: Date {
+        if it.days.has(day) { recorded.is_contradicted(family.supplied, it.fact, day) }
+      }
     }
   }
 
+  check_rules(rules)
   Report {
     rules: copy rules,
     contradictions: family.contradictions().filter(it => it.days.overlap(window) is not none),
     timelines: family.people.map(person => {
-      timelines.of(family, rules, person.name, window) catch _ { panic("they're in the family") }
+      timelines.of(family, rules, person.name, window) catch _ {
+        panic("they're in the family, and the rules were checked")
+      }
     }),
   }
 }

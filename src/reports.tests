@@ -166,3 +166,14 @@ test "a day of joining counts from that day, if the holder's own coverage is no 
   expect report.outcomes_for("Mia") == [:completed(["School", "Fund"])]
   expect report.is_settled()
 }
+
+test "each entry point refuses a rule that can never apply, though it's built without JSON" {
+  listed = usual_rules() + [Rule { name: "Own birthday", when: [:holder], earlier: :birthday }]
+  family = families.read(example_family())
+  nobody = families.read(`{"people": [], "plans": []}`)
+  expect of(each(family, nobody), listed) fails NeverApplies { rule: "Own birthday" }
+  expect timelines.of(family, listed, "Mia") fails NeverApplies { rule: "Own birthday" }
+  expect timelines.order_on(family, listed, "Mia", first_day) fails NeverApplies {
+    rule: "Own birthday",
+  }
+}

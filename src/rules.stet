@@ -1,9 +1,13 @@
 // The coordination rules that the clerk supplies, in the order in which they're tried.
 pub module
 
+part proofs/rules
+
 import json { Json }
-import ./meaning
+import ./meaning { Truth, World, trait_of }
 import ./names { Name }
+import ./profiles { go_together }
+import ./spans { first_day, last_day }
 import ./traits { DateKind, Topic, Trait }
 
 // A rule puts one plan before another if all of its parts hold. In a list of traits, those of one
@@ -16,7 +20,10 @@ pub data Rule {
   earlier: DateKind?,               // the date that has to be earlier for the plan that pays first
   different_holders: Bool = false,  // whether to pass over two plans of the same holder
 }
-  where earlier is not none or Topic.all.any(topic => separates(first, before, topic)),
+  // One that can never apply is left for `check_rules`, which names it.
+  where earlier is not none
+      or Topic.all.any(topic => separates(first, before, topic))
+      or not can_be_met(when, first, before, different_holders),
     "needs `earlier`, or else `first` and `before` with different traits of one topic"
 
 pub Rule is Json
@@ -45,10 +52,65 @@ pub fn Rule.mentions(self, topic: Topic) -> Bool {
   (@when + @first + @before).any(listed => listed.topic == topic)
 }
 
+// Whether two plans of one member could meet all of the rule's parts, in some family.
+fn Rule.can_apply(self) -> Bool {
+  claim result == meaning.could_decide(self) by { pairing_is_exact(self) }
+
+  can_be_met(@when, @first, @before, @different_holders or @earlier == :birthday)
+}
+
+fn can_be_met(when: [Trait], first: [Trait], before: [Trait], needs_two_holders: Bool) -> Bool {
+  for_first = allowed(when, first)
+  for_second = allowed(when, before)
+  can_pair_up(for_first, for_second, has_same_holder: false)
+    or (not needs_two_holders and can_pair_up(for_first, for_second, has_same_holder: true))
+}
+
+fn allowed(when: [Trait], side: [Trait]) -> List<Trait> {
+  claim every it: Trait { result.has(it) == (accepts(when, it) and accepts(side, it)) }
+
+  Trait.all.filter(it => accepts(when, it) and accepts(side, it))
+}
+
+// Whether, under every topic, two of a member's plans could each have a trait from its own list.
+fn can_pair_up(for_first: [Trait], for_second: [Trait], has_same_holder: Bool) -> Bool {
+  Topic.all.all(topic => for_first.any(one => {
+    one.topic == topic and for_second.any(other => can_both_be(one, other, has_same_holder))
+  }))
+}
+
+fn can_both_be(one: Trait, other: Trait, has_same_holder: Bool) -> Bool {
+  member_holds_both = one == :holder and other == :holder
+  if member_holds_both { has_same_holder } else { go_together(one, other, has_same_holder) }
+}
+
+pub data NeverApplies { rule: Name }
+
+pub NeverApplies is Shown {
+  fn text(self) -> Text {
+    "the rule \"{@rule}\" can never apply, "
+      + "since no two plans of one member could meet all of its parts"
+  }
+}
+
+// Refuses a rule that can never apply, since a later one would silently decide in its place.
+pub fn check_rules(listed: [Rule]) fails NeverApplies {
+  claim succeeds == meaning.could_each_decide(listed)
+
+  for rule in listed {
+    if not rule.can_apply() { fail NeverApplies { rule: rule.name } }
+  }
+}
+
 // Reads a JSON list of rules. An unknown field is refused, since skipping a misspelled condition
 // would widen its rule.
-pub fn read(source: [u8]) -> List<Rule> fails json.Error {
+pub fn read(source: [u8]) -> List<Rule> fails json.Error | NeverApplies {
   claim if succeeds { meaning.could_each_decide(result) }
+  claim if fails NeverApplies(_) {
+    json.decode_strict<List<Rule>>(source) returns given and not meaning.could_each_decide(given)
+  }
 
-  json.decode_strict<List<Rule>>(source)
+  listed = json.decode_strict<List<Rule>>(source)
+  check_rules(listed)
+  listed
 }

@@ -202,6 +202,14 @@ fn any_rule(edit rng: Rng) -> Rule {
   }
 }
 
+fn any_accepted_rule(edit rng: Rng) -> Rule {
+  loop {
+    rule = any_rule(edit rng)
+    rules.check_rules([rule]) catch _ { continue }
+    return rule
+  }
+}
+
 fn any_cover(edit rng: Rng, plan: Name) -> Cover {
   holder = ["Ray", "Ray", "Dana", "Dana", "Mia"][rng.below(5)]
   Cover { plan, holder, since: date(["2020-01-01", "2021-01-01"][rng.below(2)]) }
@@ -286,7 +294,7 @@ test "made-up rules decide, wait and ask exactly as brute force does" {
   set_time_limit(120s)
   var rng = random.new(2)
   for _ in 0..2000 {
-    listed = [any_rule(edit rng), any_rule(edit rng), any_rule(edit rng)]
+    listed = List.filled_by(3, _ => any_accepted_rule(edit rng))
     check_case(edit rng, listed)
   }
 }
@@ -304,7 +312,11 @@ fn several_covers(edit rng: Rng) -> List<Cover> {
 
 fn usual_or_any_rules(edit rng: Rng) -> List<Rule> {
   if rng.below(2) == 0 { return usual_rules() }
-  [any_rule(edit rng), any_rule(edit rng), Rule { name: "Longer", earlier: :covered_since }]
+  [
+    any_accepted_rule(edit rng),
+    any_accepted_rule(edit rng),
+    Rule { name: "Longer", earlier: :covered_since },
+  ]
 }
 
 test "an order of several plans asks for what brute force says its pairs need, and no more" {
@@ -428,13 +440,13 @@ fn family_that_suits(rule: Rule) -> (World, List<Cover>)? {
 test "a made-up rule decides a pair in some family, or else is refused" {
   set_time_limit(120s)
   var rng = random.new(4), refused = 0
-  for _ in 0..1000 {
+  for _ in 0..1500 {
     var rule = any_rule(edit rng)
     if rng.below(3) == 0 { rule.when.push(:holder) }
     if family_that_suits(rule) is some((world, covers)) {
       expect order_without([rule], world, [], covers).outcome == :completed(["A", "B"])
     } else {
-      expect order_without([rule], Map(), [], []) fails _
+      expect order_without([rule], Map(), [], []) fails rules.NeverApplies { rule: "Any" }
       refused += 1
     }
   }

@@ -11,7 +11,7 @@ import ./orders { Order }
 import ./profiles { Fact, Profile }
 import ./recorded { Assertion }
 import ./records { Mistake, Plan, Records }
-import ./rules { Rule }
+import ./rules { NeverApplies, Rule, check_rules }
 import ./spans { Span }
 import ./traits { Trait }
 
@@ -36,7 +36,8 @@ pub spec fn is_right_on(
   }
 }
 
-pub fn order_on(family: Family, rules: [Rule], member: Name, day: Date) -> Order fails Mistake {
+pub fn order_on(family: Family, rules: [Rule], member: Name, day: Date) -> Order
+    fails Mistake | NeverApplies {
   claim succeeds
     == (meaning.could_each_decide(rules) and family.people.any(person => person.name == member))
   claim if succeeds and result.outcome is :completed(line) {
@@ -45,7 +46,15 @@ pub fn order_on(family: Family, rules: [Rule], member: Name, day: Date) -> Order
 
   claim if succeeds { is_right_on(day, result, family.supplied, rules, member) }
 
+  check_rules(rules)
   if not family.has_member(member) { fail Mistake.unknown_person(member) }
+  settle_day(family, rules, member, day)
+}
+
+fn settle_day(family: Family, rules: [Rule], member: Name, day: Date) -> Order {
+  claim if result.outcome is :completed(line) { family.are_the_active_plans(line, member, day) }
+  claim is_right_on(day, result, family.supplied, rules, member)
+
   active = family.active_plans(member, day)
   proof one_days_profiles_belong_together(active, family.supplied, member, day)
   orders.settle(rules, member, active)
@@ -82,7 +91,7 @@ pub spec fn Timeline.is_right(self, supplied: Records, rules: [Rule], window: Sp
 }
 
 pub fn of(family: Family, rules: [Rule], member: Name, window: Span = Span {}) -> Timeline
-    fails Mistake {
+    fails Mistake | NeverApplies {
   claim succeeds
     == (meaning.could_each_decide(rules) and family.people.any(person => person.name == member))
   claim if succeeds {
@@ -123,7 +132,7 @@ pub fn of(family: Family, rules: [Rule], member: Name, window: Span = Span {}) -
     }
 
     spec latest = day
-    next = order_on(family, rules, member, day)
+    next = settle_day(family, rules, member, day)
     if next == order { continue }
     through = spans.day_before(day) else panic("the window starts before this day")
     periods.push(Period { days: Span { from, through }, order })

@@ -51,6 +51,9 @@ fn main() {
 
   report = reports.of(family, listed)
   Console.print("{report.contradictions.size} contradictions, settled: {report.is_settled()}")
+
+  useless = Rule { name: "Own birthday", when: [:holder], earlier: :birthday }
+  _ = reports.of(family, [useless]) catch e { Console.print("refused {e.rule}") }
 }
 END
 
@@ -62,4 +65,5 @@ Laborers Fund
 2020-01-01
 What is the holder's employment status under Fund?
 0 contradictions, settled: false
+refused Own birthday
 END

@@ -1,0 +1,134 @@
+// Why `can_apply` is true of just the rules that could decide some pair of plans.
+part of rules
+
+spec fn pairs_up(rule: Rule, has_same_holder: Bool) -> Bool {
+  can_pair_up(allowed(rule.when, rule.first), allowed(rule.when, rule.before), has_same_holder)
+}
+
+spec fn suit(one: Trait, other: Trait, rule: Rule, has_same_holder: Bool) -> Bool {
+  rule.accepts_first(one)
+    and rule.accepts_second(other)
+    and can_both_be(one, other, has_same_holder)
+}
+
+spec fn suitable_traits(topic: Topic, rule: Rule, has_same_holder: Bool) -> (Trait, Trait) {
+  opaque
+
+  claim if pairs_up(rule, has_same_holder) {
+    result.0.topic == topic
+      and result.1.topic == topic
+      and suit(result.0, result.1, rule, has_same_holder)
+  }
+
+  one = Trait.all.first_where(
+    it => it.topic == topic and any other in Trait.all { suit(it, other, rule, has_same_holder) }
+  ) else :holder
+  (one, Trait.all.first_where(it => suit(one, it, rule, has_same_holder)) else :holder)
+}
+
+// Makes up two plans that the rule decides.
+proof fn a_pairing_is_decided(rule: Rule, has_same_holder: Bool) {
+  require pairs_up(rule, has_same_holder)
+  require not (has_same_holder and (rule.different_holders or rule.earlier == :birthday))
+  claim meaning.could_decide(rule)
+
+  spec coordination = suitable_traits(:coordination, rule, has_same_holder)
+  spec relationship = suitable_traits(:relationship, rule, has_same_holder)
+  spec employment = suitable_traits(:employment, rule, has_same_holder)
+  spec custody = suitable_traits(:custody, rule, has_same_holder)
+  spec court_order = suitable_traits(:court_order, rule, has_same_holder)
+  spec first = Truth {
+    holder: "A",
+    coordination: coordination.0,
+    relationship: relationship.0,
+    employment: employment.0,
+    custody: custody.0,
+    court_order: court_order.0,
+    holder_born: first_day,
+    held_since: first_day,
+    covered_since: first_day,
+  }
+
+  spec second = Truth {
+    holder: if has_same_holder { "A" } else { "B" },
+    coordination: coordination.1,
+    relationship: relationship.1,
+    employment: employment.1,
+    custody: custody.1,
+    court_order: court_order.1,
+    holder_born: if has_same_holder { first_day } else { last_day },
+    held_since: last_day,
+    covered_since: last_day,
+  }
+
+  prove meaning.is_conceivable(first, second)
+  prove every topic: Topic {
+    rule.accepts_first(trait_of(first, topic)) and rule.accepts_second(trait_of(second, topic))
+  }
+
+  prove if rule.earlier is some(kind) { meaning.is_earlier(kind, first, second) }
+  accepted_traits_fit(rule, first, second)
+  a_world_is_enough(rule, World { first, second })
+}
+
+proof fn accepted_traits_fit(rule: Rule, first: Truth, second: Truth) {
+  require meaning.is_conceivable(first, second)
+  require every topic: Topic {
+    rule.accepts_first(trait_of(first, topic)) and rule.accepts_second(trait_of(second, topic))
+  }
+
+  claim meaning.fits(first, rule.when) and meaning.fits(first, rule.first)
+  claim meaning.fits(second, rule.when) and meaning.fits(second, rule.before)
+}
+
+spec fn decides(rule: Rule, it: World) -> Bool {
+  meaning.is_conceivable(it.first, it.second) and meaning.puts_first(rule, it.first, it.second)
+}
+
+proof fn a_world_is_enough(rule: Rule, world: World) {
+  require decides(rule, world)
+  claim meaning.could_decide(rule)
+}
+
+proof fn a_decided_pair_pairs_up(rule: Rule, world: World) {
+  require decides(rule, world)
+  claim pairs_up(rule, world.first.holder == world.second.holder)
+
+  spec has_same_holder = world.first.holder == world.second.holder
+  spec for_first = allowed(rule.when, rule.first)
+  spec for_second = allowed(rule.when, rule.before)
+  prove every topic in Topic.all {
+    any one in for_first {
+      one.topic == topic and any other in for_second { can_both_be(one, other, has_same_holder) }
+    }
+  } by {
+    spec mine = trait_of(world.first, topic)
+    spec theirs = trait_of(world.second, topic)
+    prove mine.topic == topic and theirs.topic == topic
+    prove suit(mine, theirs, rule, has_same_holder)
+    prove for_first.has(mine) and for_second.has(theirs)
+  }
+}
+
+proof fn pairing_is_exact(rule: Rule) {
+  spec allows_one_holder = not rule.different_holders and rule.earlier != :birthday
+  claim meaning.could_decide(rule)
+    == (pairs_up(rule, false) or (allows_one_holder and pairs_up(rule, true)))
+
+  if pairs_up(rule, false) { a_pairing_is_decided(rule, false) }
+  if allows_one_holder and pairs_up(rule, true) { a_pairing_is_decided(rule, true) }
+  prove every it: World {
+    if decides(rule, it) {
+      pairs_up(rule, false) or (allows_one_holder and pairs_up(rule, true))
+    }
+  } by {
+    a_decided_pair_pairs_up(rule, it)
+  }
+}
+
+pub proof fn an_accepted_rule_takes_sides(rule: Rule) {
+  require meaning.could_decide(rule)
+  claim rule.earlier is not none or Topic.all.any(it => separates(rule.first, rule.before, it))
+
+  pairing_is_exact(rule)
+}
