@@ -153,3 +153,46 @@ test "a rule that an earlier one always gets ahead of is accepted" with scenario
     expect shown.exit_code == 0 and shown.stdout.contains("Fund before School, by rule 1 ")
   })
 }
+
+// Mia has her mother's plan from the day of her birth, and her grandmother's on these days.
+fn with_grandmother(days: Str) -> Text {
+  family = `
+    {"people": [{"name": "Mia", "born": "2014-10-09"}, {"name": "Dana"}, {"name": "Gran"}],
+     "plans": [
+       {"name": "School", "holder": "Dana", "coordinates": true,
+        "employment": [{"status": "active"}], "covers": [{"member": "Mia", "from": "2014-10-09"}]},
+       {"name": "Fund", "holder": "Gran", "coordinates": true,
+        "employment": [{"status": "active"}], "covers": [{"member": "Mia", DAYS}]}],
+     "relationships": [
+       {"person": "Mia", "is": "child", "of": "Dana"},
+       {"person": "Mia", "is": "other_dependent", "of": "Gran"}]}
+    `
+  family.replace("DAYS", days)
+}
+
+test "coverage from before its member's birth is refused, even if it has ended" with scenarios {
+  (from, rest) =
+    each(("1998-01-01", ""), ("1998-01-01", `, "through": "2020-12-31"`), ("2014-10-08", ""))
+  with_examples(() => {
+    expect run_on(example_rules, with_grandmother("\"from\": \"{from}\"{rest}")) == refusal(
+      "can't use the family: \"Fund\" covers \"Mia\" from {from}, before their birth on 2014-10-09"
+    )
+  })
+}
+
+test "coverage from the day of birth is accepted" with scenarios {
+  with_examples(() => {
+    shown = run_on(example_rules, with_grandmother(`"from": "2014-10-09"`))
+    expect shown.exit_code == 1
+    expect shown.stdout.contains("REVIEW, no order for School, Fund\n    School and Fund: tied")
+  })
+}
+
+test "coverage isn't checked against a birth that's left out, and nothing is asked" with scenarios {
+  family = with_grandmother(`"from": "1998-01-01"`).replace(`, "born": "2014-10-09"`, "")
+  with_examples(() => {
+    shown = run_on(example_rules, family)
+    expect shown.exit_code == 0
+    expect shown.stdout.contains("Fund, then School\n    Fund before School, by rule 10 ")
+  })
+}
