@@ -22,6 +22,7 @@ pub type Family {
   claim @people.all_distinct(person => person.name)
   claim @people == @supplied.people and @plans == @supplied.plans
   claim @history.is_drawn_from(@supplied)
+  claim @supplied.covers_nobody_before_birth()
 
 // Whether these are the names of the member's active plans, each exactly once, and nothing else.
 pub spec fn Family.are_the_active_plans(self, listed: [Name], member: Name, day: Date) -> Bool {
@@ -34,7 +35,7 @@ pub spec fn Family.are_the_active_plans(self, listed: [Name], member: Name, day:
 }
 
 pub fn Family.of(supplied: Records) -> Family fails records.Mistake {
-  claim succeeds == supplied.has_sound_names()
+  claim succeeds == (supplied.has_sound_names() and supplied.covers_nobody_before_birth())
   claim if succeeds { result.supplied == supplied }
 
   supplied.check_names()
@@ -88,6 +89,13 @@ internal fn Family.active_plans(self, member: Name, day: Date) -> List<Profile> 
 
   // No plan is ranked by a day that hasn't come yet, or as newer than its holder's own coverage.
   claim every it in result { has_believable_dates(it, member, day) }
+
+  // No plan is ranked as having covered the member for longer than they've lived.
+  claim every person in @people {
+    if person.name == member and person.born is some(born) {
+      every it in result { born <= it.covered_since }
+    }
+  }
 
   @plans.filter(plan => covers(plan, member, day)).map(plan => @profile(plan, member, day))
 }

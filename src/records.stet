@@ -102,6 +102,16 @@ pub spec fn Records.has_sound_names(self) -> Bool {
     }
 }
 
+pub spec fn Records.covers_nobody_before_birth(self) -> Bool {
+  every plan in @plans {
+    every coverage in plan.covers {
+      every person in @people {
+        if person.name == coverage.member and person.born is some(born) { born <= coverage.from }
+      }
+    }
+  }
+}
+
 // Fails unless each name stands for exactly one person or plan.
 pub fn Records.check_names(self) fails Mistake {
   claim succeeds == @has_sound_names()
