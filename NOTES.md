@@ -1,7 +1,7 @@
 # Notes
 
 ## Open questions about the spec
-None.
+- **Should a `held_since` from before its holder's birth be refused?** Only coverage is checked against `born`. Such a date is taken as given, and can put that plan first under a rule that compares `held_since`.
 
 ## Rules that must always hold
 1. Every active plan appears exactly once in a completed order, and no other plan does.
@@ -11,6 +11,7 @@ None.
 5. The order that's shown for a date is the right one for that date: no change is missed, or shown a day early or late.
 6. Nothing is guessed. A fact that's left out, or that two records disagree on, is unknown.
 7. Every accepted rule could decide some pair of plans, and no rule that could is refused as one that can never apply.
+8. No order rests on coverage from before its member's recorded birth.
 
 ## Other rules that a user would notice
 - A rule decides without a fact if every value of it gives the same answer, and is passed over if no value would make it apply.

@@ -38,6 +38,8 @@ examples/family.json shows the format. A record's `from` and `through` dates are
 | `custody` | `child`, `arrangement` (`parents_together`, `joint_custody` or `sole_custody`) and dates. Sole custody has a `household`: the custodial parent, and any other holder in that home |
 | `court_orders` | `child`, `responsible` (a list of people, which is empty if there's no order) and dates |
 
+**Coverage from before its member's `born` is refused** as bad input, whatever dates are asked about. The message gives the plan, the member and both dates. Coverage from the day of birth is accepted. If `born` is left out, this isn't checked, and it isn't asked for on that account.
+
 ## The rules
 The rules are a list, tried in order on each pair of plans. examples/rules.json has a common set, as an illustration: check it against your fund's own documents. A rule has a `name`, and puts one plan before another if all of its other parts hold.
 
@@ -68,7 +70,7 @@ A rule with a useless alternative is accepted if another alternative can apply. 
 ## The library
 Everything in src/ but main.stet is the library, which reads no files and prints nothing. Another project adds it with `stet add DIR/src fund/timelines`, where DIR is this folder. `timelines.order_on` gives one day's order, `timelines.of` a member's periods, and `reports.of` the whole family's, with its contradictions and its text. `families.Family.of` takes records that you've built without JSON.
 
-`rules.read` and those three entry points fail with `rules.NeverApplies` if a rule can never apply, so one that's built without JSON is refused too.
+`rules.read` and those three entry points fail with `rules.NeverApplies` if a rule can never apply, and `Family.of` fails with `:covered_before_birth` for coverage from before a birth. So both are refused without JSON too.
 
 ```stet
 import time { Date }
@@ -89,14 +91,14 @@ pub fn pays_first(family_json: Str, rules_json: Str, day: Date) -> Text {
 ## What's proved, and what's only tested
 The proofs run from the records and rules, once they've been read, to what `timelines.order_on`, `timelines.of` and `reports.of` return. For any family, any rules and every day of the window, these are proved:
 
-- **The facts.** An order rests on exactly what the records say of that day: coverage and its length, relationships, employment, custody, court orders, birthdays, coordination clauses and `held_since`. A fact that's left out or disputed is unknown, except that a missing `held_since` comes from the holder's own coverage if they have it. No plan is ranked by a day of joining or of coverage that hasn't come yet.
+- **The facts.** An order rests on exactly what the records say of that day: coverage and its length, relationships, employment, custody, court orders, birthdays, coordination clauses and `held_since`. A fact that's left out or disputed is unknown, except that a missing `held_since` comes from the holder's own coverage if they have it. No plan is ranked by a day of joining or of coverage that hasn't come yet, or by coverage from before the member's recorded birth.
 - **Each pair.** A later rule never decides while an earlier one could apply. However the unknown facts turn out, no rule that was passed over applies, and the deciding rule still puts the same plan first. A pair is tied only if no rule could apply. A decision keeps exactly the known facts that its rule reads of the two plans.
 - **A completed order** has every active plan exactly once, and no other. The rules put each plan in it before all that follow, however the unknown facts turn out. An order is always completed once every pair is decided and there's no circle.
 - **Circles and ties.** An order goes to review just when it has a circle or a tie. Every tie and every plan in a circle is then listed, and two plans are listed as one circle only if each leads to the other.
 - **Questions.** An open order asks at least one. It asks for all that its waiting pairs need, once each, and for nothing else. A pair needs a fact just if that answer alone could change whether the rule that it's waiting on applies, for some values of the other unknown facts.
 - **Dates.** A report has a timeline for each member. Each day is in exactly one of its periods, and all of the above holds of that period's order on that day. The dates of change are just those where the plans, or who pays first in a pair, differ from the period before. Inside the window, a completed order never starts, ends or changes on any other date.
 - **Contradictions.** A fact is disputed if two records answer it differently, if two people's relationships to each other don't fit together, or if it's a `held_since` that's later than the plan's coverage allows. Every such fact in the window is reported, and each one that's reported is disputed on all the days given. A marriage is known from both sides or from neither, and no two people are each known as the other's child.
-- **Names and rules.** `Family.of` refuses records just when a name is repeated or unlisted. Every rule that `rules.read` or an entry point accepts could decide some pair of plans, and no rule that could is refused as one that can never apply. No accepted rule can put each of two plans before the other.
+- **Refusals.** `Family.of` refuses records just when a name is repeated or unlisted, or a plan covers someone from before their recorded birth. Every rule that `rules.read` or an entry point accepts could decide some pair of plans, and no rule that could is refused as one that can never apply. No accepted rule can put each of two plans before the other.
 
 Where the proofs stop:
 - They take src/meaning.stet's word for what a rule means, which unknown facts are possible and which pairs of plans a member could have, and src/recorded.stet's for what a record means. Those share the table of traits' topics with the code, which is only tested.

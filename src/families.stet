@@ -39,6 +39,7 @@ pub fn Family.of(supplied: Records) -> Family fails records.Mistake {
   claim if succeeds { result.supplied == supplied }
 
   supplied.check_names()
+  supplied.check_births()
   Family {
     people: supplied.people,
     plans: supplied.plans,

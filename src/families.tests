@@ -1,3 +1,4 @@
+import ./records { Coverage }
 import ./samples { date, example_family, example_family_with }
 
 fn active_names(member: Name, day: Str) -> List<Name> {
@@ -45,4 +46,18 @@ test "the day that the holder joined is the one supplied, or else comes from the
 test "the turning points are each record's first day and the day after its last" {
   expect read(example_family()).turning_points().map(day => "{day}").join(" ")
     == "0000-01-01 2016-01-01 2019-09-01 2024-04-01 2025-10-01 2026-07-01 2026-10-01"
+}
+
+test "any plan's coverage of anyone before their birth is refused, though it's built without JSON" {
+  var supplied = records.read(example_family())
+  at = each(0..supplied.plans.size)
+  person = supplied.people[each(0..supplied.people.size)]
+  born = person.born else panic("the example gives every birth")
+  supplied.plans[at].covers.push(Coverage { member: person.name, from: born })
+  _ = Family.of(supplied)
+
+  eve = spans.day_before(born) else panic("it isn't the calendar's first day")
+  supplied.plans[at].covers.push(Coverage { member: person.name, from: eve, through: eve })
+  expect Family.of(supplied) fails :covered_before_birth(plan, member, from, birth)
+    and (plan, member, from, birth) == (supplied.plans[at].name, person.name, eve, born)
 }

@@ -62,7 +62,11 @@ pub data Custody {
 // Who a court has made responsible for a child's coverage. An empty list says that it hasn't.
 pub data CourtOrder { child: Name, responsible: List<Name>, days: Flat<Span> }
 
-pub type Mistake = repeated_person(Name) | repeated_plan(Name) | unknown_person(Name)
+pub type Mistake =
+  | repeated_person(Name)
+  | repeated_plan(Name)
+  | unknown_person(Name)
+  | covered_before_birth(plan: Name, member: Name, from: Date, born: Date)
 
 pub Mistake is Shown {
   fn text(self) -> Text {
@@ -70,6 +74,8 @@ pub Mistake is Shown {
       :repeated_person(name) => "\"{name}\" is listed twice in `people`"
       :repeated_plan(name) => "\"{name}\" is listed twice in `plans`"
       :unknown_person(name) => "\"{name}\" isn't listed in `people`"
+      :covered_before_birth(plan, member, from, born) =>
+        "\"{plan}\" covers \"{member}\" from {from}, before their birth on {born}"
     }
   }
 }
@@ -151,4 +157,18 @@ fn followed_by(first: Name, others: [Name]) -> List<Name> {
   claim every name: Name { result.has(name) == (name == first or others.has(name)) }
 
   [first] + others
+}
+
+// Fails if a plan covers someone from before they were born, which would make it seem the older.
+pub fn Records.check_births(self) fails Mistake {
+  claim succeeds == @covers_nobody_before_birth()
+
+  for person in @people {
+    born = person.born else continue
+    for plan in @plans {
+      if plan.covers.first_where(it => it.member == person.name and it.from < born) is some(early) {
+        fail Mistake.covered_before_birth(plan.name, person.name, early.from, born)
+      }
+    }
+  }
 }

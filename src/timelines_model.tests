@@ -34,6 +34,7 @@ fn any_spans(edit rng: Rng) -> List<Flat<Span>> {
 }
 
 const everyone: List<Name> = ["Ray", "Dana", "Sam", "Mia"]
+const births: List<Text> = ["2000-02-20", "2000-02-21"]
 const statuses: List<Trait> = [:active, :retired, :not_through_a_job]
 const kinds: List<Trait> = [:child, :child, :stepchild, :spouse, :other_dependent]
 
@@ -95,7 +96,7 @@ fn any_records(edit rng: Rng) -> Records {
   var supplied = Records { people: [], plans: [], relationships: any_relationships(edit rng) }
   for name in ["A", "B", "C", "D"] { supplied.plans.push(any_plan(edit rng, name)) }
   for name in everyone {
-    born: Date? = if rng.below(6) > 0 { day_at(rng.below(2)) } else { none }
+    born: Date? = if rng.below(6) > 0 { date(births[rng.below(2)]) } else { none }
     supplied.people.push(Person { name, born })
   }
 
