@@ -196,3 +196,16 @@ test "coverage isn't checked against a birth that's left out, and nothing is ask
     expect shown.stdout.contains("Fund, then School\n    Fund before School, by rule 10 ")
   })
 }
+
+test "a misspelled status or relationship is refused with just the words that fit" with scenarios {
+  with_examples(() => {
+    expect run_on(example_rules, example_family_with("continuation", "retird")) == refusal(
+      `can't use the family: "plans[2].employment[1].status": `
+        + "must be active, laid_off, retired, continuation or not_through_a_job"
+    )
+    expect run_on(example_rules, example_family_with("spouse", "daughter")) == refusal(
+      `can't use the family: "relationships[0].is": `
+        + "must be spouse, child, stepchild or other_dependent"
+    )
+  })
+}
