@@ -1,0 +1,64 @@
+// Tries every word of the two formats, and some that are in neither, wherever a word goes.
+import ./records { Arrangement }
+import ./rules
+import ./samples { example_family_with }
+import ./traits { DateKind, Trait }
+
+fn trait_words() -> List<Text> { Trait.all.map(it => "{it.name}") }
+
+fn all_words() -> List<Text> {
+  trait_words()
+    + Arrangement.all.map(it => "{it.name}")
+    + DateKind.all.map(it => "{it.name}")
+    + ["retird", "Child", ""]
+}
+
+fn family_refusal(source: Str) -> Text {
+  _ = records.read(source) catch e { return "{e}" }
+  "accepted"
+}
+
+fn rule_refusal(parts: Str) -> Text {
+  _ = rules.read(`[{"name": "A", ` + parts + "}]") catch e { return "{e}" }
+  "accepted"
+}
+
+// Every other word's refusal has to give the place, and all of the allowed words and no others.
+fn expect_just(allowed: [Text], place: Str, refusal: fn(Str) -> Text) {
+  choices = "{allowed[..allowed.size - 1].join(", ")} or {allowed[allowed.size - 1]}"
+  for word in all_words() {
+    if allowed.has(word) {
+      expect not refusal(word).contains(place)
+    } else {
+      expect refusal(word) == "\"{place}\": must be {choices}"
+    }
+  }
+}
+
+test "a wrong word in a family is refused with just the words allowed there" {
+  (piece, place, allowed) = each(
+    (
+      "continuation",
+      "plans[2].employment[1].status",
+      "active laid_off retired continuation not_through_a_job",
+    ),
+    ("spouse", "relationships[0].is", "spouse child stepchild other_dependent"),
+    ("sole_custody", "custody[1].arrangement", "parents_together joint_custody sole_custody"),
+  )
+  expect_just(allowed.words().map(it => "{it}"), place, word => {
+    family_refusal(example_family_with(piece, word))
+  })
+}
+
+test "a wrong trait in a rule is refused with every trait" {
+  field = each("when", "first", "before")
+  expect_just(trait_words(), "[0].{field}[0]", word => {
+    rule_refusal("\"{field}\": [\"{word}\"], \"earlier\": \"held_since\"")
+  })
+}
+
+test "a wrong date in a rule is refused with just the dates" {
+  expect_just(["birthday", "held_since", "covered_since"], "[0].earlier", word => {
+    rule_refusal("\"earlier\": \"{word}\"")
+  })
+}
