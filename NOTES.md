@@ -2,6 +2,7 @@
 
 ## Open questions about the spec
 - **Should a `held_since` from before its holder's birth be refused?** Only coverage is checked against `born`. Such a date is taken as given, and can put that plan first under a rule that compares `held_since`.
+- **Should `when` count in judging whether a rule could put each of two plans before the other?** Only `first` and `before` do. So without `earlier`, `"when": ["child", "stepchild"], "first": ["child", "spouse"], "before": ["stepchild", "spouse"]` is refused for that reason, though the trait that they share is a useless alternative.
 
 ## Rules that must always hold
 1. Every active plan appears exactly once in a completed order, and no other plan does.
@@ -34,3 +35,4 @@
 - A new reason for the same order starts a new period, but isn't listed as a change of order. Nor is a new question, or going from waiting to tied, or back.
 - Names are matched exactly. A person or a plan that's listed twice, a person who isn't listed, an unknown field, and dates in the wrong order are refused, as is a rule that could put each of two plans before the other.
 - If several rules can never apply, only the first is named.
+- The refusal of a word, such as a `status`, an `is` or a trait, says where it is, and lists all of the words allowed there and no others.

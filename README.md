@@ -101,7 +101,7 @@ The proofs run from the records and rules, once they've been read, to what `time
 - **Refusals.** `Family.of` refuses records just when a name is repeated or unlisted, or a plan covers someone from before their recorded birth. Every rule that `rules.read` or an entry point accepts could decide some pair of plans, and no rule that could is refused as one that can never apply. No accepted rule can put each of two plans before the other.
 
 Where the proofs stop:
-- They take src/meaning.stet's word for what a rule means, which unknown facts are possible and which pairs of plans a member could have, and src/recorded.stet's for what a record means. Those share the table of traits' topics with the code, which is only tested.
+- They take src/meaning.stet's word for what a rule means, which unknown facts are possible and which pairs of plans a member could have, and src/recorded.stet's for what a record means. Those share with the code the tables that give each trait's topic, and the trait for each `status` and `is`. The tables are only tested.
 - A question is proved to matter to the rule that its pair is waiting on, but not to lead to a completed order. With three plans or more, every answer may end in a circle or a tie.
 - They're about calls that return. That none crashes or runs forever is only tested.
 - What makes one record or rule valid, such as dates that are in order, is checked at run time as it's read or built.

@@ -57,7 +57,7 @@ fn History.add_employment(edit self, plan: Plan) {
           or any done in plan.employment[..at] { recorded.job_says(plan.name, done, it) })
     }
 
-    @add(:employment(plan.name), job.days.value, :for_any_holder(job.status))
+    @add(:employment(plan.name), job.days.value, :for_any_holder(job.status.as_trait))
   }
 }
 
@@ -68,7 +68,7 @@ fn History.add_relationships(edit self, links: [Relationship]) {
 
   for link in links {
     days = link.days.value
-    @add(:relationship(link.person, link.of), days, :for_any_holder(link.kind))
+    @add(:relationship(link.person, link.of), days, :for_any_holder(link.kind.as_trait))
     if link.kind == :spouse {
       @add(:relationship(link.of, link.person), days, :for_any_holder(:spouse))
     }

@@ -46,7 +46,7 @@ pub spec fn is_about(it: Assertion, fact: Fact, days: Span) -> Bool {
 }
 
 pub spec fn job_says(plan: Name, job: Employment, it: Assertion) -> Bool {
-  is_about(it, :employment(plan), job.days.value) and it.gives == job.status
+  is_about(it, :employment(plan), job.days.value) and it.gives == job.status.as_trait
 }
 
 pub spec fn plan_says(plan: Plan, it: Assertion) -> Bool {
@@ -57,7 +57,7 @@ pub spec fn plan_says(plan: Plan, it: Assertion) -> Bool {
 pub spec fn link_says(link: Relationship, it: Assertion) -> Bool {
   is_forward = is_about(it, :relationship(link.person, link.of), link.days.value)
   is_backward = is_about(it, :relationship(link.of, link.person), link.days.value)
-  it.gives == link.kind and (is_forward or (is_backward and link.kind == :spouse))
+  it.gives == link.kind.as_trait and (is_forward or (is_backward and link.kind == :spouse))
 }
 
 pub spec fn custody_says(custody: Custody, it: Assertion) -> Bool {

@@ -35,14 +35,27 @@ pub data Coverage { member: Name, from: Date, through: Date = last_day }
 
 pub fn Coverage.days(self) -> Span { Span { from: @from, through: @through } }
 
+pub table Status    | as_trait: Trait {
+  active            | :active
+  laid_off          | :laid_off
+  retired           | :retired
+  continuation      | :continuation
+  not_through_a_job | :not_through_a_job
+}
+
 // How the holder stands with the employer or union behind a plan.
-pub data Employment { status: Trait, days: Flat<Span> }
-  where status.topic == :employment,
-    "`status` must be active, laid_off, retired, continuation or not_through_a_job"
+pub data Employment { status: Status, days: Flat<Span> }
+
+pub table Kinship | as_trait: Trait {
+  spouse          | :spouse
+  child           | :child
+  stepchild       | :stepchild
+  other_dependent | :other_dependent
+}
 
 // Says that `person` is the spouse, child, stepchild or other dependent of `of`.
-pub data Relationship { person: Name, kind: Trait, of: Name, days: Flat<Span> }
-  where kind.topic == :relationship and kind != :holder and person != of,
+pub data Relationship { person: Name, kind: Kinship, of: Name, days: Flat<Span> }
+  where person != of,
     "a person must be the spouse, child, stepchild or other_dependent of someone else"
 
 pub Relationship is Json { kind as "is" }

@@ -41,7 +41,7 @@ test "a record that makes no sense is refused, with its place" {
     (`"through": "2024-03-31"`, `"until": "2024-03-31"`, "plans[2].employment[0]", "isn't allowed"),
     (`, "from": "2016-01-01"`, "", "plans[2].covers[0]", "from"),
     ("continuation", "child", "plans[2].employment[1]", "must be active"),
-    ("spouse", "holder", "relationships[0]", "someone else"),
+    ("spouse", "holder", "relationships[0].is", "must be spouse"),
     (`"person": "Dana"`, `"person": "Ray"`, "relationships[0]", "someone else"),
     (`["Dana"]`, "[]", "custody[1]", "household"),
     ("sole_custody", "joint_custody", "custody[1]", "household"),
@@ -49,4 +49,10 @@ test "a record that makes no sense is refused, with its place" {
   )
   message = refusal(piece, replacement)
   expect message.contains(place) and message.contains(why)
+}
+
+// The claims read these tables as the code does, so no proof checks them.
+test "a status or a relationship gives the trait of the same name" {
+  expect Status.all.all(it => it.as_trait.name == it.name)
+  expect Kinship.all.all(it => it.as_trait.name == it.name)
 }

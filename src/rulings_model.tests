@@ -8,7 +8,9 @@ import ./names { Name }
 import ./orders { Order }
 import ./pairs { Ruling, Side }
 import ./profiles { Fact }
-import ./records { CourtOrder, Coverage, Custody, Employment, Person, Plan, Records, Relationship }
+import ./records {
+  CourtOrder, Coverage, Custody, Employment, Kinship, Person, Plan, Records, Relationship, Status,
+}
 import ./rules { Rule }
 import ./samples { date, usual_rules }
 import ./spans { Span }
@@ -21,8 +23,8 @@ data Cover { plan: Name, holder: Name, since: Date }
 // Each fact's value, as a position in its list below.
 type World = Map<Fact, Int>
 
-const relationships: List<Trait> = [:spouse, :child, :stepchild, :other_dependent]
-const statuses: List<Trait> = [:active, :laid_off, :retired, :continuation, :not_through_a_job]
+const relationships: List<Kinship> = [:spouse, :child, :stepchild, :other_dependent]
+const statuses: List<Status> = [:active, :laid_off, :retired, :continuation, :not_through_a_job]
 const births: List<Text> = ["1990-01-01", "1980-03-14", "1970-12-31"]
 const joinings: List<Text> = ["0000-01-01", "2010-01-01", "9999-12-31"]
 
@@ -55,13 +57,13 @@ fn value(world: World, fact: Fact) -> Int { world.get(fact) else panic("a world 
 fn traits_in(world: World, cover: Cover) -> List<Trait> {
   custody = value(world, :custody("Mia"))
   named = groups[value(world, :court_order("Mia"))]
-  var found: List<Trait> = [statuses[value(world, :employment(cover.plan))]]
+  var found: List<Trait> = [statuses[value(world, :employment(cover.plan))].as_trait]
   found.push(
     if value(world, :coordination(cover.plan)) == 1 { :coordinates } else { :does_not_coordinate }
   )
   found.push(match cover.holder {
     "Mia" => :holder
-    else => relationships[value(world, :relationship("Mia", cover.holder))]
+    else => relationships[value(world, :relationship("Mia", cover.holder))].as_trait
   })
 
   found.push(match custody {

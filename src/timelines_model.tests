@@ -7,7 +7,9 @@ import ./families { Family }
 import ./names { Name }
 import ./orders { Order }
 import ./profiles { Fact, Profile }
-import ./records { CourtOrder, Coverage, Custody, Employment, Person, Plan, Records, Relationship }
+import ./records {
+  CourtOrder, Coverage, Custody, Employment, Kinship, Person, Plan, Records, Relationship, Status,
+}
 import ./reports
 import ./rules { Rule }
 import ./samples { date, usual_rules }
@@ -35,8 +37,8 @@ fn any_spans(edit rng: Rng) -> List<Flat<Span>> {
 
 const everyone: List<Name> = ["Ray", "Dana", "Sam", "Mia"]
 const births: List<Text> = ["2000-02-20", "2000-02-21"]
-const statuses: List<Trait> = [:active, :retired, :not_through_a_job]
-const kinds: List<Trait> = [:child, :child, :stepchild, :spouse, :other_dependent]
+const statuses: List<Status> = [:active, :retired, :not_through_a_job]
+const kinds: List<Kinship> = [:child, :child, :stepchild, :spouse, :other_dependent]
 
 fn anyone(edit rng: Rng) -> Name { everyone[rng.below(everyone.size)] }
 
@@ -72,7 +74,7 @@ fn any_plan(edit rng: Rng, name: Name) -> Plan {
 // Mia is mostly Ray and Dana's child and Sam's stepchild, and Dana marries each of the men. Ray
 // depends on Mia too. Some records say otherwise.
 fn any_relationships(edit rng: Rng) -> List<Relationship> {
-  usual: List<(Name, Trait, Name)> = [
+  usual: List<(Name, Kinship, Name)> = [
     ("Mia", :child, "Ray"),
     ("Mia", :child, "Dana"),
     ("Mia", :stepchild, "Sam"),
@@ -156,12 +158,12 @@ fn statements(supplied: Records) -> List<(Fact, Span, Answer)> {
   var said = List<(Fact, Span, Answer)>()
   for plan in supplied.plans {
     for job in plan.employment {
-      said.push((:employment(plan.name), job.days.value, for_all(job.status)))
+      said.push((:employment(plan.name), job.days.value, for_all(job.status.as_trait)))
     }
   }
 
   for link in supplied.relationships {
-    said.push((:relationship(link.person, link.of), link.days.value, for_all(link.kind)))
+    said.push((:relationship(link.person, link.of), link.days.value, for_all(link.kind.as_trait)))
   }
 
   for link in supplied.relationships.filter(it => it.kind == :spouse) {

@@ -29,7 +29,20 @@ pub table Trait       | topic: Topic  | is_shared: Bool {
   not_responsible     | :court_order  | false
 }
 
-pub Trait is Json
+// JSON's own refusal of a misspelled case would list only the first few.
+pub Trait is Shown, FromText {
+  misfit = must_be_a_trait
+
+  fn text(self) -> Text { @name }
+  fn read(text: Str) -> Trait? { Trait.from_name(text) }
+}
+
+const must_be_a_trait: Text = "must be {all_traits()}"
+
+fn all_traits() -> Text {
+  words = Trait.all.map(it => it.name)
+  "{words[..words.size - 1].join(", ")} or {words[words.size - 1]}"
+}
 
 // The dates that a rule can compare.
 pub type DateKind =
