@@ -61,14 +61,7 @@ proof fn a_pairing_is_decided(rule: Rule, has_same_holder: Bool) {
     covered_since: last_day,
   }
 
-  prove meaning.is_conceivable(first, second)
-  prove every topic: Topic {
-    rule.accepts_first(trait_of(first, topic)) and rule.accepts_second(trait_of(second, topic))
-  }
-
-  prove if rule.earlier is some(kind) { meaning.is_earlier(kind, first, second) }
   accepted_traits_fit(rule, first, second)
-  a_world_is_enough(rule, World { first, second })
 }
 
 proof fn accepted_traits_fit(rule: Rule, first: Truth, second: Truth) {
@@ -85,11 +78,6 @@ spec fn decides(rule: Rule, it: World) -> Bool {
   meaning.is_conceivable(it.first, it.second) and meaning.puts_first(rule, it.first, it.second)
 }
 
-proof fn a_world_is_enough(rule: Rule, world: World) {
-  require decides(rule, world)
-  claim meaning.could_decide(rule)
-}
-
 proof fn a_decided_pair_pairs_up(rule: Rule, world: World) {
   require decides(rule, world)
   claim pairs_up(rule, world.first.holder == world.second.holder)
@@ -104,9 +92,7 @@ proof fn a_decided_pair_pairs_up(rule: Rule, world: World) {
   } by {
     spec mine = trait_of(world.first, topic)
     spec theirs = trait_of(world.second, topic)
-    prove mine.topic == topic and theirs.topic == topic
     prove suit(mine, theirs, rule, has_same_holder)
-    prove for_first.has(mine) and for_second.has(theirs)
   }
 }
 
@@ -115,6 +101,7 @@ proof fn pairing_is_exact(rule: Rule) {
   claim meaning.could_decide(rule)
     == (pairs_up(rule, false) or (allows_one_holder and pairs_up(rule, true)))
 
+  // The same argument covers two holders and one.
   if pairs_up(rule, false) { a_pairing_is_decided(rule, false) }
   if allows_one_holder and pairs_up(rule, true) { a_pairing_is_decided(rule, true) }
   prove every it: World {
