@@ -1,28 +1,34 @@
 # Notes
 
 ## Open questions about the spec
-- **Should a `held_since` from before its holder's birth be refused?** Only coverage is checked against `born`. Such a date is taken as given, and can put that plan first under a rule that compares `held_since`.
-- **Should `when` count in judging whether a rule could put each of two plans before the other?** Only `first` and `before` do. So without `earlier`, `"when": ["child", "stepchild"], "first": ["child", "spouse"], "before": ["stepchild", "spouse"]` is refused for that reason, though the trait that they share is a useless alternative.
+- **Should a rule be refused for sharing just Medicare between `first` and `before`?** Nobody holds two Medicare plans, so `"first": ["medicare"]` by itself couldn't put each of two plans before the other. It's refused all the same, like any rule with no `earlier` and no topic that separates `first` from `before`. Adding `"before": ["private", "medicaid"]` says the same, and is accepted.
+- **Should an `across_medicare` rule be refused if the rest of its list could never put Medicare between two plans?** Each rule is judged by itself, so it's accepted, and decides nothing.
+- **Should an `esrd` record from before its holder's birth be refused?** Only coverage and `held_since` are checked against `born`. Such a date is taken as given, and ends the thirty months too soon.
 
 ## Rules that must always hold
 1. Every active plan appears exactly once in a completed order, and no other plan does.
 2. A later rule never decides while an earlier one could apply but lacks a fact.
 3. Circular precedence is reported for review, and never broken arbitrarily.
 4. I'm only asked for facts that could settle an open order, and an open order always comes with a question.
-5. The order that's shown for a date is the right one for that date: no change is missed, or shown a day early or late.
+5. The order that's shown for a date is the right one for that date: no change is missed, or shown a day early or late. That includes dates that no record gives, such as the end of the thirty months.
 6. Nothing is guessed. A fact that's left out, or that two records disagree on, is unknown.
 7. Every accepted rule could decide some pair of plans, and no rule that could is refused as one that can never apply.
-8. No order rests on coverage from before its member's recorded birth.
+8. No order rests on coverage from before its member's recorded birth, or on a `held_since` from before its holder's.
+9. No completed order contradicts where the rules put Medicare against any plan, however the unknown facts turn out.
 
 ## Other rules that a user would notice
 - A rule decides without a fact if every value of it gives the same answer, and is passed over if no value would make it apply.
 - A pair waits for an earlier rule's fact even if a later rule would put the same plan first.
 - A pair asks at once for all that its rule lacks, and for nothing that only later rules need.
-- "Could settle" is judged for each pair: a fact is asked for if its answer could change what the rule that the pair is waiting on says about it.
-- No pair's order is inferred from other pairs. If A is before B and B is before C, but A and C wait for a fact, the order stays open.
+- "Could settle" is judged for each pair: a fact is asked for if its answer could change what the rule that the pair is waiting on says about it. A pair that's waiting on an `across_medicare` rule needs just what its two plans' pairs with Medicare need.
+- No pair's order is inferred from other pairs, except by an `across_medicare` rule. If A is before B and B is before C, but A and C wait for a fact, the order stays open.
 - A fact is still asked for when every answer would end in a circle or a tie, since whoever reviews the order needs to know which rules decided. Nothing is asked about days that already have a circle or a tie.
 - Two plans that no rule separates are tied. A tie goes to review, and the order isn't completed.
-- One list of rules governs every plan.
+- One list of rules governs every plan. Medicare and Medicaid have no place but the one that those rules give them.
+- A decision by a rule that names any kind shows both plans' kinds, with the reason for Medicare if it's known, even if the rule says just `medicare`.
+- Two Medicare plans of one holder are refused even if their dates don't overlap.
+- Days on which another reason contradicts `esrd` still count toward the thirty months.
+- An empty list, or `"different_holders": false`, counts as left out. So any plan may have `"entitlement": []`, and an `across_medicare` rule may have `"when": []`.
 - Two marriages at once, and sole custody while the parents are married, are taken as given.
 - A marriage needs recording only once. Other relationships hold only in the direction that's given, and none is inferred from others.
 - Two people's records must fit in both directions. If one record marries them and another relates them in any other way, or each is the other's child or stepchild, both directions are a contradiction, and are unknown.
@@ -33,6 +39,6 @@
 - Nobody ages out of coverage or custody by their birth date. Only the records' dates end them.
 - A contradiction is reported if it touches the dates shown, even if no order depends on it.
 - A new reason for the same order starts a new period, but isn't listed as a change of order. Nor is a new question, or going from waiting to tied, or back.
-- Names are matched exactly. A person or a plan that's listed twice, a person who isn't listed, an unknown field, and dates in the wrong order are refused, as is a rule that could put each of two plans before the other.
+- Names are matched exactly. A person or a plan that's listed twice, a person who isn't listed, an unknown field, and dates in the wrong order are refused, as is a rule that could put each of two plans before the other. Only `first`, `before` and `earlier` count in judging that, and `when` doesn't.
 - If several rules can never apply, only the first is named.
 - The refusal of a word, such as a `status`, an `is` or a trait, says where it is, and lists all of the words allowed there and no others.
