@@ -22,7 +22,7 @@ pub type Family {
   claim @people.all_distinct(person => person.name)
   claim @people == @supplied.people and @plans == @supplied.plans
   claim @history.is_drawn_from(@supplied)
-  claim @supplied.covers_nobody_before_birth()
+  claim @supplied.covers_nobody_before_birth() and @supplied.has_nobody_join_before_birth()
 
 // Whether these are the names of the member's active plans, each exactly once, and nothing else.
 pub spec fn Family.are_the_active_plans(self, listed: [Name], member: Name, day: Date) -> Bool {
@@ -35,7 +35,10 @@ pub spec fn Family.are_the_active_plans(self, listed: [Name], member: Name, day:
 }
 
 pub fn Family.of(supplied: Records) -> Family fails records.Mistake {
-  claim succeeds == (supplied.has_sound_names() and supplied.covers_nobody_before_birth())
+  claim succeeds
+    == (supplied.has_sound_names()
+      and supplied.covers_nobody_before_birth()
+      and supplied.has_nobody_join_before_birth())
   claim if succeeds { result.supplied == supplied }
 
   supplied.check_names()
@@ -96,6 +99,11 @@ internal fn Family.active_plans(self, member: Name, day: Date) -> List<Profile> 
     if person.name == member and person.born is some(born) {
       every it in result { born <= it.covered_since }
     }
+  }
+
+  // Nor as having been held for longer than its holder has lived.
+  claim every it in result {
+    if it.holder_born is some(born) and it.held_since is some(joined) { born <= joined }
   }
 
   @plans.filter(plan => covers(plan, member, day)).map(plan => @profile(plan, member, day))

@@ -61,3 +61,16 @@ test "any plan's coverage of anyone before their birth is refused, though it's b
   expect Family.of(supplied) fails :covered_before_birth(plan, member, from, birth)
     and (plan, member, from, birth) == (supplied.plans[at].name, person.name, eve, born)
 }
+
+test "a plan that's held from before its holder's birth is refused, whoever else is younger" {
+  var supplied = records.read(example_family())
+  supplied.plans[2].held_since = date("1979-07-02")
+  _ = Family.of(supplied)
+
+  supplied.plans[2].held_since = date("1979-07-01")
+  expect Family.of(supplied) fails :held_before_birth(plan, holder, since, born)
+    and "{plan} {holder} {since} {born}" == "Acme Paving Ray 1979-07-01 1979-07-02"
+
+  supplied.people[0].born = none
+  _ = Family.of(supplied)
+}

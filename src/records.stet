@@ -80,6 +80,7 @@ pub type Mistake =
   | repeated_plan(Name)
   | unknown_person(Name)
   | covered_before_birth(plan: Name, member: Name, from: Date, born: Date)
+  | held_before_birth(plan: Name, holder: Name, since: Date, born: Date)
 
 pub Mistake is Shown {
   fn text(self) -> Text {
@@ -89,6 +90,8 @@ pub Mistake is Shown {
       :unknown_person(name) => "\"{name}\" isn't listed in `people`"
       :covered_before_birth(plan, member, from, born) =>
         "\"{plan}\" covers \"{member}\" from {from}, before their birth on {born}"
+      :held_before_birth(plan, holder, since, born) =>
+        "\"{plan}\" is held by \"{holder}\" since {since}, before their birth on {born}"
     }
   }
 }
@@ -126,6 +129,18 @@ pub spec fn Records.covers_nobody_before_birth(self) -> Bool {
     every coverage in plan.covers {
       every person in @people {
         if person.name == coverage.member and person.born is some(born) { born <= coverage.from }
+      }
+    }
+  }
+}
+
+pub spec fn Records.has_nobody_join_before_birth(self) -> Bool {
+  every plan in @plans {
+    every person in @people {
+      if person.name == plan.holder
+          and person.born is some(born)
+          and plan.held_since is some(joined) {
+        born <= joined
       }
     }
   }
@@ -172,15 +187,20 @@ fn followed_by(first: Name, others: [Name]) -> List<Name> {
   [first] + others
 }
 
-// Fails if a plan covers someone from before they were born, which would make it seem the older.
+// Fails if a plan covers someone, or is held by them, from before they were born, which would make
+// it seem the older.
 pub fn Records.check_births(self) fails Mistake {
-  claim succeeds == @covers_nobody_before_birth()
+  claim succeeds == (@covers_nobody_before_birth() and @has_nobody_join_before_birth())
 
   for person in @people {
     born = person.born else continue
     for plan in @plans {
       if plan.covers.first_where(it => it.member == person.name and it.from < born) is some(early) {
         fail Mistake.covered_before_birth(plan.name, person.name, early.from, born)
+      }
+
+      if plan.holder == person.name and plan.held_since is some(joined) and joined < born {
+        fail Mistake.held_before_birth(plan.name, person.name, joined, born)
       }
     }
   }

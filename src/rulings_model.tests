@@ -25,8 +25,8 @@ type World = Map<Fact, Int>
 
 const relationships: List<Kinship> = [:spouse, :child, :stepchild, :other_dependent]
 const statuses: List<Status> = [:active, :laid_off, :retired, :continuation, :not_through_a_job]
-const births: List<Text> = ["1990-01-01", "1980-03-14", "1970-12-31"]
-const joinings: List<Text> = ["0000-01-01", "2010-01-01", "9999-12-31"]
+const births: List<Text> = ["0000-01-01", "1980-03-14", "1970-12-31"]
+const joinings: List<Text> = ["0000-01-01", "2005-01-01", "2010-01-01", "9999-12-31"]
 
 // For custody, the first two stand for parents together and joint custody.
 const groups: List<List<Name>> = [
@@ -231,6 +231,13 @@ fn facts_about(covers: [Cover]) -> List<Fact> {
 fn any_world(edit rng: Rng, covers: [Cover]) -> World {
   var world = Map<Fact, Int>()
   for fact in facts_about(covers) { world[fact] = rng.below(value_count(fact)) }
+
+  // Only a holder who was born on the calendar's first day can have joined on it.
+  for cover in covers {
+    joining: Fact = :held_since(cover.plan)
+    if world[joining] == 0 and world[:birthday(cover.holder)] != 0 { world[joining] = 1 }
+  }
+
   world
 }
 
@@ -373,7 +380,7 @@ test "answering only what's asked ends in the order that knowing everything woul
     mistaken = contradicted(world, covers)
     expect not asked.is_empty() and asked.all(fact => hidden.has(fact) or mistaken.has(fact))
     answered = asked[rng.below(asked.size)]
-    if mistaken.has(answered) { world[answered] = rng.below(2) }  // The clerk mends the record.
+    if mistaken.has(answered) { world[answered] = 1 + rng.below(2) }  // The clerk mends the record.
     hidden.retain(fact => fact != answered)
     outcome = order_without(listed, world, hidden, covers).outcome
   }
