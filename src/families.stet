@@ -139,6 +139,7 @@ fn Family.profile(self, plan: Plan, member: Name, day: Date) -> Profile {
     employment: @history.trait_on(:employment(plan.name), holder, day),
     custody: @history.trait_on(:custody(member), holder, day),
     court_order: @history.trait_on(:court_order(member), holder, day),
+    employer_size: @history.trait_on(:employer_size(plan.name), holder, day),
   }
 }
 

@@ -37,6 +37,7 @@ pub fn History.of(supplied: Records) -> History {
     }
 
     history.add_employment(plan)
+    history.add_employer_size(plan)
   }
 
   history.add_relationships(supplied.relationships)
@@ -47,7 +48,9 @@ pub fn History.of(supplied: Records) -> History {
 
 fn History.add_employment(edit self, plan: Plan) {
   claim every it: Assertion {
-    @says(it) == ((old self).says(it) or recorded.plan_says(plan, it))
+    @says(it)
+      == ((old self).says(it)
+        or any job in plan.employment { recorded.job_says(plan.name, job, it) })
   }
 
   for at, job in plan.employment {
@@ -58,6 +61,18 @@ fn History.add_employment(edit self, plan: Plan) {
     }
 
     @add(:employment(plan.name), job.days.value, :for_any_holder(job.status.as_trait))
+  }
+}
+
+fn History.add_employer_size(edit self, plan: Plan) {
+  claim every it: Assertion {
+    @says(it)
+      == ((old self).says(it)
+        or any employer in plan.employer_size { recorded.size_says(plan.name, employer, it) })
+  }
+
+  for employer in plan.employer_size {
+    @add(:employer_size(plan.name), employer.days.value, :for_any_holder(employer.size.as_trait))
   }
 }
 

@@ -42,3 +42,15 @@ test "records that say the same in other words don't disagree" {
   expect history.contradictions().is_empty()
   expect history.trait_on(:court_order("Mia"), "Dana", date("2027-01-01")) == :responsible
 }
+
+test "an employer's size is unknown on the days when records disagree" {
+  sizes = `"employer_size": [{"size": "under_20", "through": "2026-01-01"},`
+    + `{"size": "at_least_100", "from": "2026-01-01"}],`
+  history = history_of(example_family_with(`"holder": "Dana",`, `"holder": "Dana", ` + sizes))
+  fact: Fact = :employer_size("County Schools")
+  expect history.trait_on(fact, "Dana", date("2025-12-31")) == :under_20
+  expect history.trait_on(fact, "Dana", date("2026-01-01")) is none
+  expect history.trait_on(fact, "Dana", date("2026-01-02")) == :at_least_100
+  expect history.contradictions()
+    == [Contradiction { fact, days: span("2026-01-01", "2026-01-01") }]
+}

@@ -14,6 +14,7 @@ pub data Truth {
   employment: Trait,
   custody: Trait,
   court_order: Trait,
+  employer_size: Trait,
   holder_born: Date,
   held_since: Date,
   covered_since: Date,
@@ -26,6 +27,7 @@ pub spec fn trait_of(truth: Truth, topic: Topic) -> Trait {
     :employment => truth.employment
     :custody => truth.custody
     :court_order => truth.court_order
+    :employer_size => truth.employer_size
   }
 }
 
@@ -41,6 +43,7 @@ pub spec fn fills_in(truth: Truth, known: Profile) -> Bool {
     and agrees(known.employment, truth.employment, :employment)
     and agrees(known.custody, truth.custody, :custody)
     and agrees(known.court_order, truth.court_order, :court_order)
+    and agrees(known.employer_size, truth.employer_size, :employer_size)
     and (known.holder_born is none or known.holder_born == truth.holder_born)
     and (known.held_since is none or known.held_since == truth.held_since)
     and known.covered_since == truth.covered_since
@@ -135,6 +138,7 @@ pub spec fn know_the_same(one: Profile, other: Profile) -> Bool {
 pub spec fn differ_only_in(fact: Fact, member: Name, plan: Name, one: Truth, other: Truth) -> Bool {
   (one.coordination == other.coordination or fact == :coordination(plan))
     and (one.employment == other.employment or fact == :employment(plan))
+    and (one.employer_size == other.employer_size or fact == :employer_size(plan))
     and (one.held_since == other.held_since or fact == :held_since(plan))
     and (one.custody == other.custody or fact == :custody(member))
     and (one.court_order == other.court_order or fact == :court_order(member))

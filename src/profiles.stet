@@ -17,6 +17,7 @@ pub data Profile {
   employment: Trait? = none,
   custody: Trait? = none,
   court_order: Trait? = none,
+  employer_size: Trait? = none,
 }
 
 // Something that the clerk can supply, and so can be asked for.
@@ -28,6 +29,7 @@ pub type Fact =
   | court_order(child: Name)
   | birthday(person: Name)
   | held_since(plan: Name)
+  | employer_size(plan: Name)
 
 pub fn Profile.known_trait(self, topic: Topic) -> Trait? {
   match topic {
@@ -36,6 +38,7 @@ pub fn Profile.known_trait(self, topic: Topic) -> Trait? {
     :employment => @employment
     :custody => @custody
     :court_order => @court_order
+    :employer_size => @employer_size
   }
 }
 
@@ -71,6 +74,7 @@ pub fn Profile.trait_fact(self, topic: Topic, member: Name) -> Fact {
     :employment => :employment(@plan)
     :custody => :custody(member)
     :court_order => :court_order(member)
+    :employer_size => :employer_size(@plan)
   }
 }
 

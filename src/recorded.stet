@@ -3,7 +3,7 @@
 import time { Date }
 import ./names { Name }
 import ./profiles { Fact, Profile }
-import ./records { CourtOrder, Custody, Employment, Plan, Records, Relationship }
+import ./records { CourtOrder, Custody, EmployerSize, Employment, Plan, Records, Relationship }
 import ./spans { Span }
 import ./traits { Trait }
 
@@ -49,8 +49,13 @@ pub spec fn job_says(plan: Name, job: Employment, it: Assertion) -> Bool {
   is_about(it, :employment(plan), job.days.value) and it.gives == job.status.as_trait
 }
 
+pub spec fn size_says(plan: Name, employer: EmployerSize, it: Assertion) -> Bool {
+  is_about(it, :employer_size(plan), employer.days.value) and it.gives == employer.size.as_trait
+}
+
 pub spec fn plan_says(plan: Plan, it: Assertion) -> Bool {
-  any job in plan.employment { job_says(plan.name, job, it) }
+  (any job in plan.employment { job_says(plan.name, job, it) })
+    or any employer in plan.employer_size { size_says(plan.name, employer, it) }
 }
 
 // Only a marriage holds in both directions.
@@ -225,6 +230,7 @@ pub spec fn describes(
     and is_known_as(profile.employment, supplied, :employment(plan.name), holder, day)
     and is_known_as(profile.custody, supplied, :custody(member), holder, day)
     and is_known_as(profile.court_order, supplied, :court_order(member), holder, day)
+    and is_known_as(profile.employer_size, supplied, :employer_size(plan.name), holder, day)
     and any person in supplied.people {
       person.name == holder and person.born == profile.holder_born
     }

@@ -26,6 +26,7 @@ pub data Plan {
   coordinates: Bool? = none,  // whether it has a coordination clause
   held_since: Date? = none,
   employment: List<Employment> = [],
+  employer_size: List<EmployerSize> = [],
   covers: List<Coverage>,
 }
 
@@ -45,6 +46,15 @@ pub table Status    | as_trait: Trait {
 
 // How the holder stands with the employer or union behind a plan.
 pub data Employment { status: Status, days: Flat<Span> }
+
+pub table Headcount | as_trait: Trait {
+  under_20          | :under_20
+  from_20_to_99     | :from_20_to_99
+  at_least_100      | :at_least_100
+}
+
+// How many people work for the employer behind a plan.
+pub data EmployerSize { size: Headcount, days: Flat<Span> }
 
 pub table Kinship | as_trait: Trait {
   spouse          | :spouse

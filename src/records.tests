@@ -52,7 +52,8 @@ test "a record that makes no sense is refused, with its place" {
 }
 
 // The claims read these tables as the code does, so no proof checks them.
-test "a status or a relationship gives the trait of the same name" {
+test "a status, a size or a relationship gives the trait of the same name" {
   expect Status.all.all(it => it.as_trait.name == it.name)
+  expect Headcount.all.all(it => it.as_trait.name == it.name)
   expect Kinship.all.all(it => it.as_trait.name == it.name)
 }

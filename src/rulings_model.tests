@@ -9,7 +9,8 @@ import ./orders { Order }
 import ./pairs { Ruling, Side }
 import ./profiles { Fact }
 import ./records {
-  CourtOrder, Coverage, Custody, Employment, Kinship, Person, Plan, Records, Relationship, Status,
+  CourtOrder, Coverage, Custody, EmployerSize, Employment, Headcount, Kinship, Person, Plan,
+  Records, Relationship, Status,
 }
 import ./rules { Rule }
 import ./samples { date, usual_rules }
@@ -25,6 +26,7 @@ type World = Map<Fact, Int>
 
 const relationships: List<Kinship> = [:spouse, :child, :stepchild, :other_dependent]
 const statuses: List<Status> = [:active, :laid_off, :retired, :continuation, :not_through_a_job]
+const sizes: List<Headcount> = [:under_20, :from_20_to_99, :at_least_100]
 const births: List<Text> = ["0000-01-01", "1980-03-14", "1970-12-31"]
 const joinings: List<Text> = ["0000-01-01", "2005-01-01", "2010-01-01", "9999-12-31"]
 
@@ -49,6 +51,7 @@ fn value_count(fact: Fact) -> Int {
     :custody(_) | :court_order(_) => groups.size
     :birthday(_) => births.size
     :held_since(_) => joinings.size
+    :employer_size(_) => sizes.size
   }
 }
 
@@ -58,6 +61,7 @@ fn traits_in(world: World, cover: Cover) -> List<Trait> {
   custody = value(world, :custody("Mia"))
   named = groups[value(world, :court_order("Mia"))]
   var found: List<Trait> = [statuses[value(world, :employment(cover.plan))].as_trait]
+  found.push(sizes[value(world, :employer_size(cover.plan))].as_trait)
   found.push(
     if value(world, :coordination(cover.plan)) == 1 { :coordinates } else { :does_not_coordinate }
   )
@@ -159,12 +163,14 @@ fn records_of(known: World, covers: [Cover]) -> Records {
 
   for cover in covers {
     status = known.get(:employment(cover.plan))
+    size = known.get(:employer_size(cover.plan))
     supplied.plans.push(Plan {
       name: cover.plan,
       holder: cover.holder,
       coordinates: known.get(:coordination(cover.plan)).map(at => at == 1),
       held_since: known.get(:held_since(cover.plan)).map(at => date(joinings[at])),
       employment: if status is some(at) { [Employment { status: statuses[at], days }] } else { [] },
+      employer_size: if size is some(at) { [EmployerSize { size: sizes[at], days }] } else { [] },
       covers: [Coverage { member: "Mia", from: cover.since }],
     })
   }
@@ -221,7 +227,7 @@ fn facts_about(covers: [Cover]) -> List<Fact> {
   var facts: List<Fact> = [:custody("Mia"), :court_order("Mia")]
   for cover in covers {
     facts += [:coordination(cover.plan), :employment(cover.plan), :held_since(cover.plan)]
-    facts.push(:birthday(cover.holder))
+    facts += [:employer_size(cover.plan), :birthday(cover.holder)]
     if cover.holder != "Mia" { facts.push(:relationship("Mia", cover.holder)) }
   }
 
@@ -400,6 +406,7 @@ fn facts_under(topic: Topic, covers: [Cover]) -> List<Fact> {
     :employment(_) => topic == :employment
     :custody(_) => topic == :custody
     :court_order(_) => topic == :court_order
+    :employer_size(_) => topic == :employer_size
     :birthday(_) | :held_since(_) => false
   })
 }

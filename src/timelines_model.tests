@@ -8,7 +8,8 @@ import ./names { Name }
 import ./orders { Order }
 import ./profiles { Fact, Profile }
 import ./records {
-  CourtOrder, Coverage, Custody, Employment, Kinship, Person, Plan, Records, Relationship, Status,
+  CourtOrder, Coverage, Custody, EmployerSize, Employment, Headcount, Kinship, Person, Plan,
+  Records, Relationship, Status,
 }
 import ./reports
 import ./rules { Rule }
@@ -67,6 +68,8 @@ fn any_plan(edit rng: Rng, name: Name) -> Plan {
     held_since: if rng.below(3) == 0 { day_at(rng.below(14)) } else { none },
     employment: any_spans(edit rng)
       .map(days => Employment { status: statuses[rng.below(3)], days }),
+    employer_size: any_spans(edit rng)
+      .map(days => EmployerSize { size: Headcount.all[rng.below(3)], days }),
     covers,
   }
 }
@@ -160,6 +163,10 @@ fn statements(supplied: Records) -> List<(Fact, Span, Answer)> {
     for job in plan.employment {
       said.push((:employment(plan.name), job.days.value, for_all(job.status.as_trait)))
     }
+
+    for employer in plan.employer_size {
+      said.push((:employer_size(plan.name), employer.days.value, for_all(employer.size.as_trait)))
+    }
   }
 
   for link in supplied.relationships {
@@ -248,6 +255,7 @@ fn expected_profiles(supplied: Records, member: Name, offset: Int) -> List<Profi
       employment: agreed(answers, :employment(plan.name), holder),
       custody: agreed(answers, :custody(member), holder),
       court_order: agreed(answers, :court_order(member), holder),
+      employer_size: agreed(answers, :employer_size(plan.name), holder),
     }
   })
 }
@@ -327,6 +335,7 @@ test "the made-up families have every relationship, and dispute every kind of fa
   expect disputed.has(:relationship("Mia", "Sam")) and disputed.has(:relationship("Ray", "Dana"))
   expect disputed.has(:custody("Mia")) and disputed.has(:court_order("Mia"))
   expect disputed.has(:employment("A")) and disputed.has(:held_since("A"))
+  expect disputed.has(:employer_size("A"))
 }
 
 test "the order in which records are listed decides nothing" (seed: u32) {

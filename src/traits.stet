@@ -4,29 +4,32 @@ pub module
 import json { Json }
 
 // A plan has exactly one trait under each topic, though it may not be known which.
-pub type Topic = coordination | relationship | employment | custody | court_order
+pub type Topic = coordination | relationship | employment | custody | court_order | employer_size
 
 // A shared trait describes the member's situation, so if one of their plans has it, all of them do.
-pub table Trait       | topic: Topic  | is_shared: Bool {
-  coordinates         | :coordination | false
-  does_not_coordinate | :coordination | false
-  holder              | :relationship | false
-  spouse              | :relationship | false
-  child               | :relationship | false
-  stepchild           | :relationship | false
-  other_dependent     | :relationship | false
-  active              | :employment   | false
-  laid_off            | :employment   | false
-  retired             | :employment   | false
-  continuation        | :employment   | false
-  not_through_a_job   | :employment   | false
-  parents_together    | :custody      | true
-  joint_custody       | :custody      | true
-  custodial           | :custody      | false
-  noncustodial        | :custody      | false
-  no_court_order      | :court_order  | true
-  responsible         | :court_order  | false
-  not_responsible     | :court_order  | false
+pub table Trait       | topic: Topic   | is_shared: Bool {
+  coordinates         | :coordination  | false
+  does_not_coordinate | :coordination  | false
+  holder              | :relationship  | false
+  spouse              | :relationship  | false
+  child               | :relationship  | false
+  stepchild           | :relationship  | false
+  other_dependent     | :relationship  | false
+  active              | :employment    | false
+  laid_off            | :employment    | false
+  retired             | :employment    | false
+  continuation        | :employment    | false
+  not_through_a_job   | :employment    | false
+  parents_together    | :custody       | true
+  joint_custody       | :custody       | true
+  custodial           | :custody       | false
+  noncustodial        | :custody       | false
+  no_court_order      | :court_order   | true
+  responsible         | :court_order   | false
+  not_responsible     | :court_order   | false
+  under_20            | :employer_size | false
+  from_20_to_99       | :employer_size | false
+  at_least_100        | :employer_size | false
 }
 
 // JSON's own refusal of a misspelled case would list only the first few.

@@ -4,9 +4,10 @@ fn traits_under(topic: Topic) -> Text {
 }
 
 test traits_under {
-  :coordination => "coordinates does_not_coordinate"
-  :relationship => "holder spouse child stepchild other_dependent"
-  :employment   => "active laid_off retired continuation not_through_a_job"
-  :custody      => "parents_together joint_custody custodial noncustodial"
-  :court_order  => "no_court_order responsible not_responsible"
+  :coordination  => "coordinates does_not_coordinate"
+  :relationship  => "holder spouse child stepchild other_dependent"
+  :employment    => "active laid_off retired continuation not_through_a_job"
+  :custody       => "parents_together joint_custody custodial noncustodial"
+  :court_order   => "no_court_order responsible not_responsible"
+  :employer_size => "under_20 from_20_to_99 at_least_100"
 }

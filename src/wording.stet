@@ -27,6 +27,7 @@ pub fn question(fact: Fact) -> Text {
     :court_order(child) => "Has a court made anyone responsible for {child}'s coverage, and whom?"
     :birthday(person) => "When was {person} born?"
     :held_since(plan) => "When did the holder join {plan}?"
+    :employer_size(plan) => "What is the employer's size under {plan}?"
   }
 }
 
@@ -58,6 +59,9 @@ fn has_trait(known: Trait, plan: Name, holder: Name, member: Name) -> Text {
     :no_court_order => "No court has made anyone responsible for {member}'s coverage."
     :responsible => "A court has made {holder} responsible for {member}'s coverage."
     :not_responsible => "The court's order doesn't name {holder}."
+    :under_20 => "The employer under {plan} has fewer than 20 employees."
+    :from_20_to_99 => "The employer under {plan} has 20 to 99 employees."
+    :at_least_100 => "The employer under {plan} has at least 100 employees."
   }
 }
 

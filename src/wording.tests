@@ -17,6 +17,7 @@ test question {
   :court_order("Mia")         => "Has a court made anyone responsible for Mia's coverage, and whom?"
   :birthday("Ray")            => "When was Ray born?"
   :held_since("Fund")         => "When did the holder join Fund?"
+  :employer_size("Fund")      => "What is the employer's size under Fund?"
 }
 
 fn sentence(detail: Detail) -> Text {
@@ -43,6 +44,9 @@ test sentence {
   :has(:no_court_order)      => "No court has made anyone responsible for Mia's coverage."
   :has(:responsible)         => "A court has made Ray responsible for Mia's coverage."
   :has(:not_responsible)     => "The court's order doesn't name Ray."
+  :has(:under_20)            => "The employer under Fund has fewer than 20 employees."
+  :has(:from_20_to_99)       => "The employer under Fund has 20 to 99 employees."
+  :has(:at_least_100)        => "The employer under Fund has at least 100 employees."
 }
 
 test "a date is said of the right person" {

@@ -76,6 +76,7 @@ spec fn favorable_world(rule: Rule, first: Profile, second: Profile) -> World {
   employment = favorable_traits(:employment, rule, first, second)
   custody = favorable_traits(:custody, rule, first, second)
   court_order = favorable_traits(:court_order, rule, first, second)
+  employer_size = favorable_traits(:employer_size, rule, first, second)
   one = Truth {
     holder: first.holder,
     coordination: coordination.0,
@@ -83,6 +84,7 @@ spec fn favorable_world(rule: Rule, first: Profile, second: Profile) -> World {
     employment: employment.0,
     custody: custody.0,
     court_order: court_order.0,
+    employer_size: employer_size.0,
     holder_born: first.holder_born else first_day,
     held_since: first.held_since else first_day,
     covered_since: first.covered_since,
@@ -95,6 +97,7 @@ spec fn favorable_world(rule: Rule, first: Profile, second: Profile) -> World {
     employment: employment.1,
     custody: custody.1,
     court_order: court_order.1,
+    employer_size: employer_size.1,
     holder_born: second.holder_born
       else if first.holder == second.holder { first_day } else { last_day },
     held_since: second.held_since else last_day,
@@ -133,6 +136,7 @@ spec fn with_trait(truth: Truth, it: Trait) -> Truth {
     :employment => Truth { ..truth, employment: it }
     :custody => Truth { ..truth, custody: it }
     :court_order => Truth { ..truth, court_order: it }
+    :employer_size => Truth { ..truth, employer_size: it }
   }
 }
 

@@ -37,6 +37,7 @@ proof fn a_pairing_is_decided(rule: Rule, has_same_holder: Bool) {
   spec employment = suitable_traits(:employment, rule, has_same_holder)
   spec custody = suitable_traits(:custody, rule, has_same_holder)
   spec court_order = suitable_traits(:court_order, rule, has_same_holder)
+  spec employer_size = suitable_traits(:employer_size, rule, has_same_holder)
   spec first = Truth {
     holder: "A",
     coordination: coordination.0,
@@ -44,6 +45,7 @@ proof fn a_pairing_is_decided(rule: Rule, has_same_holder: Bool) {
     employment: employment.0,
     custody: custody.0,
     court_order: court_order.0,
+    employer_size: employer_size.0,
     holder_born: first_day,
     held_since: first_day,
     covered_since: first_day,
@@ -56,6 +58,7 @@ proof fn a_pairing_is_decided(rule: Rule, has_same_holder: Bool) {
     employment: employment.1,
     custody: custody.1,
     court_order: court_order.1,
+    employer_size: employer_size.1,
     holder_born: if has_same_holder { first_day } else { last_day },
     held_since: last_day,
     covered_since: last_day,

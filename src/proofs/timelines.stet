@@ -81,6 +81,7 @@ proof fn stays_described(
   stays_known(from, day, supplied, :employment(plan.name), holder, profile.employment)
   stays_known(from, day, supplied, :custody(member), holder, profile.custody)
   stays_known(from, day, supplied, :court_order(member), holder, profile.court_order)
+  stays_known(from, day, supplied, :employer_size(plan.name), holder, profile.employer_size)
   prove every it: Date {
     every person: Name {
       if from <= it and it <= day {
