@@ -1,4 +1,4 @@
-import ./records { Coverage }
+import ./records { Coverage, Kind }
 import ./samples { date, example_family, example_family_with }
 
 fn active_names(member: Name, day: Str) -> List<Name> {
@@ -73,4 +73,43 @@ test "a plan that's held from before its holder's birth is refused, whoever else
 
   supplied.people[0].born = none
   _ = Family.of(supplied)
+}
+
+fn own_plan(name: Name, holder: Name, kind: Kind, year: Str) -> Plan {
+  coverage = Coverage { member: holder, from: date("{year}-01-01"), through: date("{year}-12-31") }
+  Plan { name, holder, kind, covers: [coverage] }
+}
+
+fn with_plans(more: [Plan]) -> Family {
+  var supplied = records.read(example_family())
+  supplied.plans.extend(more)
+  Family.of(supplied)
+}
+
+test "a plan is private unless it says otherwise" {
+  expect read(example_family()).plans.all(plan => plan.kind == :private)
+}
+
+test "only Medicare is refused for covering someone besides its holder" {
+  var plan = own_plan("New", "Ray", each(Kind.all), "2020")
+  plan.covers.push(Coverage { member: "Dana", from: date("2020-01-01") })
+  if plan.kind == :medicare {
+    expect with_plans([plan]) fails :shared_medicare("New", "Dana")
+  } else {
+    _ = with_plans([plan])
+  }
+}
+
+test "nobody holds two Medicare plans, even in different years" {
+  first = own_plan("First", "Ray", :medicare, "2020")
+  expect with_plans([first, own_plan("Second", "Ray", :medicare, "2024")]) fails :second_medicare(
+    "Second",
+    "Ray",
+  )
+  _ = with_plans([first, own_plan("Second", "Dana", :medicare, "2020")])
+  _ = with_plans([
+    own_plan("A", "Ray", :medicaid, "2020"),
+    first,
+    own_plan("B", "Ray", :medicaid, "2020"),
+  ])
 }

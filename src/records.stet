@@ -20,9 +20,12 @@ pub Records is Json
 
 pub data Person { name: Name, born: Date? = none }
 
+pub type Kind = private | medicare | medicaid
+
 pub data Plan {
   name: Name,
   holder: Name,
+  kind: Kind = :private,
   coordinates: Bool? = none,  // whether it has a coordination clause
   held_since: Date? = none,
   employment: List<Employment> = [],
@@ -91,6 +94,8 @@ pub type Mistake =
   | unknown_person(Name)
   | covered_before_birth(plan: Name, member: Name, from: Date, born: Date)
   | held_before_birth(plan: Name, holder: Name, since: Date, born: Date)
+  | shared_medicare(plan: Name, member: Name)
+  | second_medicare(plan: Name, holder: Name)
 
 pub Mistake is Shown {
   fn text(self) -> Text {
@@ -102,6 +107,10 @@ pub Mistake is Shown {
         "\"{plan}\" covers \"{member}\" from {from}, before their birth on {born}"
       :held_before_birth(plan, holder, since, born) =>
         "\"{plan}\" is held by \"{holder}\" since {since}, before their birth on {born}"
+      :shared_medicare(plan, member) =>
+        "\"{plan}\" covers \"{member}\", but a Medicare plan covers only its holder"
+      :second_medicare(plan, holder) =>
+        "\"{plan}\" is a second Medicare plan for \"{holder}\", and nobody holds two"
     }
   }
 }
@@ -152,6 +161,16 @@ pub spec fn Records.has_nobody_join_before_birth(self) -> Bool {
           and plan.held_since is some(joined) {
         born <= joined
       }
+    }
+  }
+}
+
+// Whether a Medicare plan is always the member's own, and their only one.
+pub spec fn Records.has_sound_medicare(self) -> Bool {
+  every at, plan in @plans {
+    if plan.kind == :medicare {
+      (every coverage in plan.covers { coverage.member == plan.holder })
+        and every other in @plans[..at] { other.kind != :medicare or other.holder != plan.holder }
     }
   }
 }
@@ -212,6 +231,22 @@ pub fn Records.check_births(self) fails Mistake {
       if plan.holder == person.name and plan.held_since is some(joined) and joined < born {
         fail Mistake.held_before_birth(plan.name, person.name, joined, born)
       }
+    }
+  }
+}
+
+// Fails if a Medicare plan covers anyone but its holder, or someone holds two, on whatever dates.
+pub fn Records.check_medicare(self) fails Mistake {
+  claim succeeds == @has_sound_medicare()
+
+  for at, plan in @plans {
+    if plan.kind != :medicare { continue }
+    if plan.covers.first_where(it => it.member != plan.holder) is some(other) {
+      fail Mistake.shared_medicare(plan.name, other.member)
+    }
+
+    if @plans[..at].any(it => it.kind == :medicare and it.holder == plan.holder) {
+      fail Mistake.second_medicare(plan.name, plan.holder)
     }
   }
 }
