@@ -3,7 +3,9 @@
 import time { Date }
 import ./names { Name }
 import ./profiles { Fact, Profile }
-import ./records { CourtOrder, Custody, EmployerSize, Employment, Plan, Records, Relationship }
+import ./records {
+  CourtOrder, Custody, EmployerSize, Employment, Entitlement, Plan, Reason, Records, Relationship,
+}
 import ./spans { Span }
 import ./traits { Trait }
 
@@ -35,6 +37,43 @@ pub spec fn belies_held_since(plan: Plan, day: Date) -> Bool {
     every other: Date {
       if eve <= other and other <= day { is_active(plan, plan.holder, other) }
     }
+  }
+}
+
+// Whether a record gives this reason for Medicare on that day.
+pub spec fn has_reason(listed: [Entitlement], reason: Reason, day: Date) -> Bool {
+  any record in listed {
+    record.reason == reason
+      and not (record.from is some(from) and day < from)
+      and not (record.through < day)
+  }
+}
+
+// Whether kidney failure is recorded from `start` through `day`, and wasn't on the day before.
+pub spec fn is_start_of_kidney_failure(start: Date, listed: [Entitlement], day: Date) -> Bool {
+  start <= day
+    and (every other: Date {
+      if start <= other and other <= day { has_reason(listed, :esrd, other) }
+    })
+    and if spans.day_before(start) is some(before) { not has_reason(listed, :esrd, before) }
+}
+
+// Which calendar month the day is in, if the month of `start` is the first.
+pub spec fn month_of_run(start: Date, day: Date) -> Int {
+  (day.year - start.year) * 12 + day.month - start.month + 1
+}
+
+pub spec fn is_early_kidney_failure(listed: [Entitlement], day: Date) -> Bool {
+  opaque
+  any start: Date {
+    is_start_of_kidney_failure(start, listed, day) and month_of_run(start, day) <= 30
+  }
+}
+
+pub spec fn is_late_kidney_failure(listed: [Entitlement], day: Date) -> Bool {
+  opaque
+  any start: Date {
+    is_start_of_kidney_failure(start, listed, day) and month_of_run(start, day) > 30
   }
 }
 

@@ -5,7 +5,7 @@ import format { Flat }
 import json { Json }
 import time { Date }
 import ./names { Name }
-import ./spans { Span, last_day }
+import ./spans { Span, first_day, last_day }
 import ./traits { Trait }
 
 pub data Records {
@@ -30,8 +30,9 @@ pub data Plan {
   held_since: Date? = none,
   employment: List<Employment> = [],
   employer_size: List<EmployerSize> = [],
+  entitlement: List<Entitlement> = [],
   covers: List<Coverage>,
-}
+} where kind == :medicare or entitlement.size == 0, "only a Medicare plan may have `entitlement`"
 
 // Unlike other records, this needs its first day, which rules compare.
 pub data Coverage { member: Name, from: Date, through: Date = last_day }
@@ -58,6 +59,18 @@ pub table Headcount | as_trait: Trait {
 
 // How many people work for the employer behind a plan.
 pub data EmployerSize { size: Headcount, days: Flat<Span> }
+
+pub type Reason = age | disability | esrd  // `esrd` is kidney failure
+
+// Why the holder has Medicare. Kidney failure needs its first day, to count its months from.
+pub data Entitlement { reason: Reason, from: Date? = none, through: Date = last_day }
+  where reason != :esrd or from is not none, "an `esrd` record needs its `from`",
+    (from else first_day) <= through, "`through` is before `from`"
+
+// As in any other record, `from` can't be null.
+pub Entitlement is Json { null_is_none = false }
+
+pub fn Entitlement.days(self) -> Span { Span { from: @from else first_day, through: @through } }
 
 pub table Kinship | as_trait: Trait {
   spouse          | :spouse

@@ -57,3 +57,23 @@ test "a status, a size or a relationship gives the trait of the same name" {
   expect Headcount.all.all(it => it.as_trait.name == it.name)
   expect Kinship.all.all(it => it.as_trait.name == it.name)
 }
+
+test "a reason for Medicare is refused with its place, unless it fits its plan and has its dates" {
+  (kind, record, expected) = each(
+    ("medicare", `{"reason": "age"}`, "accepted"),
+    ("medicare", `{"reason": "esrd", "from": "0000-01-01"}`, "accepted"),
+    ("private", "", "accepted"),
+    ("private", `{"reason": "age"}`, `"plans[1]": only a Medicare plan`),
+    ("medicaid", `{"reason": "age"}`, `"plans[1]": only a Medicare plan`),
+    ("medicare", `{"reason": "esrd"}`, `"plans[1].entitlement[0]": an `),
+    ("medicare", `{"reason": "age", "from": null}`, `"plans[1].entitlement[0].from"`),
+    (
+      "medicare",
+      `{"reason": "age", "from": "2020-01-02", "through": "2020-01-01"}`,
+      `"plans[1].entitlement[0]": `,
+    ),
+  )
+  holder = `"holder": "Dana",`
+  expect refusal(holder, "{holder} \"kind\": \"{kind}\", \"entitlement\": [{record}],")
+    .starts_with(expected)
+}
