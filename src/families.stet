@@ -127,6 +127,11 @@ fn Family.profile(self, plan: Plan, member: Name, day: Date) -> Profile {
     plan: plan.name,
     holder,
     covered_since: covered_since(plan, member, day) else panic("the plan covers the member"),
+    kind: match plan.kind {
+      :private => :private
+      :medicaid => :medicaid
+      :medicare => @history.trait_on(:entitlement(holder), holder, day) else :medicare
+    },
     held_since: held_since(plan, day),
     holder_born: person.born,
     coordination: match plan.coordinates {
@@ -180,8 +185,8 @@ fn days_against_held_since(plan: Plan) -> List<Span> {
   spans.merged(too_early)
 }
 
-// The days on which a record or a contradiction starts or has just ended, in order. Nothing changes
-// on any other day.
+// The days on which a record, a contradiction or a stage of kidney failure starts or has just
+// ended, in order. Nothing changes on any other day.
 internal fn Family.turning_points(self) -> List<Date> {
   claim every j in 0..result.size {
     every i in 0..j { result[i] < result[j] }

@@ -19,6 +19,7 @@ pub spec fn is_true_of(found: Ground, profile: Profile) -> Bool {
       profile.custody,
       profile.court_order,
       profile.employer_size,
+      profile.kind,
     ].has(known)
     :dated(:birthday, day) => profile.holder_born == day
     :dated(:held_since, day) => profile.held_since == day

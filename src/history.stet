@@ -2,6 +2,7 @@
 part proofs/history
 
 import time { Date }
+import ./kidney_failure
 import ./names { Name }
 import ./profiles { Fact }
 import ./recorded { Assertion }
@@ -38,6 +39,7 @@ pub fn History.of(supplied: Records) -> History {
 
     history.add_employment(plan)
     history.add_employer_size(plan)
+    history.add_entitlement(plan)
   }
 
   history.add_relationships(supplied.relationships)
@@ -74,6 +76,30 @@ fn History.add_employer_size(edit self, plan: Plan) {
   for employer in plan.employer_size {
     @add(:employer_size(plan.name), employer.days.value, :for_any_holder(employer.size.as_trait))
   }
+}
+
+fn History.add_entitlement(edit self, plan: Plan) {
+  claim every it: Assertion {
+    @says(it) == ((old self).says(it) or recorded.entitlement_says(plan, it))
+  }
+
+  fact: Fact = :entitlement(plan.holder)
+  stages = kidney_failure.stages(plan.entitlement)
+  @add_each(fact, records.days_with(plan.entitlement, :age), :medicare_age)
+  @add_each(fact, records.days_with(plan.entitlement, :disability), :medicare_disability)
+  @add_each(fact, stages.early, :medicare_early_esrd)
+  @add_each(fact, stages.late, :medicare_late_esrd)
+}
+
+fn History.add_each(edit self, fact: Fact, dated: [Span], gives: Trait) {
+  proved require is_tidy(:for_any_holder(gives))
+  claim every it: Assertion {
+    @says(it)
+      == ((old self).says(it)
+        or (it.fact == fact and it.gives == gives and spans.any_has(dated, it.day)))
+  }
+
+  for days in dated { @add(fact, days, :for_any_holder(gives)) }
 }
 
 fn History.add_relationships(edit self, links: [Relationship]) {

@@ -18,7 +18,7 @@ pub fn stages(listed: [Entitlement]) -> Stages {
     spans.any_has(result.late, day) == recorded.is_late_kidney_failure(listed, day)
   }
 
-  runs = spans.merged(listed.filter_map(it => if it.reason == :esrd { it.days() } else { none }))
+  runs = spans.merged(records.days_with(listed, :esrd))
   Stages { early: runs.filter_map(early_part), late: runs.filter_map(late_part) }
 }
 

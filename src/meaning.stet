@@ -15,6 +15,7 @@ pub data Truth {
   custody: Trait,
   court_order: Trait,
   employer_size: Trait,
+  kind: Trait,
   holder_born: Date,
   held_since: Date,
   covered_since: Date,
@@ -28,7 +29,16 @@ pub spec fn trait_of(truth: Truth, topic: Topic) -> Trait {
     :custody => truth.custody
     :court_order => truth.court_order
     :employer_size => truth.employer_size
+    :kind => truth.kind
   }
+}
+
+pub spec fn is_medicare(truth: Truth) -> Bool {
+  truth.kind is :medicare_age | :medicare_disability | :medicare_early_esrd | :medicare_late_esrd
+}
+
+pub spec fn has_a_kind(truth: Truth) -> Bool {
+  is_medicare(truth) or truth.kind is :private | :medicaid
 }
 
 spec fn agrees(known: Trait?, actual: Trait, topic: Topic) -> Bool {
@@ -38,6 +48,8 @@ spec fn agrees(known: Trait?, actual: Trait, topic: Topic) -> Bool {
 // Whether the truth is one way of filling in what the profile lacks.
 pub spec fn fills_in(truth: Truth, known: Profile) -> Bool {
   truth.holder == known.holder
+    and has_a_kind(truth)
+    and (known.kind == truth.kind or (known.kind == :medicare and is_medicare(truth)))
     and agrees(known.coordination, truth.coordination, :coordination)
     and agrees(known.relationship, truth.relationship, :relationship)
     and agrees(known.employment, truth.employment, :employment)
@@ -66,9 +78,13 @@ pub spec fn is_possible(one: Truth, other: Truth, known: Profile, other_known: P
   fills_in(one, known) and fills_in(other, other_known) and coexist(one, other)
 }
 
-// For each trait that's listed, the plan has it or another listed one of the same topic.
+// For each trait that's listed, the plan has it or another listed one of the same topic. The word
+// `medicare` lists all four of its traits.
 pub spec fn fits(truth: Truth, listed: [Trait]) -> Bool {
-  every wanted in listed { listed.has(trait_of(truth, wanted.topic)) }
+  every wanted in listed {
+    listed.has(trait_of(truth, wanted.topic))
+      or (wanted.topic == :kind and is_medicare(truth) and listed.has(:medicare))
+  }
 }
 
 pub spec fn is_earlier(kind: DateKind, one: Truth, other: Truth) -> Bool {
@@ -95,6 +111,11 @@ pub spec fn is_conceivable(one: Truth, other: Truth) -> Bool {
     and (every topic: Topic {
       trait_of(one, topic).topic == topic and trait_of(other, topic).topic == topic
     })
+    and has_a_kind(one)
+    and has_a_kind(other)
+    and not (is_medicare(one) and is_medicare(other))
+    and (if is_medicare(one) { one.relationship == :holder })
+    and (if is_medicare(other) { other.relationship == :holder })
     and if one.relationship == :holder and other.relationship == :holder {
       one.holder == other.holder
     }
@@ -142,6 +163,7 @@ pub spec fn differ_only_in(fact: Fact, member: Name, plan: Name, one: Truth, oth
     and (one.held_since == other.held_since or fact == :held_since(plan))
     and (one.custody == other.custody or fact == :custody(member))
     and (one.court_order == other.court_order or fact == :court_order(member))
+    and (one.kind == other.kind or (fact is :entitlement(person) and person == one.holder))
     and (one.holder_born == other.holder_born or (fact is :birthday(whose) and whose == one.holder))
     and (one.relationship == other.relationship
       or (fact is :relationship(who, of) and who == member and of == one.holder))

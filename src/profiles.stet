@@ -10,6 +10,7 @@ pub data Profile {
   plan: Name,
   holder: Name,
   covered_since: Date,
+  kind: Trait = :private,  // just `medicare` if the reason for it is unknown
   held_since: Date? = none,
   holder_born: Date? = none,
   coordination: Trait? = none,
@@ -30,6 +31,7 @@ pub type Fact =
   | birthday(person: Name)
   | held_since(plan: Name)
   | employer_size(plan: Name)
+  | entitlement(person: Name)
 
 pub fn Profile.known_trait(self, topic: Topic) -> Trait? {
   match topic {
@@ -39,6 +41,7 @@ pub fn Profile.known_trait(self, topic: Topic) -> Trait? {
     :custody => @custody
     :court_order => @court_order
     :employer_size => @employer_size
+    :kind => @kind
   }
 }
 
@@ -51,11 +54,11 @@ pub fn Profile.known_date(self, kind: DateKind) -> Date? {
 }
 
 pub fn Profile.could_have(self, candidate: Trait) -> Bool {
-  // It's always known whether the member holds the plan, so an unknown relationship isn't that.
-  if @known_trait(candidate.topic) is some(known) {
-    candidate == known
-  } else {
-    candidate != :holder
+  match @known_trait(candidate.topic) {
+    some(:medicare) => candidate.is_medicare_reason()
+    some(known) => candidate == known
+    // It's always known whether the member holds the plan, so an unknown relationship isn't that.
+    none => candidate != :holder
   }
 }
 
@@ -75,6 +78,7 @@ pub fn Profile.trait_fact(self, topic: Topic, member: Name) -> Fact {
     :custody => :custody(member)
     :court_order => :court_order(member)
     :employer_size => :employer_size(@plan)
+    :kind => :entitlement(@holder)
   }
 }
 

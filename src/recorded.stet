@@ -92,8 +92,19 @@ pub spec fn size_says(plan: Name, employer: EmployerSize, it: Assertion) -> Bool
   is_about(it, :employer_size(plan), employer.days.value) and it.gives == employer.size.as_trait
 }
 
+pub spec fn entitlement_says(plan: Plan, it: Assertion) -> Bool {
+  it.fact == :entitlement(plan.holder) and match it.gives {
+    :medicare_age => has_reason(plan.entitlement, :age, it.day)
+    :medicare_disability => has_reason(plan.entitlement, :disability, it.day)
+    :medicare_early_esrd => is_early_kidney_failure(plan.entitlement, it.day)
+    :medicare_late_esrd => is_late_kidney_failure(plan.entitlement, it.day)
+    else => false
+  }
+}
+
 pub spec fn plan_says(plan: Plan, it: Assertion) -> Bool {
   (any job in plan.employment { job_says(plan.name, job, it) })
+    or entitlement_says(plan, it)
     or any employer in plan.employer_size { size_says(plan.name, employer, it) }
 }
 
@@ -254,6 +265,13 @@ pub spec fn describes(
     none => plan.coordinates is none
   }
 
+  has_kind = match (plan.kind, profile.kind) {
+    (:private, found) => found == :private
+    (:medicaid, found) => found == :medicaid
+    (:medicare, :medicare) => is_known_as(none, supplied, :entitlement(holder), holder, day)
+    (:medicare, found) => is_known_as(found, supplied, :entitlement(holder), holder, day)
+  }
+
   has_relationship = if member == holder {
     profile.relationship == :holder
   } else {
@@ -263,6 +281,7 @@ pub spec fn describes(
   profile.plan == plan.name
     and profile.holder == holder
     and is_start_of_coverage(profile.covered_since, plan, member, day)
+    and has_kind
     and has_held_since
     and has_coordination
     and has_relationship

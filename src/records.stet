@@ -5,6 +5,7 @@ import format { Flat }
 import json { Json }
 import time { Date }
 import ./names { Name }
+import ./recorded
 import ./spans { Span, first_day, last_day }
 import ./traits { Trait }
 
@@ -70,7 +71,20 @@ pub data Entitlement { reason: Reason, from: Date? = none, through: Date = last_
 // As in any other record, `from` can't be null.
 pub Entitlement is Json { null_is_none = false }
 
-pub fn Entitlement.days(self) -> Span { Span { from: @from else first_day, through: @through } }
+// The days of each record that gives this reason.
+pub fn days_with(listed: [Entitlement], reason: Reason) -> List<Span> {
+  claim every day: Date {
+    spans.any_has(result, day) == recorded.has_reason(listed, reason, day)
+  }
+
+  listed.filter_map(it => {
+    if it.reason == reason {
+      Span { from: it.from else first_day, through: it.through }
+    } else {
+      none
+    }
+  })
+}
 
 pub table Kinship | as_trait: Trait {
   spouse          | :spouse

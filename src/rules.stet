@@ -35,7 +35,9 @@ pub fn separates(first: [Trait], before: [Trait], topic: Topic) -> Bool {
 }
 
 fn accepts(listed: [Trait], candidate: Trait) -> Bool {
-  listed.has(candidate) or listed.all(other => other.topic != candidate.topic)
+  listed.has(candidate)
+    or (candidate.is_medicare_reason() and listed.has(:medicare))
+    or listed.all(other => other.topic != candidate.topic)
 }
 
 // Whether a plan with this trait may be the one that the rule puts first.
@@ -59,17 +61,37 @@ fn Rule.can_apply(self) -> Bool {
   can_be_met(@when, @first, @before, @different_holders or @earlier == :birthday)
 }
 
+// Which of two plans is Medicare. Both can't be, since a member has only their own, and only one.
+type Medicare = neither | first | second
+
 fn can_be_met(when: [Trait], first: [Trait], before: [Trait], needs_two_holders: Bool) -> Bool {
-  for_first = allowed(when, first)
-  for_second = allowed(when, before)
-  can_pair_up(for_first, for_second, has_same_holder: false)
-    or (not needs_two_holders and can_pair_up(for_first, for_second, has_same_holder: true))
+  Medicare.all.any(which => {
+    for_first = allowed(when, first, is_medicare: which == :first)
+    for_second = allowed(when, before, is_medicare: which == :second)
+    can_pair_up(for_first, for_second, has_same_holder: false)
+      or (not needs_two_holders and can_pair_up(for_first, for_second, has_same_holder: true))
+  })
 }
 
-fn allowed(when: [Trait], side: [Trait]) -> List<Trait> {
-  claim every it: Trait { result.has(it) == (accepts(when, it) and accepts(side, it)) }
+fn allowed(when: [Trait], side: [Trait], is_medicare: Bool) -> List<Trait> {
+  claim every it: Trait {
+    result.has(it) == (accepts(when, it) and accepts(side, it) and suits_kind(it, is_medicare))
+  }
 
-  Trait.all.filter(it => accepts(when, it) and accepts(side, it))
+  Trait.all.filter(it => accepts(when, it) and accepts(side, it) and suits_kind(it, is_medicare))
+}
+
+// Whether a plan that is, or isn't, Medicare can have this trait.
+fn suits_kind(candidate: Trait, is_medicare: Bool) -> Bool {
+  match candidate.topic {
+    :kind => if is_medicare {
+      candidate.is_medicare_reason()
+    } else {
+      candidate is :private | :medicaid
+    }
+    :relationship => candidate == :holder or not is_medicare
+    else => true
+  }
 }
 
 // Whether, under every topic, two of a member's plans could each have a trait from its own list.

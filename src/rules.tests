@@ -41,3 +41,25 @@ test "a misspelled field or trait is refused" {
   expect refusal(`[{"name": "A", "earlier": "birthday", "wen": ["child"]}]`).contains("wen")
   expect refusal(`[{"name": "A", "earlier": "birthday", "when": ["kid"]}]`).contains("when[0]")
 }
+
+test "`medicare` stands for its four reasons, and for no other kind" {
+  rule = Rule { name: "Medicare first", first: [:medicare], before: [:private], earlier: none }
+  expect rule.accepts_first(
+    each(:medicare_age, :medicare_disability, :medicare_early_esrd, :medicare_late_esrd)
+  )
+  expect not rule.accepts_first(each(:private, :medicaid))
+  expect refusal(`[{"name": "A", "first": ["medicare"], "before": ["private", "medicare_age"]}]`)
+    .contains("needs `earlier`")
+}
+
+test "a rule can never apply if it needs two Medicare plans, or someone else's" {
+  parts = each(
+    `"when": ["medicare"], "earlier": "covered_since"`,
+    `"first": ["medicare", "spouse"], "before": ["private"]`,
+    `"first": ["medicare"], "before": ["private", "holder"], "different_holders": true`,
+    `"first": ["medicare_age"], "before": ["medicare_disability"]`,
+    `"when": ["child"], "first": ["medicaid"], "before": ["medicare_late_esrd"]`,
+    `"first": ["medicare", "custodial"], "before": ["holder", "noncustodial"]`,
+  )
+  expect refusal(`[{"name": "A", ` + parts + "}]").starts_with(`the rule "A" can never apply`)
+}

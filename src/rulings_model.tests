@@ -9,8 +9,8 @@ import ./orders { Order }
 import ./pairs { Ruling, Side }
 import ./profiles { Fact }
 import ./records {
-  CourtOrder, Coverage, Custody, EmployerSize, Employment, Headcount, Kinship, Person, Plan,
-  Records, Relationship, Status,
+  CourtOrder, Coverage, Custody, EmployerSize, Employment, Entitlement, Headcount, Kind, Kinship,
+  Person, Plan, Records, Relationship, Status,
 }
 import ./rules { Rule }
 import ./samples { date, usual_rules }
@@ -19,7 +19,7 @@ import ./timelines
 import ./traits { DateKind, Topic, Trait }
 
 // One of Mia's plans.
-data Cover { plan: Name, holder: Name, since: Date }
+data Cover { plan: Name, holder: Name, since: Date, kind: Kind = :private }
 
 // Each fact's value, as a position in its list below.
 type World = Map<Fact, Int>
@@ -27,6 +27,14 @@ type World = Map<Fact, Int>
 const relationships: List<Kinship> = [:spouse, :child, :stepchild, :other_dependent]
 const statuses: List<Status> = [:active, :laid_off, :retired, :continuation, :not_through_a_job]
 const sizes: List<Headcount> = [:under_20, :from_20_to_99, :at_least_100]
+
+const reasons: List<Trait> = [
+  :medicare_age,
+  :medicare_disability,
+  :medicare_early_esrd,
+  :medicare_late_esrd,
+]
+
 const births: List<Text> = ["0000-01-01", "1980-03-14", "1970-12-31"]
 const joinings: List<Text> = ["0000-01-01", "2005-01-01", "2010-01-01", "9999-12-31"]
 
@@ -52,6 +60,7 @@ fn value_count(fact: Fact) -> Int {
     :birthday(_) => births.size
     :held_since(_) => joinings.size
     :employer_size(_) => sizes.size
+    :entitlement(_) => reasons.size
   }
 }
 
@@ -68,6 +77,12 @@ fn traits_in(world: World, cover: Cover) -> List<Trait> {
   found.push(match cover.holder {
     "Mia" => :holder
     else => relationships[value(world, :relationship("Mia", cover.holder))].as_trait
+  })
+
+  found.push(match cover.kind {
+    :private => :private
+    :medicaid => :medicaid
+    :medicare => reasons[value(world, :entitlement("Mia"))]
   })
 
   found.push(match custody {
@@ -94,7 +109,9 @@ fn date_in(world: World, cover: Cover, kind: DateKind) -> Int {
 }
 
 fn fits(listed: [Trait], actual: [Trait]) -> Bool {
-  listed.all(wanted => actual.any(it => it.topic == wanted.topic and listed.has(it)))
+  listed.all(wanted => actual.any(it => {
+    it.topic == wanted.topic and (listed.has(it) or (reasons.has(it) and listed.has(:medicare)))
+  }))
 }
 
 fn puts_first(rule: Rule, world: World, one: Cover, other: Cover) -> Bool {
@@ -142,6 +159,16 @@ fn expected_ruling(listed: [Rule], world: World, hidden: [Fact], covers: [Cover]
   :tied
 }
 
+// A record that gives this reason on the calendar's last day.
+fn entitlement_for(reason: Trait) -> Entitlement {
+  match reason {
+    :medicare_age => Entitlement { reason: :age }
+    :medicare_disability => Entitlement { reason: :disability }
+    :medicare_early_esrd => Entitlement { reason: :esrd, from: date("9997-07-01") }
+    else => Entitlement { reason: :esrd, from: date("9997-06-30") }
+  }
+}
+
 fn records_of(known: World, covers: [Cover]) -> Records {
   days = Flat(Span {})
   var supplied = Records { people: [], plans: [] }
@@ -164,13 +191,16 @@ fn records_of(known: World, covers: [Cover]) -> Records {
   for cover in covers {
     status = known.get(:employment(cover.plan))
     size = known.get(:employer_size(cover.plan))
+    reason = if cover.kind == :medicare { known.get(:entitlement("Mia")) } else { none }
     supplied.plans.push(Plan {
       name: cover.plan,
       holder: cover.holder,
+      kind: cover.kind,
       coordinates: known.get(:coordination(cover.plan)).map(at => at == 1),
       held_since: known.get(:held_since(cover.plan)).map(at => date(joinings[at])),
       employment: if status is some(at) { [Employment { status: statuses[at], days }] } else { [] },
       employer_size: if size is some(at) { [EmployerSize { size: sizes[at], days }] } else { [] },
+      entitlement: if reason is some(at) { [entitlement_for(reasons[at])] } else { [] },
       covers: [Coverage { member: "Mia", from: cover.since }],
     })
   }
@@ -220,7 +250,19 @@ fn any_accepted_rule(edit rng: Rng) -> Rule {
 
 fn any_cover(edit rng: Rng, plan: Name) -> Cover {
   holder = ["Ray", "Ray", "Dana", "Dana", "Mia"][rng.below(5)]
-  Cover { plan, holder, since: date(["2020-01-01", "2021-01-01"][rng.below(2)]) }
+  kind: Kind = if rng.below(8) == 0 { :medicaid } else { :private }
+  Cover { plan, holder, since: date(["2020-01-01", "2021-01-01"][rng.below(2)]), kind }
+}
+
+// Sometimes makes one of the plans Mia's Medicare.
+fn maybe_with_medicare(edit rng: Rng, take covers: List<Cover>) -> List<Cover> {
+  var changed = covers
+  at = rng.below(changed.size)
+  if rng.below(3) == 0 {
+    changed[at] = Cover { ..changed[at], holder: "Mia", kind: :medicare }
+  }
+
+  changed
 }
 
 fn facts_about(covers: [Cover]) -> List<Fact> {
@@ -229,6 +271,7 @@ fn facts_about(covers: [Cover]) -> List<Fact> {
     facts += [:coordination(cover.plan), :employment(cover.plan), :held_since(cover.plan)]
     facts += [:employer_size(cover.plan), :birthday(cover.holder)]
     if cover.holder != "Mia" { facts.push(:relationship("Mia", cover.holder)) }
+    if cover.kind == :medicare { facts.push(:entitlement("Mia")) }
   }
 
   facts
@@ -288,7 +331,8 @@ fn expect_ruling(actual: Ruling, expected: Ruling) {
 }
 
 fn check_case(edit rng: Rng, listed: [Rule]) {
-  covers = [any_cover(edit rng, "A"), any_cover(edit rng, "B")]
+  both: List<Cover> = [any_cover(edit rng, "A"), any_cover(edit rng, "B")]
+  covers = maybe_with_medicare(edit rng, both)
   world = any_world(edit rng, covers)
   hidden = any_hidden(edit rng, world, covers, 4)
   actual = order_without(listed, world, hidden, covers).pairs[0].ruling
@@ -322,7 +366,7 @@ fn several_covers(edit rng: Rng) -> List<Cover> {
   })
 
   rng.shuffle(edit covers)
-  covers
+  maybe_with_medicare(edit rng, covers)
 }
 
 fn usual_or_any_rules(edit rng: Rng) -> List<Rule> {
@@ -407,6 +451,7 @@ fn facts_under(topic: Topic, covers: [Cover]) -> List<Fact> {
     :custody(_) => topic == :custody
     :court_order(_) => topic == :court_order
     :employer_size(_) => topic == :employer_size
+    :entitlement(_) => topic == :kind
     :birthday(_) | :held_since(_) => false
   })
 }
@@ -433,7 +478,11 @@ fn world_that_suits(rule: Rule, covers: [Cover]) -> World? {
   if puts_first(rule, world, covers[0], covers[1]) { world } else { none }
 }
 
-// Tries every way in which Mia and others could hold two of her plans.
+fn kinds_open_to(holder: Name) -> List<Kind> {
+  Kind.all.filter(it => it != :medicare or holder == "Mia")
+}
+
+// Tries every way in which Mia and others could hold two of her plans, of every kind.
 fn family_that_suits(rule: Rule) -> (World, List<Cover>)? {
   holders: List<(Name, Name)> = [
     ("Ray", "Dana"),
@@ -443,11 +492,16 @@ fn family_that_suits(rule: Rule) -> (World, List<Cover>)? {
     ("Mia", "Mia"),
   ]
   for (one, other) in holders {
-    covers: List<Cover> = [
-      Cover { plan: "A", holder: one, since: date("2020-01-01") },
-      Cover { plan: "B", holder: other, since: date("2021-01-01") },
-    ]
-    if world_that_suits(rule, covers) is some(world) { return (world, covers) }
+    for kind in kinds_open_to(one) {
+      for other_kind in kinds_open_to(other) {
+        if kind == :medicare and other_kind == :medicare { continue }
+        covers: List<Cover> = [
+          Cover { plan: "A", holder: one, since: date("2020-01-01"), kind },
+          Cover { plan: "B", holder: other, since: date("2021-01-01"), kind: other_kind },
+        ]
+        if world_that_suits(rule, covers) is some(world) { return (world, covers) }
+      }
+    }
   }
 
   none

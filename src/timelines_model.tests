@@ -8,8 +8,8 @@ import ./names { Name }
 import ./orders { Order }
 import ./profiles { Fact, Profile }
 import ./records {
-  CourtOrder, Coverage, Custody, EmployerSize, Employment, Headcount, Kinship, Person, Plan,
-  Records, Relationship, Status,
+  CourtOrder, Coverage, Custody, EmployerSize, Employment, Entitlement, Headcount, Kinship, Person,
+  Plan, Records, Relationship, Status,
 }
 import ./reports
 import ./rules { Rule }
@@ -64,6 +64,7 @@ fn any_plan(edit rng: Rng, name: Name) -> Plan {
   Plan {
     name,
     holder,
+    kind: if rng.below(8) == 0 { :medicaid } else { :private },
     coordinates: if rng.below(8) > 0 { rng.below(8) > 0 } else { none },
     held_since: if rng.below(3) == 0 { day_at(rng.below(14)) } else { none },
     employment: any_spans(edit rng)
@@ -71,6 +72,34 @@ fn any_plan(edit rng: Rng, name: Name) -> Plan {
     employer_size: any_spans(edit rng)
       .map(days => EmployerSize { size: Headcount.all[rng.below(3)], days }),
     covers,
+  }
+}
+
+// Kidney failure that began in these months turns late before, during and after the days tested.
+const onsets: List<Text> = ["2021-08-31", "2021-09-01", "2021-09-30", "2021-10-01"]
+
+fn any_entitlement(edit rng: Rng) -> Entitlement {
+  days = any_span(edit rng)
+  match rng.below(6) {
+    0 => Entitlement {
+      reason: :age,
+      from: if rng.below(2) == 0 { days.from } else { none },
+      through: days.through,
+    }
+    1 => Entitlement { reason: :disability, from: days.from, through: days.through }
+    2 | 3 => Entitlement { reason: :esrd, from: days.from, through: days.through }
+    else => Entitlement { reason: :esrd, from: date(onsets[rng.below(4)]), through: days.through }
+  }
+}
+
+fn any_medicare(edit rng: Rng, holder: Name) -> Plan {
+  plan = any_plan(edit rng, "{holder}'s Medicare")
+  Plan {
+    ..plan,
+    holder,
+    kind: :medicare,
+    entitlement: List.filled_by(rng.below(4), _ => any_entitlement(edit rng)),
+    covers: plan.covers.map(it => Coverage { ..it, member: holder }),
   }
 }
 
@@ -100,6 +129,10 @@ fn any_relationships(edit rng: Rng) -> List<Relationship> {
 fn any_records(edit rng: Rng) -> Records {
   var supplied = Records { people: [], plans: [], relationships: any_relationships(edit rng) }
   for name in ["A", "B", "C", "D"] { supplied.plans.push(any_plan(edit rng, name)) }
+  for holder in ["Mia", "Dana"] {
+    if rng.below(2) == 0 { supplied.plans.push(any_medicare(edit rng, holder)) }
+  }
+
   for name in everyone {
     born: Date? = if rng.below(6) > 0 { date(births[rng.below(2)]) } else { none }
     supplied.people.push(Person { name, born })
@@ -209,6 +242,32 @@ const two_way_relationships: List<(Trait, Trait)> = [
 // Stands for a record that rules another out, without giving an answer of its own.
 const denial: Answer = []
 
+fn reasons_on(plan: Plan, day: Date) -> List<records.Reason> {
+  plan.entitlement
+    .filter(it => (it.from else day) <= day and day <= it.through)
+    .map(it => it.reason)
+}
+
+// Walks back a day at a time, and counts the calendar months that the kidney failure has touched.
+fn months_of_kidney_failure(plan: Plan, day: Date) -> Int {
+  var months = 1, since = day
+  while since.plus_days(-1) is some(before) and reasons_on(plan, before).has(:esrd) {
+    if before.month != since.month { months += 1 }
+    since = before
+  }
+
+  months
+}
+
+fn reason_trait(reason: records.Reason, plan: Plan, day: Date) -> Trait {
+  match reason {
+    :age => :medicare_age
+    :disability => :medicare_disability
+    :esrd if months_of_kidney_failure(plan, day) <= 30 => :medicare_early_esrd
+    :esrd => :medicare_late_esrd
+  }
+}
+
 // The different answers that each fact is given on one day.
 type Answers = Map<Fact, List<Answer>>
 
@@ -223,6 +282,13 @@ fn answers_on(supplied: Records, day: Date) -> Answers {
       if not two_way_relationships.has((answer[0], converse[0])) {
         answers[fact].push_unique(denial)
       }
+    }
+  }
+
+  for plan in supplied.plans {
+    for reason in reasons_on(plan, day) {
+      answers.get_or_insert(:entitlement(plan.holder), [])
+        .push_unique(for_all(reason_trait(reason, plan, day)))
     }
   }
 
@@ -244,6 +310,11 @@ fn expected_profiles(supplied: Records, member: Name, offset: Int) -> List<Profi
       plan: plan.name,
       holder,
       covered_since: try start_of_coverage(plan, member, offset),
+      kind: match plan.kind {
+        :private => :private
+        :medicaid => :medicaid
+        :medicare => agreed(answers, :entitlement(holder), holder) else :medicare
+      },
       held_since: if had_joined_sooner(plan, offset) { none } else { joined },
       holder_born: supplied.people.first_where(person => person.name == holder)?.born,
       coordination: plan.coordinates.map(it => if it {
@@ -335,7 +406,20 @@ test "the made-up families have every relationship, and dispute every kind of fa
   expect disputed.has(:relationship("Mia", "Sam")) and disputed.has(:relationship("Ray", "Dana"))
   expect disputed.has(:custody("Mia")) and disputed.has(:court_order("Mia"))
   expect disputed.has(:employment("A")) and disputed.has(:held_since("A"))
-  expect disputed.has(:employer_size("A"))
+  expect disputed.has(:employer_size("A")) and disputed.has(:entitlement("Mia"))
+}
+
+test "the made-up families have every kind, and kidney failure that turns late while it's tested" {
+  var rng = random.new(1), seen = Set<Trait>(), turned_late = 0
+  for _ in 0..200 {
+    family = Family.of(any_records(edit rng))
+    before = family.active_plans("Mia", date("2024-02-29")).map(it => it.kind)
+    after = family.active_plans("Mia", date("2024-03-01")).map(it => it.kind)
+    seen.extend(after)
+    if before.has(:medicare_early_esrd) and after.has(:medicare_late_esrd) { turned_late += 1 }
+  }
+
+  expect seen == Set.of(Trait.all.filter(it => it.topic == :kind)) and turned_late >= 3
 }
 
 test "the order in which records are listed decides nothing" (seed: u32) {

@@ -4,7 +4,14 @@ pub module
 import json { Json }
 
 // A plan has exactly one trait under each topic, though it may not be known which.
-pub type Topic = coordination | relationship | employment | custody | court_order | employer_size
+pub type Topic =
+  | coordination
+  | relationship
+  | employment
+  | custody
+  | court_order
+  | employer_size
+  | kind
 
 // A shared trait describes the member's situation, so if one of their plans has it, all of them do.
 pub table Trait       | topic: Topic   | is_shared: Bool {
@@ -30,6 +37,19 @@ pub table Trait       | topic: Topic   | is_shared: Bool {
   under_20            | :employer_size | false
   from_20_to_99       | :employer_size | false
   at_least_100        | :employer_size | false
+  private             | :kind          | false
+  medicaid            | :kind          | false
+  medicare            | :kind          | false
+  medicare_age        | :kind          | false
+  medicare_disability | :kind          | false
+  medicare_early_esrd | :kind          | false
+  medicare_late_esrd  | :kind          | false
+}
+
+// Whether this is Medicare for one particular reason. The word `medicare` stands for any of these,
+// and so is never the whole truth about a plan.
+pub fn Trait.is_medicare_reason(self) -> Bool {
+  self is :medicare_age | :medicare_disability | :medicare_early_esrd | :medicare_late_esrd
 }
 
 // JSON's own refusal of a misspelled case would list only the first few.

@@ -3,6 +3,8 @@ fn traits_under(topic: Topic) -> Text {
   Trait.all.filter(it => it.topic == topic).map(it => it.name).join(" ")
 }
 
+const reasons = "medicare_age medicare_disability medicare_early_esrd medicare_late_esrd"
+
 test traits_under {
   :coordination  => "coordinates does_not_coordinate"
   :relationship  => "holder spouse child stepchild other_dependent"
@@ -10,4 +12,5 @@ test traits_under {
   :custody       => "parents_together joint_custody custodial noncustodial"
   :court_order   => "no_court_order responsible not_responsible"
   :employer_size => "under_20 from_20_to_99 at_least_100"
+  :kind          => "private medicaid medicare {reasons}"
 }

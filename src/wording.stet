@@ -28,6 +28,7 @@ pub fn question(fact: Fact) -> Text {
     :birthday(person) => "When was {person} born?"
     :held_since(plan) => "When did the holder join {plan}?"
     :employer_size(plan) => "What is the employer's size under {plan}?"
+    :entitlement(person) => "Why does {person} have Medicare?"
   }
 }
 
@@ -62,6 +63,14 @@ fn has_trait(known: Trait, plan: Name, holder: Name, member: Name) -> Text {
     :under_20 => "The employer under {plan} has fewer than 20 employees."
     :from_20_to_99 => "The employer under {plan} has 20 to 99 employees."
     :at_least_100 => "The employer under {plan} has at least 100 employees."
+    :private => "{plan} is a private plan."
+    :medicaid => "{plan} is a Medicaid plan."
+    :medicare => "{holder} has Medicare."
+    :medicare_age => "{holder} has Medicare because of age."
+    :medicare_disability => "{holder} has Medicare because of a disability."
+    :medicare_early_esrd =>
+      "{holder} has Medicare because of early kidney failure (months 1 to 30)."
+    :medicare_late_esrd => "{holder} has Medicare because of late kidney failure (after month 30)."
   }
 }
 

@@ -18,6 +18,7 @@ test question {
   :birthday("Ray")            => "When was Ray born?"
   :held_since("Fund")         => "When did the holder join Fund?"
   :employer_size("Fund")      => "What is the employer's size under Fund?"
+  :entitlement("Ray")         => "Why does Ray have Medicare?"
 }
 
 fn sentence(detail: Detail) -> Text {
@@ -47,6 +48,13 @@ test sentence {
   :has(:under_20)            => "The employer under Fund has fewer than 20 employees."
   :has(:from_20_to_99)       => "The employer under Fund has 20 to 99 employees."
   :has(:at_least_100)        => "The employer under Fund has at least 100 employees."
+  :has(:private)             => "Fund is a private plan."
+  :has(:medicaid)            => "Fund is a Medicaid plan."
+  :has(:medicare)            => "Ray has Medicare."
+  :has(:medicare_age)        => "Ray has Medicare because of age."
+  :has(:medicare_disability) => "Ray has Medicare because of a disability."
+  :has(:medicare_early_esrd) => "Ray has Medicare because of early kidney failure (months 1 to 30)."
+  :has(:medicare_late_esrd)  => "Ray has Medicare because of late kidney failure (after month 30)."
 }
 
 test "a date is said of the right person" {

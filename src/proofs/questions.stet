@@ -77,6 +77,7 @@ spec fn favorable_world(rule: Rule, first: Profile, second: Profile) -> World {
   custody = favorable_traits(:custody, rule, first, second)
   court_order = favorable_traits(:court_order, rule, first, second)
   employer_size = favorable_traits(:employer_size, rule, first, second)
+  plan_kind = favorable_traits(:kind, rule, first, second)
   one = Truth {
     holder: first.holder,
     coordination: coordination.0,
@@ -85,6 +86,7 @@ spec fn favorable_world(rule: Rule, first: Profile, second: Profile) -> World {
     custody: custody.0,
     court_order: court_order.0,
     employer_size: employer_size.0,
+    kind: plan_kind.0,
     holder_born: first.holder_born else first_day,
     held_since: first.held_since else first_day,
     covered_since: first.covered_since,
@@ -98,6 +100,7 @@ spec fn favorable_world(rule: Rule, first: Profile, second: Profile) -> World {
     custody: custody.1,
     court_order: court_order.1,
     employer_size: employer_size.1,
+    kind: plan_kind.1,
     holder_born: second.holder_born
       else if first.holder == second.holder { first_day } else { last_day },
     held_since: second.held_since else last_day,
@@ -137,6 +140,7 @@ spec fn with_trait(truth: Truth, it: Trait) -> Truth {
     :custody => Truth { ..truth, custody: it }
     :court_order => Truth { ..truth, court_order: it }
     :employer_size => Truth { ..truth, employer_size: it }
+    :kind => Truth { ..truth, kind: it }
   }
 }
 
@@ -146,7 +150,7 @@ spec fn answered(world: World, it: Trait, member: Name, first: Profile, second: 
   opaque
 
   require know_the_same(first, second), is_possible(world.first, world.second, first, second)
-  require first.known_trait(it.topic) is none, it != :holder
+  require first.could_have(it), first.known_trait(it.topic) != it
   claim trait_of(result.first, it.topic) == it
   claim is_possible(result.first, result.second, first, second) by { cases it.topic }
   claim meaning.differ_only_in(

@@ -1,43 +1,56 @@
 // Why `can_apply` is true of just the rules that could decide some pair of plans.
 part of rules
 
-spec fn pairs_up(rule: Rule, has_same_holder: Bool) -> Bool {
-  can_pair_up(allowed(rule.when, rule.first), allowed(rule.when, rule.before), has_same_holder)
+spec fn pairs_up(rule: Rule, which: Medicare, has_same_holder: Bool) -> Bool {
+  can_pair_up(
+    allowed(rule.when, rule.first, which == :first),
+    allowed(rule.when, rule.before, which == :second),
+    has_same_holder,
+  )
 }
 
-spec fn suit(one: Trait, other: Trait, rule: Rule, has_same_holder: Bool) -> Bool {
+spec fn suit(one: Trait, other: Trait, rule: Rule, which: Medicare, has_same_holder: Bool) -> Bool {
   rule.accepts_first(one)
     and rule.accepts_second(other)
+    and suits_kind(one, which == :first)
+    and suits_kind(other, which == :second)
     and can_both_be(one, other, has_same_holder)
 }
 
-spec fn suitable_traits(topic: Topic, rule: Rule, has_same_holder: Bool) -> (Trait, Trait) {
+spec fn suitable_traits(
+  topic: Topic,
+  rule: Rule,
+  which: Medicare,
+  has_same_holder: Bool,
+) -> (Trait, Trait) {
   opaque
 
-  claim if pairs_up(rule, has_same_holder) {
+  claim if pairs_up(rule, which, has_same_holder) {
     result.0.topic == topic
       and result.1.topic == topic
-      and suit(result.0, result.1, rule, has_same_holder)
+      and suit(result.0, result.1, rule, which, has_same_holder)
   }
 
   one = Trait.all.first_where(
-    it => it.topic == topic and any other in Trait.all { suit(it, other, rule, has_same_holder) }
+    it => it.topic == topic
+      and any other in Trait.all { suit(it, other, rule, which, has_same_holder) }
   ) else :holder
-  (one, Trait.all.first_where(it => suit(one, it, rule, has_same_holder)) else :holder)
+  (one, Trait.all.first_where(it => suit(one, it, rule, which, has_same_holder)) else :holder)
 }
 
 // Makes up two plans that the rule decides.
-proof fn a_pairing_is_decided(rule: Rule, has_same_holder: Bool) {
-  require pairs_up(rule, has_same_holder)
+proof fn a_pairing_is_decided(rule: Rule, which: Medicare, has_same_holder: Bool) {
+  require pairs_up(rule, which, has_same_holder)
   require not (has_same_holder and (rule.different_holders or rule.earlier == :birthday))
   claim meaning.could_decide(rule)
 
-  spec coordination = suitable_traits(:coordination, rule, has_same_holder)
-  spec relationship = suitable_traits(:relationship, rule, has_same_holder)
-  spec employment = suitable_traits(:employment, rule, has_same_holder)
-  spec custody = suitable_traits(:custody, rule, has_same_holder)
-  spec court_order = suitable_traits(:court_order, rule, has_same_holder)
-  spec employer_size = suitable_traits(:employer_size, rule, has_same_holder)
+  spec coordination = suitable_traits(:coordination, rule, which, has_same_holder)
+  spec relationship = suitable_traits(:relationship, rule, which, has_same_holder)
+  spec employment = suitable_traits(:employment, rule, which, has_same_holder)
+  spec custody = suitable_traits(:custody, rule, which, has_same_holder)
+  spec court_order = suitable_traits(:court_order, rule, which, has_same_holder)
+  spec employer_size = suitable_traits(:employer_size, rule, which, has_same_holder)
+  spec kind = suitable_traits(:kind, rule, which, has_same_holder)
   spec first = Truth {
     holder: "A",
     coordination: coordination.0,
@@ -46,6 +59,7 @@ proof fn a_pairing_is_decided(rule: Rule, has_same_holder: Bool) {
     custody: custody.0,
     court_order: court_order.0,
     employer_size: employer_size.0,
+    kind: kind.0,
     holder_born: first_day,
     held_since: first_day,
     covered_since: first_day,
@@ -59,6 +73,7 @@ proof fn a_pairing_is_decided(rule: Rule, has_same_holder: Bool) {
     custody: custody.1,
     court_order: court_order.1,
     employer_size: employer_size.1,
+    kind: kind.1,
     holder_born: if has_same_holder { first_day } else { last_day },
     held_since: last_day,
     covered_since: last_day,
@@ -81,13 +96,19 @@ spec fn decides(rule: Rule, it: World) -> Bool {
   meaning.is_conceivable(it.first, it.second) and meaning.puts_first(rule, it.first, it.second)
 }
 
+spec fn medicare_in(world: World) -> Medicare {
+  if meaning.is_medicare(world.first) { return :first }
+  if meaning.is_medicare(world.second) { :second } else { :neither }
+}
+
 proof fn a_decided_pair_pairs_up(rule: Rule, world: World) {
   require decides(rule, world)
-  claim pairs_up(rule, world.first.holder == world.second.holder)
+  claim pairs_up(rule, medicare_in(world), world.first.holder == world.second.holder)
 
+  spec which = medicare_in(world)
   spec has_same_holder = world.first.holder == world.second.holder
-  spec for_first = allowed(rule.when, rule.first)
-  spec for_second = allowed(rule.when, rule.before)
+  spec for_first = allowed(rule.when, rule.first, which == :first)
+  spec for_second = allowed(rule.when, rule.before, which == :second)
   prove every topic in Topic.all {
     any one in for_first {
       one.topic == topic and any other in for_second { can_both_be(one, other, has_same_holder) }
@@ -95,22 +116,24 @@ proof fn a_decided_pair_pairs_up(rule: Rule, world: World) {
   } by {
     spec mine = trait_of(world.first, topic)
     spec theirs = trait_of(world.second, topic)
-    prove suit(mine, theirs, rule, has_same_holder)
+    prove suit(mine, theirs, rule, which, has_same_holder)
   }
 }
 
-proof fn pairing_is_exact(rule: Rule) {
-  spec allows_one_holder = not rule.different_holders and rule.earlier != :birthday
-  claim meaning.could_decide(rule)
-    == (pairs_up(rule, false) or (allows_one_holder and pairs_up(rule, true)))
+spec fn pairs_up_somehow(rule: Rule, which: Medicare) -> Bool {
+  allows_one_holder = not rule.different_holders and rule.earlier != :birthday
+  pairs_up(rule, which, false) or (allows_one_holder and pairs_up(rule, which, true))
+}
 
-  // The same argument covers two holders and one.
-  if pairs_up(rule, false) { a_pairing_is_decided(rule, false) }
-  if allows_one_holder and pairs_up(rule, true) { a_pairing_is_decided(rule, true) }
+proof fn pairing_is_exact(rule: Rule) {
+  claim meaning.could_decide(rule) == any which in Medicare.all { pairs_up_somehow(rule, which) }
+
+  if Medicare.all.first_where(it => pairs_up_somehow(rule, it)) is some(which) {
+    a_pairing_is_decided(rule, which, has_same_holder: not pairs_up(rule, which, false))
+  }
+
   prove every it: World {
-    if decides(rule, it) {
-      pairs_up(rule, false) or (allows_one_holder and pairs_up(rule, true))
-    }
+    if decides(rule, it) { pairs_up_somehow(rule, medicare_in(it)) }
   } by {
     a_decided_pair_pairs_up(rule, it)
   }

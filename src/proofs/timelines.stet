@@ -82,6 +82,8 @@ proof fn stays_described(
   stays_known(from, day, supplied, :custody(member), holder, profile.custody)
   stays_known(from, day, supplied, :court_order(member), holder, profile.court_order)
   stays_known(from, day, supplied, :employer_size(plan.name), holder, profile.employer_size)
+  stays_known(from, day, supplied, :entitlement(holder), holder, profile.kind)
+  stays_known(from, day, supplied, :entitlement(holder), holder, none)
   prove every it: Date {
     every person: Name {
       if from <= it and it <= day {
