@@ -96,8 +96,10 @@ pub spec fn is_earlier(kind: DateKind, one: Truth, other: Truth) -> Bool {
   }
 }
 
+// Whether the rule puts `first` ahead by what's true of these two plans alone.
 pub spec fn puts_first(rule: Rule, first: Truth, second: Truth) -> Bool {
-  fits(first, rule.when)
+  not rule.across_medicare
+    and fits(first, rule.when)
     and fits(second, rule.when)
     and fits(first, rule.first)
     and fits(second, rule.before)
@@ -121,10 +123,11 @@ pub spec fn is_conceivable(one: Truth, other: Truth) -> Bool {
     }
 }
 
-// Whether the rule could decide some pair of plans, in some family.
+// Whether the rule could decide some pair of plans, in some family. An `across_medicare` rule has
+// no parts to get in each other's way, so it's taken to.
 pub spec fn could_decide(rule: Rule) -> Bool {
   opaque
-  any it: World {
+  rule.across_medicare or any it: World {
     is_conceivable(it.first, it.second) and puts_first(rule, it.first, it.second)
   }
 }
@@ -139,11 +142,63 @@ pub spec fn none_applies(listed: [Rule], one: Truth, other: Truth) -> Bool {
   }
 }
 
-// Whether the first rule that applies to the two plans puts this one ahead.
+// Whether the first rule that applies to the two plans puts this one ahead. This is all there is to
+// a pair that has Medicare in it. For any pair, see `comes_first`.
 pub spec fn pays_first(listed: [Rule], first: Truth, second: Truth) -> Bool {
   any at, rule in listed {
     puts_first(rule, first, second) and none_applies(listed[..at], first, second)
   }
+}
+
+// The truth about both plans of a pair, and about the member's Medicare if it covers them that day.
+pub data Scene { first: Truth, second: Truth, medicare: Truth? }
+
+pub spec fn reversed(scene: Scene) -> Scene {
+  Scene { ..scene, first: scene.second, second: scene.first }
+}
+
+pub spec fn is_possible_scene(
+  scene: Scene,
+  first: Profile,
+  second: Profile,
+  medicare: Profile?,
+) -> Bool {
+  is_possible(scene.first, scene.second, first, second) and match (scene.medicare, medicare) {
+    (some(truth), some(known)) => is_possible(scene.first, truth, first, known)
+      and is_possible(scene.second, truth, second, known)
+    (none, none) => true
+    else => false
+  }
+}
+
+// Whether the whole list puts the first plan before Medicare, and Medicare before the second.
+pub spec fn has_medicare_between(listed: [Rule], scene: Scene) -> Bool {
+  scene.medicare is some(medicare)
+    and not is_medicare(scene.first)
+    and not is_medicare(scene.second)
+    and pays_first(listed, scene.first, medicare)
+    and pays_first(listed, medicare, scene.second)
+}
+
+// Whether this rule of the list, of either sort, puts the first plan ahead.
+pub spec fn applies(rule: Rule, listed: [Rule], scene: Scene) -> Bool {
+  if rule.across_medicare {
+    has_medicare_between(listed, scene)
+  } else {
+    puts_first(rule, scene.first, scene.second)
+  }
+}
+
+// Whether none of the list's first few rules applies, in either direction.
+pub spec fn passes(count: Int, listed: [Rule], scene: Scene) -> Bool {
+  0 <= count <= listed.size and every rule in listed[..count] {
+    not applies(rule, listed, scene) and not applies(rule, listed, reversed(scene))
+  }
+}
+
+// Whether the first rule that applies, of either sort, puts the first plan ahead.
+pub spec fn comes_first(listed: [Rule], scene: Scene) -> Bool {
+  any at, rule in listed { applies(rule, listed, scene) and passes(at, listed, scene) }
 }
 
 // Whether two profiles agree on which of the facts that they share are known.

@@ -4,8 +4,9 @@ pub module
 part proofs/orders
 
 import ./circles { Link }
+import ./either_side { Verdict }
 import ./grounds { Ground }
-import ./meaning { World }
+import ./meaning { Scene }
 import ./names { Name }
 import ./pairs
 import ./profiles { Fact, Profile }
@@ -13,9 +14,17 @@ import ./rules { Rule }
 
 pub type Ruling = pairs.Ruling
 pub type Side = pairs.Side
+pub type Crossing = either_side.Crossing
 
-// `grounds` has the facts that the deciding rule read, and is empty if no rule has decided.
-pub data Pair { left: Name, right: Name, ruling: Ruling, grounds: List<Ground> = [] }
+// `grounds` has the facts that the deciding rule read, and is empty if no rule has decided. An
+// `across_medicare` rule reads none, and `crossing` has the two rules that its decision rests on.
+pub data Pair {
+  left: Name,
+  right: Name,
+  ruling: Ruling,
+  grounds: List<Ground> = [],
+  crossing: Crossing? = none,
+}
 
 pub type Outcome =
   | completed(line: List<Name>)  // the plans, starting with the one that pays first
@@ -89,10 +98,18 @@ pub spec fn is_right_for(
   member: Name,
   left: Profile,
   right: Profile,
+  medicare: Profile?,
 ) -> Bool {
   pair.left == left.plan
     and pair.right == right.plan
-    and pairs.is_right(pair.ruling, rules, member, left, right)
+    and either_side.is_right(
+      Verdict { ruling: pair.ruling, crossing: pair.crossing },
+      rules,
+      member,
+      left,
+      right,
+      medicare,
+    )
     and is_explained(pair, rules, left, right)
 }
 
@@ -106,20 +123,32 @@ pub spec fn is_explained(pair: Pair, rules: [Rule], left: Profile, right: Profil
 }
 
 // Whether the rules have this plan pay first, however the unknown facts turn out.
-pub spec fn surely_pays_first(rules: [Rule], first: Profile, second: Profile) -> Bool {
+pub spec fn surely_pays_first(
+  rules: [Rule],
+  first: Profile,
+  second: Profile,
+  medicare: Profile?,
+) -> Bool {
   opaque
-  every it: World {
-    if meaning.is_possible(it.first, it.second, first, second) {
-      meaning.pays_first(rules, it.first, it.second)
+  every scene: Scene {
+    if meaning.is_possible_scene(scene, first, second, medicare) {
+      meaning.comes_first(rules, scene)
     }
   }
+}
+
+// The member's Medicare, if it's one of these plans.
+pub spec fn medicare_among(active: [Profile]) -> Profile? {
+  active.first_where(it => it.is_medicare())
 }
 
 // Whether no plan is billed ahead of one that the rules might have pay before it.
 pub spec fn is_safe_to_bill(line: [Name], rules: [Rule], active: [Profile]) -> Bool {
   every first in active {
     every second in active {
-      if is_ahead(line, first.plan, second.plan) { surely_pays_first(rules, first, second) }
+      if is_ahead(line, first.plan, second.plan) {
+        surely_pays_first(rules, first, second, medicare_among(active))
+      }
     }
   }
 }
@@ -135,12 +164,16 @@ pub spec fn follows_the_rules(
   order.plans == active.map(profile => profile.plan)
     and (every j in 0..active.size {
       every i in 0..j {
-        any pair in order.pairs { is_right_for(pair, rules, member, active[i], active[j]) }
+        any pair in order.pairs {
+          is_right_for(pair, rules, member, active[i], active[j], medicare_among(active))
+        }
       }
     })
     and (every pair in order.pairs {
       any j in 0..active.size {
-        any i in 0..j { is_right_for(pair, rules, member, active[i], active[j]) }
+        any i in 0..j {
+          is_right_for(pair, rules, member, active[i], active[j], medicare_among(active))
+        }
       }
     })
     and is_called_for(order.outcome, order.plans, order.pairs)
@@ -170,13 +203,16 @@ internal fn settle(rules: [Rule], member: Name, active: [Profile]) -> Order {
         result.pairs,
         active[i].plan,
         active[j].plan,
-        pairs.compare(rules, member, active[i], active[j]),
+        either_side.compare(rules, member, active[i], active[j], medicare_among(active)).ruling,
       )
     }
   }
 
   claim result.plans == active.map(profile => profile.plan)
-  claim if belong_together(active) { follows_the_rules(result, rules, member, active) }
+  claim if meaning.could_each_decide(rules) and belong_together(active) {
+    follows_the_rules(result, rules, member, active)
+  }
+
   claim if active.all_distinct(profile => profile.plan) {
     is_called_for(result.outcome, result.plans, result.pairs)
   }
@@ -184,7 +220,9 @@ internal fn settle(rules: [Rule], member: Name, active: [Profile]) -> Order {
   plans = active.map(profile => profile.plan)
   compared = compare_all(rules, member, active)
   order = Order { plans, pairs: compared, outcome: assemble(plans, compared) }
-  prove if belong_together(active) { follows_the_rules(order, rules, member, active) } by {
+  prove if meaning.could_each_decide(rules) and belong_together(active) {
+    follows_the_rules(order, rules, member, active)
+  } by {
     right_pairs_make_a_right_order(order, rules, member, active)
   }
 
@@ -232,7 +270,7 @@ fn compare_all(rules: [Rule], member: Name, active: [Profile]) -> List<Pair> {
         result,
         active[i].plan,
         active[j].plan,
-        pairs.compare(rules, member, active[i], active[j]),
+        either_side.compare(rules, member, active[i], active[j], medicare_among(active)).ruling,
       )
     }
   }
@@ -243,6 +281,7 @@ fn compare_all(rules: [Rule], member: Name, active: [Profile]) -> List<Pair> {
 
   claim if active.all_distinct(profile => profile.plan) { has_no_rematch(result) }
 
+  medicare: Profile? = active.first_where(it => it.is_medicare())
   var compared = List<Pair>()
   for at, left in active {
     invariant every pair in compared {
@@ -260,35 +299,39 @@ fn compare_all(rules: [Rule], member: Name, active: [Profile]) -> List<Pair> {
           compared,
           active[i].plan,
           active[j].plan,
-          pairs.compare(rules, member, active[i], active[j]),
+          either_side.compare(rules, member, active[i], active[j], medicare_among(active)).ruling,
         )
       }
     }
 
-    compared += active[at + 1..].map(right => explained_pair(rules, member, left, right))
+    compared += active[at + 1..].map(right => explained_pair(rules, member, left, right, medicare))
   }
 
   compared
 }
 
-fn explained_pair(rules: [Rule], member: Name, left: Profile, right: Profile) -> Pair {
+fn explained_pair(
+  rules: [Rule],
+  member: Name,
+  left: Profile,
+  right: Profile,
+  medicare: Profile?,
+) -> Pair {
   claim result.left == left.plan and result.right == right.plan
-  claim result.ruling == pairs.compare(rules, member, left, right)
+  claim result.ruling == either_side.compare(rules, member, left, right, medicare).ruling
   claim asks_if_waiting(result)
-  claim if meaning.know_the_same(left, right) {
-    is_right_for(result, rules, member, left, right)
-  } by {
-    pairs.rules_rightly(rules, member, left, right, result.ruling)
+  claim if either_side.can_compare(rules, left, right, medicare) {
+    is_right_for(result, rules, member, left, right, medicare)
   }
 
-  ruling = pairs.compare(rules, member, left, right)
+  Verdict { ruling, crossing } = either_side.compare(rules, member, left, right, medicare)
   found: List<Ground> = match ruling {
     :decided(at, :left) => grounds.of(rules[at], left, right)
     :decided(at, :right) => grounds.of(rules[at], right, left)
     :waiting(_, _) | :tied => []
   }
 
-  Pair { left: left.plan, right: right.plan, ruling, grounds: found }
+  Pair { left: left.plan, right: right.plan, ruling, grounds: found, crossing }
 }
 
 fn assemble(plans: [Name], compared: [Pair]) -> Outcome {

@@ -1,4 +1,5 @@
-// Compares two of a member's plans, by trying the rules in order.
+// Compares two of a member's plans, by trying the rules in order. An `across_medicare` rule needs a
+// third plan, so it's passed over here, and tried by either_side.stet.
 part proofs/pairs, proofs/questions
 
 import ./meaning {
@@ -18,6 +19,14 @@ pub type Ruling =
   | decided(rule: Size, first: Side)
   | waiting(rule: Size, needs: List<Fact>)  // that rule could apply, but lacks these facts
   | tied                                    // no rule applies, whatever the unknown facts are
+
+// How many rules were passed over on the way to this ruling.
+pub fn rules_passed(ruling: Ruling, rules: [Rule]) -> Size {
+  match ruling {
+    :decided(at, _) | :waiting(at, _) => at
+    :tied => rules.size
+  }
+}
 
 pub fn compare(rules: [Rule], member: Name, left: Profile, right: Profile) -> Ruling {
   claim match result {
@@ -168,6 +177,7 @@ pub spec fn is_right(
 // Whether some values of the unknown facts would make the rule put `first` before `second`. No fact
 // is read by two parts of a rule, so each part can be judged alone.
 fn could_put_first(rule: Rule, first: Profile, second: Profile) -> Bool {
+  if rule.across_medicare { return false }
   if rule.different_holders and first.holder == second.holder { return false }
   if rule.earlier is some(kind) and not could_be_earlier(kind, first, second) { return false }
   Topic.all.all(topic => could_match(rule, topic, first, second))

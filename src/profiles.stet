@@ -33,6 +33,8 @@ pub type Fact =
   | employer_size(plan: Name)
   | entitlement(person: Name)
 
+pub fn Profile.is_medicare(self) -> Bool { @kind == :medicare or @kind.is_medicare_reason() }
+
 pub fn Profile.known_trait(self, topic: Topic) -> Trait? {
   match topic {
     :coordination => @coordination

@@ -112,6 +112,10 @@ fn Report.period_text(self, period: Period, member: Name) -> Text {
 
   for pair in order.pairs {
     text += "    {@pair_text(pair)}\n"
+    if pair.crossing is some(by) and pair.precedence() is some((first, second)) {
+      text += "      {first} is before Medicare by {@cite(by.before_medicare)}.\n"
+      text += "      Medicare is before {second} by {@cite(by.after_medicare)}.\n"
+    }
 
     // Both plans may rest on the same fact, such as that the parents are together.
     for sentence in Set.of(pair.grounds.map(ground => wording.ground(ground, member))) {

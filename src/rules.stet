@@ -19,9 +19,14 @@ pub data Rule {
   before: List<Trait> = [],         // what the other plan has to be
   earlier: DateKind?,               // the date that has to be earlier for the plan that pays first
   different_holders: Bool = false,  // whether to pass over two plans of the same holder
+  across_medicare: Bool = false,    // whether it just keeps plans on their sides of Medicare
 }
-  // One that can never apply is left for `check_rules`, which names it.
-  where earlier is not none
+  where not across_medicare
+      or (when.size + first.size + before.size == 0 and earlier is none and not different_holders),
+    "`across_medicare` goes with a name and no other part",
+    // One that can never apply is left for `check_rules`, which names it.
+    across_medicare
+      or earlier is not none
       or Topic.all.any(topic => separates(first, before, topic))
       or not can_be_met(when, first, before, different_holders),
     "needs `earlier`, or else `first` and `before` with different traits of one topic"
@@ -58,7 +63,8 @@ pub fn Rule.mentions(self, topic: Topic) -> Bool {
 fn Rule.can_apply(self) -> Bool {
   claim result == meaning.could_decide(self) by { pairing_is_exact(self) }
 
-  can_be_met(@when, @first, @before, @different_holders or @earlier == :birthday)
+  @across_medicare
+    or can_be_met(@when, @first, @before, @different_holders or @earlier == :birthday)
 }
 
 // Which of two plans is Medicare. Both can't be, since a member has only their own, and only one.

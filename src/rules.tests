@@ -63,3 +63,18 @@ test "a rule can never apply if it needs two Medicare plans, or someone else's" 
   )
   expect refusal(`[{"name": "A", ` + parts + "}]").starts_with(`the rule "A" can never apply`)
 }
+
+test "a rule across Medicare has a name and no other part" {
+  start = `[{"name": "A", "across_medicare": true`
+  expect read(start + "}]") == [Rule { name: "A", earlier: none, across_medicare: true }]
+  part = each(
+    `"when": ["retired"]`,
+    `"first": ["active"]`,
+    `"before": ["active"]`,
+    `"earlier": "birthday"`,
+    `"different_holders": true`,
+  )
+  expect refusal("{start}, {part}}]")
+    == "\"[0]\": `across_medicare` goes with a name and no other part"
+  expect refusal(`[{"name": "A", "across_medicare": false}]`).contains("needs `earlier`")
+}

@@ -53,7 +53,9 @@ pub fn order_on(family: Family, rules: [Rule], member: Name, day: Date) -> Order
 
 fn settle_day(family: Family, rules: [Rule], member: Name, day: Date) -> Order {
   claim if result.outcome is :completed(line) { family.are_the_active_plans(line, member, day) }
-  claim is_right_on(day, result, family.supplied, rules, member)
+  claim if meaning.could_each_decide(rules) {
+    is_right_on(day, result, family.supplied, rules, member)
+  }
 
   active = family.active_plans(member, day)
   proof one_days_profiles_belong_together(active, family.supplied, member, day)

@@ -151,15 +151,26 @@ proof fn rising_places_rule_out_circles(compared: [Pair], places: Map<Name, Int>
   }
 }
 
-spec fn compares(pair: Pair, rules: [Rule], member: Name, left: Profile, right: Profile) -> Bool {
+spec fn compares(
+  pair: Pair,
+  rules: [Rule],
+  member: Name,
+  left: Profile,
+  right: Profile,
+  medicare: Profile?,
+) -> Bool {
   pair.left == left.plan
     and pair.right == right.plan
-    and if meaning.know_the_same(left, right) { is_right_for(pair, rules, member, left, right) }
+    and if either_side.can_compare(rules, left, right, medicare) {
+      is_right_for(pair, rules, member, left, right, medicare)
+    }
 }
 
 spec fn is_a_comparison(pair: Pair, rules: [Rule], member: Name, active: [Profile]) -> Bool {
   any j in 0..active.size {
-    any i in 0..j { compares(pair, rules, member, active[i], active[j]) }
+    any i in 0..j {
+      compares(pair, rules, member, active[i], active[j], medicare_among(active))
+    }
   }
 }
 
@@ -170,27 +181,33 @@ proof fn an_obeyed_pair_is_safe(
   member: Name,
   left: Profile,
   right: Profile,
+  medicare: Profile?,
 ) {
-  require is_right_for(pair, rules, member, left, right),
+  require is_right_for(pair, rules, member, left, right, medicare),
     obeys(line, pair.left, pair.right, pair.ruling)
   require line.has(left.plan), line.has(right.plan)
-  claim is_safe_either_way(line, rules, left, right)
+  claim is_safe_either_way(line, rules, left, right, medicare)
 
   if pair.ruling is :decided(_, :right) {
-    prove every it: World {
-      if meaning.is_possible(it.first, it.second, right, left) {
-        meaning.pays_first(rules, it.first, it.second)
+    prove every scene: Scene {
+      if meaning.is_possible_scene(scene, right, left, medicare) {
+        meaning.comes_first(rules, scene)
       }
     } by {
-      spec turned = World { first: it.second, second: it.first }
-      prove meaning.is_possible(turned.first, turned.second, left, right)
+      prove meaning.is_possible_scene(meaning.reversed(scene), left, right, medicare)
     }
   }
 }
 
-spec fn is_safe_either_way(line: [Name], rules: [Rule], one: Profile, other: Profile) -> Bool {
-  (if is_ahead(line, one.plan, other.plan) { surely_pays_first(rules, one, other) })
-    and if is_ahead(line, other.plan, one.plan) { surely_pays_first(rules, other, one) }
+spec fn is_safe_either_way(
+  line: [Name],
+  rules: [Rule],
+  one: Profile,
+  other: Profile,
+  medicare: Profile?,
+) -> Bool {
+  (if is_ahead(line, one.plan, other.plan) { surely_pays_first(rules, one, other, medicare) })
+    and if is_ahead(line, other.plan, one.plan) { surely_pays_first(rules, other, one, medicare) }
 }
 
 proof fn right_pairs_make_a_right_order(
@@ -199,6 +216,7 @@ proof fn right_pairs_make_a_right_order(
   member: Name,
   active: [Profile],
 ) {
+  require meaning.could_each_decide(rules)
   require belong_together(active), order.plans == active.map(profile => profile.plan)
   require every pair in order.pairs { is_a_comparison(pair, rules, member, active) }
   require every j in 0..active.size {
@@ -212,18 +230,31 @@ proof fn right_pairs_make_a_right_order(
 
   prove every j in 0..active.size {
     every i in 0..j {
-      any pair in order.pairs { is_right_for(pair, rules, member, active[i], active[j]) }
+      any pair in order.pairs {
+        is_right_for(pair, rules, member, active[i], active[j], medicare_among(active))
+      }
     }
   }
 
   if order.outcome is :completed(line) {
     prove every profile in active { line.has(profile.plan) }
     prove every j in 0..active.size {
-      every i in 0..j { is_safe_either_way(line, rules, active[i], active[j]) }
+      every i in 0..j {
+        is_safe_either_way(line, rules, active[i], active[j], medicare_among(active))
+      }
     } by {
-      if order.pairs.first_where(it => is_right_for(it, rules, member, active[i], active[j]))
-          is some(pair) {
-        an_obeyed_pair_is_safe(line, pair, rules, member, active[i], active[j])
+      if order.pairs.first_where(
+        it => is_right_for(it, rules, member, active[i], active[j], medicare_among(active))
+      ) is some(pair) {
+        an_obeyed_pair_is_safe(
+          line,
+          pair,
+          rules,
+          member,
+          active[i],
+          active[j],
+          medicare_among(active),
+        )
       }
     }
   }

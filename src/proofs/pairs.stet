@@ -22,13 +22,6 @@ spec fn is_ruled_out(rule: Rule, left: Profile, right: Profile) -> Bool {
   not could_put_first(rule, left, right) and not could_put_first(rule, right, left)
 }
 
-spec fn rules_passed(ruling: Ruling, rules: [Rule]) -> Int {
-  match ruling {
-    :decided(at, _) | :waiting(at, _) => at
-    :tied => rules.size
-  }
-}
-
 proof fn truth_matches(
   rule: Rule,
   topic: Topic,

@@ -121,7 +121,8 @@ spec fn favorable_world(rule: Rule, first: Profile, second: Profile) -> World {
 proof fn applies_by_topic(rule: Rule, first: Profile, second: Profile, one: Truth, other: Truth) {
   require is_possible(one, other, first, second)
   claim puts_first(rule, one, other)
-    == ((not rule.different_holders or first.holder != second.holder)
+    == (not rule.across_medicare
+      and (not rule.different_holders or first.holder != second.holder)
       and (if rule.earlier is some(kind) { is_earlier(kind, one, other) })
       and every topic: Topic {
         rule.accepts_first(trait_of(one, topic)) and rule.accepts_second(trait_of(other, topic))

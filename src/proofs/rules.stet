@@ -40,7 +40,7 @@ spec fn suitable_traits(
 
 // Makes up two plans that the rule decides.
 proof fn a_pairing_is_decided(rule: Rule, which: Medicare, has_same_holder: Bool) {
-  require pairs_up(rule, which, has_same_holder)
+  require not rule.across_medicare, pairs_up(rule, which, has_same_holder)
   require not (has_same_holder and (rule.different_holders or rule.earlier == :birthday))
   claim meaning.could_decide(rule)
 
@@ -126,8 +126,10 @@ spec fn pairs_up_somehow(rule: Rule, which: Medicare) -> Bool {
 }
 
 proof fn pairing_is_exact(rule: Rule) {
-  claim meaning.could_decide(rule) == any which in Medicare.all { pairs_up_somehow(rule, which) }
+  claim meaning.could_decide(rule)
+    == (rule.across_medicare or any which in Medicare.all { pairs_up_somehow(rule, which) })
 
+  if rule.across_medicare { return }
   if Medicare.all.first_where(it => pairs_up_somehow(rule, it)) is some(which) {
     a_pairing_is_decided(rule, which, has_same_holder: not pairs_up(rule, which, false))
   }
@@ -141,7 +143,9 @@ proof fn pairing_is_exact(rule: Rule) {
 
 pub proof fn an_accepted_rule_takes_sides(rule: Rule) {
   require meaning.could_decide(rule)
-  claim rule.earlier is not none or Topic.all.any(it => separates(rule.first, rule.before, it))
+  claim rule.across_medicare
+    or rule.earlier is not none
+    or Topic.all.any(it => separates(rule.first, rule.before, it))
 
   pairing_is_exact(rule)
 }
