@@ -140,10 +140,60 @@ fn variations(world: World, fact: Fact) -> List<World> {
   })
 }
 
-fn expected_ruling(listed: [Rule], world: World, hidden: [Fact], covers: [Cover]) -> Ruling {
+// Every way of filling in the hidden facts that are about these plans.
+fn possible_worlds(world: World, hidden: [Fact], covers: [Cover]) -> List<World> {
   var possible: List<World> = [world]
-  for fact in hidden { possible = possible.flat_map(it => variations(it, fact)) }
+  for fact in hidden {
+    if facts_about(covers).has(fact) { possible = possible.flat_map(it => variations(it, fact)) }
+  }
+
+  possible
+}
+
+// The ticket's words on an `across_medicare` rule, a direction at a time. None passes it over.
+fn expected_across(
+  at: Size,
+  listed: [Rule],
+  world: World,
+  hidden: [Fact],
+  covers: [Cover],
+  medicare: Cover,
+) -> Ruling? {
+  if covers.has(medicare) { return none }
+  for (side, one, other) in [
+    (Side.left, covers[0], covers[1]),
+    (Side.right, covers[1], covers[0]),
+  ] {
+    steps: List<Ruling> = [
+      expected_ruling(listed, world, hidden, [one, medicare], none),
+      expected_ruling(listed, world, hidden, [medicare, other], none),
+    ]
+    if steps.all(it => it is :decided(_, :left)) { return :decided(at, side) }
+    if steps.all(it => it is :decided(_, :left) | :waiting(_, _)) {
+      return :waiting(
+        at,
+        hidden.filter(fact => steps.any(it => it is :waiting(_, needs) and needs.has(fact))),
+      )
+    }
+  }
+
+  none
+}
+
+fn expected_ruling(
+  listed: [Rule],
+  world: World,
+  hidden: [Fact],
+  covers: [Cover],
+  medicare: Cover?,
+) -> Ruling {
+  possible = possible_worlds(world, hidden, covers)
   for at, rule in listed {
+    if rule.across_medicare {
+      between = medicare else continue
+      return expected_across(at, listed, world, hidden, covers, between) else continue
+    }
+
     actual = verdict(rule, world, covers)
     if possible.any(it => verdict(rule, it, covers) != actual) {
       // A fact is needed if changing it alone can change the verdict.
@@ -338,7 +388,7 @@ fn check_case(edit rng: Rng, listed: [Rule]) {
   actual = order_without(listed, world, hidden, covers).pairs[0].ruling
   expect_ruling(
     actual,
-    expected_ruling(listed, world, hidden + contradicted(world, covers), covers),
+    expected_ruling(listed, world, hidden + contradicted(world, covers), covers, none),
   )
 }
 
@@ -388,13 +438,13 @@ test "an order of several plans asks for what brute force says its pairs need, a
     hidden = any_hidden(edit rng, world, covers, 5)
     order = order_without(listed, world, hidden, covers)
     unknown = hidden + contradicted(world, covers)
+    medicare: Cover? = covers.first_where(it => it.kind == :medicare)
 
     var needed = Set<Fact>(), most_for_one = 0, count = 0
     for at, left in covers {
       for right in covers[at + 1..] {
         both: List<Cover> = [left, right]
-        expected =
-          expected_ruling(listed, world, unknown.filter(it => facts_about(both).has(it)), both)
+        expected = expected_ruling(listed, world, unknown, both, medicare)
         expect_ruling(order.pairs[count].ruling, expected)
         count += 1
         :waiting(_, needs) = expected else continue
@@ -441,6 +491,90 @@ test "answering only what's asked ends in the order that knowing everything woul
   } else {
     expect outcome == with_everything
   }
+}
+
+// Rules that often put Medicare between two plans, with one that's across it somewhere among them.
+fn any_rules_about_medicare(edit rng: Rng) -> List<Rule> {
+  var listed = List.filled_by(4, _ => any_accepted_rule(edit rng))
+  for _ in 0..3 {
+    own = any_traits(edit rng).filter(it => it.topic != :kind) + [:private]
+    medicare: List<Trait> = [reasons.get(rng.below(10)) else :medicare]
+    (first, before) = if rng.below(2) == 0 { (own, medicare) } else { (medicare, own) }
+    listed.push(Rule { name: "Against Medicare", first, before, earlier: none })
+  }
+
+  rng.shuffle(edit listed)
+  listed.insert(rng.below(4), Rule { name: "Across", earlier: none, across_medicare: true })
+  if rng.below(4) > 0 {
+    listed.push(Rule { name: "Longer", earlier: :covered_since })
+  }
+
+  listed
+}
+
+fn several_with_medicare(edit rng: Rng) -> List<Cover> {
+  var covers = several_covers(edit rng)
+  while not covers.any(it => it.kind == :medicare) { covers = several_covers(edit rng) }
+  covers
+}
+
+test "a rule across Medicare decides, waits and asks exactly as the ticket's words do" {
+  set_time_limit(120s)
+  var rng = random.new(5), decided = 0, waiting = 0
+  for _ in 0..400 {
+    listed = any_rules_about_medicare(edit rng)
+    covers = several_with_medicare(edit rng)
+    medicare: Cover? = covers.first_where(it => it.kind == :medicare)
+    world = any_world(edit rng, covers)
+    hidden = any_hidden(edit rng, world, covers, 5)
+    unknown = hidden + contradicted(world, covers)
+    for pair in order_without(listed, world, hidden, covers).pairs {
+      both = covers.filter(it => it.plan == pair.left or it.plan == pair.right)
+      expect_ruling(pair.ruling, expected_ruling(listed, world, unknown, both, medicare))
+      if pair.ruling is :waiting(at, _) and listed[at].across_medicare { waiting += 1 }
+      expect (pair.crossing is not none)
+        == (pair.ruling is :decided(at, _) and listed[at].across_medicare)
+      crossing = pair.crossing else continue
+      (first, second) = if pair.ruling is :decided(_, :left) {
+        (both[0], both[1])
+      } else {
+        (both[1], both[0])
+      }
+
+      between = medicare else panic("one plan is Medicare")
+      expect expected_ruling(listed, world, unknown, [first, between], none)
+        == :decided(crossing.before_medicare, :left)
+      expect expected_ruling(listed, world, unknown, [between, second], none)
+        == :decided(crossing.after_medicare, :left)
+      decided += 1
+    }
+  }
+
+  expect decided >= 100 and waiting >= 100
+}
+
+test "no completed order contradicts Medicare's place, however the hidden facts turn out" {
+  set_time_limit(120s)
+  var rng = random.new(6), completed = 0
+  for _ in 0..600 {
+    listed = if rng.below(2) == 0 { usual_rules() } else { any_rules_about_medicare(edit rng) }
+    covers = several_with_medicare(edit rng)
+    medicare = covers.first_where(it => it.kind == :medicare) else panic("one plan is Medicare")
+    world = any_world(edit rng, covers)
+    hidden = any_hidden(edit rng, world, covers, 4)
+    :completed(line) = order_without(listed, world, hidden, covers).outcome else continue
+    completed += 1
+    for cover in covers.filter(it => it != medicare) {
+      both: List<Cover> = [cover, medicare]
+      is_ahead = line.first_where(it => it == cover.plan or it == medicare.plan) == cover.plan
+      for truth in possible_worlds(world, hidden + contradicted(world, covers), both) {
+        expect expected_ruling(listed, truth, [], both, none) is :decided(_, side)
+          and (side == :left) == is_ahead
+      }
+    }
+  }
+
+  expect completed >= 100
 }
 
 fn facts_under(topic: Topic, covers: [Cover]) -> List<Fact> {
