@@ -14,12 +14,12 @@ The second ends like this, with the facts under each decision left out:
     Mia
       The order changes on 2026-07-01, 2026-10-01.
       2026-01-01 through 2026-06-30: County Schools, then Laborers Fund
-        County Schools before Laborers Fund, by rule 4 (Birthday rule)
+        County Schools before Laborers Fund, by rule 10 (Birthday rule)
       2026-07-01 through 2026-09-30: OPEN, no order yet for Laborers Fund, County Schools
         Question: Has a court made anyone responsible for Mia's coverage, and whom?
-        Laborers Fund and County Schools: rule 3 (Court order) could apply, but lacks a fact
+        Laborers Fund and County Schools: rule 9 (Court order) could apply, but lacks a fact
       From 2026-10-01: Laborers Fund, then County Schools
-        Laborers Fund before County Schools, by rule 3 (Court order)
+        Laborers Fund before County Schools, by rule 9 (Court order)
 
 To answer a question, add the fact to the family's file, or mend the records that contradict each other about it, and run it again. Here, to say that there was no court order yet, add `{"child": "Mia", "responsible": [], "through": "2026-09-30"}` to `court_orders`.
 

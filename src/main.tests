@@ -1,6 +1,6 @@
 // These tests run the real main on a simulated machine.
 import server/scenarios { CommandResult, run_command, write_file }
-import ./samples { example_family, example_family_with }
+import ./samples { example_family, example_family_with, medicare_family }
 
 const example_rules: [u8] = embed "../examples/rules.json"
 const example_circle: [u8] = embed "../examples/circle.json"
@@ -41,9 +41,9 @@ test "a circle is shown with the rule behind each of its links" with scenarios {
       "Luis",
       "  2027-01-07: REVIEW, no order for Ironworkers Fund, Steel Co Retirees, Private Policy",
       "    Circular precedence among Ironworkers Fund, Private Policy, Steel Co Retirees",
-      "    Ironworkers Fund before Steel Co Retirees, by rule 8 (Active employee)",
-      "    Private Policy before Ironworkers Fund, by rule 10 (Longer coverage)",
-      "    Steel Co Retirees before Private Policy, by rule 10 (Longer coverage)",
+      "    Ironworkers Fund before Steel Co Retirees, by rule 14 (Active employee)",
+      "    Private Policy before Ironworkers Fund, by rule 16 (Longer coverage)",
+      "    Steel Co Retirees before Private Policy, by rule 16 (Longer coverage)",
     ]
   })
 }
@@ -63,7 +63,7 @@ test "bad input is refused, and no order is shown" with scenarios {
 }
 
 test "damaged records are refused or reported on, and never crash" (position: u16, new_byte: u8?) {
-  var source = example_family().into_bytes()
+  var source = each(example_family(), medicare_family()).into_bytes()
   at = Int(position) % source.size
   if new_byte is some(byte) { source[at] = byte } else { source.truncate(at) }
   family = families.read(source) catch _ { return }
@@ -105,7 +105,7 @@ test "a slip that keeps a rule from ever applying doesn't let a later rule decid
   with_examples(() => {
     shown = run_on(example_rules, stepfamily)
     expect shown.exit_code == 0
-    expect shown.stdout.contains("School, then Fund\n    School before Fund, by rule 7 ")
+    expect shown.stdout.contains("School, then Fund\n    School before Fund, by rule 13 ")
 
     slipped = example_rules.replace(`"when": ["custodial",`, `"when": ["child", "custodial",`)
     expect run_on(slipped, stepfamily) == never_applies("Parent before stepparent")
@@ -122,6 +122,9 @@ test "a rule that can never apply is refused, whatever the family" with scenario
     `"first": ["holder", "responsible"], "before": ["holder", "not_responsible"]`,
     `"when": ["child"], "first": ["spouse"], "earlier": "birthday"`,
     `"when": ["child"], "first": ["spouse"]`,
+    `"when": ["medicare"], "earlier": "covered_since"`,
+    `"first": ["medicare", "spouse"], "before": ["private"]`,
+    `"first": ["medicare"], "before": ["private", "holder"], "different_holders": true`,
   )
   with_examples(() => {
     for family in [stepfamily, `{"people": [], "plans": []}`] {
@@ -193,7 +196,7 @@ test "coverage isn't checked against a birth that's left out, and nothing is ask
   with_examples(() => {
     shown = run_on(example_rules, family)
     expect shown.exit_code == 0
-    expect shown.stdout.contains("Fund, then School\n    Fund before School, by rule 10 ")
+    expect shown.stdout.contains("Fund, then School\n    Fund before School, by rule 16 ")
   })
 }
 
@@ -207,5 +210,255 @@ test "a misspelled status or relationship is refused with just the words that fi
       `can't use the family: "relationships[0].is": `
         + "must be spouse, child, stepchild or other_dependent"
     )
+  })
+}
+
+// Runs the command on the example of a retiree with Medicare, after these changes to it.
+fn run_on_ray(changes: [(Str, Str)], days: Str = "--on 2027-01-07") -> CommandResult {
+  write_file("family", medicare_family(changes))
+  run_command("rules family {days}")
+}
+
+// The exit code, and Ray's lines without the facts under each decision or their indentation.
+fn outline(shown: CommandResult) -> Text {
+  (about_ray, _) = shown.stdout.cut_text("\nDana\n")
+  lines =
+    about_ray.lines().filter(line => not line.starts_with("      ") and line is not "Ray" | "")
+  "exit {shown.exit_code}\n" + lines.map(line => line.trim()).join("\n")
+}
+
+const by_age = `{"reason": "age"}`
+const large_employer = `{"size": "at_least_100"}`
+
+test "a retiree's fund pays after Medicare, which pays after his working wife's plan"
+    with scenarios {
+  with_examples(() => {
+    expect run_on_ray([]) == CommandResult {
+      stdout: """
+        Ray
+          2027-01-07: School, then Medicare, then Fund
+            Medicare before Fund, by rule 5 (Medicare first)
+              Ray has Medicare because of age.
+              Fund is a private plan.
+            School before Fund, by rule 7 (Either side of Medicare)
+              School is before Medicare by rule 2 (Working aged).
+              Medicare is before Fund by rule 5 (Medicare first).
+            School before Medicare, by rule 2 (Working aged)
+              Ray is Dana's spouse.
+              Ray holds Medicare.
+              Dana has School as an active employee.
+              The employer under School has at least 100 employees.
+              School is a private plan.
+              Ray has Medicare because of age.
+
+        Dana
+          2027-01-07: no coverage
+
+        """,
+    }
+
+    expect outline(run_on_ray([("at_least_100", "under_20")])) == """
+      exit 0
+      2027-01-07: Medicare, then Fund, then School
+      Medicare before Fund, by rule 5 (Medicare first)
+      Fund before School, by rule 8 (Own plan first)
+      Medicare before School, by rule 5 (Medicare first)
+      """
+  })
+}
+
+test "under a disability, the order changes when the employer reaches 100" with scenarios {
+  sizes = `{"size": "from_20_to_99", "through": "2026-12-31"}, `
+    + `{"size": "at_least_100", "from": "2027-01-01"}`
+  with_examples(() => {
+    shown = run_on_ray(
+      [(by_age, `{"reason": "disability"}`), (large_employer, sizes)],
+      "--from 2026-01-01",
+    )
+    expect outline(shown) == """
+      exit 0
+      The order changes on 2027-01-01.
+      2026-01-01 through 2026-12-31: Medicare, then Fund, then School
+      Medicare before Fund, by rule 5 (Medicare first)
+      Fund before School, by rule 8 (Own plan first)
+      Medicare before School, by rule 5 (Medicare first)
+      From 2027-01-01: School, then Medicare, then Fund
+      Medicare before Fund, by rule 5 (Medicare first)
+      School before Fund, by rule 7 (Either side of Medicare)
+      School before Medicare, by rule 3 (Disability)
+      """
+  })
+}
+
+fn run_on_kidney_failure(resumed: Str, from: Str) -> Text {
+  reasons = `{"reason": "esrd", "from": "2024-08-15", "through": "2025-12-31"}, `
+    + `{"reason": "esrd", "from": "`
+    + resumed
+    + `"}`
+  outline(run_on_ray([(by_age, reasons), ("2023-07-01", "2024-11-01")], "--from {from}"))
+}
+
+test "Medicare pays first after thirty months of kidney failure, on a date that no record gives"
+    with scenarios {
+  with_examples(() => {
+    expect run_on_kidney_failure("2026-01-01", from: "2025-01-01") == """
+      exit 0
+      The order changes on 2027-02-01.
+      2025-01-01 through 2027-01-31: Fund, then School, then Medicare
+      Fund before Medicare, by rule 4 (Kidney failure)
+      Fund before School, by rule 8 (Own plan first)
+      School before Medicare, by rule 4 (Kidney failure)
+      From 2027-02-01: Medicare, then Fund, then School
+      Medicare before Fund, by rule 5 (Medicare first)
+      Fund before School, by rule 8 (Own plan first)
+      Medicare before School, by rule 5 (Medicare first)
+      """
+    expect run_on_kidney_failure("2026-01-02", from: "2026-01-02")
+      .starts_with("exit 0\nThe order changes on 2028-07-01.\n")
+  })
+}
+
+test "the employer's size is asked for only if it could matter" with scenarios {
+  sizes = `"employer_size": [` + large_employer + "],"
+  with_examples(() => {
+    expect outline(run_on_ray([(sizes, "")])) == """
+      exit 1
+      2027-01-07: OPEN, no order yet for Fund, Medicare, School
+      Question: What is the employer's size under School?
+      Medicare before Fund, by rule 5 (Medicare first)
+      Fund and School: rule 7 (Either side of Medicare) could apply, but lacks a fact
+      Medicare and School: rule 2 (Working aged) could apply, but lacks a fact
+      """
+    expect outline(run_on_ray([(sizes, ""), ("active", "retired")]))
+      .starts_with("exit 0\n2027-01-07: Medicare, then Fund, then School\n")
+  })
+}
+
+test "the reason for Medicare is asked for if it's left out or disputed" with scenarios {
+  waiting = """
+    2027-01-07: OPEN, no order yet for Fund, Medicare, School
+    Question: Why does Ray have Medicare?
+    Fund and Medicare: rule 4 (Kidney failure) could apply, but lacks a fact
+    Fund and School: rule 7 (Either side of Medicare) could apply, but lacks a fact
+    Medicare and School: rule 2 (Working aged) could apply, but lacks a fact
+    """
+  with_examples(() => {
+    expect outline(run_on_ray([(`"entitlement": [` + by_age + "],", "")])) == "exit 1\n{waiting}"
+    expect outline(run_on_ray([(by_age, by_age + `, {"reason": "disability"}`)])) == """
+      exit 1
+      CONTRADICTIONS: the records give different answers to these
+      All dates: Why does Ray have Medicare?
+      {waiting}
+      """
+  })
+}
+
+// One more plan of Ray's, of this kind, and then the start of School's record.
+fn with_state_plan(kind: Str) -> Text {
+  `{"name": "State", "holder": "Ray", "kind": "`
+    + kind
+    + `", "covers": [{"member": "Ray", "from": "1985-01-01"}]}, {"name": "School"`
+}
+
+test "Medicaid pays last, and nothing is asked about it" with scenarios {
+  working = `"active"}], "employer_size": [{"size": "from_20_to_99"}]`
+  with_examples(() => {
+    shown =
+      run_on_ray([(`"retired"}]`, working), (`{"name": "School"`, with_state_plan("medicaid"))])
+    expect outline(shown) == """
+      exit 0
+      2027-01-07: Fund, then School, then Medicare, then State
+      Fund before Medicare, by rule 2 (Working aged)
+      Fund before State, by rule 1 (Medicaid last)
+      Fund before School, by rule 8 (Own plan first)
+      Medicare before State, by rule 1 (Medicaid last)
+      School before Medicare, by rule 2 (Working aged)
+      School before State, by rule 1 (Medicaid last)
+      """
+  })
+}
+
+test "a decision that needs no reason for Medicare still shows that it's Medicare" with scenarios {
+  with_examples(() => {
+    shown = run_on_ray([(by_age, ""), (`{"name": "School"`, with_state_plan("medicaid"))])
+    expect shown.stdout.contains(
+      "    Medicare before State, by rule 1 (Medicaid last)\n"
+        + "      Ray has Medicare.\n      State is a Medicaid plan.\n"
+    )
+  })
+}
+
+test "a circle around Medicare goes to review" with scenarios {
+  circle = """
+    exit 1
+    2027-01-07: REVIEW, no order for Fund, Medicare, School
+    Circular precedence among Fund, Medicare, School
+    Medicare before Fund, by rule 5 (Medicare first)
+    Fund before School, by RULE
+    School before Medicare, by rule 2 (Working aged)
+    """
+  with_examples(() => {
+    expect outline(run_on_ray([(`"Ray", "coordinates": true`, `"Ray", "coordinates": false`)]))
+      == circle.replace("RULE", "rule 6 (No coordination clause)")
+
+    across = `{"name": "Either side of Medicare", "across_medicare": true},`
+    expect outline(run_on(example_rules.replace(across, ""), medicare_family()))
+      == circle.replace("RULE", "rule 7 (Own plan first)")
+  })
+}
+
+test "records that break Medicare's forms are refused, with the plan or the place" with scenarios {
+  (piece, replacement, message) = each(
+    (
+      `"2023-07-01"}`,
+      `"2023-07-01"}, {"member": "Dana", "from": "2023-07-01"}`,
+      `"Medicare" covers "Dana", but a Medicare plan covers only its holder`,
+    ),
+    (
+      `"Ray", "coordinates": true`,
+      `"Ray", "entitlement": [{"reason": "age"}]`,
+      "\"plans[0]\": only a Medicare plan may have `entitlement`",
+    ),
+    (
+      by_age,
+      `{"reason": "esrd"}`,
+      "\"plans[1].entitlement[0]\": an `esrd` record needs its `from`",
+    ),
+    (
+      by_age,
+      `{"reason": "old"}`,
+      `"plans[1].entitlement[0].reason": must be age, disability or esrd`,
+    ),
+  )
+  with_examples(() => {
+    expect run_on_ray([(piece, replacement)]) == refusal("can't use the family: {message}")
+  })
+}
+
+test "a second Medicare plan is refused" with scenarios {
+  with_examples(() => {
+    expect run_on_ray([(`{"name": "School"`, with_state_plan("medicare"))]) == refusal(
+      `can't use the family: "State" is a second Medicare plan for "Ray", and nobody holds two`
+    )
+  })
+}
+
+test "a rule across Medicare that has another part is refused" with scenarios {
+  with_examples(() => {
+    expect run_on(only_rule(`"across_medicare": true, "when": ["retired"]`), medicare_family())
+      == refusal(
+        "can't use the rules: \"[0]\": `across_medicare` goes with a name and no other part"
+      )
+  })
+}
+
+test "a plan can be held from its holder's birth, and no sooner" with scenarios {
+  fund = `"name": "Fund",`
+  with_examples(() => {
+    expect run_on_ray([(fund, fund + `"held_since": "1958-07-01",`)]) == refusal(
+      `can't use the family: "Fund" is held by "Ray" since 1958-07-01, `
+        + "before their birth on 1958-07-02"
+    )
+    expect run_on_ray([(fund, fund + `"held_since": "1958-07-02",`)]).exit_code == 0
   })
 }

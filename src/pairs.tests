@@ -16,9 +16,9 @@ fn plan_of(holder: Name, born: Str) -> Profile {
 
 fn ruling(left: Profile, right: Profile) -> Ruling { compare(usual_rules(), "Mia", left, right) }
 
-const birthday_rule = 3
-const same_birthday_rule = 4
-const active_rule = 7
+const birthday_rule = 9
+const same_birthday_rule = 10
+const active_rule = 13
 
 test "the earlier birthday in the year pays first, whoever is older" {
   ray = plan_of("Ray", "1990-03-14")
@@ -56,19 +56,19 @@ test "nothing about the holder is asked to compare two plans of the same holder"
 test "a rule decides without a fact if every value of it gives the same answer" {
   own = Profile { ..plan_of("Mia", "unknown"), relationship: :holder }
   other = Profile { ..plan_of("Ray", "unknown"), relationship: none }
-  expect ruling(other, own) == :decided(1, :right)
+  expect ruling(other, own) == :decided(7, :right)
 }
 
 test "a rule that can't apply is passed over, though it lacks a fact" {
   ray = Profile { ..plan_of("Ray", "1990-03-14"), employment: :not_through_a_job }
   older = Profile { ..ray, plan: "Older", employment: none, covered_since: date("2019-12-31") }
-  expect ruling(ray, older) == :decided(9, :right)
+  expect ruling(ray, older) == :decided(15, :right)
 }
 
 test "a fact that both plans lack is asked for once" {
   ray = Profile { ..plan_of("Ray", "1990-03-14"), custody: none }
   dana = Profile { ..plan_of("Dana", "1985-07-02"), custody: none }
-  expect ruling(ray, dana) == :waiting(2, [:custody("Mia"), :court_order("Mia")])
+  expect ruling(ray, dana) == :waiting(8, [:custody("Mia"), :court_order("Mia")])
 }
 
 test "plans that no rule separates are tied" {

@@ -12,7 +12,7 @@ test "a timeline shows each order, its rule, the facts behind it and what's stil
       The order changes on 2019-09-01, 2024-04-01, 2026-07-01, 2026-10-01.
       2019-09-01 through 2024-03-31: County Schools only
       2024-04-01 through 2026-06-30: County Schools, then Laborers Fund
-        County Schools before Laborers Fund, by rule 4 (Birthday rule)
+        County Schools before Laborers Fund, by rule 10 (Birthday rule)
           Mia is Dana's child.
           Mia is Ray's child.
           Mia's parents are together.
@@ -20,9 +20,9 @@ test "a timeline shows each order, its rule, the facts behind it and what's stil
           Ray's birthday is July 2.
       2026-07-01 through 2026-09-30: OPEN, no order yet for Laborers Fund, County Schools
         Question: Has a court made anyone responsible for Mia's coverage, and whom?
-        Laborers Fund and County Schools: rule 3 (Court order) could apply, but lacks a fact
+        Laborers Fund and County Schools: rule 9 (Court order) could apply, but lacks a fact
       From 2026-10-01: Laborers Fund, then County Schools
-        Laborers Fund before County Schools, by rule 3 (Court order)
+        Laborers Fund before County Schools, by rule 9 (Court order)
           Mia is Ray's child.
           Mia is Dana's child.
           Ray isn't in Mia's custodial household.

@@ -7,9 +7,9 @@ fn refusal(source: Str) -> Text {
 
 test "the example rules are read in order" {
   listed = read(example)
-  expect listed.size == 10
-  expect listed[0].first == [:does_not_coordinate] and listed[0].before == [:coordinates]
-  expect listed[9] == Rule { name: "Longer coverage", earlier: :covered_since }
+  expect listed.size == 16
+  expect listed[5].first == [:does_not_coordinate] and listed[5].before == [:coordinates]
+  expect listed[15] == Rule { name: "Longer coverage", earlier: :covered_since }
 }
 
 test "traits of one topic are alternatives, and other topics don't matter" {

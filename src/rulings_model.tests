@@ -396,7 +396,7 @@ test "the usual rules decide, wait and ask exactly as brute force does" {
   set_time_limit(120s)
   var rng = random.new(1)
   listed = usual_rules()
-  for _ in 0..1000 { check_case(edit rng, listed[rng.below(3)..]) }
+  for _ in 0..1000 { check_case(edit rng, listed[rng.below(9)..]) }
 }
 
 test "made-up rules decide, wait and ask exactly as brute force does" {

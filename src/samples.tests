@@ -19,4 +19,17 @@ pub fn example_family_with(piece: Str, replacement: Str) -> Text {
   example_family().replace(piece, replacement)
 }
 
+const medicare_family_bytes: [u8] = embed "../examples/medicare.json"
+
+// The example of a retiree with Medicare, with each piece of its text replaced.
+pub fn medicare_family(changes: [(Str, Str)] = []) -> Text {
+  var text = medicare_family_bytes.utf8_lossy()
+  for (piece, replacement) in changes {
+    if text.count(piece) != 1 { panic("the example doesn't have that piece just once") }
+    text = text.replace(piece, replacement)
+  }
+
+  text
+}
+
 pub fn span(from: Str, through: Str) -> Span { Span { from: date(from), through: date(through) } }

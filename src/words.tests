@@ -1,7 +1,7 @@
 // Tries every word of the two formats, and some that are in neither, wherever a word goes.
-import ./records { Arrangement }
+import ./records { Arrangement, Reason }
 import ./rules
-import ./samples { example_family_with }
+import ./samples { example_family_with, medicare_family }
 import ./traits { DateKind, Trait }
 
 fn trait_words() -> List<Text> { Trait.all.map(it => "{it.name}") }
@@ -9,6 +9,7 @@ fn trait_words() -> List<Text> { Trait.all.map(it => "{it.name}") }
 fn all_words() -> List<Text> {
   trait_words()
     + Arrangement.all.map(it => "{it.name}")
+    + Reason.all.map(it => "{it.name}")
     + DateKind.all.map(it => "{it.name}")
     + ["retird", "Child", ""]
 }
@@ -47,6 +48,22 @@ test "a wrong word in a family is refused with just the words allowed there" {
   )
   expect_just(allowed.words().map(it => "{it}"), place, word => {
     family_refusal(example_family_with(piece, word))
+  })
+}
+
+test "a wrong kind, size or reason is refused with just the words allowed there" {
+  (field, piece, place, allowed) = each(
+    ("kind", "medicare", "plans[1].kind", "private medicare medicaid"),
+    (
+      "size",
+      "at_least_100",
+      "plans[2].employer_size[0].size",
+      "under_20 from_20_to_99 at_least_100",
+    ),
+    ("reason", "age", "plans[1].entitlement[0].reason", "age disability esrd"),
+  )
+  expect_just(allowed.words().map(it => "{it}"), place, word => {
+    family_refusal(medicare_family([("\"{field}\": \"{piece}\"", "\"{field}\": \"{word}\"")]))
   })
 }
 
