@@ -185,15 +185,12 @@ fn could_put_first(rule: Rule, first: Profile, second: Profile) -> Bool {
 
 fn could_match(rule: Rule, topic: Topic, first: Profile, second: Profile) -> Bool {
   has_same_holder = first.holder == second.holder
-  Trait.all.any(one => {
-    one.topic == topic
-      and first.could_have(one)
-      and rule.accepts_first(one)
-      and Trait.all.any(other => {
-        go_together(one, other, has_same_holder)
-          and second.could_have(other)
-          and rule.accepts_second(other)
-      })
+  topic.traits().any(one => {
+    first.could_have(one) and rule.accepts_first(one) and topic.traits().any(other => {
+      go_together(one, other, has_same_holder)
+        and second.could_have(other)
+        and rule.accepts_second(other)
+    })
   })
 }
 

@@ -56,8 +56,10 @@ pub fn Rule.accepts_second(self, candidate: Trait) -> Bool {
 }
 
 pub fn Rule.mentions(self, topic: Topic) -> Bool {
-  (@when + @first + @before).any(listed => listed.topic == topic)
+  mentions(@when, topic) or mentions(@first, topic) or mentions(@before, topic)
 }
+
+fn mentions(listed: [Trait], topic: Topic) -> Bool { listed.any(it => it.topic == topic) }
 
 // Whether two plans of one member could meet all of the rule's parts, in some family.
 fn Rule.can_apply(self) -> Bool {

@@ -52,6 +52,15 @@ pub fn Trait.is_medicare_reason(self) -> Bool {
   self is :medicare_age | :medicare_disability | :medicare_early_esrd | :medicare_late_esrd
 }
 
+const by_topic: List<List<Trait>> =
+  Topic.all.map(topic => Trait.all.filter(it => it.topic == topic))
+
+pub fn Topic.traits(self) -> [Trait] {
+  claim every it: Trait { result.has(it) == (it.topic == self) }
+
+  by_topic[Int(self)]
+}
+
 // JSON's own refusal of a misspelled case would list only the first few.
 pub Trait is Shown, FromText {
   misfit = must_be_a_trait
