@@ -1,6 +1,11 @@
 // Compares two of a member's plans by all of the rules, including one that keeps each plan on its
 // own side of Medicare.
-import ./meaning { Scene, applies, is_possible_scene, know_the_same, passes, reversed }
+part proofs/either_side
+
+import ./meaning {
+  Scene, Truth, World, applies, has_medicare_between, is_possible, is_possible_scene, know_the_same,
+  passes, pays_first, puts_first, reversed,
+}
 import ./names { Name }
 import ./pairs { Ruling }
 import ./profiles { Fact, Profile }
@@ -20,12 +25,14 @@ pub fn compare(
   right: Profile,
   medicare: Profile?,
 ) -> Verdict {
-  claim if result.ruling is :waiting(_, needs) { needs.size > 0 }
+  claim asks_if_waiting(result.ruling)
   claim if can_compare(rules, left, right, medicare) {
     is_right(result, rules, member, left, right, medicare)
   }
 
   direct = Verdict { ruling: pairs.compare(rules, member, left, right) }
+  proof pairs.rules_rightly(rules, member, left, right, direct.ruling)
+  proof without_the_rule(direct.ruling, rules, member, left, right, medicare)
   between = medicare else return direct
   if left.is_medicare() or right.is_medicare() { return direct }
 
@@ -34,12 +41,43 @@ pub fn compare(
   at = passed.find_where(rule => rule.across_medicare) else return direct
   for_left = pairs.compare(rules, member, left, between)
   for_right = pairs.compare(rules, member, right, between)
-  across(at, for_left, for_right) else direct
+  spec alone = direct.ruling
+  verdict = across(at, for_left, for_right) else direct
+  prove if can_compare(rules, left, right, medicare) {
+    is_right(verdict, rules, member, left, right, medicare)
+  } by {
+    pairs.rules_rightly(rules, member, left, between, for_left)
+    pairs.rules_rightly(rules, member, right, between, for_right)
+    with_the_rule(
+      verdict,
+      alone,
+      at,
+      Placings { left: for_left, right: for_right },
+      rules,
+      member,
+      left,
+      right,
+      between,
+    )
+  }
+
+  verdict
 }
 
 // What the rule at this position says, given the ruling on each plan with Medicare to its right.
 // It's none if the rule is passed over.
 fn across(at: Size, for_left: Ruling, for_right: Ruling) -> Verdict? {
+  claim if result is some(verdict) and asks_if_waiting(for_left) and asks_if_waiting(for_right) {
+    asks_if_waiting(verdict.ruling)
+  }
+
+  claim (result is not none) == may_be_either_side(Placings { left: for_left, right: for_right })
+  claim if result is some(verdict) {
+    follows_from(verdict, Placings { left: for_left, right: for_right })
+      and verdict.ruling is :decided(rule, _) | :waiting(rule, _)
+      and rule == at
+  }
+
   match (for_left, for_right) {
     (:decided(before_medicare, :left), :decided(after_medicare, :right)) => Verdict {
       ruling: :decided(at, :left),
@@ -57,6 +95,10 @@ fn across(at: Size, for_left: Ruling, for_right: Ruling) -> Verdict? {
     }
     (:decided(_, _), :decided(_, _)) | (:tied, _) | (_, :tied) => none
   }
+}
+
+pub spec fn asks_if_waiting(ruling: Ruling) -> Bool {
+  if ruling is :waiting(_, needs) { needs.size > 0 }
 }
 
 // Whether the rules were accepted, and the profiles are of one member on one day.
@@ -87,6 +129,11 @@ spec fn may_go_to(side: pairs.Side, placing: Ruling) -> Bool {
   placing is :waiting(_, _) or (placing is :decided(_, first) and first == side)
 }
 
+spec fn may_be_either_side(it: Placings) -> Bool {
+  (may_go_to(:left, it.left) and may_go_to(:right, it.right))
+    or (may_go_to(:left, it.right) and may_go_to(:right, it.left))
+}
+
 spec fn waits_for(fact: Fact, placing: Ruling) -> Bool {
   placing is :waiting(_, needs) and needs.has(fact)
 }
@@ -100,8 +147,7 @@ pub spec fn follows_from(verdict: Verdict, placings: Placings) -> Bool {
     (:decided(_, :right), some(by)) =>
       right == :decided(by.before_medicare, :left) and left == :decided(by.after_medicare, :right)
     (:waiting(_, needs), none) => (left is :waiting(_, _) or right is :waiting(_, _))
-      and ((may_go_to(:left, left) and may_go_to(:right, right))
-        or (may_go_to(:left, right) and may_go_to(:right, left)))
+      and may_be_either_side(placings)
       and every fact: Fact {
         needs.has(fact) == (waits_for(fact, left) or waits_for(fact, right))
       }

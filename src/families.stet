@@ -109,6 +109,14 @@ internal fn Family.active_plans(self, member: Name, day: Date) -> List<Profile> 
     if it.holder_born is some(born) and it.held_since is some(joined) { born <= joined }
   }
 
+  // Medicare is the member's own, and their only one, so no other is overlooked.
+  claim every one in result {
+    if one.is_medicare() {
+      one.holder == member
+        and every other in result { not other.is_medicare() or other.plan == one.plan }
+    }
+  }
+
   @plans.filter(plan => covers(plan, member, day)).map(plan => @profile(plan, member, day))
 }
 
@@ -120,6 +128,13 @@ fn Family.profile(self, plan: Plan, member: Name, day: Date) -> Profile {
   claim result.plan == plan.name
   claim recorded.describes(result, @supplied, plan, member, day)
   claim has_believable_dates(result, member, day)
+  claim if @plans.has(plan)
+      and result.holder_born is some(born)
+      and result.held_since is some(joined) {
+    born <= joined
+  }
+
+  claim result.is_medicare() == (plan.kind == :medicare)
 
   holder = plan.holder
   person = @people.first_where(it => it.name == holder) else panic("every holder is listed")

@@ -1,4 +1,6 @@
 // The thirty months: on which days kidney failure is early, and on which it's late.
+part proofs/kidney_failure
+
 import time { Date }
 import ./recorded
 import ./records { Entitlement }
@@ -19,12 +21,25 @@ pub fn stages(listed: [Entitlement]) -> Stages {
   }
 
   runs = spans.merged(records.days_with(listed, :esrd))
+  proof runs_start_the_counts(listed, runs)
   Stages { early: runs.filter_map(early_part), late: runs.filter_map(late_part) }
 }
 
-fn early_part(run: Span) -> Span? { run.overlap(Span { through: last_early_day(run.from) }) }
+fn early_part(run: Span) -> Span? {
+  claim every day: Date {
+    (result is some(days) and days.has(day))
+      == (run.has(day) and recorded.month_of_run(run.from, day) <= 30)
+  }
+
+  run.overlap(Span { through: last_early_day(run.from) })
+}
 
 fn late_part(run: Span) -> Span? {
+  claim every day: Date {
+    (result is some(days) and days.has(day))
+      == (run.has(day) and recorded.month_of_run(run.from, day) > 30)
+  }
+
   run.overlap(Span { from: try spans.day_after(last_early_day(run.from)) })
 }
 

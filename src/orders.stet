@@ -6,7 +6,7 @@ part proofs/orders
 import ./circles { Link }
 import ./either_side { Verdict }
 import ./grounds { Ground }
-import ./meaning { Scene }
+import ./meaning { Scene, World }
 import ./names { Name }
 import ./pairs
 import ./profiles { Fact, Profile }
@@ -227,6 +227,45 @@ internal fn settle(rules: [Rule], member: Name, active: [Profile]) -> Order {
   }
 
   order
+}
+
+// However the unknown facts turn out, a completed order has each plan on the side of Medicare where
+// the rules put it, and they don't put it on the other.
+internal proof fn no_order_contradicts_medicares_place(
+  order: Order,
+  rules: [Rule],
+  member: Name,
+  active: [Profile],
+  first: Profile,
+  second: Profile,
+  truth: World,
+) {
+  require meaning.could_each_decide(rules), follows_the_rules(order, rules, member, active)
+  require active.has(first), active.has(second), first.is_medicare() or second.is_medicare()
+  require meaning.is_possible(truth.first, truth.second, first, second)
+  claim if order.outcome is :completed(line) and is_ahead(line, first.plan, second.plan) {
+    meaning.pays_first(rules, truth.first, truth.second)
+      and not meaning.pays_first(rules, truth.second, truth.first)
+  }
+
+  either_side.only_one_pays_first(rules, first, second, truth.first, truth.second)
+  if order.outcome is :completed(line)
+      and is_ahead(line, first.plan, second.plan)
+      and active.find(first) is some(i)
+      and active.find(second) is some(j) {
+    prove line.has(first.plan) and line.has(second.plan)
+    prove i != j
+    spec left = active[min(i, j)]
+    spec right = active[max(i, j)]
+    if order.pairs.first_where(
+      it => is_right_for(it, rules, member, left, right, medicare_among(active))
+    ) is some(pair) {
+      prove obeys(line, pair.left, pair.right, pair.ruling)
+      prove pairs.is_right(pair.ruling, rules, member, left, right)
+      spec world = if i < j { truth } else { World { first: truth.second, second: truth.first } }
+      prove pairs.stands(pair.ruling, rules, world.first, world.second)
+    }
+  }
 }
 
 pub spec fn has_ruling(compared: [Pair], left: Name, right: Name, ruling: Ruling) -> Bool {

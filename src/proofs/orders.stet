@@ -21,9 +21,7 @@ spec fn has_no_rematch(compared: [Pair]) -> Bool {
   }
 }
 
-spec fn asks_if_waiting(pair: Pair) -> Bool {
-  if pair.ruling is :waiting(_, needs) { needs.size > 0 }
-}
+spec fn asks_if_waiting(pair: Pair) -> Bool { either_side.asks_if_waiting(pair.ruling) }
 
 // Whether each two of the plans were compared exactly once, and nothing else was.
 spec fn is_round_robin(plans: [Name], compared: [Pair]) -> Bool {

@@ -56,11 +56,11 @@ spec fn favorable_traits(
       and are_a_match(result.0, result.1, rule, first, second)
   }
 
-  one = Trait.all.first_where(
-    it => it.topic == topic
-      and any other in Trait.all { are_a_match(it, other, rule, first, second) }
-  ) else :holder
-  (one, Trait.all.first_where(it => are_a_match(one, it, rule, first, second)) else :holder)
+  one = topic.traits().first_where(it => any other in topic.traits() {
+    are_a_match(it, other, rule, first, second)
+  }) else :holder
+
+  (one, topic.traits().first_where(it => are_a_match(one, it, rule, first, second)) else :holder)
 }
 
 // A world in which the rule applies.
@@ -108,7 +108,15 @@ spec fn favorable_world(rule: Rule, first: Profile, second: Profile) -> World {
   }
 
   prove every topic: Topic { could_match(rule, topic, first, second) }
-  prove is_possible(one, other, first, second)
+  prove every topic: Topic {
+    trait_of(one, topic).topic == topic
+      and trait_of(other, topic).topic == topic
+      and are_a_match(trait_of(one, topic), trait_of(other, topic), rule, first, second)
+  } by {
+    cases topic
+  }
+
+  proof matches_are_possible(rule, first, second, one, other)
   prove every topic: Topic {
     rule.accepts_first(trait_of(one, topic)) and rule.accepts_second(trait_of(other, topic))
   }
@@ -116,6 +124,47 @@ spec fn favorable_world(rule: Rule, first: Profile, second: Profile) -> World {
   prove if rule.earlier is some(kind) { is_earlier(kind, one, other) }
   proof applies_by_topic(rule, first, second, one, other)
   World { first: one, second: other }
+}
+
+proof fn matches_are_possible(
+  rule: Rule,
+  first: Profile,
+  second: Profile,
+  one: Truth,
+  other: Truth,
+) {
+  require every topic: Topic {
+    trait_of(one, topic).topic == topic
+      and trait_of(other, topic).topic == topic
+      and are_a_match(trait_of(one, topic), trait_of(other, topic), rule, first, second)
+  }
+
+  require has_the_dates(one, first), has_the_dates(other, second)
+  require one.holder != other.holder or one.holder_born == other.holder_born
+  claim is_possible(one, other, first, second)
+
+  possible_traits_fill_in(one, first)
+  possible_traits_fill_in(other, second)
+  spec has_same_holder = first.holder == second.holder
+  prove go_together(trait_of(one, :relationship), trait_of(other, :relationship), has_same_holder)
+  prove go_together(trait_of(one, :custody), trait_of(other, :custody), has_same_holder)
+  prove go_together(trait_of(one, :court_order), trait_of(other, :court_order), has_same_holder)
+}
+
+spec fn has_the_dates(truth: Truth, known: Profile) -> Bool {
+  truth.holder == known.holder
+    and (known.holder_born is none or known.holder_born == truth.holder_born)
+    and (known.held_since is none or known.held_since == truth.held_since)
+    and known.covered_since == truth.covered_since
+}
+
+proof fn possible_traits_fill_in(truth: Truth, known: Profile) {
+  require has_the_dates(truth, known)
+  require every topic: Topic {
+    trait_of(truth, topic).topic == topic and known.could_have(trait_of(truth, topic))
+  }
+
+  claim meaning.fills_in(truth, known)
 }
 
 proof fn applies_by_topic(rule: Rule, first: Profile, second: Profile, one: Truth, other: Truth) {

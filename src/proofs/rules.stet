@@ -31,11 +31,33 @@ spec fn suitable_traits(
       and suit(result.0, result.1, rule, which, has_same_holder)
   }
 
-  one = Trait.all.first_where(
-    it => it.topic == topic
-      and any other in Trait.all { suit(it, other, rule, which, has_same_holder) }
+  for_first = allowed(rule.when, rule.first, which == :first)
+  for_second = allowed(rule.when, rule.before, which == :second)
+  paired_traits(topic, for_first, for_second, has_same_holder)
+}
+
+spec fn paired_traits(
+  topic: Topic,
+  for_first: List<Trait>,
+  for_second: List<Trait>,
+  has_same_holder: Bool,
+) -> (Trait, Trait) {
+  opaque
+
+  claim if can_pair_up(for_first, for_second, has_same_holder) {
+    result.0.topic == topic
+      and result.1.topic == topic
+      and for_first.has(result.0)
+      and for_second.has(result.1)
+      and can_both_be(result.0, result.1, has_same_holder)
+  }
+
+  prove Topic.all.has(topic)
+
+  one = for_first.first_where(
+    it => it.topic == topic and any other in for_second { can_both_be(it, other, has_same_holder) }
   ) else :holder
-  (one, Trait.all.first_where(it => suit(one, it, rule, which, has_same_holder)) else :holder)
+  (one, for_second.first_where(it => can_both_be(one, it, has_same_holder)) else :holder)
 }
 
 // Makes up two plans that the rule decides.
