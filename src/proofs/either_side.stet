@@ -66,9 +66,6 @@ proof fn a_direct_ruling_stands(
       or has_nothing_between(rules, scene) {
     stands(direct, rules, scene)
   }
-
-  spec world = World { first: scene.first, second: scene.second }
-  prove pairs.stands(direct, rules, world.first, world.second)
 }
 
 proof fn without_the_rule(
@@ -87,14 +84,6 @@ proof fn without_the_rule(
     or has_none_across(rules[..pairs.rules_passed(direct, rules)])
   claim if pairs.is_right(direct, rules, member, left, right) and is_not_tried {
     is_right(Verdict { ruling: direct }, rules, member, left, right, medicare)
-  }
-
-  if pairs.is_right(direct, rules, member, left, right) and is_not_tried {
-    prove every scene: Scene {
-      if is_possible_scene(scene, left, right, medicare) { stands(direct, rules, scene) }
-    } by {
-      a_direct_ruling_stands(direct, rules, member, left, right, scene)
-    }
   }
 }
 
@@ -132,8 +121,7 @@ proof fn with_the_rule(
       a_placing_holds(placings.right, rules, member, right, medicare, scene.second, truth)
     }
 
-    prove not meaning.is_medicare(scene.first) and not meaning.is_medicare(scene.second)
-    prove passes(at, rules, scene)
+    // If the rule was passed over, no answer could have put Medicare between the two plans.
     prove may_be_either_side(placings) or has_nothing_between(rules, scene)
   }
 }

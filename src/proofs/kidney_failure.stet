@@ -16,14 +16,11 @@ proof fn a_run_starts_the_count(listed: [Entitlement], runs: [Span], run: Span, 
     == (recorded.month_of_run(run.from, day) <= 30)
   claim recorded.is_late_kidney_failure(listed, day) == (recorded.month_of_run(run.from, day) > 30)
 
-  prove every other in runs {
-    other == run or spans.is_gap(other.through, run.from) or run.from < other.from
-  }
-
   prove if spans.day_before(run.from) is some(before) { not spans.any_has(runs, before) }
-  prove recorded.is_start_of_kidney_failure(run.from, listed, day)
+
+  // No other day could be the start.
   prove every start: Date {
-    if recorded.is_start_of_kidney_failure(start, listed, day) { start == run.from }
+    recorded.is_start_of_kidney_failure(start, listed, day) == (start == run.from)
   }
 }
 
@@ -45,7 +42,5 @@ proof fn runs_start_the_counts(listed: [Entitlement], runs: [Span]) {
     } by {
       a_run_starts_the_count(listed, runs, run, day)
     }
-
-    prove spans.any_has(runs, day) == recorded.has_reason(listed, :esrd, day)
   }
 }

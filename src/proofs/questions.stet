@@ -145,10 +145,6 @@ proof fn matches_are_possible(
 
   possible_traits_fill_in(one, first)
   possible_traits_fill_in(other, second)
-  spec has_same_holder = first.holder == second.holder
-  prove go_together(trait_of(one, :relationship), trait_of(other, :relationship), has_same_holder)
-  prove go_together(trait_of(one, :custody), trait_of(other, :custody), has_same_holder)
-  prove go_together(trait_of(one, :court_order), trait_of(other, :court_order), has_same_holder)
 }
 
 spec fn has_the_dates(truth: Truth, known: Profile) -> Bool {
