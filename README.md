@@ -8,6 +8,7 @@ A library, with a small command, that orders a family's overlapping health plans
     tmp/main examples/rules.json examples/family.json                    # every date
     tmp/main examples/rules.json examples/family.json --from 2026-01-01  # there's also --through
     tmp/main examples/rules.json examples/circle.json --on 2027-01-07    # a circle, on one day
+    tmp/main examples/rules.json examples/medicare.json --on 2027-01-07  # a retiree with Medicare
 
 The second ends like this, with the facts under each decision left out:
 
@@ -31,14 +32,26 @@ examples/family.json shows the format. A record's `from` and `through` dates are
 | List | Each record has |
 |-|-|
 | `people` | `name`, and `born` if it's known |
-| `plans` | `name`, `holder`, `covers`, and if they're known, `coordinates` (whether it has a coordination clause), `held_since` and `employment` |
+| `plans` | `name`, `holder`, `covers`, `kind` (`private`, `medicare` or `medicaid`), and if they're known, `coordinates` (whether it has a coordination clause), `held_since`, `employment`, `employer_size` and `entitlement` |
 | a plan's `covers` | `member`, `from` (required here) and `through`. List the holder too, if they're covered |
 | a plan's `employment` | `status`, which is an employment trait below, and dates |
+| a plan's `employer_size` | `size` (`under_20`, `from_20_to_99` or `at_least_100`) and dates |
+| a Medicare plan's `entitlement` | `reason` (`age`, `disability` or `esrd`, which is kidney failure) and dates. An `esrd` record needs its `from` |
 | `relationships` | `person`, `is` (`spouse`, `child`, `stepchild` or `other_dependent`), `of`, and dates |
 | `custody` | `child`, `arrangement` (`parents_together`, `joint_custody` or `sole_custody`) and dates. Sole custody has a `household`: the custodial parent, and any other holder in that home |
 | `court_orders` | `child`, `responsible` (a list of people, which is empty if there's no order) and dates |
 
-**Coverage from before its member's `born` is refused** as bad input, whatever dates are asked about. The message gives the plan, the member and both dates. Coverage from the day of birth is accepted. If `born` is left out, this isn't checked, and it isn't asked for on that account.
+**Coverage from before its member's `born` is refused** as bad input, whatever dates are asked about, and so is a `held_since` from before its holder's. The message gives the plan, the person and both dates. The day of birth itself is accepted. If `born` is left out, this isn't checked, and it isn't asked for on that account.
+
+### Medicare and Medicaid
+examples/medicare.json shows these. A `kind` that's left out is `private`, and is never asked for. A Medicare plan covers only its holder, nobody holds two, and no other plan has an `entitlement`. Records that break any of those are refused.
+
+Kidney failure is **early** through the last day of its 30th calendar month, and **late** afterwards. The first month is the one in which the unbroken run of `esrd` records begins. Records that touch or overlap are unbroken, and a day's gap starts the count again. Coverage dates and other reasons don't move it.
+
+These are the limits:
+- The clerk records the one reason for Medicare that governs. Two different reasons on one day are a contradiction.
+- No birthday changes the reason. If it changes at 65, end one record and start another.
+- A fund of several employers records the size that governs.
 
 ## The rules
 The rules are a list, tried in order on each pair of plans. examples/rules.json has a common set, as an illustration: check it against your fund's own documents. A rule has a `name`, and puts one plan before another if all of its other parts hold.
@@ -59,18 +72,28 @@ In a list, traits of one topic are alternatives, so `["child", "stepchild", "joi
 | The holder's employment | `active`, `laid_off`, `retired`, `continuation`, `not_through_a_job` |
 | Custody | `parents_together`, `joint_custody`, or under sole custody, whether the holder is `custodial` or `noncustodial` |
 | Court order | `no_court_order`, or whether the holder is `responsible` or `not_responsible` |
+| The employer's size | `under_20`, `from_20_to_99`, `at_least_100` |
+| The kind of plan | `private`, `medicaid`, `medicare_age`, `medicare_disability`, `medicare_early_esrd`, `medicare_late_esrd` |
+
+A Medicare plan whose reason is unknown could be any of the last four kinds. In a rule, `medicare` stands for all four, so it needs no reason.
+
+**Either side of Medicare.** Medicare can fall between two plans that the other rules order the other way. So a rule may have `"across_medicare": true`, with a name and no other part. It's tried at its place in the list, on two plans that aren't Medicare, on days when Medicare covers the member.
+- If the whole list puts one plan before Medicare, and Medicare before the other, it puts the first before the other, and names those two rules.
+- If, in either direction, each of those two pairs is decided that way or is waiting, and at least one is waiting, this pair waits too, for just the facts that they need.
+- Otherwise it's passed over. Any circle that remains goes to review.
 
 **A rule that can never apply is refused** as bad input, by name, whatever the family. That's a rule whose parts no two plans of one member could all meet, because:
 - `when` shares no trait with `first`, or with `before`, in a topic that both mention;
-- the member would need two custody arrangements at once, or both a court order and none; or
-- the member must hold both plans, yet the rule needs two holders: by `different_holders`, an earlier `birthday`, one holder in the custodial household and one outside it, or one responsible and one not.
+- the member would need two custody arrangements at once, or both a court order and none;
+- it needs two Medicare plans, or one that isn't the member's own; or
+- the member must hold both plans, as they always do Medicare, yet the rule needs two holders: by `different_holders`, an earlier `birthday`, one holder in the custodial household and one outside it, or one responsible and one not.
 
 A rule with a useless alternative is accepted if another alternative can apply. So is a rule that earlier rules always get ahead of.
 
 ## The library
-Everything in src/ but main.stet is the library, which reads no files and prints nothing. Another project adds it with `stet add DIR/src fund/timelines`, where DIR is this folder. `timelines.order_on` gives one day's order, `timelines.of` a member's periods, and `reports.of` the whole family's, with its contradictions and its text. `families.Family.of` takes records that you've built without JSON.
+Everything in src/ but main.stet is the library, which reads no files and prints nothing. Another project adds it with `stet add DIR/src fund/timelines`, where DIR is this folder. `timelines.order_on` gives one day's order, `timelines.of` a member's periods, and `reports.of` the whole family's, with its contradictions and its text. `families.Family.of` takes records that you've built without JSON. If an `across_medicare` rule decided a pair, the pair's `crossing` has the positions of the two rules behind it.
 
-`rules.read` and those three entry points fail with `rules.NeverApplies` if a rule can never apply, and `Family.of` fails with `:covered_before_birth` for coverage from before a birth. So both are refused without JSON too.
+`rules.read` and those three entry points fail with `rules.NeverApplies` if a rule can never apply, and `Family.of` fails with `:covered_before_birth`, `:held_before_birth`, `:shared_medicare` or `:second_medicare`. So those are refused without JSON too.
 
 ```stet
 import time { Date }
@@ -91,24 +114,26 @@ pub fn pays_first(family_json: Str, rules_json: Str, day: Date) -> Text {
 ## What's proved, and what's only tested
 The proofs run from the records and rules, once they've been read, to what `timelines.order_on`, `timelines.of` and `reports.of` return. For any family, any rules and every day of the window, these are proved:
 
-- **The facts.** An order rests on exactly what the records say of that day: coverage and its length, relationships, employment, custody, court orders, birthdays, coordination clauses and `held_since`. A fact that's left out or disputed is unknown, except that a missing `held_since` comes from the holder's own coverage if they have it. No plan is ranked by a day of joining or of coverage that hasn't come yet, or by coverage from before the member's recorded birth.
+- **The facts.** An order rests on exactly what the records say of that day: coverage and its length, relationships, employment, custody, court orders, birthdays, coordination clauses, `held_since`, kinds, employers' sizes and reasons for Medicare, with the thirty months counted as above. A fact that's left out or disputed is unknown, except that a missing `held_since` comes from the holder's own coverage if they have it, and a missing `kind` is read as `private`. No plan is ranked by a day of joining or of coverage that hasn't come yet, by coverage from before the member's recorded birth, or by a `held_since` from before the holder's.
 - **Each pair.** A later rule never decides while an earlier one could apply. However the unknown facts turn out, no rule that was passed over applies, and the deciding rule still puts the same plan first. A pair is tied only if no rule could apply. A decision keeps exactly the known facts that its rule reads of the two plans.
+- **Either side of Medicare.** The claims about each pair cover an `across_medicare` rule too, however the unknown facts of all three plans turn out. When it decides, the two rules that it names are the ones that put those plans on their sides. When it waits, Medicare could still be between them by the rulings so far, and it needs just what their pairs with Medicare need. No completed order contradicts where the rules put Medicare against any plan, however the unknown facts turn out.
 - **A completed order** has every active plan exactly once, and no other. The rules put each plan in it before all that follow, however the unknown facts turn out. An order is always completed once every pair is decided and there's no circle.
 - **Circles and ties.** An order goes to review just when it has a circle or a tie. Every tie and every plan in a circle is then listed, and two plans are listed as one circle only if each leads to the other.
-- **Questions.** An open order asks at least one. It asks for all that its waiting pairs need, once each, and for nothing else. A pair needs a fact just if that answer alone could change whether the rule that it's waiting on applies, for some values of the other unknown facts.
-- **Dates.** A report has a timeline for each member. Each day is in exactly one of its periods, and all of the above holds of that period's order on that day. The dates of change are just those where the plans, or who pays first in a pair, differ from the period before. Inside the window, a completed order never starts, ends or changes on any other date.
+- **Questions.** An open order asks at least one. It asks for all that its waiting pairs need, once each, and for nothing else. Under any rule but an `across_medicare` one, a pair needs a fact just if that answer alone could change whether the rule that it's waiting on applies, for some values of the other unknown facts.
+- **Dates.** A report has a timeline for each member. Each day is in exactly one of its periods, and all of the above holds of that period's order on that day, even if no record gives the date, as when kidney failure turns late. The dates of change are just those where the plans, or who pays first in a pair, differ from the period before. Inside the window, a completed order never starts, ends or changes on any other date.
 - **Contradictions.** A fact is disputed if two records answer it differently, if two people's relationships to each other don't fit together, or if it's a `held_since` that's later than the plan's coverage allows. Every such fact in the window is reported, and each one that's reported is disputed on all the days given. A marriage is known from both sides or from neither, and no two people are each known as the other's child.
-- **Refusals.** `Family.of` refuses records just when a name is repeated or unlisted, or a plan covers someone from before their recorded birth. Every rule that `rules.read` or an entry point accepts could decide some pair of plans, and no rule that could is refused as one that can never apply. No accepted rule can put each of two plans before the other.
+- **Refusals.** `Family.of` refuses records just when a name is repeated or unlisted, a plan covers someone or is held by them from before their recorded birth, a Medicare plan covers anyone but its holder, or someone holds two. An `across_medicare` rule is never refused as one that can't apply. Every other rule that `rules.read` or an entry point accepts could decide some pair of plans, and no rule that could is refused as one that can never apply. No accepted rule can put each of two plans before the other.
 
 Where the proofs stop:
-- They take src/meaning.stet's word for what a rule means, which unknown facts are possible and which pairs of plans a member could have, and src/recorded.stet's for what a record means. Those share with the code the tables that give each trait's topic, and the trait for each `status` and `is`. The tables are only tested.
+- They take src/meaning.stet's word for what a rule means, which unknown facts are possible and which pairs of plans a member could have, and src/recorded.stet's for what a record means. Those share with the code the tables that give each trait's topic, and the trait for each `status`, `size` and `is`. The tables are only tested.
 - A question is proved to matter to the rule that its pair is waiting on, but not to lead to a completed order. With three plans or more, every answer may end in a circle or a tie.
 - They're about calls that return. That none crashes or runs forever is only tested.
-- What makes one record or rule valid, such as dates that are in order, is checked at run time as it's read or built.
+- What makes one record or rule valid, such as dates that are in order or an `esrd` record's `from`, is checked at run time as it's read or built.
 
 Only tested:
 - Reading JSON and the command's options, the refusals' messages, the report's text, `Report.is_settled` and the exit code.
 - That a circle or a contradiction is listed just once, and that the order of the records decides nothing.
+- That an `across_medicare` rule still waits, as described above, when its pairs with Medicare are waiting but no answer could put Medicare between the plans.
 - That answering only what's asked ends in the order that knowing everything would give.
 
-The proved rules are also tested against models that use neither of those two files: facts, contradictions and timelines a day at a time on made-up families, rulings and questions by brute force on two to five plans, a rule's refusal by searching for a family that it would decide, and outcomes for every way of ruling on four plans.
+The proved rules are also tested against models that use neither of those two files: facts, contradictions and timelines a day at a time on made-up families, rulings and questions by brute force on two to five plans, with and without Medicare, a rule's refusal by searching for a family that it would decide, and outcomes for every way of ruling on four plans.
