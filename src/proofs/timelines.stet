@@ -107,6 +107,12 @@ proof fn stays_right(
 
   spec plans = recorded.covering(supplied, member, from)
   prove recorded.say_the_same(supplied, from, day)
+
+  // This step spares the prover a long search.
+  prove every plan in supplied.plans {
+    recorded.is_active(plan, member, day) == recorded.is_active(plan, member, from)
+  }
+
   prove recorded.covering(supplied, member, day) == plans
   prove every active: List<Profile> {
     if recorded.are_the_profiles(active, supplied, member, from) {
