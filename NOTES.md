@@ -1,20 +1,20 @@
 # Notes
 
 ## Open questions about the spec
-- **Should a rule be refused for sharing just Medicare between `first` and `before`?** Nobody holds two Medicare plans, so `"first": ["medicare"]` by itself couldn't put each of two plans before the other. It's refused all the same, like any rule with no `earlier` and no topic that separates `first` from `before`. Adding `"before": ["private", "medicaid"]` says the same, and is accepted.
-- **Should an `across_medicare` rule be refused if the rest of its list could never put Medicare between two plans?** Each rule is judged by itself, so it's accepted, and decides nothing.
-- **Should an `esrd` record from before its holder's birth be refused?** Only coverage and `held_since` are checked against `born`. Such a date is taken as given, and ends the thirty months too soon.
+- **What should an `until_age` do if its member's `born` is left out?** The ticket doesn't say. The record's last day can't be worked out, and either keeping the plan in the order or dropping it would be a guess (rules 6 and 10). So the family is refused, whatever dates are asked about, and the message gives the plan and the member. The clerk adds `born`, or gives a `through` in place of the age. The other choice is to ask for the birth date, and leave open each order that the record could touch.
 
 ## Rules that must always hold
 1. Every active plan appears exactly once in a completed order, and no other plan does.
 2. A later rule never decides while an earlier one could apply but lacks a fact.
 3. Circular precedence is reported for review, and never broken arbitrarily.
 4. I'm only asked for facts that could settle an open order, and an open order always comes with a question.
-5. The order that's shown for a date is the right one for that date: no change is missed, or shown a day early or late. That includes dates that no record gives, such as the end of the thirty months.
+5. The order that's shown for a date is the right one for that date: no change is missed, or shown a day early or late. That includes dates that no record gives, such as the end of the thirty months or of an age limit.
 6. Nothing is guessed. A fact that's left out, or that two records disagree on, is unknown.
 7. Every accepted rule could decide some pair of plans, and no rule that could is refused as one that can never apply.
-8. No order rests on coverage from before its member's recorded birth, or on a `held_since` from before its holder's.
+8. No order rests on coverage from before its member's recorded birth, or on a `held_since` or an `esrd` record from before its holder's.
 9. No completed order contradicts where the rules put Medicare against any plan, however the unknown facts turn out.
+10. No record covers anyone after the month in which they reach its `until_age`, and the limit takes no earlier day away.
+11. Giving an `until_age` gets the same orders, reasons and dates of change as writing that last day in `through`.
 
 ## Other rules that a user would notice
 - A rule decides without a fact if every value of it gives the same answer, and is passed over if no value would make it apply.
@@ -36,9 +36,12 @@
 - A plan's `held_since` is used if it's given. Otherwise it's the start of the holder's own unbroken coverage, and is unknown if they aren't covered that day.
 - A `held_since` is a contradiction, and so unknown, on any earlier day when the plan covers someone, and throughout any unbroken coverage of the holder that began before it. For a holder who left and rejoined, leave it out and list each spell of their coverage.
 - Employment belongs to a plan, so continuation coverage for just one dependent is entered as a plan of its own.
-- Nobody ages out of coverage or custody by their birth date. Only the records' dates end them.
+- Age ends only a coverage record that has an `until_age`. No plan has a limit by default.
+- An `until_age` of `null` is refused, and doesn't count as left out.
 - A contradiction is reported if it touches the dates shown, even if no order depends on it.
 - A new reason for the same order starts a new period, but isn't listed as a change of order. Nor is a new question, or going from waiting to tied, or back.
 - Names are matched exactly. A person or a plan that's listed twice, a person who isn't listed, an unknown field, and dates in the wrong order are refused, as is a rule that could put each of two plans before the other. Only `first`, `before` and `earlier` count in judging that, and `when` doesn't.
+- `"first": ["medicare"]` with no `before` or `earlier` is refused in that way too, though nobody holds two Medicare plans.
+- An `across_medicare` rule is accepted even if the rest of its list could never put Medicare between two plans.
 - If several rules can never apply, only the first is named.
 - The refusal of a word, such as a `status`, an `is` or a trait, says where it is, and lists all of the words allowed there and no others.
