@@ -23,6 +23,7 @@ pub type Family {
   claim @people == @supplied.people and @plans == @supplied.plans
   claim @history.is_drawn_from(@supplied)
   claim @supplied.covers_nobody_before_birth() and @supplied.has_nobody_join_before_birth()
+  claim @supplied.has_no_esrd_before_birth()
   claim @supplied.has_sound_medicare()
 
 // Whether these are the names of the member's active plans, each exactly once, and nothing else.
@@ -40,6 +41,7 @@ pub fn Family.of(supplied: Records) -> Family fails records.Mistake {
     == (supplied.has_sound_names()
       and supplied.covers_nobody_before_birth()
       and supplied.has_nobody_join_before_birth()
+      and supplied.has_no_esrd_before_birth()
       and supplied.has_sound_medicare())
   claim if succeeds { result.supplied == supplied }
 

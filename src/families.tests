@@ -1,4 +1,4 @@
-import ./records { Coverage, Kind }
+import ./records { Coverage, Entitlement, Kind, Reason }
 import ./samples { date, example_family, example_family_with }
 
 fn active_names(member: Name, day: Str) -> List<Name> {
@@ -112,4 +112,24 @@ test "nobody holds two Medicare plans, even in different years" {
     first,
     own_plan("B", "Ray", :medicaid, "2020"),
   ])
+}
+
+test "only kidney failure is refused for starting before its holder's birth, even if it has ended" {
+  reason = each(Reason.all)
+  var supplied = records.read(example_family())
+  supplied.plans.push(own_plan("Medicare", "Ray", :medicare, "2020"))
+  supplied.plans[3].entitlement.push(Entitlement { reason, from: date("1979-07-02") })
+  _ = Family.of(supplied)
+
+  eve = date("1979-07-01")
+  supplied.plans[3].entitlement.push(Entitlement { reason, from: eve, through: eve })
+  if reason == :esrd {
+    expect Family.of(supplied) fails :esrd_before_birth(plan, holder, from, born)
+      and "{plan} {holder} {from} {born}" == "Medicare Ray 1979-07-01 1979-07-02"
+  } else {
+    _ = Family.of(supplied)
+  }
+
+  supplied.people[0].born = none
+  _ = Family.of(supplied)
 }

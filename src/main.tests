@@ -462,3 +462,13 @@ test "a plan can be held from its holder's birth, and no sooner" with scenarios 
     expect run_on_ray([(fund, fund + `"held_since": "1958-07-02",`)]).exit_code == 0
   })
 }
+
+test "kidney failure can start on the day of its holder's birth, and no sooner" with scenarios {
+  with_examples(() => {
+    expect run_on_ray([(by_age, `{"reason": "esrd", "from": "1958-07-01"}`)]) == refusal(
+      "can't use the family: \"Medicare\" has `esrd` for \"Ray\" from 1958-07-01, "
+        + "before their birth on 1958-07-02"
+    )
+    expect run_on_ray([(by_age, `{"reason": "esrd", "from": "1958-07-02"}`)]).exit_code == 0
+  })
+}

@@ -121,6 +121,7 @@ pub type Mistake =
   | unknown_person(Name)
   | covered_before_birth(plan: Name, member: Name, from: Date, born: Date)
   | held_before_birth(plan: Name, holder: Name, since: Date, born: Date)
+  | esrd_before_birth(plan: Name, holder: Name, from: Date, born: Date)
   | shared_medicare(plan: Name, member: Name)
   | second_medicare(plan: Name, holder: Name)
 
@@ -134,6 +135,8 @@ pub Mistake is Shown {
         "\"{plan}\" covers \"{member}\" from {from}, before their birth on {born}"
       :held_before_birth(plan, holder, since, born) =>
         "\"{plan}\" is held by \"{holder}\" since {since}, before their birth on {born}"
+      :esrd_before_birth(plan, holder, from, born) =>
+        "\"{plan}\" has `esrd` for \"{holder}\" from {from}, before their birth on {born}"
       :shared_medicare(plan, member) =>
         "\"{plan}\" covers \"{member}\", but a Medicare plan covers only its holder"
       :second_medicare(plan, holder) =>
@@ -192,6 +195,18 @@ pub spec fn Records.has_nobody_join_before_birth(self) -> Bool {
   }
 }
 
+pub spec fn Records.has_no_esrd_before_birth(self) -> Bool {
+  every plan in @plans {
+    every person in @people {
+      if person.name == plan.holder and person.born is some(born) {
+        every record in plan.entitlement {
+          if record.reason == :esrd and record.from is some(from) { born <= from }
+        }
+      }
+    }
+  }
+}
+
 // Whether a Medicare plan is always the member's own, and their only one.
 pub spec fn Records.has_sound_medicare(self) -> Bool {
   every at, plan in @plans {
@@ -244,9 +259,12 @@ fn followed_by(first: Name, others: [Name]) -> List<Name> {
 }
 
 // Fails if a plan covers someone, or is held by them, from before they were born, which would make
-// it seem the older.
+// it seem the older. Kidney failure from before then would end the thirty months too soon.
 pub fn Records.check_births(self) fails Mistake {
-  claim succeeds == (@covers_nobody_before_birth() and @has_nobody_join_before_birth())
+  claim succeeds
+    == (@covers_nobody_before_birth()
+      and @has_nobody_join_before_birth()
+      and @has_no_esrd_before_birth())
 
   for person in @people {
     born = person.born else continue
@@ -255,8 +273,15 @@ pub fn Records.check_births(self) fails Mistake {
         fail Mistake.covered_before_birth(plan.name, person.name, early.from, born)
       }
 
-      if plan.holder == person.name and plan.held_since is some(joined) and joined < born {
+      if plan.holder != person.name { continue }
+      if plan.held_since is some(joined) and joined < born {
         fail Mistake.held_before_birth(plan.name, person.name, joined, born)
+      }
+
+      for record in plan.entitlement {
+        if record.reason == :esrd and record.from is some(from) and from < born {
+          fail Mistake.esrd_before_birth(plan.name, person.name, from, born)
+        }
       }
     }
   }
