@@ -37,7 +37,7 @@
 - A `held_since` is a contradiction, and so unknown, on any earlier day when the plan covers someone, and throughout any unbroken coverage of the holder that began before it. For a holder who left and rejoined, leave it out and list each spell of their coverage.
 - Employment belongs to a plan, so continuation coverage for just one dependent is entered as a plan of its own.
 - Age ends only a coverage record that has an `until_age`. No plan has a limit by default.
-- An `until_age` of `null` is refused, and doesn't count as left out.
+- An `until_age` of `null` is refused, and doesn't count as left out. So is one with a point or an exponent, such as `26.0`.
 - A contradiction is reported if it touches the dates shown, even if no order depends on it.
 - A new reason for the same order starts a new period, but isn't listed as a change of order. Nor is a new question, or going from waiting to tied, or back.
 - Names are matched exactly. A person or a plan that's listed twice, a person who isn't listed, an unknown field, and dates in the wrong order are refused, as is a rule that could put each of two plans before the other. Only `first`, `before` and `earlier` count in judging that, and `when` doesn't.

@@ -3,6 +3,7 @@ pub module
 
 import json
 import time { Date }
+import ./age_limits
 import ./history { History }
 import ./names { Name }
 import ./profiles { Fact, Profile }
@@ -16,7 +17,7 @@ pub type Family {
   pub readonly people: List<Person>,
   pub readonly plans: List<Plan>,
   history: History,
-  pub readonly supplied: ProofOnly<Records>,  // what it was made from, for claims to refer to
+  pub readonly supplied: ProofOnly<Records>,  // its records with ages written out, for claims
 }
   claim records.have_different_names(@plans)
   claim @people.all_distinct(person => person.name)
@@ -48,11 +49,12 @@ pub fn Family.of(supplied: Records) -> Family fails records.Mistake {
   supplied.check_names()
   supplied.check_births()
   supplied.check_medicare()
+  dated = age_limits.written_out(supplied)
   Family {
-    people: supplied.people,
-    plans: supplied.plans,
-    history: History.of(supplied),
-    supplied: proof_only(supplied),
+    people: dated.people,
+    plans: dated.plans,
+    history: History.of(dated),
+    supplied: proof_only(dated),
   }
 }
 

@@ -35,10 +35,17 @@ pub data Plan {
   covers: List<Coverage>,
 } where kind == :medicare or entitlement.size == 0, "only a Medicare plan may have `entitlement`"
 
-// Unlike other records, this needs its first day, which rules compare.
-pub data Coverage { member: Name, from: Date, through: Date = last_day }
+pub type Age = Int where 1 <= it <= 120
+
+// Unlike other records, this needs its first day, which rules compare. An `until_age` ends it with
+// the month in which its member reaches that age, unless `through` is sooner.
+pub data Coverage { member: Name, from: Date, through: Date = last_day, until_age: Age? = none }
   where from <= through, "`through` is before `from`"
 
+// A null `until_age` is refused, since skipping it would extend the record forever.
+pub Coverage is Json { null_is_none = false }
+
+// This goes by dates alone. In a Family's plans, each `until_age` has been written out as one.
 pub fn Coverage.days(self) -> Span { Span { from: @from, through: @through } }
 
 pub table Status    | as_trait: Trait {
@@ -124,6 +131,8 @@ pub type Mistake =
   | esrd_before_birth(plan: Name, holder: Name, from: Date, born: Date)
   | shared_medicare(plan: Name, member: Name)
   | second_medicare(plan: Name, holder: Name)
+  | age_without_birth(plan: Name, member: Name)
+  | aged_out_before_start(plan: Name, member: Name, from: Date, limit: Date)
 
 pub Mistake is Shown {
   fn text(self) -> Text {
@@ -141,6 +150,10 @@ pub Mistake is Shown {
         "\"{plan}\" covers \"{member}\", but a Medicare plan covers only its holder"
       :second_medicare(plan, holder) =>
         "\"{plan}\" is a second Medicare plan for \"{holder}\", and nobody holds two"
+      :age_without_birth(plan, member) =>
+        "\"{plan}\" covers \"{member}\" with an `until_age`, which needs their `born` in `people`"
+      :aged_out_before_start(plan, member, from, limit) =>
+        "\"{plan}\" covers \"{member}\" from {from}, but its `until_age` ends that on {limit}"
     }
   }
 }

@@ -23,7 +23,18 @@ const medicare_family_bytes: [u8] = embed "../examples/medicare.json"
 
 // The example of a retiree with Medicare, with each piece of its text replaced.
 pub fn medicare_family(changes: [(Str, Str)] = []) -> Text {
-  var text = medicare_family_bytes.utf8_lossy()
+  changed(medicare_family_bytes, changes)
+}
+
+const age_limit_family_bytes: [u8] = embed "../examples/age_limit.json"
+
+// The example of a child who turns 26, with each piece of its text replaced.
+pub fn age_limit_family(changes: [(Str, Str)] = []) -> Text {
+  changed(age_limit_family_bytes, changes)
+}
+
+fn changed(example: [u8], changes: [(Str, Str)]) -> Text {
+  var text = example.utf8_lossy()
   for (piece, replacement) in changes {
     if text.count(piece) != 1 { panic("the example doesn't have that piece just once") }
     text = text.replace(piece, replacement)
