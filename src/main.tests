@@ -1,6 +1,6 @@
 // These tests run the real main on a simulated machine.
 import server/scenarios { CommandResult, run_command, write_file }
-import ./samples { example_family, example_family_with, medicare_family }
+import ./samples { age_limit_family, example_family, example_family_with, medicare_family }
 
 const example_rules: [u8] = embed "../examples/rules.json"
 const example_circle: [u8] = embed "../examples/circle.json"
@@ -63,7 +63,7 @@ test "bad input is refused, and no order is shown" with scenarios {
 }
 
 test "damaged records are refused or reported on, and never crash" (position: u16, new_byte: u8?) {
-  var source = each(example_family(), medicare_family()).into_bytes()
+  var source = each(example_family(), medicare_family(), age_limit_family()).into_bytes()
   at = Int(position) % source.size
   if new_byte is some(byte) { source[at] = byte } else { source.truncate(at) }
   family = families.read(source) catch _ { return }
@@ -470,5 +470,178 @@ test "kidney failure can start on the day of its holder's birth, and no sooner" 
         + "before their birth on 1958-07-02"
     )
     expect run_on_ray([(by_age, `{"reason": "esrd", "from": "1958-07-02"}`)]).exit_code == 0
+  })
+}
+
+// Runs the command on the example of a child who turns 26, after these changes to it.
+fn run_on_mia(changes: [(Str, Str)], days: Str = "--from 2026-01-01") -> CommandResult {
+  write_file("family", age_limit_family(changes))
+  run_command("rules family {days}")
+}
+
+// Mia's dates of change and her orders, from a run that has to exit with 0.
+fn mias_orders(shown: CommandResult) -> List<Text> {
+  expect shown.exit_code == 0
+  (_, about_mia) = shown.stdout.cut_text("\nMia\n")
+  (about_mia else panic("the report has Mia")).lines()
+    .filter(line => not line.starts_with("    "))
+    .map(line => "{line.trim()}")
+}
+
+const until_26 = `"until_age": 26`
+
+test "a child is covered through the month of her 26th birthday, whatever its day" with scenarios {
+  born = each("2000-10-09", "2000-10-01", "2000-10-31")
+  with_examples(() => {
+    expect mias_orders(run_on_mia([("2000-10-09", born)])) == [
+      "The order changes on 2026-11-01.",
+      "2026-01-01 through 2026-10-31: Shop, then School, then Fund",
+      "From 2026-11-01: Shop, then School",
+    ]
+  })
+}
+
+test "each plan has its own age limit" with scenarios {
+  with_examples(() => {
+    expect mias_orders(run_on_mia([(`"2010-01-01"`, `"2010-01-01", "until_age": 30`)])) == [
+      "The order changes on 2026-11-01, 2030-11-01.",
+      "2026-01-01 through 2026-10-31: Shop, then School, then Fund",
+      "2026-11-01 through 2030-10-31: Shop, then School",
+      "From 2030-11-01: Shop only",
+    ]
+  })
+}
+
+test "a limit's last day follows the birth, the age and any earlier `through`" with scenarios {
+  (born, limit, last, next) = each(
+    ("2000-02-29", `"until_age": 26`, "2026-02-28", "2026-03-01"),
+    ("2000-02-29", `"until_age": 28`, "2028-02-29", "2028-03-01"),
+    ("2000-10-09", `"until_age": 120`, "2120-10-31", "2120-11-01"),
+    ("2000-10-09", `"until_age": 26, "through": "2026-06-30"`, "2026-06-30", "2026-07-01"),
+  )
+  with_examples(() => {
+    expect mias_orders(run_on_mia([("2000-10-09", born), (until_26, limit)])) == [
+      "The order changes on {next}.",
+      "2026-01-01 through {last}: Shop, then School, then Fund",
+      "From {next}: Shop, then School",
+    ]
+  })
+}
+
+test "the report is the same with the age's last day, or with a later `through` too"
+    with scenarios {
+  ending = each(`"through": "2026-10-31"`, `"until_age": 26, "through": "2027-06-30"`)
+  with_examples(() => { expect run_on_mia([(until_26, ending)]) == run_on_mia([]) })
+}
+
+// Mia has married Jo, and a second record carries Fund on from this day.
+fn run_on_carried_on(resumed: Str) -> CommandResult {
+  family = `
+    {"people": [{"name": "Ray", "born": "1970-07-02"}, {"name": "Dana", "born": "1972-03-14"},
+       {"name": "Jo"}, {"name": "Mia", "born": "2000-10-09"}],
+     "plans": [
+       {"name": "Fund", "holder": "Ray", "coordinates": true, "employment": [{"status": "active"}],
+        "covers": [{"member": "Mia", "from": "2005-01-01", "until_age": 26},
+          {"member": "Mia", "from": "RESUMED"}]},
+       {"name": "Mill", "holder": "Jo", "coordinates": true, "employment": [{"status": "active"}],
+        "covers": [{"member": "Mia", "from": "2024-01-01"}]}],
+     "relationships": [
+       {"person": "Mia", "is": "child", "of": "Ray"},
+       {"person": "Mia", "is": "child", "of": "Dana"},
+       {"person": "Mia", "is": "spouse", "of": "Jo"}],
+     "custody": [{"child": "Mia", "arrangement": "parents_together"}]}
+    `
+  write_file("family", family.replace("RESUMED", resumed))
+  run_command("rules family --from 2026-01-01")
+}
+
+test "another record carries coverage past an age limit, unbroken if it touches" with scenarios {
+  with_examples(() => {
+    unbroken = run_on_carried_on("2026-11-01")
+    expect mias_orders(unbroken) == ["From 2026-01-01: Fund, then Mill"]
+    expect unbroken.stdout.contains("Fund before Mill, by rule 16 ")
+
+    broken = run_on_carried_on("2026-11-02")
+    expect mias_orders(broken) == [
+      "The order changes on 2026-11-01, 2026-11-02.",
+      "2026-01-01 through 2026-10-31: Fund, then Mill",
+      "2026-11-01: Mill only",
+      "From 2026-11-02: Mill, then Fund",
+    ]
+    expect broken.stdout.contains("Mill before Fund, by rule 16 ")
+  })
+}
+
+test "a record that starts after its age limit is refused, whatever dates are asked about"
+    with scenarios {
+  days = each("--from 2026-01-01", "--on 2001-01-01")
+  with_examples(() => {
+    expect run_on_mia([("2005-01-01", "2026-11-01")], days) == refusal(
+      `can't use the family: "Fund" covers "Mia" from 2026-11-01, `
+        + "but its `until_age` ends that on 2026-10-31"
+    )
+  })
+}
+
+test "a record that starts on its age limit's last day covers that day alone" with scenarios {
+  with_examples(() => {
+    expect mias_orders(run_on_mia([("2005-01-01", "2026-10-31")])) == [
+      "The order changes on 2026-10-31, 2026-11-01.",
+      "2026-01-01 through 2026-10-30: Shop, then School",
+      "2026-10-31: Shop, then School, then Fund",
+      "From 2026-11-01: Shop, then School",
+    ]
+  })
+}
+
+test "an age limit is refused if its member's birth date is left out" with scenarios {
+  with_examples(() => {
+    expect run_on_mia([(`, "born": "2000-10-09"`, "")]) == refusal(
+      `can't use the family: "Fund" covers "Mia" `
+        + "with an `until_age`, which needs their `born` in `people`"
+    )
+  })
+}
+
+test "an age that isn't a whole number from 1 through 120 is refused, with its place"
+    with scenarios {
+  (age, why) = each(
+    ("0", "must be 1 to 120"),
+    ("121", "must be 1 to 120"),
+    ("26.5", "must be a whole number"),
+    (`"26"`, "must be a whole number"),
+    ("null", "is null"),
+  )
+  with_examples(() => {
+    expect run_on_mia([(until_26, "\"until_age\": {age}")])
+      == refusal("can't use the family: \"plans[0].covers[0].until_age\": {why}")
+  })
+}
+
+test "an age limit in a custody record is refused, with its place" with scenarios {
+  with_examples(() => {
+    expect run_on_mia([(`"child": "Mia"`, `"child": "Mia", ` + until_26)]) == refusal(
+      `can't use the family: "custody[0]": line 19: the name at column 32 isn't allowed here`
+    )
+  })
+}
+
+// Ray's Medicare, for kidney failure from this day, and then the start of School's record.
+fn with_rays_medicare(from: Str) -> Text {
+  `{"name": "Medicare", "holder": "Ray", "kind": "medicare", `
+    + `"covers": [{"member": "Ray", "from": "2025-11-01"}], `
+    + `"entitlement": [{"reason": "esrd", "from": "`
+    + from
+    + `"}]}, {"name": "School"`
+}
+
+test "a father's kidney failure is checked against his own birth, not his child's" with scenarios {
+  with_examples(() => {
+    expect run_on_mia([(`{"name": "School"`, with_rays_medicare("1970-07-01"))]) == refusal(
+      "can't use the family: \"Medicare\" has `esrd` for \"Ray\" from 1970-07-01, "
+        + "before their birth on 1970-07-02"
+    )
+    accepted = run_on_mia([(`{"name": "School"`, with_rays_medicare("1970-07-02"))])
+    expect mias_orders(accepted) == mias_orders(run_on_mia([]))
   })
 }

@@ -1,4 +1,4 @@
-import ./samples { date, example_family, example_family_with }
+import ./samples { date, example_family, example_family_with, medicare_family }
 
 fn refusal(piece: Str, replacement: Str) -> Text {
   read(example_family_with(piece, replacement)).check_names() catch e { return "{e}" }
@@ -76,4 +76,20 @@ test "a reason for Medicare is refused with its place, unless it fits its plan a
   holder = `"holder": "Dana",`
   expect refusal(holder, "{holder} \"kind\": \"{kind}\", \"entitlement\": [{record}],")
     .starts_with(expected)
+}
+
+test "an age limit is refused, with its place, anywhere but in a plan's `covers`" {
+  (source, field, place) = each(
+    (example_family(), `"people":`, ""),
+    (example_family(), `"born":`, "people[0]."),
+    (example_family(), `"holder":`, "plans[0]."),
+    (example_family(), `"status":`, "plans[0].employment[0]."),
+    (medicare_family(), `"size":`, "plans[2].employer_size[0]."),
+    (medicare_family(), `"reason":`, "plans[1].entitlement[0]."),
+    (example_family(), `"is":`, "relationships[0]."),
+    (example_family(), `"arrangement":`, "custody[0]."),
+    (example_family(), `"responsible":`, "court_orders[0]."),
+  )
+  expect read(source.replace(field, `"until_age": 26, ` + field)) fails json.Error { path, .. }
+    and path == "{place}until_age"
 }
