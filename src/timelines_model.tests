@@ -126,6 +126,16 @@ fn any_relationships(edit rng: Rng) -> List<Relationship> {
   links
 }
 
+// Everyone turns 24 in the February that's tested. A record from after its limit would be refused.
+fn add_age_limits(edit rng: Rng, edit plans: List<Plan>, member: Name) {
+  for edit plan in plans {
+    for edit coverage in plan.covers {
+      if coverage.member != member or rng.below(4) > 0 { continue }
+      coverage.until_age = if coverage.from.month == 2 and rng.below(4) > 0 { 24 } else { 25 }
+    }
+  }
+}
+
 fn any_records(edit rng: Rng) -> Records {
   var supplied = Records { people: [], plans: [], relationships: any_relationships(edit rng) }
   for name in ["A", "B", "C", "D"] { supplied.plans.push(any_plan(edit rng, name)) }
@@ -136,6 +146,7 @@ fn any_records(edit rng: Rng) -> Records {
   for name in everyone {
     born: Date? = if rng.below(6) > 0 { date(births[rng.below(2)]) } else { none }
     supplied.people.push(Person { name, born })
+    if born is not none { add_age_limits(edit rng, edit supplied.plans, name) }
   }
 
   // Sam has such records too, so that a mix-up of two people's would show.
@@ -160,24 +171,36 @@ fn any_records(edit rng: Rng) -> Records {
   supplied
 }
 
-fn is_covered(plan: Plan, member: Name, offset: Int) -> Bool {
-  day = day_at(offset)
-  plan.covers.any(it => it.member == member and not (day < it.from) and not (it.through < day))
+// Counts the member's birthdays in the months before that day's.
+fn age_as_month_began(people: [Person], member: Name, day: Date) -> Int {
+  born = people.first_where(it => it.name == member)?.born else panic("a limit has its birth date")
+  var age = 0
+  while (born.year + age + 1, born.month) < (day.year, day.month) { age += 1 }
+  age
 }
 
-fn start_of_coverage(plan: Plan, member: Name, offset: Int) -> Date? {
-  if not is_covered(plan, member, offset) { return none }
+fn is_covered(people: [Person], plan: Plan, member: Name, offset: Int) -> Bool {
+  day = day_at(offset)
+  plan.covers.any(it => {
+    if it.member != member or day < it.from or it.through < day { return false }
+    limit = it.until_age else return true
+    age_as_month_began(people, member, day) < limit
+  })
+}
+
+fn start_of_coverage(people: [Person], plan: Plan, member: Name, offset: Int) -> Date? {
+  if not is_covered(people, plan, member, offset) { return none }
   var since = offset
-  while is_covered(plan, member, since - 1) { since -= 1 }
+  while is_covered(people, plan, member, since - 1) { since -= 1 }
   day_at(since)
 }
 
 // Whether that day's coverage shows that the holder had joined before the plan says they did.
-fn had_joined_sooner(plan: Plan, offset: Int) -> Bool {
+fn had_joined_sooner(people: [Person], plan: Plan, offset: Int) -> Bool {
   joined = plan.held_since else return false
-  is_in_force = everyone.any(person => is_covered(plan, person, offset))
+  is_in_force = everyone.any(person => is_covered(people, plan, person, offset))
   (is_in_force and day_at(offset) < joined)
-    or (start_of_coverage(plan, plan.holder, offset) is some(start) and start < joined)
+    or (start_of_coverage(people, plan, plan.holder, offset) is some(start) and start < joined)
 }
 
 // What one record says, as the trait that it would give a plan of each person in `everyone`.
@@ -305,17 +328,17 @@ fn expected_profiles(supplied: Records, member: Name, offset: Int) -> List<Profi
   supplied.plans.filter_map(plan => {
     holder = plan.holder
     related = agreed(answers, :relationship(member, holder), holder)
-    joined = plan.held_since else start_of_coverage(plan, holder, offset)
+    joined = plan.held_since else start_of_coverage(supplied.people, plan, holder, offset)
     Profile {
       plan: plan.name,
       holder,
-      covered_since: try start_of_coverage(plan, member, offset),
+      covered_since: try start_of_coverage(supplied.people, plan, member, offset),
       kind: match plan.kind {
         :private => :private
         :medicaid => :medicaid
         :medicare => agreed(answers, :entitlement(holder), holder) else :medicare
       },
-      held_since: if had_joined_sooner(plan, offset) { none } else { joined },
+      held_since: if had_joined_sooner(supplied.people, plan, offset) { none } else { joined },
       holder_born: supplied.people.first_where(person => person.name == holder)?.born,
       coordination: plan.coordinates.map(it => if it {
         Trait.coordinates
@@ -384,7 +407,7 @@ test "each day's contradictions are the facts that its records answer differentl
     var disputed = answers_on(supplied, day)
       .filter_map((fact, answers) => if answers.size > 1 { fact } else { none })
     for plan in supplied.plans {
-      if had_joined_sooner(plan, offset) { disputed.push(:held_since(plan.name)) }
+      if had_joined_sooner(supplied.people, plan, offset) { disputed.push(:held_since(plan.name)) }
     }
 
     reported = contradictions.filter(it => it.days.has(day)).map(it => it.fact)
@@ -420,6 +443,37 @@ test "the made-up families have every kind, and kidney failure that turns late w
   }
 
   expect seen == Set.of(Trait.all.filter(it => it.topic == :kind)) and turned_late >= 3
+}
+
+test "the made-up families have age limits that end a plan, and others that a record carries on" {
+  var rng = random.new(1), ended = 0, carried_on = 0
+  for _ in 0..60 {
+    supplied = any_records(edit rng)
+    march = date("2024-03-01")
+    active = Family.of(supplied).active_plans("Mia", march).map(it => it.plan)
+    for plan in supplied.plans {
+      if plan.covers.any(it => it.member == "Mia" and it.until_age == 24 and march <= it.through) {
+        if active.has(plan.name) { carried_on += 1 } else { ended += 1 }
+      }
+    }
+  }
+
+  expect ended >= 3 and carried_on >= 3
+}
+
+test "giving an age gets the same report as writing its last day in `through`" (seed: u32) {
+  var rng = random.new(seed)
+  var supplied = any_records(edit rng)
+  by_age = reports.of(Family.of(supplied), usual_rules()).text()
+  for edit plan in supplied.plans {
+    for edit coverage in plan.covers {
+      age = coverage.until_age.take() else continue
+      last = date(if age == 24 { "2024-02-29" } else { "2025-02-28" })
+      if last < coverage.through { coverage.through = last }
+    }
+  }
+
+  expect reports.of(Family.of(supplied), usual_rules()).text() == by_age
 }
 
 test "the order in which records are listed decides nothing" (seed: u32) {
