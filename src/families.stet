@@ -22,6 +22,7 @@ pub type Family {
   claim records.have_different_names(@plans)
   claim @people.all_distinct(person => person.name)
   claim @people == @supplied.people and @plans == @supplied.plans
+  claim @plans.all(plan => plan.covers.all(it => it.until_age is none))
   claim @history.is_drawn_from(@supplied)
   claim @supplied.covers_nobody_before_birth() and @supplied.has_nobody_join_before_birth()
   claim @supplied.has_no_esrd_before_birth()
@@ -43,8 +44,29 @@ pub fn Family.of(supplied: Records) -> Family fails records.Mistake {
       and supplied.covers_nobody_before_birth()
       and supplied.has_nobody_join_before_birth()
       and supplied.has_no_esrd_before_birth()
-      and supplied.has_sound_medicare())
-  claim if succeeds { result.supplied == supplied }
+      and supplied.has_sound_medicare()
+      and supplied.has_sound_age_limits())
+  claim if succeeds { recorded.writes_out(result.supplied, supplied) }
+
+  // A plan never stays in an order after its records have aged out, or leaves it any sooner.
+  claim if succeeds {
+    every at, plan in supplied.plans {
+      every member: Name {
+        every day: Date {
+          is_active(result.plans[at], member, day) == any it in plan.covers {
+            it.member == member
+              and it.days().has(day)
+              and not recorded.has_aged_out(supplied.people, it, day)
+          }
+        }
+      }
+    }
+  }
+
+  // Records with no age limit are used just as they're given.
+  claim if succeeds and supplied.plans.all(plan => plan.covers.all(it => it.until_age is none)) {
+    result.supplied == supplied
+  }
 
   supplied.check_names()
   supplied.check_births()

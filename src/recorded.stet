@@ -4,10 +4,55 @@ import time { Date }
 import ./names { Name }
 import ./profiles { Fact, Profile }
 import ./records {
-  CourtOrder, Custody, EmployerSize, Employment, Entitlement, Plan, Reason, Records, Relationship,
+  CourtOrder, Coverage, Custody, EmployerSize, Employment, Entitlement, Person, Plan, Reason,
+  Records, Relationship,
 }
 import ./spans { Span }
 import ./traits { Trait }
+
+// Whether the day is after the calendar month in which someone who was born then reaches that age.
+pub spec fn is_past_age(age: Int, born: Date, day: Date) -> Bool {
+  day.year > born.year + age or (day.year == born.year + age and day.month > born.month)
+}
+
+// Whether the day is after the month in which the record's member reaches its `until_age`.
+pub spec fn has_aged_out(people: [Person], coverage: Coverage, day: Date) -> Bool {
+  coverage.until_age is some(age) and any person in people {
+    person.name == coverage.member and person.born is some(born) and is_past_age(age, born, day)
+  }
+}
+
+// Whether any `until_age` has a birth to count from, and leaves the record its first day.
+pub spec fn has_sound_limit(people: [Person], coverage: Coverage) -> Bool {
+  has_birth = any person in people { person.name == coverage.member and person.born is not none }
+  coverage.until_age is none or (has_birth and not has_aged_out(people, coverage, coverage.from))
+}
+
+// Whether `dated` says by its dates alone just what `given` does by its dates and its age limit.
+pub spec fn writes_out_coverage(dated: Coverage, given: Coverage, people: [Person]) -> Bool {
+  dated.member == given.member
+    and dated.from == given.from
+    and dated.until_age is none
+    and every day: Date {
+      (dated.through < day) == (given.through < day or has_aged_out(people, given, day))
+    }
+}
+
+pub spec fn writes_out_plan(dated: Plan, given: Plan, people: [Person]) -> Bool {
+  dated == Plan { ..given, covers: dated.covers }
+    and dated.covers.size == given.covers.size
+    and every at, coverage in given.covers {
+      writes_out_coverage(dated.covers[at], coverage, people)
+    }
+}
+
+// Whether `dated` is `given` with each age limit written out, and nothing else changed. The rest of
+// this file is about such records, which are all that a Family holds.
+pub spec fn writes_out(dated: Records, given: Records) -> Bool {
+  dated == Records { ..given, plans: dated.plans }
+    and dated.plans.size == given.plans.size
+    and every at, plan in given.plans { writes_out_plan(dated.plans[at], plan, given.people) }
+}
 
 // Whether the plan has a record of covering the member on that day.
 pub spec fn is_active(plan: Plan, member: Name, day: Date) -> Bool {

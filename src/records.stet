@@ -220,6 +220,12 @@ pub spec fn Records.has_no_esrd_before_birth(self) -> Bool {
   }
 }
 
+pub spec fn Records.has_sound_age_limits(self) -> Bool {
+  every plan in @plans {
+    every coverage in plan.covers { recorded.has_sound_limit(@people, coverage) }
+  }
+}
+
 // Whether a Medicare plan is always the member's own, and their only one.
 pub spec fn Records.has_sound_medicare(self) -> Bool {
   every at, plan in @plans {
