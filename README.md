@@ -9,6 +9,7 @@ A library, with a small command, that orders a family's overlapping health plans
     tmp/main examples/rules.json examples/family.json --from 2026-01-01  # there's also --through
     tmp/main examples/rules.json examples/circle.json --on 2027-01-07    # a circle, on one day
     tmp/main examples/rules.json examples/medicare.json --on 2027-01-07  # a retiree with Medicare
+    tmp/main examples/rules.json examples/age_limit.json                 # a child who turns 26
 
 The second ends like this, with the facts under each decision left out:
 
@@ -33,7 +34,7 @@ examples/family.json shows the format. A record's `from` and `through` dates are
 |-|-|
 | `people` | `name`, and `born` if it's known |
 | `plans` | `name`, `holder`, `covers`, `kind` (`private`, `medicare` or `medicaid`), and if they're known, `coordinates` (whether it has a coordination clause), `held_since`, `employment`, `employer_size` and `entitlement` |
-| a plan's `covers` | `member`, `from` (required here) and `through`. List the holder too, if they're covered |
+| a plan's `covers` | `member`, `from` (required here), `through` and `until_age`. List the holder too, if they're covered |
 | a plan's `employment` | `status`, which is an employment trait below, and dates |
 | a plan's `employer_size` | `size` (`under_20`, `from_20_to_99` or `at_least_100`) and dates |
 | a Medicare plan's `entitlement` | `reason` (`age`, `disability` or `esrd`, which is kidney failure) and dates. An `esrd` record needs its `from` |
@@ -41,7 +42,19 @@ examples/family.json shows the format. A record's `from` and `through` dates are
 | `custody` | `child`, `arrangement` (`parents_together`, `joint_custody` or `sole_custody`) and dates. Sole custody has a `household`: the custodial parent, and any other holder in that home |
 | `court_orders` | `child`, `responsible` (a list of people, which is empty if there's no order) and dates |
 
-**Coverage from before its member's `born` is refused** as bad input, whatever dates are asked about, and so is a `held_since` from before its holder's. The message gives the plan, the person and both dates. The day of birth itself is accepted. If `born` is left out, this isn't checked, and it isn't asked for on that account.
+**Coverage from before its member's `born` is refused** as bad input, whatever dates are asked about, and so is a `held_since` or an `esrd` record from before its holder's. The message gives the plan, the person and both dates. The day of birth itself is accepted. If `born` is left out, this isn't checked, and it isn't asked for on that account.
+
+### Age limits
+examples/age_limit.json shows one. A record in a plan's `covers` may have an `until_age`, a whole number from 1 through 120. It then covers its member **through the last day of the calendar month in which they reach that age**, just as if that day were written in `through`. So for Mia, born on 2000-10-09, `{"member": "Mia", "from": "2005-01-01", "until_age": 26}` ends on 2026-10-31.
+- If the record also has a `through`, the earlier of the two days is its last.
+- Someone born on February 29 reaches each age in February. A month beyond the year 9999 ends nothing.
+- It works for any member and any kind of plan, and ends only its own record. Another record may carry the coverage on, as for a disabled child, and records that touch or overlap are unbroken.
+- It ends no relationship, custody arrangement or court order.
+
+These are refused as bad input, whatever dates are asked about:
+- A limit whose month ends before the record's `from`. The message gives the plan, the member and both dates.
+- **A limit for a member whose `born` is left out,** since its last day would be a guess. The message gives the plan and the member. Add `born`, or give a `through` in place of the age.
+- Any other value, or an `until_age` in another sort of record. The message gives the place.
 
 ### Medicare and Medicaid
 examples/medicare.json shows these. A `kind` that's left out is `private`, and is never asked for. A Medicare plan covers only its holder, nobody holds two, and no other plan has an `entitlement`. Records that break any of those are refused.
@@ -91,9 +104,9 @@ A Medicare plan whose reason is unknown could be any of the last four kinds. In 
 A rule with a useless alternative is accepted if another alternative can apply. So is a rule that earlier rules always get ahead of.
 
 ## The library
-Everything in src/ but main.stet is the library, which reads no files and prints nothing. Another project adds it with `stet add DIR/src fund/timelines`, where DIR is this folder. `timelines.order_on` gives one day's order, `timelines.of` a member's periods, and `reports.of` the whole family's, with its contradictions and its text. `families.Family.of` takes records that you've built without JSON. If an `across_medicare` rule decided a pair, the pair's `crossing` has the positions of the two rules behind it.
+Everything in src/ but main.stet is the library, which reads no files and prints nothing. Another project adds it with `stet add DIR/src fund/timelines`, where DIR is this folder. `timelines.order_on` gives one day's order, `timelines.of` a member's periods, and `reports.of` the whole family's, with its contradictions and its text. `families.Family.of` takes records that you've built without JSON. In the family's `plans`, each `until_age` has been replaced by the `through` that it comes to. If an `across_medicare` rule decided a pair, the pair's `crossing` has the positions of the two rules behind it.
 
-`rules.read` and those three entry points fail with `rules.NeverApplies` if a rule can never apply, and `Family.of` fails with `:covered_before_birth`, `:held_before_birth`, `:shared_medicare` or `:second_medicare`. So those are refused without JSON too.
+`rules.read` and those three entry points fail with `rules.NeverApplies` if a rule can never apply, and `Family.of` fails with `:covered_before_birth`, `:held_before_birth`, `:esrd_before_birth`, `:shared_medicare`, `:second_medicare`, `:age_without_birth` or `:aged_out_before_start`. So those are refused without JSON too.
 
 ```stet
 import time { Date }
@@ -115,6 +128,7 @@ pub fn pays_first(family_json: Str, rules_json: Str, day: Date) -> Text {
 The proofs run from the records and rules, once they've been read, to what `timelines.order_on`, `timelines.of` and `reports.of` return. For any family, any rules and every day of the window, these are proved:
 
 - **The facts.** An order rests on exactly what the records say of that day: coverage and its length, relationships, employment, custody, court orders, birthdays, coordination clauses, `held_since`, kinds, employers' sizes and reasons for Medicare, with the thirty months counted as above. A fact that's left out or disputed is unknown, except that a missing `held_since` comes from the holder's own coverage if they have it, and a missing `kind` is read as `private`. No plan is ranked by a day of joining or of coverage that hasn't come yet, by coverage from before the member's recorded birth, or by a `held_since` from before the holder's.
+- **Age limits.** No record covers anyone after the month in which they reach its `until_age`, and the limit takes no earlier day away. A family holds just the records that writing each limit's last day in `through` would give, or keeping a `through` that's earlier, with nothing else changed. All that's said here of orders and dates is proved of those records, so an age gets the same orders, reasons and dates of change as its day.
 - **Each pair.** A later rule never decides while an earlier one could apply. However the unknown facts turn out, no rule that was passed over applies, and the deciding rule still puts the same plan first. A pair is tied only if no rule could apply. A decision keeps exactly the known facts that its rule reads of the two plans.
 - **Either side of Medicare.** The claims about each pair cover an `across_medicare` rule too, however the unknown facts of all three plans turn out. When it decides, the two rules that it names are the ones that put those plans on their sides. When it waits, Medicare could still be between them by the rulings so far, and it needs just what their pairs with Medicare need. No completed order contradicts where the rules put Medicare against any plan, however the unknown facts turn out.
 - **A completed order** has every active plan exactly once, and no other. The rules put each plan in it before all that follow, however the unknown facts turn out. An order is always completed once every pair is decided and there's no circle.
@@ -122,7 +136,7 @@ The proofs run from the records and rules, once they've been read, to what `time
 - **Questions.** An open order asks at least one. It asks for all that its waiting pairs need, once each, and for nothing else. Under any rule but an `across_medicare` one, a pair needs a fact just if that answer alone could change whether the rule that it's waiting on applies, for some values of the other unknown facts.
 - **Dates.** A report has a timeline for each member. Each day is in exactly one of its periods, and all of the above holds of that period's order on that day, even if no record gives the date, as when kidney failure turns late. The dates of change are just those where the plans, or who pays first in a pair, differ from the period before. Inside the window, a completed order never starts, ends or changes on any other date.
 - **Contradictions.** A fact is disputed if two records answer it differently, if two people's relationships to each other don't fit together, or if it's a `held_since` that's later than the plan's coverage allows. Every such fact in the window is reported, and each one that's reported is disputed on all the days given. A marriage is known from both sides or from neither, and no two people are each known as the other's child.
-- **Refusals.** `Family.of` refuses records just when a name is repeated or unlisted, a plan covers someone or is held by them from before their recorded birth, a Medicare plan covers anyone but its holder, or someone holds two. An `across_medicare` rule is never refused as one that can't apply. Every other rule that `rules.read` or an entry point accepts could decide some pair of plans, and no rule that could is refused as one that can never apply. No accepted rule can put each of two plans before the other.
+- **Refusals.** `Family.of` refuses records just when a name is repeated or unlisted, a plan covers someone or is held by them from before their recorded birth, an `esrd` record is from before its holder's, a Medicare plan covers anyone but its holder, someone holds two, or an `until_age` has no birth date to count from or ends before its record's `from`. An `across_medicare` rule is never refused as one that can't apply. Every other rule that `rules.read` or an entry point accepts could decide some pair of plans, and no rule that could is refused as one that can never apply. No accepted rule can put each of two plans before the other.
 
 Where the proofs stop:
 - They take src/meaning.stet's word for what a rule means, which unknown facts are possible and which pairs of plans a member could have, and src/recorded.stet's for what a record means. Those share with the code the tables that give each trait's topic, and the trait for each `status`, `size` and `is`. The tables are only tested.
@@ -136,4 +150,4 @@ Only tested:
 - That an `across_medicare` rule still waits, as described above, when its pairs with Medicare are waiting but no answer could put Medicare between the plans.
 - That answering only what's asked ends in the order that knowing everything would give.
 
-The proved rules are also tested against models that use neither of those two files: facts, contradictions and timelines a day at a time on made-up families, rulings and questions by brute force on two to five plans, with and without Medicare, a rule's refusal by searching for a family that it would decide, and outcomes for every way of ruling on four plans.
+The proved rules are also tested against models that use neither of those two files: facts, age limits, contradictions and timelines a day at a time on made-up families, rulings and questions by brute force on two to five plans, with and without Medicare, a rule's refusal by searching for a family that it would decide, and outcomes for every way of ruling on four plans.
