@@ -125,29 +125,51 @@ pub fn pays_first(family_json: Str, rules_json: Str, day: Date) -> Text {
 ```
 
 ## What's proved, and what's only tested
-The proofs run from the records and rules, once they've been read, to what `timelines.order_on`, `timelines.of` and `reports.of` return. For any family, any rules and every day of the window, these are proved:
+The proofs start from the records and rules, once they've been read, and end at what `timelines.order_on`, `timelines.of` and `reports.of` return. These are proved for any family, any rules and every day that's asked about.
 
-- **The facts.** An order rests on exactly what the records say of that day: coverage and its length, relationships, employment, custody, court orders, birthdays, coordination clauses, `held_since`, kinds, employers' sizes and reasons for Medicare, with the thirty months counted as above. A fact that's left out or disputed is unknown, except that a missing `held_since` comes from the holder's own coverage if they have it, and a missing `kind` is read as `private`. No plan is ranked by a day of joining or of coverage that hasn't come yet, by coverage from before the member's recorded birth, or by a `held_since` from before the holder's.
-- **Age limits.** No record covers anyone after the month in which they reach its `until_age`, and the limit takes no earlier day away. A family holds just the records that writing each limit's last day in `through` would give, or keeping a `through` that's earlier, with nothing else changed. All that's said here of orders and dates is proved of those records, so an age gets the same orders, reasons and dates of change as its day.
-- **Each pair.** A later rule never decides while an earlier one could apply. However the unknown facts turn out, no rule that was passed over applies, and the deciding rule still puts the same plan first. A pair is tied only if no rule could apply. A decision keeps exactly the known facts that its rule reads of the two plans.
-- **Either side of Medicare.** The claims about each pair cover an `across_medicare` rule too, however the unknown facts of all three plans turn out. When it decides, the two rules that it names are the ones that put those plans on their sides. When it waits, Medicare could still be between them by the rulings so far, and it needs just what their pairs with Medicare need. No completed order contradicts where the rules put Medicare against any plan, however the unknown facts turn out.
+- **The facts.** An order rests on exactly what the records say of that day, with length of coverage and the thirty months counted as above.
+  - A fact that's left out or disputed is unknown. But a missing `held_since` is the start of the holder's own unbroken coverage, if they're covered that day.
+  - No plan is ranked by a day of joining or of coverage that hasn't come yet, or that's before that person's recorded birth.
+- **Age limits.** No record covers anyone after the month in which they reach its `until_age`, and the limit takes no earlier day away. Giving the age is just like writing that month's last day in `through`, unless `through` is already earlier. So it gets the same orders, reasons and dates of change.
+- **Each pair of plans.** A later rule never decides while an earlier one could apply.
+  - However the unknown facts turn out, no rule that was passed over applies, and the deciding rule still puts the same plan first.
+  - A pair is tied only if no rule could apply.
+  - A decision comes with exactly the known facts that its rule reads of the two plans.
+- **Either side of Medicare.** What's said of each pair holds for an `across_medicare` rule too.
+  - When it decides, the two rules that it names are the ones that put those plans on their sides.
+  - When it waits, the decisions so far leave room for Medicare between the plans, and it needs just what their pairs with Medicare need.
+  - No completed order contradicts where the rules put Medicare against any plan, however the unknown facts turn out.
 - **A completed order** has every active plan exactly once, and no other. The rules put each plan in it before all that follow, however the unknown facts turn out. An order is always completed once every pair is decided and there's no circle.
-- **Circles and ties.** An order goes to review just when it has a circle or a tie. Every tie and every plan in a circle is then listed, and two plans are listed as one circle only if each leads to the other.
-- **Questions.** An open order asks at least one. It asks for all that its waiting pairs need, once each, and for nothing else. Under any rule but an `across_medicare` one, a pair needs a fact just if that answer alone could change whether the rule that it's waiting on applies, for some values of the other unknown facts.
-- **Dates.** A report has a timeline for each member. Each day is in exactly one of its periods, and all of the above holds of that period's order on that day, even if no record gives the date, as when kidney failure turns late. The dates of change are just those where the plans, or who pays first in a pair, differ from the period before. Inside the window, a completed order never starts, ends or changes on any other date.
-- **Contradictions.** A fact is disputed if two records answer it differently, if two people's relationships to each other don't fit together, or if it's a `held_since` that's later than the plan's coverage allows. Every such fact in the window is reported, and each one that's reported is disputed on all the days given. A marriage is known from both sides or from neither, and no two people are each known as the other's child.
-- **Refusals.** `Family.of` refuses records just when a name is repeated or unlisted, a plan covers someone or is held by them from before their recorded birth, an `esrd` record is from before its holder's, a Medicare plan covers anyone but its holder, someone holds two, or an `until_age` has no birth date to count from or ends before its record's `from`. An `across_medicare` rule is never refused as one that can't apply. Every other rule that `rules.read` or an entry point accepts could decide some pair of plans, and no rule that could is refused as one that can never apply. No accepted rule can put each of two plans before the other.
+- **Circles and ties.** An order goes to review just when it has a circle or a tie. Every tie and every plan in a circle is then listed. Two plans are listed in one circle only if each comes before the other, directly or by way of other plans.
+- **Questions.** An open order asks at least one. It asks for all that its waiting pairs need, once each, and for nothing else. Except under an `across_medicare` rule, a pair needs a fact just if, for some values of the other unknown facts, the answer could change whether the rule that it's waiting on applies.
+- **Dates.** A report has a timeline for each member. Each day is in exactly one of its periods, and that period's order is right for that day, even where no record gives the date, as when kidney failure turns late.
+  - A date is listed as a change just if the plans, or who pays first in some pair, differ from the day before. The first day that's asked about is never listed, even if the order changes then.
+  - After that first day, a completed order starts, ends or changes only on a listed date.
+- **Contradictions.** `reports.of` lists every fact that's disputed on the days asked about, and each is disputed on all the days given. The other two calls treat those facts as unknown, and don't list them.
+  - A fact is disputed if two records answer it differently, or if two people's relationships to each other don't fit together. So a marriage is known from both sides or from neither, and no two people are each known as the other's child.
+  - A `held_since` is disputed on any earlier day when the plan covers someone, and throughout any unbroken coverage of the holder that began before it. **On other days it's used, even if a dependent's coverage is older,** and a report of just those days gives no warning.
+- **Refused families.** `Family.of` refuses records just when:
+  - a name is repeated, or isn't listed;
+  - coverage, a `held_since` or an `esrd` record is from before that person's recorded birth;
+  - a Medicare plan covers anyone but its holder, or someone holds two; or
+  - an `until_age` has no birth date to count from, or ends before its record's `from`.
+- **Refused rules.** A rule is refused as one that can never apply just if it couldn't decide any pair of plans, even as the only rule. An `across_medicare` rule is never refused for that. No accepted rule can put each of two plans before the other.
 
 Where the proofs stop:
-- They take src/meaning.stet's word for what a rule means, which unknown facts are possible and which pairs of plans a member could have, and src/recorded.stet's for what a record means. Those share with the code the tables that give each trait's topic, and the trait for each `status`, `size` and `is`. The tables are only tested.
+- They rely on two files of definitions, which aren't proved themselves. src/recorded.stet says what a record means. src/meaning.stet says what a rule means, what an unknown fact could be and which pairs of plans a member could have. The tables of each trait's topic, and of the trait for each `status`, `size` and `is`, are shared by those files and the code, and are only tested.
+- An unknown date counts as any date at all, even one that would be refused. So a `held_since` may be asked for though every acceptable answer gives the same order.
 - A question is proved to matter to the rule that its pair is waiting on, but not to lead to a completed order. With three plans or more, every answer may end in a circle or a tie.
 - They're about calls that return. That none crashes or runs forever is only tested.
 - What makes one record or rule valid, such as dates that are in order or an `esrd` record's `from`, is checked at run time as it's read or built.
 
 Only tested:
-- Reading JSON and the command's options, the refusals' messages, the report's text, `Report.is_settled` and the exit code.
+- Reading JSON (where a missing `kind` becomes `private`) and the command's options, the refusals' messages, the report's text, `Report.is_settled` and the exit code.
 - That a circle or a contradiction is listed just once, and that the order of the records decides nothing.
 - That an `across_medicare` rule still waits, as described above, when its pairs with Medicare are waiting but no answer could put Medicare between the plans.
 - That answering only what's asked ends in the order that knowing everything would give.
 
-The proved rules are also tested against models that use neither of those two files: facts, age limits, contradictions and timelines a day at a time on made-up families, rulings and questions by brute force on two to five plans, with and without Medicare, a rule's refusal by searching for a family that it would decide, and outcomes for every way of ruling on four plans.
+The proved rules are also tested against models that use neither file of definitions:
+- Facts, age limits, contradictions and timelines, a day at a time on made-up families.
+- Decisions and questions, by brute force on two to five plans, with and without Medicare.
+- A rule's refusal, by searching for a family that it would decide.
+- Whether an order is completed, open or for review, for every way of ruling on four plans.
