@@ -1,7 +1,7 @@
 # Notes
 
 ## Open questions about the spec
-- **What should an `until_age` do if its member's `born` is left out?** The ticket doesn't say. The record's last day can't be worked out, and either keeping the plan in the order or dropping it would be a guess (rules 6 and 10). So the family is refused, whatever dates are asked about, and the message gives the plan and the member. The clerk adds `born`, or gives a `through` in place of the age. The other choice is to ask for the birth date, and leave open each order that the record could touch.
+None.
 
 ## Rules that must always hold
 1. Every active plan appears exactly once in a completed order, and no other plan does.
