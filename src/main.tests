@@ -1,6 +1,6 @@
 // These tests run the real main on a simulated machine.
 import server/scenarios { CommandResult, run_command, write_file }
-import ./samples { age_limit_family, example_family, example_family_with, medicare_family }
+import ./samples { age_limit_family, changed, example_family, example_family_with, medicare_family }
 
 const example_rules: [u8] = embed "../examples/rules.json"
 const example_circle: [u8] = embed "../examples/circle.json"
@@ -643,5 +643,105 @@ test "a father's kidney failure is checked against his own birth, not his child'
     )
     accepted = run_on_mia([(`{"name": "School"`, with_rays_medicare("1970-07-02"))])
     expect mias_orders(accepted) == mias_orders(run_on_mia([]))
+  })
+}
+
+// Runs the command on a family, after these changes to it.
+fn run_changed(family: Str, changes: [(Str, Str)], days: Str = "--on 2027-01-08") -> CommandResult {
+  write_file("family", changed(family, changes))
+  run_command("rules family {days}")
+}
+
+const sams_plan = `
+  , {"name": "Mill", "holder": "Sam", "coordinates": true, "employment": [{"status": "active"}],
+     "covers": [{"member": "Mia", "from": "2027-01-01"}]}
+  `
+const sam_marries_dana = `"person": "Sam", "is": "spouse", "of": "Dana"`
+const wedding_day = `"from": "2027-01-01", `
+const danas_household = `"household": ["Dana"], "from": "2026-07-01"`
+
+// Mia's mother Dana has sole custody and has married Sam, who hasn't been added to the household.
+const remarriage: Text = `
+  {"people": [
+     {"name": "Ray"}, {"name": "Dana"}, {"name": "Sam"}, {"name": "Mia", "born": "2014-10-09"}],
+   "plans": [
+     {"name": "Fund", "holder": "Ray", "coordinates": true, "employment": [{"status": "active"}],
+      "covers": [{"member": "Mia", "from": "2024-04-01"}]},
+     {"name": "School", "holder": "Dana", "coordinates": true, "employment": [{"status": "active"}],
+      "covers": [{"member": "Mia", "from": "2019-09-01"}]} MILL],
+   "relationships": [
+     {"person": "Mia", "is": "stepchild", "of": "Sam"},
+     {"from": "2027-01-01", "person": "Sam", "is": "spouse", "of": "Dana"},
+     {"person": "Mia", "is": "child", "of": "Ray"},
+     {"person": "Mia", "is": "child", "of": "Dana"}],
+   "custody": [
+     {"child": "Mia", "arrangement": "sole_custody", "household": ["Dana"], "from": "2026-07-01"}],
+   "court_orders": [{"child": "Mia", "responsible": []}]}
+  `.replace("MILL", sams_plan)
+
+fn sam_is_left_out(when: Str) -> CommandResult {
+  refusal(
+    "can't use the family: a `household` of \"Mia\" leaves out their stepparent \"Sam\", "
+      + "who holds a plan and is married to \"Dana\"{when}"
+  )
+}
+
+test "a household that leaves out its parent's new spouse is refused, whatever dates are asked"
+    with scenarios {
+  days = each("--on 2027-01-08", "--on 2026-08-01")
+  marriage = each(sam_marries_dana, `"person": "Dana", "is": "spouse", "of": "Sam"`)
+  with_examples(() => {
+    expect run_changed(remarriage, [(sam_marries_dana, marriage)], days)
+      == sam_is_left_out(" as of 2027-01-01")
+  })
+}
+
+test "a stepparent's refusal gives the first day that the records share, if they have one"
+    with scenarios {
+  with_examples(() => {
+    expect run_changed(remarriage, [(wedding_day, ""), (danas_household, `"household": ["Dana"]`)])
+      == sam_is_left_out("")
+    expect run_changed(remarriage, [
+      (wedding_day, `"from": "2025-01-01", "through": "2026-07-01",`),
+    ]) == sam_is_left_out(" as of 2026-07-01")
+  })
+}
+
+test "a stepparent who joins the household on the wedding day pays before the other parent"
+    with scenarios {
+  households = danas_household
+    + `, "through": "2026-12-31"}, {"child": "Mia",`
+    + `"arrangement": "sole_custody", "household": ["Dana", "Sam"], "from": "2027-01-01"`
+  with_examples(() => {
+    expect mias_orders(run_changed(remarriage, [(danas_household, households)]))
+      == ["2027-01-08: School, then Mill, then Fund"]
+  })
+}
+
+fn without_sam() -> Text {
+  changed(remarriage, [
+    (sams_plan, ""),
+    (`{"name": "Sam"},`, ""),
+    (`{"person": "Mia", "is": "stepchild", "of": "Sam"},`, ""),
+    (`{"from": "2027-01-01", "person": "Sam", "is": "spouse", "of": "Dana"},`, ""),
+  ])
+}
+
+test "a household needs nobody but a stepparent who holds a plan and is married into it"
+    with scenarios {
+  with_examples(() => {
+    for change in [
+      (sam_marries_dana, `"person": "Sam", "is": "spouse", "of": "Ray"`),
+      (wedding_day, `"from": "2025-01-01", "through": "2026-06-30",`),
+    ] {
+      expect mias_orders(run_changed(remarriage, [change]))
+        == ["2027-01-08: School, then Fund, then Mill"]
+    }
+
+    expect mias_orders(run_changed(remarriage, [(sams_plan, "")]))
+      == ["2027-01-08: School, then Fund"]
+    married = `"relationships": [{"person": "Ray", "is": "spouse", "of": "Dana"},`
+    expect mias_orders(run_changed(without_sam(), [(`"relationships": [`, married)]))
+      == ["2027-01-08: School, then Fund"]
   })
 }

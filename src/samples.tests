@@ -33,7 +33,7 @@ pub fn age_limit_family(changes: [(Str, Str)] = []) -> Text {
   changed(age_limit_family_bytes, changes)
 }
 
-fn changed(example: [u8], changes: [(Str, Str)]) -> Text {
+pub fn changed(example: [u8], changes: [(Str, Str)]) -> Text {
   var text = example.utf8_lossy()
   for (piece, replacement) in changes {
     if text.count(piece) != 1 { panic("the example doesn't have that piece just once") }
