@@ -45,7 +45,8 @@ pub fn Family.of(supplied: Records) -> Family fails records.Mistake {
       and supplied.has_nobody_join_before_birth()
       and supplied.has_no_esrd_before_birth()
       and supplied.has_sound_medicare()
-      and supplied.has_sound_age_limits())
+      and supplied.has_sound_age_limits()
+      and supplied.leaves_out_no_stepparent())
   claim if succeeds { recorded.writes_out(result.supplied, supplied) }
 
   // A plan never stays in an order after its records have aged out, or leaves it any sooner.

@@ -160,6 +160,36 @@ pub spec fn link_says(link: Relationship, it: Assertion) -> Bool {
   it.gives == link.kind.as_trait and (is_forward or (is_backward and link.kind == :spouse))
 }
 
+// Whether a record says that on this day, `person` is this to `of`, whatever other records say.
+pub spec fn is_recorded_as(
+  links: [Relationship],
+  person: Name,
+  gives: Trait,
+  of: Name,
+  day: Date,
+) -> Bool {
+  any link in links {
+    link_says(link, Assertion { fact: :relationship(person, of), day, holder: of, gives })
+  }
+}
+
+// Whether the record would make this holder's plans noncustodial on that day, though they're the
+// child's stepparent and are married into the household.
+pub spec fn leaves_out_stepparent(
+  custody: Custody,
+  supplied: Records,
+  holder: Name,
+  day: Date,
+) -> Bool {
+  custody.days.value.has(day)
+    and not custody.household.has(holder)
+    and (any plan in supplied.plans { plan.holder == holder })
+    and is_recorded_as(supplied.relationships, custody.child, :stepchild, holder, day)
+    and any spouse in custody.household {
+      is_recorded_as(supplied.relationships, holder, :spouse, spouse, day)
+    }
+}
+
 pub spec fn custody_says(custody: Custody, it: Assertion) -> Bool {
   is_about(it, :custody(custody.child), custody.days.value) and match it.gives {
     :parents_together => custody.arrangement == :parents_together

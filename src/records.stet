@@ -236,6 +236,17 @@ pub spec fn Records.has_sound_medicare(self) -> Bool {
   }
 }
 
+pub spec fn Records.leaves_out_no_stepparent(self) -> Bool {
+  opaque
+  every custody in @custody {
+    every holder: Name {
+      every day: Date {
+        not recorded.leaves_out_stepparent(custody, self, holder, day)
+      }
+    }
+  }
+}
+
 // Fails unless each name stands for exactly one person or plan.
 pub fn Records.check_names(self) fails Mistake {
   claim succeeds == @has_sound_names()
