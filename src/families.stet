@@ -5,6 +5,7 @@ import json
 import time { Date }
 import ./age_limits
 import ./history { History }
+import ./households
 import ./names { Name }
 import ./profiles { Fact, Profile }
 import ./recorded { is_active, is_start_of_coverage }
@@ -73,6 +74,7 @@ pub fn Family.of(supplied: Records) -> Family fails records.Mistake {
   supplied.check_births()
   supplied.check_medicare()
   dated = age_limits.written_out(supplied)
+  households.check(supplied)
   Family {
     people: dated.people,
     plans: dated.plans,

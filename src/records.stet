@@ -133,6 +133,7 @@ pub type Mistake =
   | second_medicare(plan: Name, holder: Name)
   | age_without_birth(plan: Name, member: Name)
   | aged_out_before_start(plan: Name, member: Name, from: Date, limit: Date)
+  | stepparent_left_out(child: Name, stepparent: Name, spouse: Name, from: Date?)
 
 pub Mistake is Shown {
   fn text(self) -> Text {
@@ -154,6 +155,11 @@ pub Mistake is Shown {
         "\"{plan}\" covers \"{member}\" with an `until_age`, which needs their `born` in `people`"
       :aged_out_before_start(plan, member, from, limit) =>
         "\"{plan}\" covers \"{member}\" from {from}, but its `until_age` ends that on {limit}"
+      :stepparent_left_out(
+        child, stepparent, spouse, from,
+      ) => "a `household` of \"{child}\" leaves out their stepparent \"{stepparent}\", "
+        + "who holds a plan and is married to \"{spouse}\""
+        + if from is some(day) { " as of {day}" } else { "" }
     }
   }
 }

@@ -4,6 +4,7 @@ import format { Flat }
 import random { Rng }
 import time { Date }
 import ./families { Family }
+import ./households
 import ./names { Name }
 import ./orders { Order }
 import ./profiles { Fact, Profile }
@@ -168,7 +169,25 @@ fn any_records(edit rng: Rng) -> Records {
     }
   }
 
+  add_stepparents(edit supplied)
   supplied
+}
+
+// Mends each household that would be refused for leaving out a stepparent, as the clerk would.
+fn add_stepparents(edit supplied: Records) {
+  for at in 0..supplied.custody.size {
+    loop {
+      households.check(Records {
+        ..supplied,
+        custody: [supplied.custody[at]],
+      }) catch :stepparent_left_out(_, stepparent, _, _) {
+        supplied.custody[at].household.push(stepparent)
+        continue
+      }
+
+      break
+    }
+  }
 }
 
 // Counts the member's birthdays in the months before that day's.
