@@ -228,6 +228,7 @@ fn outline(shown: CommandResult) -> Text {
 }
 
 const by_age = `{"reason": "age"}`
+const by_disability = `{"reason": "disability"}`
 const large_employer = `{"size": "at_least_100"}`
 
 test "a retiree's fund pays after Medicare, which pays after his working wife's plan"
@@ -272,7 +273,7 @@ test "under a disability, the order changes when the employer reaches 100" with 
     + `{"size": "at_least_100", "from": "2027-01-01"}`
   with_examples(() => {
     shown = run_on_ray(
-      [(by_age, `{"reason": "disability"}`), (large_employer, sizes)],
+      [("1958-07-02", "1968-07-02"), (by_age, by_disability), (large_employer, sizes)],
       "--from 2026-01-01",
     )
     expect outline(shown) == """
@@ -743,5 +744,98 @@ test "a household needs nobody but a stepparent who holds a plan and is married 
     married = `"relationships": [{"person": "Ray", "is": "spouse", "of": "Dana"},`
     expect mias_orders(run_changed(without_sam(), [(`"relationships": [`, married)]))
       == ["2027-01-08: School, then Fund"]
+  })
+}
+
+// The exit code, any contradictions, and Ray's dates of change, orders and questions.
+fn rays_orders(shown: CommandResult) -> List<Text> {
+  outline(shown).lines().filter(line => not line.contains(" rule ")).map(line => "{line}")
+}
+
+const rays_birth = `, "born": "1958-07-02"`
+const contradictions = "CONTRADICTIONS: the records give different answers to these"
+
+// Ray has had Medicare since 2020, and his wife's employer has 20 to 99 employees.
+fn run_on_reasons(
+  reasons: Str,
+  days: Str = "--from 2020-01-01",
+  birth: Str = rays_birth,
+) -> List<Text> {
+  rays_orders(
+    run_on_ray(
+      [
+        ("at_least_100", "from_20_to_99"),
+        ("2023-07-01", "2020-01-01"),
+        (rays_birth, birth),
+        (by_age, reasons),
+      ],
+      days,
+    )
+  )
+}
+
+test "a disability is a contradiction from the day that Medicare by age begins" with scenarios {
+  (born, eve, first) = each(
+    ("1958-07-02", "2023-06-30", "2023-07-01"),
+    ("1958-07-31", "2023-06-30", "2023-07-01"),
+    ("1958-07-01", "2023-05-31", "2023-06-01"),
+    ("1958-01-01", "2022-11-30", "2022-12-01"),
+    ("1960-02-29", "2025-01-31", "2025-02-01"),
+  )
+  with_examples(() => {
+    expect run_on_reasons(by_disability, birth: ", \"born\": \"{born}\"") == [
+      "exit 1",
+      contradictions,
+      "From {first}: Why does Ray have Medicare?",
+      "The order changes on {first}.",
+      "2020-01-01 through {eve}: Medicare, then Fund, then School",
+      "From {first}: OPEN, no order yet for Fund, Medicare, School",
+      "Question: Why does Ray have Medicare?",
+    ]
+  })
+}
+
+test "age is a contradiction on the days that Medicare covers before it could begin"
+    with scenarios {
+  with_examples(() => {
+    expect run_on_reasons(by_age, "--from 2019-01-01") == [
+      "exit 1",
+      contradictions,
+      "2020-01-01 through 2023-06-30: Why does Ray have Medicare?",
+      "The order changes on 2020-01-01, 2023-07-01.",
+      "2019-01-01 through 2019-12-31: Fund, then School",
+      "2020-01-01 through 2023-06-30: OPEN, no order yet for Fund, Medicare, School",
+      "Question: Why does Ray have Medicare?",
+      "From 2023-07-01: School, then Medicare, then Fund",
+    ]
+  })
+}
+
+test "a disability stands before Medicare by age begins, or if the birth is left out"
+    with scenarios {
+  with_examples(() => {
+    expect run_on_reasons(by_disability, "--on 2023-06-30")
+      == ["exit 0", "2023-06-30: Medicare, then Fund, then School"]
+    expect run_on_reasons(by_disability, birth: "")
+      == ["exit 0", "From 2020-01-01: Medicare, then Fund, then School"]
+  })
+}
+
+test "a disability may give way to age, and kidney failure fits any age" with scenarios {
+  in_turn =
+    `{"reason": "disability", "through": "2023-06-30"}, {"reason": "age", "from": "2023-07-01"}`
+  with_examples(() => {
+    expect run_on_reasons(in_turn) == [
+      "exit 0",
+      "The order changes on 2023-07-01.",
+      "2020-01-01 through 2023-06-30: Medicare, then Fund, then School",
+      "From 2023-07-01: School, then Medicare, then Fund",
+    ]
+    expect run_on_reasons(`{"reason": "esrd", "from": "2020-01-01"}`) == [
+      "exit 0",
+      "The order changes on 2022-07-01.",
+      "2020-01-01 through 2022-06-30: Fund, then School, then Medicare",
+      "From 2022-07-01: Medicare, then Fund, then School",
+    ]
   })
 }
