@@ -118,6 +118,15 @@ pub spec fn has_believable_dates(profile: Profile, member: Name, day: Date) -> B
     }
 }
 
+pub spec fn has_believable_reason(profile: Profile, day: Date) -> Bool {
+  born = profile.holder_born else return true
+  match profile.kind {
+    :medicare_age => recorded.is_of_medicare_age(born, day)
+    :medicare_disability => not recorded.is_of_medicare_age(born, day)
+    else => true
+  }
+}
+
 // What's known about each plan that covers the member on that day.
 internal fn Family.active_plans(self, member: Name, day: Date) -> List<Profile> {
   claim @are_the_active_plans(result.map(profile => profile.plan), member, day)
@@ -138,6 +147,9 @@ internal fn Family.active_plans(self, member: Name, day: Date) -> List<Profile> 
     if it.holder_born is some(born) and it.held_since is some(joined) { born <= joined }
   }
 
+  // No plan is ranked by a reason for Medicare that its holder's birth rules out.
+  claim every it in result { has_believable_reason(it, day) }
+
   // Medicare is the member's own, and their only one, so no other is overlooked.
   claim every one in result {
     if one.is_medicare() {
@@ -157,6 +169,7 @@ fn Family.profile(self, plan: Plan, member: Name, day: Date) -> Profile {
   claim result.plan == plan.name
   claim recorded.describes(result, @supplied, plan, member, day)
   claim has_believable_dates(result, member, day)
+  claim if @plans.has(plan) and is_active(plan, member, day) { has_believable_reason(result, day) }
   claim if @plans.has(plan)
       and result.holder_born is some(born)
       and result.held_since is some(joined) {

@@ -94,6 +94,13 @@ pub spec fn has_reason(listed: [Entitlement], reason: Reason, day: Date) -> Bool
   }
 }
 
+// Whether Medicare by age has begun, which it does with the month of the 65th birthday, or with the
+// month before for someone who was born on a first.
+pub spec fn is_of_medicare_age(born: Date, day: Date) -> Bool {
+  months_past = (day.year - (born.year + 65)) * 12 + day.month - born.month
+  months_past >= 0 or (months_past == -1 and born.day == 1)
+}
+
 // Whether kidney failure is recorded from `start` through `day`, and wasn't on the day before.
 pub spec fn is_start_of_kidney_failure(start: Date, listed: [Entitlement], day: Date) -> Bool {
   start <= day
