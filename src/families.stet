@@ -11,6 +11,7 @@ import ./profiles { Fact, Profile }
 import ./recorded { is_active, is_start_of_coverage }
 import ./records { Person, Plan, Records }
 import ./spans { Span }
+import ./traits { Trait }
 
 pub type Contradiction = history.Contradiction
 
@@ -187,7 +188,7 @@ fn Family.profile(self, plan: Plan, member: Name, day: Date) -> Profile {
     kind: match plan.kind {
       :private => :private
       :medicaid => :medicaid
-      :medicare => @history.trait_on(:entitlement(holder), holder, day) else :medicare
+      :medicare => @reason_for_medicare(holder, day) else :medicare
     },
     held_since: held_since(plan, day),
     holder_born: person.born,
@@ -208,6 +209,17 @@ fn Family.profile(self, plan: Plan, member: Name, day: Date) -> Profile {
   }
 }
 
+fn Family.reason_for_medicare(self, holder: Name, day: Date) -> Trait? {
+  claim recorded.is_known_as(result, @supplied, :entitlement(holder), holder, day)
+  claim if result is some(reason) { reason.is_medicare_reason() }
+  claim every plan in @plans {
+    if plan.holder == holder and recorded.belies_reason(plan, @people, day) { result is none }
+  }
+
+  proof recorded.belied_reasons_are_disputed(@supplied, day)
+  @history.trait_on(:entitlement(holder), holder, day)
+}
+
 // The start of the person's unbroken coverage, or none if they aren't covered on that day.
 fn covered_since(plan: Plan, person: Name, day: Date) -> Date? {
   claim match result {
@@ -215,13 +227,7 @@ fn covered_since(plan: Plan, person: Name, day: Date) -> Date? {
     none => not is_active(plan, person, day)
   }
 
-  spans.run_around(days_covered(plan, person), day)?.from
-}
-
-fn days_covered(plan: Plan, person: Name) -> List<Span> {
-  claim every day: Date { spans.any_has(result, day) == is_active(plan, person, day) }
-
-  plan.covers.filter_map(it => if it.member == person { it.days() } else { none })
+  spans.run_around(records.days_covered(plan, person), day)?.from
 }
 
 fn held_since(plan: Plan, day: Date) -> Date? {
@@ -238,7 +244,10 @@ fn days_against_held_since(plan: Plan) -> List<Span> {
   joined = plan.held_since else return []
   eve = spans.day_before(joined) else return []
   var too_early = plan.covers.filter_map(it => it.days().overlap(Span { through: eve }))
-  if spans.run_around(days_covered(plan, plan.holder), eve) is some(run) { too_early.push(run) }
+  if spans.run_around(records.days_covered(plan, plan.holder), eve) is some(run) {
+    too_early.push(run)
+  }
+
   spans.merged(too_early)
 }
 

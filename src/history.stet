@@ -3,10 +3,11 @@ part proofs/history
 
 import time { Date }
 import ./kidney_failure
+import ./medicare_age
 import ./names { Name }
 import ./profiles { Fact }
 import ./recorded { Assertion }
-import ./records { CourtOrder, Custody, Plan, Records, Relationship }
+import ./records { CourtOrder, Custody, Person, Plan, Records, Relationship }
 import ./spans { Span }
 import ./traits { Trait }
 
@@ -34,12 +35,14 @@ pub fn History.of(supplied: Records) -> History {
   var history = History { statements: Map() }
   for at, plan in supplied.plans {
     invariant every it: Assertion {
-      history.says(it) == any done in supplied.plans[..at] { recorded.plan_says(done, it) }
+      history.says(it) == any done in supplied.plans[..at] {
+        recorded.plan_says(done, it) or recorded.birth_says(done, supplied.people, it)
+      }
     }
 
     history.add_employment(plan)
     history.add_employer_size(plan)
-    history.add_entitlement(plan)
+    history.add_entitlement(plan, supplied.people)
   }
 
   history.add_relationships(supplied.relationships)
@@ -78,9 +81,12 @@ fn History.add_employer_size(edit self, plan: Plan) {
   }
 }
 
-fn History.add_entitlement(edit self, plan: Plan) {
+fn History.add_entitlement(edit self, plan: Plan, people: [Person]) {
   claim every it: Assertion {
-    @says(it) == ((old self).says(it) or recorded.entitlement_says(plan, it))
+    @says(it)
+      == ((old self).says(it)
+        or recorded.entitlement_says(plan, it)
+        or recorded.birth_says(plan, people, it))
   }
 
   fact: Fact = :entitlement(plan.holder)
@@ -89,6 +95,9 @@ fn History.add_entitlement(edit self, plan: Plan) {
   @add_each(fact, records.days_with(plan.entitlement, :disability), :medicare_disability)
   @add_each(fact, stages.early, :medicare_early_esrd)
   @add_each(fact, stages.late, :medicare_late_esrd)
+
+  // The holder's birth disputes a reason that it rules out, and gives none of its own.
+  @add_each(fact, medicare_age.days_against_reason(plan, people), :medicare)
 }
 
 fn History.add_each(edit self, fact: Fact, dated: [Span], gives: Trait) {

@@ -272,10 +272,9 @@ test "under a disability, the order changes when the employer reaches 100" with 
   sizes = `{"size": "from_20_to_99", "through": "2026-12-31"}, `
     + `{"size": "at_least_100", "from": "2027-01-01"}`
   with_examples(() => {
-    shown = run_on_ray(
-      [("1958-07-02", "1968-07-02"), (by_age, by_disability), (large_employer, sizes)],
-      "--from 2026-01-01",
-    )
+    disabled: List<(Str, Str)> = [(by_age, by_disability), (large_employer, sizes)]
+    younger = disabled + [("1958-07-02", "1968-07-02")]
+    shown = run_on_ray(younger, "--from 2026-01-01 --through 2033-06-30")
     expect outline(shown) == """
       exit 0
       The order changes on 2027-01-01.
@@ -283,11 +282,25 @@ test "under a disability, the order changes when the employer reaches 100" with 
       Medicare before Fund, by rule 5 (Medicare first)
       Fund before School, by rule 8 (Own plan first)
       Medicare before School, by rule 5 (Medicare first)
-      From 2027-01-01: School, then Medicare, then Fund
+      2027-01-01 through 2033-06-30: School, then Medicare, then Fund
       Medicare before Fund, by rule 5 (Medicare first)
       School before Fund, by rule 7 (Either side of Medicare)
       School before Medicare, by rule 3 (Disability)
       """
+
+    // The record has no end, so it goes stale at 65.
+    for (changes, stale, from) in [
+      (younger, "2033-07-01", "2033-07-01"),
+      (disabled, "2023-07-01", "2027-01-01"),
+    ] {
+      expect rays_orders(run_on_ray(changes, "--from {from}")) == [
+        "exit 1",
+        contradictions,
+        "From {stale}: Why does Ray have Medicare?",
+        "From {from}: OPEN, no order yet for Fund, Medicare, School",
+        "Question: Why does Ray have Medicare?",
+      ]
+    }
   })
 }
 

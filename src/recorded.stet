@@ -101,6 +101,20 @@ pub spec fn is_of_medicare_age(born: Date, day: Date) -> Bool {
   months_past >= 0 or (months_past == -1 and born.day == 1)
 }
 
+pub spec fn has_reason_of_wrong_age(listed: [Entitlement], born: Date, day: Date) -> Bool {
+  has_reason(listed, if is_of_medicare_age(born, day) { :disability } else { :age }, day)
+}
+
+// Whether the plan covers its holder on that day for a reason that their recorded birth rules out.
+pub spec fn belies_reason(plan: Plan, people: [Person], day: Date) -> Bool {
+  opaque
+  is_active(plan, plan.holder, day) and any person in people {
+    person.name == plan.holder
+      and person.born is some(born)
+      and has_reason_of_wrong_age(plan.entitlement, born, day)
+  }
+}
+
 // Whether kidney failure is recorded from `start` through `day`, and wasn't on the day before.
 pub spec fn is_start_of_kidney_failure(start: Date, listed: [Entitlement], day: Date) -> Bool {
   start <= day
@@ -152,6 +166,14 @@ pub spec fn entitlement_says(plan: Plan, it: Assertion) -> Bool {
     :medicare_late_esrd => is_late_kidney_failure(plan.entitlement, it.day)
     else => false
   }
+}
+
+// A birth that rules out the recorded reason gives a different answer, which is Medicare for no
+// known reason. So the two are disputed, like any other records that disagree.
+pub spec fn birth_says(plan: Plan, people: [Person], it: Assertion) -> Bool {
+  it.fact == :entitlement(plan.holder)
+    and it.gives == :medicare
+    and belies_reason(plan, people, it.day)
 }
 
 pub spec fn plan_says(plan: Plan, it: Assertion) -> Bool {
@@ -217,7 +239,7 @@ pub spec fn court_says(order: CourtOrder, it: Assertion) -> Bool {
 }
 
 pub spec fn says(supplied: Records, it: Assertion) -> Bool {
-  (any plan in supplied.plans { plan_says(plan, it) })
+  (any plan in supplied.plans { plan_says(plan, it) or birth_says(plan, supplied.people, it) })
     or (any link in supplied.relationships { link_says(link, it) })
     or (any custody in supplied.custody { custody_says(custody, it) })
     or any order in supplied.court_orders { court_says(order, it) }
@@ -257,6 +279,26 @@ pub spec fn can_be_mutual(one: Trait, other: Trait) -> Bool {
 pub spec fn is_contradicted(supplied: Records, fact: Fact, day: Date) -> Bool {
   is_disputed(supplied, fact, day) or any plan in supplied.plans {
     fact == :held_since(plan.name) and belies_held_since(plan, day)
+  }
+}
+
+// A reason for Medicare that doesn't fit its holder's age is always a contradiction.
+pub proof fn belied_reasons_are_disputed(supplied: Records, day: Date) {
+  claim every plan in supplied.plans {
+    if belies_reason(plan, supplied.people, day) {
+      is_disputed(supplied, :entitlement(plan.holder), day)
+    }
+  } by {
+    spec denial = Assertion {
+      fact: :entitlement(plan.holder),
+      day,
+      holder: plan.holder,
+      gives: :medicare,
+    }
+
+    prove says(supplied, denial)
+    prove says(supplied, Assertion { ..denial, gives: :medicare_age })
+      or says(supplied, Assertion { ..denial, gives: :medicare_disability })
   }
 }
 

@@ -36,7 +36,7 @@ const reasons: List<Trait> = [
 ]
 
 const births: List<Text> = ["0000-01-01", "1980-03-14", "1970-12-31"]
-const joinings: List<Text> = ["0000-01-01", "2005-01-01", "2010-01-01", "9999-12-31"]
+const joinings: List<Text> = ["0000-01-01", "9965-01-01", "9970-01-01", "9999-12-31"]
 
 // For custody, the first two stand for parents together and joint custody.
 const groups: List<List<Name>> = [
@@ -219,15 +219,21 @@ fn entitlement_for(reason: Trait) -> Entitlement {
   }
 }
 
+fn has_disability(world: World, name: Name) -> Bool {
+  world.get(:entitlement(name)) is some(at) and reasons[at] == :medicare_disability
+}
+
+// Everyone is over 65, unless they have Medicare for a disability.
+fn birth_of(known: World, name: Name) -> Date? {
+  born = date(births[try known.get(:birthday(name))])
+  if has_disability(known, name) { Date { ..born, year: 9950 } } else { born }
+}
+
 fn records_of(known: World, covers: [Cover]) -> Records {
   days = Flat(Span {})
   var supplied = Records { people: [], plans: [] }
   for name in ["Mia", "Ray", "Dana", "Gran"] {
-    supplied.people.push(Person {
-      name,
-      born: known.get(:birthday(name)).map(at => date(births[at])),
-    })
-
+    supplied.people.push(Person { name, born: birth_of(known, name) })
     if known.get(:relationship("Mia", name)) is some(at) {
       supplied.relationships.push(Relationship {
         person: "Mia",
@@ -301,7 +307,7 @@ fn any_accepted_rule(edit rng: Rng) -> Rule {
 fn any_cover(edit rng: Rng, plan: Name) -> Cover {
   holder = ["Ray", "Ray", "Dana", "Dana", "Mia"][rng.below(5)]
   kind: Kind = if rng.below(8) == 0 { :medicaid } else { :private }
-  Cover { plan, holder, since: date(["2020-01-01", "2021-01-01"][rng.below(2)]), kind }
+  Cover { plan, holder, since: date(["9980-01-01", "9981-01-01"][rng.below(2)]), kind }
 }
 
 // Sometimes makes one of the plans Mia's Medicare.
@@ -334,7 +340,9 @@ fn any_world(edit rng: Rng, covers: [Cover]) -> World {
   // Only a holder who was born on the calendar's first day can have joined on it.
   for cover in covers {
     joining: Fact = :held_since(cover.plan)
-    if world[joining] == 0 and world[:birthday(cover.holder)] != 0 { world[joining] = 1 }
+    if world[joining] == 0 and birth_of(world, cover.holder) != spans.first_day {
+      world[joining] = 1
+    }
   }
 
   world
@@ -412,7 +420,7 @@ test "made-up rules decide, wait and ask exactly as brute force does" {
 // tie.
 fn several_covers(edit rng: Rng) -> List<Cover> {
   var covers = List.filled_by(3 + rng.below(3), at => {
-    Cover { ..any_cover(edit rng, "P{at}"), since: date("202{at}-01-01") }
+    Cover { ..any_cover(edit rng, "P{at}"), since: date("998{at}-01-01") }
   })
 
   rng.shuffle(edit covers)
@@ -591,11 +599,11 @@ fn facts_under(topic: Topic, covers: [Cover]) -> List<Fact> {
 }
 
 // A world in which the rule puts the first of two plans ahead, if there is one. That plan gets the
-// earliest dates, and then every value of each topic's facts is tried, a topic at a time.
+// earlier dates, and then every value of each topic's facts is tried, a topic at a time.
 fn world_that_suits(rule: Rule, covers: [Cover]) -> World? {
   var world = Map.of(facts_about(covers), fact => (fact, 1))
   world[:birthday(covers[0].holder)] = 0
-  world[:held_since(covers[0].plan)] = 0
+  world[:held_since(covers[1].plan)] = 2
   for topic in Topic.all {
     var possible: List<World> = [world]
     for fact in facts_under(topic, covers) {
@@ -630,8 +638,8 @@ fn family_that_suits(rule: Rule) -> (World, List<Cover>)? {
       for other_kind in kinds_open_to(other) {
         if kind == :medicare and other_kind == :medicare { continue }
         covers: List<Cover> = [
-          Cover { plan: "A", holder: one, since: date("2020-01-01"), kind },
-          Cover { plan: "B", holder: other, since: date("2021-01-01"), kind: other_kind },
+          Cover { plan: "A", holder: one, since: date("9980-01-01"), kind },
+          Cover { plan: "B", holder: other, since: date("9981-01-01"), kind: other_kind },
         ]
         if world_that_suits(rule, covers) is some(world) { return (world, covers) }
       }

@@ -94,6 +94,16 @@ pub fn merged(spans: [Span]) -> List<Span> {
   runs
 }
 
+// The days that are in some span of each list.
+pub fn in_both(ones: [Span], others: [Span]) -> List<Span> {
+  claim every day: Date {
+    any_has(result, day) == (any_has(ones, day) and any_has(others, day))
+  }
+
+  runs = merged(others)
+  merged(ones).flat_map(one => runs.filter_map(run => run.overlap(one)))
+}
+
 // The unbroken run that the day is in, if any span has it.
 pub fn run_around(spans: [Span], day: Date) -> Span? {
   claim match result {

@@ -39,6 +39,9 @@ fn any_spans(edit rng: Rng) -> List<Flat<Span>> {
 
 const everyone: List<Name> = ["Ray", "Dana", "Sam", "Mia"]
 const births: List<Text> = ["2000-02-20", "2000-02-21"]
+
+// Medicare by age begins for these before, during and after the days tested.
+const older_births: List<Text> = ["1959-03-01", "1959-03-02", "1959-04-01", "1959-04-02"]
 const statuses: List<Status> = [:active, :retired, :not_through_a_job]
 const kinds: List<Kinship> = [:child, :child, :stepchild, :spouse, :other_dependent]
 
@@ -127,7 +130,8 @@ fn any_relationships(edit rng: Rng) -> List<Relationship> {
   links
 }
 
-// Everyone turns 24 in the February that's tested. A record from after its limit would be refused.
+// The member turns 24 in the February that's tested. A record from after its limit would be
+// refused.
 fn add_age_limits(edit rng: Rng, edit plans: List<Plan>, member: Name) {
   for edit plan in plans {
     for edit coverage in plan.covers {
@@ -145,6 +149,11 @@ fn any_records(edit rng: Rng) -> Records {
   }
 
   for name in everyone {
+    if rng.below(3) == 0 {
+      supplied.people.push(Person { name, born: date(older_births[rng.below(4)]) })
+      continue
+    }
+
     born: Date? = if rng.below(6) > 0 { date(births[rng.below(2)]) } else { none }
     supplied.people.push(Person { name, born })
     if born is not none { add_age_limits(edit rng, edit supplied.plans, name) }
@@ -310,10 +319,18 @@ fn reason_trait(reason: records.Reason, plan: Plan, day: Date) -> Trait {
   }
 }
 
+// Medicare by age has begun if the 65th birthday comes no later than the first of the next month.
+fn fits_age(reason: records.Reason, born: Date, day: Date) -> Bool {
+  next_month = if day.month == 12 { (day.year + 1, 1, 1) } else { (day.year, day.month + 1, 1) }
+  is_old_enough = (born.year + 65, born.month, born.day) <= next_month
+  reason == :esrd or (reason == :age) == is_old_enough
+}
+
 // The different answers that each fact is given on one day.
 type Answers = Map<Fact, List<Answer>>
 
-fn answers_on(supplied: Records, day: Date) -> Answers {
+fn answers_on(supplied: Records, offset: Int) -> Answers {
+  day = day_at(offset)
   var answers = Map<Fact, List<Answer>>()
   said = statements(supplied).filter(((_, days, _)) => not (day < days.from or days.through < day))
   for (fact, _, answer) in said {
@@ -329,8 +346,13 @@ fn answers_on(supplied: Records, day: Date) -> Answers {
 
   for plan in supplied.plans {
     for reason in reasons_on(plan, day) {
-      answers.get_or_insert(:entitlement(plan.holder), [])
-        .push_unique(for_all(reason_trait(reason, plan, day)))
+      edit given = answers.get_or_insert(:entitlement(plan.holder), [])
+      given.push_unique(for_all(reason_trait(reason, plan, day)))
+      born = supplied.people.first_where(it => it.name == plan.holder)?.born else continue
+      if is_covered(supplied.people, plan, plan.holder, offset)
+          and not fits_age(reason, born, day) {
+        given.push_unique(denial)
+      }
     }
   }
 
@@ -343,7 +365,7 @@ fn agreed(answers: Answers, fact: Fact, holder: Name) -> Trait? {
 }
 
 fn expected_profiles(supplied: Records, member: Name, offset: Int) -> List<Profile> {
-  answers = answers_on(supplied, day_at(offset))
+  answers = answers_on(supplied, offset)
   supplied.plans.filter_map(plan => {
     holder = plan.holder
     related = agreed(answers, :relationship(member, holder), holder)
@@ -423,7 +445,7 @@ test "each day's contradictions are the facts that its records answer differentl
   contradictions = Family.of(supplied).contradictions()
   for offset in -1..24 {
     day = day_at(offset)
-    var disputed = answers_on(supplied, day)
+    var disputed = answers_on(supplied, offset)
       .filter_map((fact, answers) => if answers.size > 1 { fact } else { none })
     for plan in supplied.plans {
       if had_joined_sooner(supplied.people, plan, offset) { disputed.push(:held_since(plan.name)) }
@@ -462,6 +484,23 @@ test "the made-up families have every kind, and kidney failure that turns late w
   }
 
   expect seen == Set.of(Trait.all.filter(it => it.topic == :kind)) and turned_late >= 3
+}
+
+test "the made-up families have reasons for Medicare that come to fit, and that cease to" {
+  var rng = random.new(1), turns = Set<(Trait, Trait)>()
+  for _ in 0..1000 {
+    supplied = any_records(edit rng)
+    plan = supplied.plans.first_where(it => it.name == "Mia's Medicare") else continue
+    (eve, first) = (date("2024-02-29"), date("2024-03-01"))
+    if reasons_on(plan, eve) != reasons_on(plan, first) { continue }
+    family = Family.of(supplied)
+    before = family.active_plans("Mia", eve).first_where(it => it.is_medicare())?.kind else continue
+    after =
+      family.active_plans("Mia", first).first_where(it => it.is_medicare())?.kind else continue
+    turns.add((before, after))
+  }
+
+  expect turns.has((:medicare, :medicare_age)) and turns.has((:medicare_disability, :medicare))
 }
 
 test "the made-up families have age limits that end a plan, and others that a record carries on" {
