@@ -1,6 +1,9 @@
 // These tests run the real main on a simulated machine.
+import json
 import server/scenarios { CommandResult, run_command, write_file }
-import ./samples { age_limit_family, changed, example_family, example_family_with, medicare_family }
+import ./samples {
+  age_limit_family, changed, example_family, example_family_with, medicare_family, usual_rules,
+}
 
 const example_rules: [u8] = embed "../examples/rules.json"
 const example_circle: [u8] = embed "../examples/circle.json"
@@ -850,5 +853,62 @@ test "a disability may give way to age, and kidney failure fits any age" with sc
       "2020-01-01 through 2022-06-30: Fund, then School, then Medicare",
       "From 2022-07-01: Medicare, then Fund, then School",
     ]
+  })
+}
+
+// Leaves just the example rules with these numbers.
+fn keep_rules(is_kept: fn(Int) -> Bool) {
+  var kept = List<rules.Rule>()
+  for at, rule in usual_rules() {
+    if is_kept(at + 1) { kept.push(rule) }
+  }
+
+  write_file("rules", json.encode(kept))
+}
+
+// Ray's family, with all that the older rules would ask about Medicare if it were a private plan.
+fn fully_answered() -> Text {
+  answers = `"coordinates": true, "employment": [{"status": "not_through_a_job"}], `
+  medicare_family([("at_least_100", "from_20_to_99"), (`"kind"`, answers + `"kind"`)])
+}
+
+fn unnamed_kind(plan: Str, kind: Str) -> CommandResult {
+  refusal(
+    "can't use the rules for this family: \"{plan}\" is a `{kind}` plan, and no rule names its kind"
+  )
+}
+
+test "rules that never name Medicare can't place it, whatever dates are asked" with scenarios {
+  days = each("--on 2027-01-08", "--on 2015-01-01")
+  has_rule_across = each(false, true)
+  with_examples(() => {
+    keep_rules(number => number >= 6 and (number != 7 or has_rule_across))
+    expect run_changed(fully_answered(), [], days) == unnamed_kind("Medicare", "medicare")
+  })
+}
+
+test "rules that never name Medicaid are refused only for a family that has it" with scenarios {
+  with_state = changed(fully_answered(), [
+    (`{"name": "School"`, with_state_plan("medicaid")),
+    ("1985", "2024"),
+  ])
+  with_examples(() => {
+    expect rays_orders(run_changed(with_state, []))
+      == ["exit 0", "2027-01-08: School, then Medicare, then Fund, then State"]
+
+    keep_rules(number => number >= 2)
+    expect run_changed(with_state, []) == unnamed_kind("State", "medicaid")
+    expect rays_orders(run_changed(fully_answered(), []))
+      == ["exit 0", "2027-01-08: School, then Medicare, then Fund"]
+  })
+}
+
+test "rules that name no kind still order private plans" with scenarios {
+  (start, _) = medicare_family().cut_text(`{"name": "Medicare"`)
+  (_, some(rest)) = medicare_family().cut_text(`"2023-07-01"}]},`) else panic("that ends Medicare")
+  with_examples(() => {
+    keep_rules(number => number >= 6)
+    expect rays_orders(run_changed(start + rest, [("at_least_100", "from_20_to_99")]))
+      == ["exit 0", "2027-01-08: Fund, then School"]
   })
 }
