@@ -3,6 +3,7 @@
 import time { Date }
 import ./names { Name }
 import ./profiles { Fact, Profile }
+import ./records { Kind, Plan }
 import ./rules { Rule }
 import ./traits { DateKind, Topic, Trait }
 
@@ -134,6 +135,30 @@ pub spec fn could_decide(rule: Rule) -> Bool {
 
 pub spec fn could_each_decide(listed: [Rule]) -> Bool {
   every rule in listed { could_decide(rule) }
+}
+
+pub spec fn have_word(listed: [Rule], word: Trait) -> Bool {
+  any rule in listed {
+    rule.when.has(word) or rule.first.has(word) or rule.before.has(word)
+  }
+}
+
+// Whether the rules were written with this kind of plan in mind.
+pub spec fn provide_for(listed: [Rule], kind: Kind) -> Bool {
+  match kind {
+    :private => true
+    :medicaid => have_word(listed, :medicaid)
+    :medicare => have_word(listed, :medicare)
+      or have_word(listed, :medicare_age)
+      or have_word(listed, :medicare_disability)
+      or have_word(listed, :medicare_early_esrd)
+      or have_word(listed, :medicare_late_esrd)
+  }
+}
+
+pub spec fn provide_for_each(listed: [Rule], plans: [Plan]) -> Bool {
+  opaque
+  every plan in plans { provide_for(listed, plan.kind) }
 }
 
 pub spec fn none_applies(listed: [Rule], one: Truth, other: Truth) -> Bool {

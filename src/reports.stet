@@ -21,7 +21,8 @@ pub type Report {
 }
 
 pub fn of(family: Family, rules: [Rule], window: Span = Span {}) -> Report fails NeverApplies {
-  claim succeeds == meaning.could_each_decide(rules)
+  claim succeeds
+    == (meaning.could_each_decide(rules) and meaning.provide_for_each(rules, family.plans))
   claim if succeeds { result.rules == rules }
 
   // Each member has a timeline, which is right on every day of the window.

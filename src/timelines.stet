@@ -39,7 +39,9 @@ pub spec fn is_right_on(
 pub fn order_on(family: Family, rules: [Rule], member: Name, day: Date) -> Order
     fails Mistake | NeverApplies {
   claim succeeds
-    == (meaning.could_each_decide(rules) and family.people.any(person => person.name == member))
+    == (meaning.could_each_decide(rules)
+      and meaning.provide_for_each(rules, family.plans)
+      and family.people.any(person => person.name == member))
   claim if succeeds and result.outcome is :completed(line) {
     family.are_the_active_plans(line, member, day)
   }
@@ -95,7 +97,9 @@ pub spec fn Timeline.is_right(self, supplied: Records, rules: [Rule], window: Sp
 pub fn of(family: Family, rules: [Rule], member: Name, window: Span = Span {}) -> Timeline
     fails Mistake | NeverApplies {
   claim succeeds
-    == (meaning.could_each_decide(rules) and family.people.any(person => person.name == member))
+    == (meaning.could_each_decide(rules)
+      and meaning.provide_for_each(rules, family.plans)
+      and family.people.any(person => person.name == member))
   claim if succeeds {
     result.member == member and result.is_right(family.supplied, rules, window)
   }
