@@ -50,7 +50,10 @@ fn main() -> u8 {
     return complain(bad_input, "can't use the family: {e}")
   }
 
-  report = reports.of(family, listed, options.window())
+  report = reports.of(family, listed, options.window()) catch e {
+    return complain(bad_input, "can't use the rules for this family: {e}")
+  }
+
   io.with_stdout(print => print(report.text())) catch e {
     return complain(lost_output, "the report is incomplete: {e}")
   }

@@ -9,7 +9,7 @@ import ./names { Name }
 import ./orders { Outcome, Pair }
 import ./profiles { Fact }
 import ./recorded
-import ./rules { NeverApplies, Rule, check_rules }
+import ./rules { NeverApplies, Rule, UnnamedKind, check_kinds, check_rules }
 import ./spans { Span, first_day }
 import ./timelines { Period, Timeline }
 import ./wording
@@ -20,7 +20,8 @@ pub type Report {
   pub readonly timelines: List<Timeline>,
 }
 
-pub fn of(family: Family, rules: [Rule], window: Span = Span {}) -> Report fails NeverApplies {
+pub fn of(family: Family, rules: [Rule], window: Span = Span {}) -> Report
+    fails NeverApplies | UnnamedKind {
   claim succeeds
     == (meaning.could_each_decide(rules) and meaning.provide_for_each(rules, family.plans))
   claim if succeeds { result.rules == rules }
@@ -54,6 +55,7 @@ pub fn of(family: Family, rules: [Rule], window: Span = Span {}) -> Report fails
   }
 
   check_rules(rules)
+  check_kinds(rules, family.plans)
   Report {
     rules: copy rules,
     contradictions: family.contradictions().filter(it => it.days.overlap(window) is not none),

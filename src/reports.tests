@@ -1,4 +1,4 @@
-import ./samples { example_family, example_family_with, span, usual_rules }
+import ./samples { example_family, example_family_with, medicare_family, span, usual_rules }
 
 fn report_on(source: Str, day: Str) -> Report {
   of(families.read(source), usual_rules(), span(day, day))
@@ -175,5 +175,16 @@ test "each entry point refuses a rule that can never apply, though it's built wi
   expect timelines.of(family, listed, "Mia") fails NeverApplies { rule: "Own birthday" }
   expect timelines.order_on(family, listed, "Mia", first_day) fails NeverApplies {
     rule: "Own birthday",
+  }
+}
+
+test "each entry point refuses a kind that no rule names, whoever and whenever it's asked about" {
+  listed = usual_rules()[5..]
+  family = families.read(medicare_family())
+  expect of(family, listed) fails UnnamedKind { plan: "Medicare", .. }
+  expect timelines.of(family, listed, "Dana") fails UnnamedKind { plan: "Medicare", .. }
+  expect timelines.order_on(family, listed, "Dana", first_day) fails UnnamedKind {
+    plan: "Medicare",
+    ..,
   }
 }

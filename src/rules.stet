@@ -7,6 +7,7 @@ import json { Json }
 import ./meaning { Truth, World, trait_of }
 import ./names { Name }
 import ./profiles { go_together }
+import ./records { Kind, Plan }
 import ./spans { first_day, last_day }
 import ./traits { DateKind, Topic, Trait }
 
@@ -130,6 +131,34 @@ pub fn check_rules(listed: [Rule]) fails NeverApplies {
   for rule in listed {
     if not rule.can_apply() { fail NeverApplies { rule: rule.name } }
   }
+}
+
+pub data UnnamedKind { plan: Name, kind: Kind }
+
+pub UnnamedKind is Shown {
+  fn text(self) -> Text {
+    "\"{@plan}\" is a `{@kind.name}` plan, and no rule names its kind"
+  }
+}
+
+// Refuses Medicare or Medicaid under rules that never name it, since they'd silently order it like
+// a private plan.
+pub fn check_kinds(listed: [Rule], plans: [Plan]) fails UnnamedKind {
+  claim succeeds == meaning.provide_for_each(listed, plans)
+
+  for plan in plans {
+    if plan.kind != :private and not listed.any(rule => rule.names_kind(plan.kind)) {
+      fail UnnamedKind { plan: plan.name, kind: plan.kind }
+    }
+  }
+}
+
+fn Rule.names_kind(self, kind: Kind) -> Bool {
+  (@when + @first + @before).any(word => match kind {
+    :private => word == :private
+    :medicaid => word == :medicaid
+    :medicare => word == :medicare or word.is_medicare_reason()
+  })
 }
 
 // Reads a JSON list of rules. An unknown field is refused, since skipping a misspelled condition

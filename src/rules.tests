@@ -78,3 +78,21 @@ test "a rule across Medicare has a name and no other part" {
     == "\"[0]\": `across_medicare` goes with a name and no other part"
   expect refusal(`[{"name": "A", "across_medicare": false}]`).contains("needs `earlier`")
 }
+
+test "a kind is named just by its own words, in any of a rule's three lists" {
+  (kind, word) = (each(Kind.all), each(Trait.all))
+  var rule = Rule { name: "A", earlier: :covered_since }
+  match each(0..3) {
+    0 => rule.when.push(word)
+    1 => rule.first.push(word)
+    else => rule.before.push(word)
+  }
+
+  listed: List<Rule> = [Rule { name: "Across", earlier: none, across_medicare: true }, rule]
+  plans: List<Plan> = [Plan { name: "P", holder: "Ray", kind, covers: [] }]
+  if kind == :private or word.name.starts_with(kind.name) {
+    check_kinds(listed, plans)
+  } else {
+    expect check_kinds(listed, plans) fails UnnamedKind { plan: "P", kind: named } and named == kind
+  }
+}

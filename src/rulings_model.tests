@@ -304,6 +304,14 @@ fn any_accepted_rule(edit rng: Rng) -> Rule {
   }
 }
 
+// Made-up and shortened lists end with this, or they would be refused for a kind they never name.
+const names_every_kind: Rule = Rule {
+  name: "Last",
+  first: [:medicare],
+  before: [:medicaid],
+  earlier: none,
+}
+
 fn any_cover(edit rng: Rng, plan: Name) -> Cover {
   holder = ["Ray", "Ray", "Dana", "Dana", "Mia"][rng.below(5)]
   kind: Kind = if rng.below(8) == 0 { :medicaid } else { :private }
@@ -404,14 +412,16 @@ test "the usual rules decide, wait and ask exactly as brute force does" {
   set_time_limit(120s)
   var rng = random.new(1)
   listed = usual_rules()
-  for _ in 0..1000 { check_case(edit rng, listed[rng.below(9)..]) }
+  for _ in 0..1000 {
+    check_case(edit rng, listed[rng.below(9)..] + [names_every_kind])
+  }
 }
 
 test "made-up rules decide, wait and ask exactly as brute force does" {
   set_time_limit(120s)
   var rng = random.new(2)
   for _ in 0..2000 {
-    listed = List.filled_by(3, _ => any_accepted_rule(edit rng))
+    listed = List.filled_by(3, _ => any_accepted_rule(edit rng)) + [names_every_kind]
     check_case(edit rng, listed)
   }
 }
@@ -433,6 +443,7 @@ fn usual_or_any_rules(edit rng: Rng) -> List<Rule> {
     any_accepted_rule(edit rng),
     any_accepted_rule(edit rng),
     Rule { name: "Longer", earlier: :covered_since },
+    names_every_kind,
   ]
 }
 
@@ -517,7 +528,7 @@ fn any_rules_about_medicare(edit rng: Rng) -> List<Rule> {
     listed.push(Rule { name: "Longer", earlier: :covered_since })
   }
 
-  listed
+  listed + [names_every_kind]
 }
 
 fn several_with_medicare(edit rng: Rng) -> List<Cover> {
@@ -656,7 +667,8 @@ test "a made-up rule decides a pair in some family, or else is refused" {
     var rule = any_rule(edit rng)
     if rng.below(3) == 0 { rule.when.push(:holder) }
     if family_that_suits(rule) is some((world, covers)) {
-      expect order_without([rule], world, [], covers).outcome == :completed(["A", "B"])
+      order = order_without([rule, names_every_kind], world, [], covers)
+      expect order.outcome == :completed(["A", "B"]) and order.pairs[0].ruling == :decided(0, :left)
     } else {
       expect order_without([rule], Map(), [], []) fails rules.NeverApplies { rule: "Any" }
       refused += 1

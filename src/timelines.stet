@@ -11,7 +11,7 @@ import ./orders { Order }
 import ./profiles { Fact, Profile }
 import ./recorded { Assertion }
 import ./records { Mistake, Plan, Records }
-import ./rules { NeverApplies, Rule, check_rules }
+import ./rules { NeverApplies, Rule, UnnamedKind, check_kinds, check_rules }
 import ./spans { Span }
 import ./traits { Trait }
 
@@ -37,7 +37,7 @@ pub spec fn is_right_on(
 }
 
 pub fn order_on(family: Family, rules: [Rule], member: Name, day: Date) -> Order
-    fails Mistake | NeverApplies {
+    fails Mistake | NeverApplies | UnnamedKind {
   claim succeeds
     == (meaning.could_each_decide(rules)
       and meaning.provide_for_each(rules, family.plans)
@@ -50,6 +50,7 @@ pub fn order_on(family: Family, rules: [Rule], member: Name, day: Date) -> Order
 
   check_rules(rules)
   if not family.has_member(member) { fail Mistake.unknown_person(member) }
+  check_kinds(rules, family.plans)
   settle_day(family, rules, member, day)
 }
 
@@ -95,7 +96,7 @@ pub spec fn Timeline.is_right(self, supplied: Records, rules: [Rule], window: Sp
 }
 
 pub fn of(family: Family, rules: [Rule], member: Name, window: Span = Span {}) -> Timeline
-    fails Mistake | NeverApplies {
+    fails Mistake | NeverApplies | UnnamedKind {
   claim succeeds
     == (meaning.could_each_decide(rules)
       and meaning.provide_for_each(rules, family.plans)
