@@ -912,3 +912,59 @@ test "rules that name no kind still order private plans" with scenarios {
       == ["exit 0", "2027-01-08: Fund, then School"]
   })
 }
+
+// Runs the command on Mia and her two parents, with these lists of people.
+fn run_on_court_order(
+  responsible: Str,
+  household: Str = `["Dana"]`,
+  days: Str = "--on 2027-01-08",
+) -> CommandResult {
+  run_changed(without_sam(), [(`["Dana"]`, household), ("[]", responsible)], days)
+}
+
+test "a court order decides, whether or not the child is listed in her own household"
+    with scenarios {
+  household = each(`["Dana"]`, `["Dana", "Mia"]`)
+  with_examples(() => {
+    shown = run_on_court_order(`["Ray"]`, household)
+    expect mias_orders(shown) == ["2027-01-08: Fund, then School"]
+    expect shown.stdout.contains("Fund before School, by rule 9 ")
+  })
+}
+
+test "a child can't be responsible for herself, or alone in her household" with scenarios {
+  days = each("--on 2027-01-08", "--on 2015-01-01")
+  with_examples(() => {
+    for responsible in [`["Mia"]`, `["Ray", "Mia"]`] {
+      expect run_on_court_order(responsible, days: days) == refusal(
+        "can't use the family: a court order for \"Mia\" has that child in `responsible`"
+      )
+    }
+
+    for household in [`["Mia"]`, `["Mia", "Mia"]`] {
+      expect run_on_court_order(`["Ray"]`, household, days)
+        == refusal("can't use the family: a `household` of \"Mia\" has nobody but that child")
+    }
+  })
+}
+
+test "a rule is refused if it needs a member to be responsible for themselves" with scenarios {
+  (parts, is_refused) = each(
+    (`"first": ["holder", "responsible"], "before": ["child"]`, true),
+    (`"first": ["medicare", "responsible"], "before": ["private"]`, true),
+    (`"when": ["responsible"], "first": ["child"], "before": ["holder"]`, true),
+    (`"first": ["holder", "responsible", "no_court_order"], "before": ["not_responsible"]`, true),
+    (`"first": ["holder", "spouse", "responsible"], "before": ["child"]`, false),
+    (`"first": ["holder", "custodial"], "before": ["noncustodial"]`, false),
+  )
+  (sixteen, _) = example_rules.cut_last(']')
+  with_examples(() => {
+    write_file("rules", concat([sixteen, `, {"name": "Added", `, parts, "}]"]))
+    shown = run_on_court_order(`["Ray"]`)
+    if is_refused {
+      expect shown == never_applies("Added")
+    } else {
+      expect mias_orders(shown) == ["2027-01-08: Fund, then School"]
+    }
+  })
+}
