@@ -29,6 +29,7 @@ pub type Family {
   claim @supplied.covers_nobody_before_birth() and @supplied.has_nobody_join_before_birth()
   claim @supplied.has_no_esrd_before_birth()
   claim @supplied.has_sound_medicare()
+  claim @supplied.has_no_child_in_own_care()
 
 // Whether these are the names of the member's active plans, each exactly once, and nothing else.
 pub spec fn Family.are_the_active_plans(self, listed: [Name], member: Name, day: Date) -> Bool {
@@ -48,6 +49,7 @@ pub fn Family.of(supplied: Records) -> Family fails records.Mistake {
       and supplied.has_no_esrd_before_birth()
       and supplied.has_sound_medicare()
       and supplied.has_sound_age_limits()
+      and supplied.has_no_child_in_own_care()
       and supplied.leaves_out_no_stepparent())
   claim if succeeds { recorded.writes_out(result.supplied, supplied) }
 

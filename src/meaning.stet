@@ -119,6 +119,8 @@ pub spec fn is_conceivable(one: Truth, other: Truth) -> Bool {
     and not (is_medicare(one) and is_medicare(other))
     and (if is_medicare(one) { one.relationship == :holder })
     and (if is_medicare(other) { other.relationship == :holder })
+    and not (one.relationship == :holder and one.court_order == :responsible)
+    and not (other.relationship == :holder and other.court_order == :responsible)
     and if one.relationship == :holder and other.relationship == :holder {
       one.holder == other.holder
     }

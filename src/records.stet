@@ -250,6 +250,17 @@ pub spec fn Records.has_sound_medicare(self) -> Bool {
   }
 }
 
+pub spec fn Records.has_no_child_in_own_care(self) -> Bool {
+  (every order in @court_orders {
+    every person in order.responsible { person != order.child }
+  })
+    and every custody in @custody {
+      if custody.arrangement == :sole_custody {
+        any person in custody.household { person != custody.child }
+      }
+    }
+}
+
 pub spec fn Records.leaves_out_no_stepparent(self) -> Bool {
   opaque
   every custody in @custody {
