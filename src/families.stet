@@ -77,6 +77,7 @@ pub fn Family.of(supplied: Records) -> Family fails records.Mistake {
   supplied.check_births()
   supplied.check_medicare()
   dated = age_limits.written_out(supplied)
+  supplied.check_children()
   households.check(supplied)
   Family {
     people: dated.people,

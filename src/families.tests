@@ -75,6 +75,18 @@ test "a plan that's held from before its holder's birth is refused, whoever else
   _ = Family.of(supplied)
 }
 
+test "a child in her own care is refused, though it's built without JSON" {
+  var supplied = records.read(example_family())
+  supplied.custody[1].household = ["Mia"]
+  expect Family.of(supplied) fails :alone_in_household("Mia")
+
+  supplied.custody[1].household.push("Dana")
+  _ = Family.of(supplied)
+
+  supplied.court_orders[0].responsible.push("Mia")
+  expect Family.of(supplied) fails :responsible_for_self("Mia")
+}
+
 fn own_plan(name: Name, holder: Name, kind: Kind, year: Str) -> Plan {
   coverage = Coverage { member: holder, from: date("{year}-01-01"), through: date("{year}-12-31") }
   Plan { name, holder, kind, covers: [coverage] }

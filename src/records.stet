@@ -141,6 +141,8 @@ pub type Mistake =
   | second_medicare(plan: Name, holder: Name)
   | age_without_birth(plan: Name, member: Name)
   | aged_out_before_start(plan: Name, member: Name, from: Date, limit: Date)
+  | responsible_for_self(child: Name)
+  | alone_in_household(child: Name)
   | stepparent_left_out(child: Name, stepparent: Name, spouse: Name, from: Date?)
 
 pub Mistake is Shown {
@@ -163,6 +165,9 @@ pub Mistake is Shown {
         "\"{plan}\" covers \"{member}\" with an `until_age`, which needs their `born` in `people`"
       :aged_out_before_start(plan, member, from, limit) =>
         "\"{plan}\" covers \"{member}\" from {from}, but its `until_age` ends that on {limit}"
+      :responsible_for_self(child) =>
+        "a court order for \"{child}\" has that child in `responsible`"
+      :alone_in_household(child) => "a `household` of \"{child}\" has nobody but that child"
       :stepparent_left_out(
         child, stepparent, spouse, from,
       ) => "a `household` of \"{child}\" leaves out their stepparent \"{stepparent}\", "
@@ -354,6 +359,21 @@ pub fn Records.check_medicare(self) fails Mistake {
 
     if @plans[..at].any(it => it.kind == :medicare and it.holder == plan.holder) {
       fail Mistake.second_medicare(plan.name, plan.holder)
+    }
+  }
+}
+
+// Fails if a child's name stands where a parent's should, on whatever dates.
+pub fn Records.check_children(self) fails Mistake {
+  claim succeeds == @has_no_child_in_own_care()
+
+  for order in @court_orders {
+    if order.responsible.has(order.child) { fail Mistake.responsible_for_self(order.child) }
+  }
+
+  for custody in @custody {
+    if custody.arrangement == :sole_custody and custody.household.all(it => it == custody.child) {
+      fail Mistake.alone_in_household(custody.child)
     }
   }
 }

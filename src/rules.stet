@@ -70,35 +70,44 @@ fn Rule.can_apply(self) -> Bool {
     or can_be_met(@when, @first, @before, @different_holders or @earlier == :birthday)
 }
 
-// Which of two plans is Medicare. Both can't be, since a member has only their own, and only one.
-type Medicare = neither | first | second
+// Whose a plan is, which limits its traits under several topics at once.
+type Ownership = own_medicare | own_other | someone_elses
+
+type Owners = (Ownership, Ownership)
+
+// Two plans can't both be Medicare, since a member has only their own, and only one.
+const possible_owners: List<Owners> = Ownership.all
+  .flat_map(one => Ownership.all.map(other => (one, other)))
+  .filter(owners => owners != (:own_medicare, :own_medicare))
 
 fn can_be_met(when: [Trait], first: [Trait], before: [Trait], needs_two_holders: Bool) -> Bool {
-  Medicare.all.any(which => {
-    for_first = allowed(when, first, is_medicare: which == :first)
-    for_second = allowed(when, before, is_medicare: which == :second)
+  possible_owners.any(owners => {
+    for_first = allowed(when, first, owners.0)
+    for_second = allowed(when, before, owners.1)
     can_pair_up(for_first, for_second, has_same_holder: false)
       or (not needs_two_holders and can_pair_up(for_first, for_second, has_same_holder: true))
   })
 }
 
-fn allowed(when: [Trait], side: [Trait], is_medicare: Bool) -> List<Trait> {
+fn allowed(when: [Trait], side: [Trait], ownership: Ownership) -> List<Trait> {
   claim every it: Trait {
-    result.has(it) == (accepts(when, it) and accepts(side, it) and suits_kind(it, is_medicare))
+    result.has(it) == (accepts(when, it) and accepts(side, it) and ownership.allows(it))
   }
 
-  Trait.all.filter(it => accepts(when, it) and accepts(side, it) and suits_kind(it, is_medicare))
+  Trait.all.filter(it => accepts(when, it) and accepts(side, it) and ownership.allows(it))
 }
 
-// Whether a plan that is, or isn't, Medicare can have this trait.
-fn suits_kind(candidate: Trait, is_medicare: Bool) -> Bool {
+// Whether such a plan can have this trait.
+fn Ownership.allows(self, candidate: Trait) -> Bool {
+  is_own = self != :someone_elses
   match candidate.topic {
-    :kind => if is_medicare {
+    :kind => if self == :own_medicare {
       candidate.is_medicare_reason()
     } else {
       candidate is :private | :medicaid
     }
-    :relationship => candidate == :holder or not is_medicare
+    :relationship => (candidate == :holder) == is_own
+    :court_order => not (is_own and candidate == :responsible)
     else => true
   }
 }

@@ -66,6 +66,13 @@ fn value_count(fact: Fact) -> Int {
 
 fn value(world: World, fact: Fact) -> Int { world.get(fact) else panic("a world is complete") }
 
+// Records that put Mia in her own care are refused, though a hidden fact counts as having any
+// value.
+fn can_be_recorded(world: World) -> Bool {
+  groups[value(world, :custody("Mia"))] != ["Mia"]
+    and not groups[value(world, :court_order("Mia"))].has("Mia")
+}
+
 fn traits_in(world: World, cover: Cover) -> List<Trait> {
   custody = value(world, :custody("Mia"))
   named = groups[value(world, :court_order("Mia"))]
@@ -344,6 +351,7 @@ fn facts_about(covers: [Cover]) -> List<Fact> {
 fn any_world(edit rng: Rng, covers: [Cover]) -> World {
   var world = Map<Fact, Int>()
   for fact in facts_about(covers) { world[fact] = rng.below(value_count(fact)) }
+  if not can_be_recorded(world) { return any_world(edit rng, covers) }
 
   // Only a holder who was born on the calendar's first day can have joined on it.
   for cover in covers {
@@ -621,7 +629,7 @@ fn world_that_suits(rule: Rule, covers: [Cover]) -> World? {
       possible = possible.flat_map(it => variations(it, fact))
     }
 
-    world = try possible.first_where(it => {
+    world = try possible.filter(can_be_recorded).first_where(it => {
       [(rule.when, 0), (rule.when, 1), (rule.first, 0), (rule.before, 1)].all(((listed, at)) => {
         fits(listed.filter(wanted => wanted.topic == topic), traits_in(it, covers[at]))
       })

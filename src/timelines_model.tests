@@ -47,9 +47,10 @@ const kinds: List<Kinship> = [:child, :child, :stepchild, :spouse, :other_depend
 
 fn anyone(edit rng: Rng) -> Name { everyone[rng.below(everyone.size)] }
 
-// The names are in no order, and may repeat.
-fn any_group(edit rng: Rng, size: Size) -> List<Name> {
-  List.filled_by(size, _ => everyone[rng.below(3)])
+// People other than the child. The names are in no order, and may repeat.
+fn any_group(edit rng: Rng, size: Size, child: Name) -> List<Name> {
+  others = everyone.filter(name => name != child)
+  List.filled_by(size, _ => others[rng.below(others.size)])
 }
 
 fn any_plan(edit rng: Rng, name: Name) -> Plan {
@@ -164,17 +165,18 @@ fn any_records(edit rng: Rng) -> Records {
     for days in any_spans(edit rng) {
       arrangement = records.Arrangement.all[min(rng.below(4), 2)]
       size = if arrangement == :sole_custody { 1 + rng.below(3) } else { 0 }
-      supplied.custody.push(Custody {
-        child,
-        arrangement,
-        household: any_group(edit rng, size),
-        days,
-      })
+      var household = any_group(edit rng, size, child)
+      if size > 0 and rng.below(4) == 0 { household.push(child) }
+      supplied.custody.push(Custody { child, arrangement, household, days })
     }
 
     for days in any_spans(edit rng) {
       size = rng.below(4)
-      supplied.court_orders.push(CourtOrder { child, responsible: any_group(edit rng, size), days })
+      supplied.court_orders.push(CourtOrder {
+        child,
+        responsible: any_group(edit rng, size, child),
+        days,
+      })
     }
   }
 

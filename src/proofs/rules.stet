@@ -1,38 +1,38 @@
 // Why `can_apply` is true of just the rules that could decide some pair of plans.
 part of rules
 
-spec fn pairs_up(rule: Rule, which: Medicare, has_same_holder: Bool) -> Bool {
+spec fn pairs_up(rule: Rule, owners: Owners, has_same_holder: Bool) -> Bool {
   can_pair_up(
-    allowed(rule.when, rule.first, which == :first),
-    allowed(rule.when, rule.before, which == :second),
+    allowed(rule.when, rule.first, owners.0),
+    allowed(rule.when, rule.before, owners.1),
     has_same_holder,
   )
 }
 
-spec fn suit(one: Trait, other: Trait, rule: Rule, which: Medicare, has_same_holder: Bool) -> Bool {
+spec fn suit(one: Trait, other: Trait, rule: Rule, owners: Owners, has_same_holder: Bool) -> Bool {
   rule.accepts_first(one)
     and rule.accepts_second(other)
-    and suits_kind(one, which == :first)
-    and suits_kind(other, which == :second)
+    and owners.0.allows(one)
+    and owners.1.allows(other)
     and can_both_be(one, other, has_same_holder)
 }
 
 spec fn suitable_traits(
   topic: Topic,
   rule: Rule,
-  which: Medicare,
+  owners: Owners,
   has_same_holder: Bool,
 ) -> (Trait, Trait) {
   opaque
 
-  claim if pairs_up(rule, which, has_same_holder) {
+  claim if pairs_up(rule, owners, has_same_holder) {
     result.0.topic == topic
       and result.1.topic == topic
-      and suit(result.0, result.1, rule, which, has_same_holder)
+      and suit(result.0, result.1, rule, owners, has_same_holder)
   }
 
-  for_first = allowed(rule.when, rule.first, which == :first)
-  for_second = allowed(rule.when, rule.before, which == :second)
+  for_first = allowed(rule.when, rule.first, owners.0)
+  for_second = allowed(rule.when, rule.before, owners.1)
   paired_traits(topic, for_first, for_second, has_same_holder)
 }
 
@@ -61,18 +61,20 @@ spec fn paired_traits(
 }
 
 // Makes up two plans that the rule decides.
-proof fn a_pairing_is_decided(rule: Rule, which: Medicare, has_same_holder: Bool) {
-  require not rule.across_medicare, pairs_up(rule, which, has_same_holder)
+proof fn a_pairing_is_decided(rule: Rule, owners: Owners, has_same_holder: Bool) {
+  require not rule.across_medicare,
+    possible_owners.has(owners),
+    pairs_up(rule, owners, has_same_holder)
   require not (has_same_holder and (rule.different_holders or rule.earlier == :birthday))
   claim meaning.could_decide(rule)
 
-  spec coordination = suitable_traits(:coordination, rule, which, has_same_holder)
-  spec relationship = suitable_traits(:relationship, rule, which, has_same_holder)
-  spec employment = suitable_traits(:employment, rule, which, has_same_holder)
-  spec custody = suitable_traits(:custody, rule, which, has_same_holder)
-  spec court_order = suitable_traits(:court_order, rule, which, has_same_holder)
-  spec employer_size = suitable_traits(:employer_size, rule, which, has_same_holder)
-  spec kind = suitable_traits(:kind, rule, which, has_same_holder)
+  spec coordination = suitable_traits(:coordination, rule, owners, has_same_holder)
+  spec relationship = suitable_traits(:relationship, rule, owners, has_same_holder)
+  spec employment = suitable_traits(:employment, rule, owners, has_same_holder)
+  spec custody = suitable_traits(:custody, rule, owners, has_same_holder)
+  spec court_order = suitable_traits(:court_order, rule, owners, has_same_holder)
+  spec employer_size = suitable_traits(:employer_size, rule, owners, has_same_holder)
+  spec kind = suitable_traits(:kind, rule, owners, has_same_holder)
   spec first = Truth {
     holder: "A",
     coordination: coordination.0,
@@ -118,19 +120,23 @@ spec fn decides(rule: Rule, it: World) -> Bool {
   meaning.is_conceivable(it.first, it.second) and meaning.puts_first(rule, it.first, it.second)
 }
 
-spec fn medicare_in(world: World) -> Medicare {
-  if meaning.is_medicare(world.first) { return :first }
-  if meaning.is_medicare(world.second) { :second } else { :neither }
+spec fn ownership_of(truth: Truth) -> Ownership {
+  if meaning.is_medicare(truth) { return :own_medicare }
+  if truth.relationship == :holder { :own_other } else { :someone_elses }
+}
+
+spec fn owners_in(world: World) -> Owners {
+  (ownership_of(world.first), ownership_of(world.second))
 }
 
 proof fn a_decided_pair_pairs_up(rule: Rule, world: World) {
   require decides(rule, world)
-  claim pairs_up(rule, medicare_in(world), world.first.holder == world.second.holder)
+  claim pairs_up(rule, owners_in(world), world.first.holder == world.second.holder)
 
-  spec which = medicare_in(world)
+  spec owners = owners_in(world)
   spec has_same_holder = world.first.holder == world.second.holder
-  spec for_first = allowed(rule.when, rule.first, which == :first)
-  spec for_second = allowed(rule.when, rule.before, which == :second)
+  spec for_first = allowed(rule.when, rule.first, owners.0)
+  spec for_second = allowed(rule.when, rule.before, owners.1)
   prove every topic in Topic.all {
     any one in for_first {
       one.topic == topic and any other in for_second { can_both_be(one, other, has_same_holder) }
@@ -138,26 +144,26 @@ proof fn a_decided_pair_pairs_up(rule: Rule, world: World) {
   } by {
     spec mine = trait_of(world.first, topic)
     spec theirs = trait_of(world.second, topic)
-    prove suit(mine, theirs, rule, which, has_same_holder)
+    prove suit(mine, theirs, rule, owners, has_same_holder)
   }
 }
 
-spec fn pairs_up_somehow(rule: Rule, which: Medicare) -> Bool {
+spec fn pairs_up_somehow(rule: Rule, owners: Owners) -> Bool {
   allows_one_holder = not rule.different_holders and rule.earlier != :birthday
-  pairs_up(rule, which, false) or (allows_one_holder and pairs_up(rule, which, true))
+  pairs_up(rule, owners, false) or (allows_one_holder and pairs_up(rule, owners, true))
 }
 
 proof fn pairing_is_exact(rule: Rule) {
   claim meaning.could_decide(rule)
-    == (rule.across_medicare or any which in Medicare.all { pairs_up_somehow(rule, which) })
+    == (rule.across_medicare or any owners in possible_owners { pairs_up_somehow(rule, owners) })
 
   if rule.across_medicare { return }
-  if Medicare.all.first_where(it => pairs_up_somehow(rule, it)) is some(which) {
-    a_pairing_is_decided(rule, which, has_same_holder: not pairs_up(rule, which, false))
+  if possible_owners.first_where(it => pairs_up_somehow(rule, it)) is some(owners) {
+    a_pairing_is_decided(rule, owners, has_same_holder: not pairs_up(rule, owners, false))
   }
 
   prove every it: World {
-    if decides(rule, it) { pairs_up_somehow(rule, medicare_in(it)) }
+    if decides(rule, it) { pairs_up_somehow(rule, owners_in(it)) }
   } by {
     a_decided_pair_pairs_up(rule, it)
   }
