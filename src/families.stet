@@ -115,11 +115,18 @@ fn held_since_contradictions(plan: Plan) -> List<Contradiction> {
   days_against_held_since(plan).map(days => Contradiction { fact: :held_since(plan.name), days })
 }
 
-pub spec fn has_believable_dates(profile: Profile, member: Name, day: Date) -> Bool {
+pub spec fn has_believable_dates(profile: Profile, day: Date) -> Bool {
   profile.covered_since <= day
-    and if profile.held_since is some(joined) {
-      joined <= day and if profile.holder == member { joined <= profile.covered_since }
+    and if profile.held_since is some(joined) { joined <= profile.covered_since }
+}
+
+pub spec fn precedes_all_coverage(joined: Date, plan: Plan, day: Date) -> Bool {
+  opaque
+  every person: Name {
+    every start: Date {
+      if is_start_of_coverage(start, plan, person, day) { joined <= start }
     }
+  }
 }
 
 pub spec fn has_believable_reason(profile: Profile, day: Date) -> Bool {
@@ -136,8 +143,17 @@ internal fn Family.active_plans(self, member: Name, day: Date) -> List<Profile> 
   claim @are_the_active_plans(result.map(profile => profile.plan), member, day)
   claim recorded.are_the_profiles(result, @supplied, member, day)
 
-  // No plan is ranked by a day that hasn't come yet, or as newer than its holder's own coverage.
-  claim every it in result { has_believable_dates(it, member, day) }
+  // No plan is ranked by a day that hasn't come yet, or as joined after it began to cover them.
+  claim every it in result { has_believable_dates(it, day) }
+
+  // Nor as having been joined after the start of anyone else's unbroken coverage that day.
+  claim every it in result {
+    every plan in @plans {
+      if plan.name == it.plan and it.held_since is some(joined) {
+        precedes_all_coverage(joined, plan, day)
+      }
+    }
+  }
 
   // No plan is ranked as having covered the member for longer than they've lived.
   claim every person in @people {
@@ -172,7 +188,8 @@ fn covers(plan: Plan, member: Name, day: Date) -> Bool {
 fn Family.profile(self, plan: Plan, member: Name, day: Date) -> Profile {
   claim result.plan == plan.name
   claim recorded.describes(result, @supplied, plan, member, day)
-  claim has_believable_dates(result, member, day)
+  claim has_believable_dates(result, day)
+  claim if result.held_since is some(joined) { precedes_all_coverage(joined, plan, day) }
   claim if @plans.has(plan) and is_active(plan, member, day) { has_believable_reason(result, day) }
   claim if @plans.has(plan)
       and result.holder_born is some(born)
