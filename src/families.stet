@@ -8,7 +8,7 @@ import ./history { History }
 import ./households
 import ./names { Name }
 import ./profiles { Fact, Profile }
-import ./recorded { is_active, is_start_of_coverage }
+import ./recorded { is_active, is_start_of_coverage, precedes_all_coverage }
 import ./records { Person, Plan, Records }
 import ./spans { Span }
 import ./traits { Trait }
@@ -19,6 +19,7 @@ pub type Family {
   pub readonly people: List<Person>,
   pub readonly plans: List<Plan>,
   history: History,
+  runs: Map<Name, List<Span>>,                // everyone's unbroken coverage under each plan
   pub readonly supplied: ProofOnly<Records>,  // its records with ages written out, for claims
 }
   claim records.have_different_names(@plans)
@@ -26,6 +27,9 @@ pub type Family {
   claim @people == @supplied.people and @plans == @supplied.plans
   claim @plans.all(plan => plan.covers.all(it => it.until_age is none))
   claim @history.is_drawn_from(@supplied)
+  claim every plan in @plans {
+    @runs.get(plan.name) is some(runs) and are_everyones_runs(runs, plan)
+  }
   claim @supplied.covers_nobody_before_birth() and @supplied.has_nobody_join_before_birth()
   claim @supplied.has_no_esrd_before_birth()
   claim @supplied.has_sound_medicare()
@@ -83,6 +87,7 @@ pub fn Family.of(supplied: Records) -> Family fails records.Mistake {
     people: dated.people,
     plans: dated.plans,
     history: History.of(dated),
+    runs: Map.of(dated.plans, plan => (plan.name, unbroken_runs(plan))),
     supplied: proof_only(dated),
   }
 }
@@ -118,15 +123,6 @@ fn held_since_contradictions(plan: Plan) -> List<Contradiction> {
 pub spec fn has_believable_dates(profile: Profile, day: Date) -> Bool {
   profile.covered_since <= day
     and if profile.held_since is some(joined) { joined <= profile.covered_since }
-}
-
-pub spec fn precedes_all_coverage(joined: Date, plan: Plan, day: Date) -> Bool {
-  opaque
-  every person: Name {
-    every start: Date {
-      if is_start_of_coverage(start, plan, person, day) { joined <= start }
-    }
-  }
 }
 
 pub spec fn has_believable_reason(profile: Profile, day: Date) -> Bool {
@@ -178,7 +174,11 @@ internal fn Family.active_plans(self, member: Name, day: Date) -> List<Profile> 
     }
   }
 
-  @plans.filter(plan => covers(plan, member, day)).map(plan => @profile(plan, member, day))
+  covering = @plans.filter(plan => covers(plan, member, day))
+  active = covering.map(plan => @profile(plan, member, day))
+  prove active.map(profile => profile.plan) == covering.map(plan => plan.name)
+  prove @are_the_active_plans(covering.map(plan => plan.name), member, day)
+  active
 }
 
 fn covers(plan: Plan, member: Name, day: Date) -> Bool {
@@ -186,16 +186,13 @@ fn covers(plan: Plan, member: Name, day: Date) -> Bool {
 }
 
 fn Family.profile(self, plan: Plan, member: Name, day: Date) -> Profile {
+  proved require @plans.has(plan)
   claim result.plan == plan.name
   claim recorded.describes(result, @supplied, plan, member, day)
   claim has_believable_dates(result, day)
   claim if result.held_since is some(joined) { precedes_all_coverage(joined, plan, day) }
-  claim if @plans.has(plan) and is_active(plan, member, day) { has_believable_reason(result, day) }
-  claim if @plans.has(plan)
-      and result.holder_born is some(born)
-      and result.held_since is some(joined) {
-    born <= joined
-  }
+  claim if is_active(plan, member, day) { has_believable_reason(result, day) }
+  claim if result.holder_born is some(born) and result.held_since is some(joined) { born <= joined }
 
   claim result.is_medicare() == (plan.kind == :medicare)
 
@@ -210,7 +207,7 @@ fn Family.profile(self, plan: Plan, member: Name, day: Date) -> Profile {
       :medicaid => :medicaid
       :medicare => @reason_for_medicare(holder, day) else :medicare
     },
-    held_since: held_since(plan, day),
+    held_since: @held_since(plan, day),
     holder_born: person.born,
     coordination: match plan.coordinates {
       some(true) => :coordinates
@@ -250,9 +247,15 @@ fn covered_since(plan: Plan, person: Name, day: Date) -> Date? {
   spans.run_around(records.days_covered(plan, person), day)?.from
 }
 
-fn held_since(plan: Plan, day: Date) -> Date? {
-  given = plan.held_since else return covered_since(plan, plan.holder, day)
-  if days_against_held_since(plan).any(days => days.has(day)) { none } else { given }
+// If it's left out, the start of the holder's own coverage stands in. Neither is believed while
+// anyone's coverage is older.
+fn Family.held_since(self, plan: Plan, day: Date) -> Date? {
+  proved require @plans.has(plan)
+  claim recorded.is_day_of_joining(result, plan, day)
+  claim if result is some(joined) { precedes_all_coverage(joined, plan, day) }
+
+  joined = plan.held_since else try covered_since(plan, plan.holder, day)
+  if @runs[plan.name].any(run => run.has(day) and run.from < joined) { none } else { joined }
 }
 
 // The days on which the plan's coverage shows that its holder had joined before its `held_since`.
@@ -262,13 +265,65 @@ fn days_against_held_since(plan: Plan) -> List<Span> {
   }
 
   joined = plan.held_since else return []
-  eve = spans.day_before(joined) else return []
-  var too_early = plan.covers.filter_map(it => it.days().overlap(Span { through: eve }))
-  if spans.run_around(records.days_covered(plan, plan.holder), eve) is some(run) {
-    too_early.push(run)
+  spans.merged(unbroken_runs(plan).filter(run => run.from < joined))
+}
+
+// Each spell of anyone's unbroken coverage. One person's never carries on another's.
+fn unbroken_runs(plan: Plan) -> List<Span> {
+  claim are_everyones_runs(result, plan)
+
+  people = Set.of(plan.covers.map(it => it.member)).keys()
+  runs = people.flat_map(person => runs_of(plan, person))
+  prove every run in runs {
+    every day: Date {
+      if run.has(day) {
+        any person: Name { is_start_of_coverage(run.from, plan, person, day) }
+      }
+    }
   }
 
-  spans.merged(too_early)
+  prove every person: Name {
+    every start: Date {
+      every day: Date {
+        if is_start_of_coverage(start, plan, person, day) {
+          any run in runs { run.has(day) and run.from == start }
+        }
+      }
+    }
+  } by {
+    prove is_active(plan, person, day)
+    prove people.has(person)
+  }
+
+  runs
+}
+
+spec fn are_everyones_runs(runs: [Span], plan: Plan) -> Bool {
+  opaque
+  every joined: Date {
+    every day: Date {
+      (any run in runs { run.has(day) and run.from < joined })
+        == not precedes_all_coverage(joined, plan, day)
+    }
+  }
+}
+
+fn runs_of(plan: Plan, person: Name) -> List<Span> {
+  claim every run in result {
+    every day: Date {
+      if run.has(day) { is_start_of_coverage(run.from, plan, person, day) }
+    }
+  }
+
+  claim every start: Date {
+    every day: Date {
+      if is_start_of_coverage(start, plan, person, day) {
+        any run in result { run.has(day) and run.from == start }
+      }
+    }
+  }
+
+  spans.merged(records.days_covered(plan, person))
 }
 
 // The days on which a record, a contradiction or a stage of kidney failure starts or has just

@@ -70,19 +70,34 @@ pub spec fn is_start_of_coverage(start: Date, plan: Plan, person: Name, day: Dat
     and if spans.day_before(start) is some(before) { not is_active(plan, person, before) }
 }
 
-// Whether the plan's coverage on that day is older than its `held_since` allows: it covers someone
-// before its holder joined, or has covered the holder without a break since before then.
-pub spec fn belies_held_since(plan: Plan, day: Date) -> Bool {
+// Whether nobody's unbroken coverage on that day began before `joined`.
+pub spec fn precedes_all_coverage(joined: Date, plan: Plan, day: Date) -> Bool {
   opaque
-  joined = plan.held_since else return false
-  eve = spans.day_before(joined) else return false
-  if day < joined {
-    any coverage in plan.covers { not (day < coverage.from) and not (coverage.through < day) }
-  } else {
-    every other: Date {
-      if eve <= other and other <= day { is_active(plan, plan.holder, other) }
+  every person: Name {
+    every start: Date {
+      if is_start_of_coverage(start, plan, person, day) { joined <= start }
     }
   }
+}
+
+// Whether the plan's coverage on that day is older than its `held_since` allows.
+pub spec fn belies_held_since(plan: Plan, day: Date) -> Bool {
+  plan.held_since is some(joined) and not precedes_all_coverage(joined, plan, day)
+}
+
+// The day of joining is the plan's `held_since`, or else the start of its holder's own coverage.
+// It's none if there's neither, or if anyone's coverage is older.
+pub spec fn is_day_of_joining(known: Date?, plan: Plan, day: Date) -> Bool {
+  opaque
+  if plan.held_since is some(given) { return known == if_believable(given, plan, day) }
+  if not is_active(plan, plan.holder, day) { return known is none }
+  any start: Date {
+    is_start_of_coverage(start, plan, plan.holder, day) and known == if_believable(start, plan, day)
+  }
+}
+
+pub spec fn if_believable(joined: Date, plan: Plan, day: Date) -> Date? {
+  if precedes_all_coverage(joined, plan, day) { joined } else { none }
 }
 
 // Whether a record gives this reason for Medicare on that day.
@@ -372,16 +387,6 @@ pub spec fn describes(
   day: Date,
 ) -> Bool {
   holder = plan.holder
-  has_held_since = match (plan.held_since, profile.held_since) {
-    (some(given), found) => if belies_held_since(plan, day) {
-      found is none
-    } else {
-      found == given
-    }
-    (none, some(start)) => is_start_of_coverage(start, plan, holder, day)
-    (none, none) => not is_active(plan, holder, day)
-  }
-
   has_coordination = match profile.coordination {
     some(:coordinates) => plan.coordinates == true
     some(:does_not_coordinate) => plan.coordinates == false
@@ -406,7 +411,7 @@ pub spec fn describes(
     and profile.holder == holder
     and is_start_of_coverage(profile.covered_since, plan, member, day)
     and has_kind
-    and has_held_since
+    and is_day_of_joining(profile.held_since, plan, day)
     and has_coordination
     and has_relationship
     and is_known_as(profile.employment, supplied, :employment(plan.name), holder, day)

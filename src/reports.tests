@@ -124,37 +124,37 @@ test "a parent may be their child's dependent" {
 }
 
 // Mia's parents share a birthday, so the one who has held their plan longer pays first.
-fn report_on_joining(rays_coverage: Str, day: Str) -> Report {
+fn report_on_joining(rays_coverage: Str, mias_start: Str, day: Str) -> Report {
   source = `
     {"people": [
        {"name": "Ray", "born": "1980-03-14"}, {"name": "Dana", "born": "1982-03-14"}, {"name": "Mia"}],
      "plans": [
        {"name": "Fund", "holder": "Ray", "coordinates": true, "held_since": "2020-01-01",
-        "covers": [RAY {"member": "Mia", "from": "2016-01-01"}]},
+        "covers": [RAY {"member": "Mia", "from": "START"}]},
        {"name": "School", "holder": "Dana", "coordinates": true, "held_since": "2015-01-01",
         "covers": [{"member": "Mia", "from": "2016-01-01"}]}],
      "relationships": [
        {"person": "Mia", "is": "child", "of": "Ray"}, {"person": "Mia", "is": "child", "of": "Dana"}],
      "custody": [{"child": "Mia", "arrangement": "parents_together"}]}
     `
-  report_on(source.replace("RAY", rays_coverage), day)
+  report_on(source.replace("RAY", rays_coverage).replace("START", mias_start), day)
 }
 
 test "no order rests on a day of joining that hasn't come yet" {
-  report = report_on_joining("", "2019-12-31")
+  report = report_on_joining("", "2016-01-01", "2019-12-31")
   expect report.outcomes_for("Mia") == [:open([:held_since("Fund")])]
   expect report.contradictions
-    == [Contradiction { fact: :held_since("Fund"), days: span("2016-01-01", "2019-12-31") }]
+    == [Contradiction { fact: :held_since("Fund"), days: span("2016-01-01", "9999-12-31") }]
 }
 
 test "no order rests on a day of joining that's after the holder's own unbroken coverage began" {
-  report = report_on_joining(`{"member": "Ray", "from": "2010-01-01"},`, "2027-01-01")
+  report = report_on_joining(`{"member": "Ray", "from": "2010-01-01"},`, "2020-01-01", "2027-01-01")
   expect report.outcomes_for("Mia") == [:open([:held_since("Fund")])]
   expect report.contradictions
     == [Contradiction { fact: :held_since("Fund"), days: span("2010-01-01", "9999-12-31") }]
 }
 
-test "a day of joining counts from that day, if the holder's own coverage is no older" {
+test "a day of joining counts from that day, if nobody's unbroken coverage is older" {
   rays_coverage = each(
     "",
     `{"member": "Ray", "from": "2020-01-01"},`,
@@ -162,7 +162,7 @@ test "a day of joining counts from that day, if the holder's own coverage is no 
     `{"member": "Ray", "from": "2010-01-01", "through": "2019-12-30"},`
       + `{"member": "Ray", "from": "2020-01-01"},`,
   )
-  report = report_on_joining(rays_coverage, each("2020-01-01", "2027-01-01"))
+  report = report_on_joining(rays_coverage, "2020-01-01", each("2020-01-01", "2027-01-01"))
   expect report.outcomes_for("Mia") == [:completed(["School", "Fund"])]
   expect report.is_settled()
 }

@@ -37,6 +37,7 @@ const reasons: List<Trait> = [
 
 const births: List<Text> = ["0000-01-01", "1980-03-14", "1970-12-31"]
 const joinings: List<Text> = ["0000-01-01", "9965-01-01", "9970-01-01", "9999-12-31"]
+const starts: List<Text> = ["9980-01-01", "9981-01-01", "9999-12-31"]
 
 // For custody, the first two stand for parents together and joint custody.
 const groups: List<List<Name>> = [
@@ -322,7 +323,7 @@ const names_every_kind: Rule = Rule {
 fn any_cover(edit rng: Rng, plan: Name) -> Cover {
   holder = ["Ray", "Ray", "Dana", "Dana", "Mia"][rng.below(5)]
   kind: Kind = if rng.below(8) == 0 { :medicaid } else { :private }
-  Cover { plan, holder, since: date(["9980-01-01", "9981-01-01"][rng.below(2)]), kind }
+  Cover { plan, holder, since: date(starts[rng.below(starts.size)]), kind }
 }
 
 // Sometimes makes one of the plans Mia's Medicare.
@@ -375,17 +376,17 @@ fn any_hidden(edit rng: Rng, world: World, covers: [Cover], most: Size) -> List<
   hidden
 }
 
-// The facts that are supplied but can't be believed, since Mia's own coverage began before she's
-// said to have joined.
+// The facts that are supplied but can't be believed, since Mia's coverage began before the holder
+// is said to have joined.
 fn contradicted(world: World, covers: [Cover]) -> List<Fact> {
   covers.filter_map(cover => {
     fact: Fact = :held_since(cover.plan)
-    if cover.holder == "Mia" and cover.since < date(joinings[value(world, fact)]) {
-      fact
-    } else {
-      none
-    }
+    if cover.since < date(joinings[value(world, fact)]) { fact } else { none }
   })
+}
+
+fn unknown_facts(world: World, hidden: [Fact], covers: [Cover]) -> List<Fact> {
+  Set.of(hidden + contradicted(world, covers)).keys()
 }
 
 // The order is for the calendar's last day, by which every day of joining has come.
@@ -412,7 +413,7 @@ fn check_case(edit rng: Rng, listed: [Rule]) {
   actual = order_without(listed, world, hidden, covers).pairs[0].ruling
   expect_ruling(
     actual,
-    expected_ruling(listed, world, hidden + contradicted(world, covers), covers, none),
+    expected_ruling(listed, world, unknown_facts(world, hidden, covers), covers, none),
   )
 }
 
@@ -464,7 +465,7 @@ test "an order of several plans asks for what brute force says its pairs need, a
     world = any_world(edit rng, covers)
     hidden = any_hidden(edit rng, world, covers, 5)
     order = order_without(listed, world, hidden, covers)
-    unknown = hidden + contradicted(world, covers)
+    unknown = unknown_facts(world, hidden, covers)
     medicare: Cover? = covers.first_where(it => it.kind == :medicare)
 
     var needed = Set<Fact>(), most_for_one = 0, count = 0
@@ -554,7 +555,7 @@ test "a rule across Medicare decides, waits and asks exactly as the ticket's wor
     medicare: Cover? = covers.first_where(it => it.kind == :medicare)
     world = any_world(edit rng, covers)
     hidden = any_hidden(edit rng, world, covers, 5)
-    unknown = hidden + contradicted(world, covers)
+    unknown = unknown_facts(world, hidden, covers)
     for pair in order_without(listed, world, hidden, covers).pairs {
       both = covers.filter(it => it.plan == pair.left or it.plan == pair.right)
       expect_ruling(pair.ruling, expected_ruling(listed, world, unknown, both, medicare))
@@ -594,7 +595,7 @@ test "no completed order contradicts Medicare's place, however the hidden facts 
     for cover in covers.filter(it => it != medicare) {
       both: List<Cover> = [cover, medicare]
       is_ahead = line.first_where(it => it == cover.plan or it == medicare.plan) == cover.plan
-      for truth in possible_worlds(world, hidden + contradicted(world, covers), both) {
+      for truth in possible_worlds(world, unknown_facts(world, hidden, covers), both) {
         expect expected_ruling(listed, truth, [], both, none) is :decided(_, side)
           and (side == :left) == is_ahead
       }

@@ -225,12 +225,12 @@ fn start_of_coverage(people: [Person], plan: Plan, member: Name, offset: Int) ->
   day_at(since)
 }
 
-// Whether that day's coverage shows that the holder had joined before the plan says they did.
-fn had_joined_sooner(people: [Person], plan: Plan, offset: Int) -> Bool {
-  joined = plan.held_since else return false
-  is_in_force = everyone.any(person => is_covered(people, plan, person, offset))
-  (is_in_force and day_at(offset) < joined)
-    or (start_of_coverage(people, plan, plan.holder, offset) is some(start) and start < joined)
+// Whether that day's coverage shows that the holder had joined before this day, if there is one.
+fn had_joined_before(supposed: Date?, people: [Person], plan: Plan, offset: Int) -> Bool {
+  joined = supposed else return false
+  everyone.any(
+    person => start_of_coverage(people, plan, person, offset) is some(start) and start < joined
+  )
 }
 
 // What one record says, as the trait that it would give a plan of each person in `everyone`.
@@ -381,7 +381,11 @@ fn expected_profiles(supplied: Records, member: Name, offset: Int) -> List<Profi
         :medicaid => :medicaid
         :medicare => agreed(answers, :entitlement(holder), holder) else :medicare
       },
-      held_since: if had_joined_sooner(supplied.people, plan, offset) { none } else { joined },
+      held_since: if had_joined_before(joined, supplied.people, plan, offset) {
+        none
+      } else {
+        joined
+      },
       holder_born: supplied.people.first_where(person => person.name == holder)?.born,
       coordination: plan.coordinates.map(it => if it {
         Trait.coordinates
@@ -450,7 +454,9 @@ test "each day's contradictions are the facts that its records answer differentl
     var disputed = answers_on(supplied, offset)
       .filter_map((fact, answers) => if answers.size > 1 { fact } else { none })
     for plan in supplied.plans {
-      if had_joined_sooner(supplied.people, plan, offset) { disputed.push(:held_since(plan.name)) }
+      if had_joined_before(plan.held_since, supplied.people, plan, offset) {
+        disputed.push(:held_since(plan.name))
+      }
     }
 
     reported = contradictions.filter(it => it.days.has(day)).map(it => it.fact)

@@ -64,6 +64,31 @@ spec fn is_steady(supplied: Records, from: Date, through: Date) -> Bool {
   }
 }
 
+proof fn stays_the_day_of_joining(from: Date, day: Date, plan: Plan, known: Date?) {
+  require from <= day, recorded.is_day_of_joining(known, plan, from)
+  require every it: Date {
+    every person: Name {
+      if from <= it and it <= day {
+        recorded.is_active(plan, person, it) == recorded.is_active(plan, person, from)
+      }
+    }
+  }
+
+  claim recorded.is_day_of_joining(known, plan, day)
+
+  prove every person: Name {
+    every start: Date {
+      recorded.is_start_of_coverage(start, plan, person, from)
+        == recorded.is_start_of_coverage(start, plan, person, day)
+    }
+  }
+
+  prove every joined: Date {
+    recorded.precedes_all_coverage(joined, plan, from)
+      == recorded.precedes_all_coverage(joined, plan, day)
+  }
+}
+
 proof fn stays_described(
   from: Date,
   day: Date,
@@ -91,6 +116,8 @@ proof fn stays_described(
       }
     }
   }
+
+  stays_the_day_of_joining(from, day, plan, profile.held_since)
 }
 
 // An order stays right for as long as the records say the same.
