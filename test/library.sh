@@ -53,7 +53,16 @@ fn main() {
   Console.print("{report.contradictions.size} contradictions, settled: {report.is_settled()}")
 
   useless = Rule { name: "Own birthday", when: [:holder], earlier: :birthday }
-  _ = reports.of(family, [useless]) catch e { Console.print("refused {e.rule}") }
+  _ = reports.of(family, [useless]) catch rules.NeverApplies(e) { Console.print("refused {e.rule}") }
+
+  with_medicaid = Family.of(Records {
+    people: [Person { name: "Al" }],
+    plans: [Plan { name: "State", holder: "Al", kind: :medicaid, covers }],
+  })
+
+  _ = reports.of(with_medicaid, listed) catch rules.UnnamedKind(e) {
+    Console.print("refused {e.plan}")
+  }
 }
 END
 
@@ -66,4 +75,5 @@ Laborers Fund
 What is the holder's employment status under Fund?
 0 contradictions, settled: false
 refused Own birthday
+refused State
 END
