@@ -311,6 +311,7 @@ pub proof fn belied_reasons_are_disputed(supplied: Records, day: Date) {
       gives: :medicare,
     }
 
+    // The birth gives one answer, and the record that it rules out gives another.
     prove says(supplied, denial)
     prove says(supplied, Assertion { ..denial, gives: :medicare_age })
       or says(supplied, Assertion { ..denial, gives: :medicare_disability })

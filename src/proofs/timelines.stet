@@ -76,13 +76,6 @@ proof fn stays_the_day_of_joining(from: Date, day: Date, plan: Plan, known: Date
 
   claim recorded.is_day_of_joining(known, plan, day)
 
-  prove every person: Name {
-    every start: Date {
-      recorded.is_start_of_coverage(start, plan, person, from)
-        == recorded.is_start_of_coverage(start, plan, person, day)
-    }
-  }
-
   prove every joined: Date {
     recorded.precedes_all_coverage(joined, plan, from)
       == recorded.precedes_all_coverage(joined, plan, day)
@@ -109,13 +102,6 @@ proof fn stays_described(
   stays_known(from, day, supplied, :employer_size(plan.name), holder, profile.employer_size)
   stays_known(from, day, supplied, :entitlement(holder), holder, profile.kind)
   stays_known(from, day, supplied, :entitlement(holder), holder, none)
-  prove every it: Date {
-    every person: Name {
-      if from <= it and it <= day {
-        recorded.is_active(plan, person, it) == recorded.is_active(plan, person, from)
-      }
-    }
-  }
 
   stays_the_day_of_joining(from, day, plan, profile.held_since)
 }
@@ -133,7 +119,6 @@ proof fn stays_right(
   claim is_right_on(day, order, supplied, rules, member)
 
   spec plans = recorded.covering(supplied, member, from)
-  prove recorded.say_the_same(supplied, from, day)
 
   // This step spares the prover a long search.
   prove every plan in supplied.plans {
