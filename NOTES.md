@@ -1,7 +1,7 @@
 # Notes
 
 ## Open questions about the spec
-None.
+- **Should an unknown fact still count as having values that the clerk can no longer record?** The ticket keeps every other answer as it is, so it does, as an unknown date already did. Take the rule `"first": ["holder", "spouse", "responsible"], "before": ["child"]`, and Mia's own plan against her father's. Her court order is asked for, though only her own name in it could make the rule apply. Likewise, an unknown reason for Medicare counts as any of the four, whatever the holder's age. That can cost a question, and never a wrong order. The other choice is to decide without asking.
 
 ## Rules that must always hold
 1. Every active plan appears exactly once in a completed order, and no other plan does.
@@ -15,6 +15,9 @@ None.
 9. No completed order contradicts where the rules put Medicare against any plan, however the unknown facts turn out.
 10. No record covers anyone after the month in which they reach its `until_age`, and the limit takes no earlier day away.
 11. Giving an `until_age` gets the same orders, reasons and dates of change as writing that last day in `through`.
+12. No order rests on a reason for Medicare that the holder's recorded birth rules out.
+13. No order rests on a day of joining that's later than the start of anyone's unbroken coverage under that plan that day.
+14. Records and rules are refused just for the reasons that README.md and this page give.
 
 ## Other rules that a user would notice
 - A rule decides without a fact if every value of it gives the same answer, and is passed over if no value would make it apply.
@@ -33,8 +36,8 @@ None.
 - A marriage needs recording only once. Other relationships hold only in the direction that's given, and none is inferred from others.
 - Two people's records must fit in both directions. If one record marries them and another relates them in any other way, or each is the other's child or stepchild, both directions are a contradiction, and are unknown.
 - Coverage records that touch or overlap count as unbroken. A gap of one day starts the length of coverage again.
-- A plan's `held_since` is used if it's given. Otherwise it's the start of the holder's own unbroken coverage, and is unknown if they aren't covered that day.
-- A `held_since` is a contradiction, and so unknown, on any earlier day when the plan covers someone, and throughout any unbroken coverage of the holder that began before it. For a holder who left and rejoined, leave it out and list each spell of their coverage.
+- If several stepparents are left out of households, only one with the earliest day is named. A `from` of 0000-01-01 counts as left out, so it puts no date in that message.
+- A reason for Medicare that's contradicted both by another record and by the holder's age is listed once, for all of those days that touch.
 - Employment belongs to a plan, so continuation coverage for just one dependent is entered as a plan of its own.
 - Age ends only a coverage record that has an `until_age`. No plan has a limit by default.
 - An `until_age` of `null` is refused, and doesn't count as left out. So is one with a point or an exponent, such as `26.0`.
@@ -43,5 +46,5 @@ None.
 - Names are matched exactly. A person or a plan that's listed twice, a person who isn't listed, an unknown field, and dates in the wrong order are refused, as is a rule that could put each of two plans before the other. Only `first`, `before` and `earlier` count in judging that, and `when` doesn't.
 - `"first": ["medicare"]` with no `before` or `earlier` is refused in that way too, though nobody holds two Medicare plans.
 - An `across_medicare` rule is accepted even if the rest of its list could never put Medicare between two plans.
-- If several rules can never apply, only the first is named.
+- If several rules can never apply, or several plans have a kind that no rule names, only the first is named.
 - The refusal of a word, such as a `status`, an `is` or a trait, says where it is, and lists all of the words allowed there and no others.

@@ -44,6 +44,19 @@ examples/family.json shows the format. A record's `from` and `through` dates are
 
 **Coverage from before its member's `born` is refused** as bad input, whatever dates are asked about, and so is a `held_since` or an `esrd` record from before its holder's. The message gives the plan, the person and both dates. The day of birth itself is accepted. If `born` is left out, this isn't checked, and it isn't asked for on that account.
 
+### Households and court orders
+These are refused as bad input, whatever dates are asked about:
+- **A sole-custody record whose `household` leaves out a stepparent who's married into it.** That's any plan's holder who, on one of the record's days, is recorded as both the child's stepparent and the spouse of someone in that household. The message gives the child, both spouses and, if any of those records has a `from`, the first such day. Such a stepparent belongs in `household`, wherever they live. So on a remarriage, end the custody record, and start another that has both spouses.
+- **A court order whose `responsible` includes its child, or a `household` with nobody but its child.** The message gives the child and that field. A child may be listed in a `household` along with someone else.
+
+The first needs both the marriage and the `stepchild` record, since neither is inferred. It counts them even if other records dispute them, and even if the stepparent's plan doesn't cover the child. Nothing notices a stepparent who stays in `household` after a divorce, or one adult's name typed for another's.
+
+### When the holder joined
+**A `held_since` is a contradiction throughout anyone's unbroken coverage under that plan that began before it,** and is unknown on those days. If it's left out, the start of the holder's own unbroken coverage stands in, but only on days when they're covered and nobody's unbroken coverage under that plan began earlier. Otherwise it's unknown, but no contradiction.
+- Each person's coverage counts by itself. Once all of the older coverage has ended or had a day's gap, the date is used, and a report of just those days gives no warning.
+- A `held_since` that's too early is noticed only if it's before the holder's birth.
+- For a holder who left and rejoined, leave it out and list each spell of their coverage. If a dependent stayed covered in between, it may be asked for, and can't be later than the start of that coverage.
+
 ### Age limits
 examples/age_limit.json shows one. A record in a plan's `covers` may have an `until_age`, a whole number from 1 through 120. It then covers its member **through the last day of the calendar month in which they reach that age**, just as if that day were written in `through`. So for Mia, born on 2000-10-09, `{"member": "Mia", "from": "2005-01-01", "until_age": 26}` ends on 2026-10-31.
 - If the record also has a `through`, the earlier of the two days is its last.
@@ -61,9 +74,15 @@ examples/medicare.json shows these. A `kind` that's left out is `private`, and i
 
 Kidney failure is **early** through the last day of its 30th calendar month, and **late** afterwards. The first month is the one in which the unbroken run of `esrd` records begins. Records that touch or overlap are unbroken, and a day's gap starts the count again. Coverage dates and other reasons don't move it.
 
+**The reason has to fit the holder's age.** Medicare by age begins on the first of the month of the 65th birthday, or a month earlier for someone born on a first. On days when Medicare covers the holder, an `age` record before then is a contradiction, and so is a `disability` record from then on. The reason is unknown on those days, and `born` stays known. `esrd` fits any age.
+
+**The rules have to name the kind.** A family with a Medicare plan is refused, whatever dates are asked about, if no rule has `medicare` or one of its four traits. `across_medicare` doesn't count. A Medicaid plan is refused if no rule has `medicaid`. The message gives the plan.
+
 These are the limits:
 - The clerk records the one reason for Medicare that governs. Two different reasons on one day are a contradiction.
-- No birthday changes the reason. If it changes at 65, end one record and start another.
+- No birthday changes the reason. If it changes at 65, end one record and start another. A `disability` record with no end shows as a contradiction in any report that reaches that day, even years ahead.
+- If `born` is left out, the reason isn't checked, and `born` isn't asked for on that account.
+- One mention of a kind, in any rule's `when`, `first` or `before`, is enough. Nothing checks that the rules provide for each reason, or put the plan in the right place.
 - A fund of several employers records the size that governs.
 
 ## The rules
@@ -98,7 +117,8 @@ A Medicare plan whose reason is unknown could be any of the last four kinds. In 
 **A rule that can never apply is refused** as bad input, by name, whatever the family. That's a rule whose parts no two plans of one member could all meet, because:
 - `when` shares no trait with `first`, or with `before`, in a topic that both mention;
 - the member would need two custody arrangements at once, or both a court order and none;
-- it needs two Medicare plans, or one that isn't the member's own; or
+- it needs two Medicare plans, or one that isn't the member's own;
+- it needs members to be `responsible` for themselves, under a plan that they hold; or
 - the member must hold both plans, as they always do Medicare, yet the rule needs two holders: by `different_holders`, an earlier `birthday`, one holder in the custodial household and one outside it, or one responsible and one not.
 
 A rule with a useless alternative is accepted if another alternative can apply. So is a rule that earlier rules always get ahead of.
@@ -106,7 +126,7 @@ A rule with a useless alternative is accepted if another alternative can apply. 
 ## The library
 Everything in src/ but main.stet is the library, which reads no files and prints nothing. Another project adds it with `stet add DIR/src fund/timelines`, where DIR is this folder. `timelines.order_on` gives one day's order, `timelines.of` a member's periods, and `reports.of` the whole family's, with its contradictions and its text. `families.Family.of` takes records that you've built without JSON. In the family's `plans`, each `until_age` has been replaced by the `through` that it comes to. If an `across_medicare` rule decided a pair, the pair's `crossing` has the positions of the two rules behind it.
 
-`rules.read` and those three entry points fail with `rules.NeverApplies` if a rule can never apply, and `Family.of` fails with `:covered_before_birth`, `:held_before_birth`, `:esrd_before_birth`, `:shared_medicare`, `:second_medicare`, `:age_without_birth` or `:aged_out_before_start`. So those are refused without JSON too.
+`rules.read` and those three entry points fail with `rules.NeverApplies` if a rule can never apply. The three also fail with `rules.UnnamedKind` if no rule names the family's Medicare or Medicaid. `Family.of` fails with `:covered_before_birth`, `:held_before_birth`, `:esrd_before_birth`, `:shared_medicare`, `:second_medicare`, `:age_without_birth`, `:aged_out_before_start`, `:responsible_for_self`, `:alone_in_household` or `:stepparent_left_out`. So those are refused without JSON too.
 
 ```stet
 import time { Date }
@@ -128,8 +148,9 @@ pub fn pays_first(family_json: Str, rules_json: Str, day: Date) -> Text {
 The proofs start from the records and rules, once they've been read, and end at what `timelines.order_on`, `timelines.of` and `reports.of` return. These are proved for any family, any rules and every day that's asked about.
 
 - **The facts.** An order rests on exactly what the records say of that day, with length of coverage and the thirty months counted as above.
-  - A fact that's left out or disputed is unknown. But a missing `held_since` is the start of the holder's own unbroken coverage, if they're covered that day.
+  - A fact that's left out or disputed is unknown. But a missing `held_since` is the start of the holder's own unbroken coverage, if they're covered that day and nobody's is older.
   - No plan is ranked by a day of joining or of coverage that hasn't come yet, or that's before that person's recorded birth.
+  - Nor is it ranked by a day of joining that's later than the start of anyone's unbroken coverage under it that day, or by a reason for Medicare that the holder's recorded birth rules out.
 - **Age limits.** No record covers anyone after the month in which they reach its `until_age`, and the limit takes no earlier day away. Giving the age is just like writing that month's last day in `through`, unless `through` is already earlier. So it gets the same orders, reasons and dates of change.
 - **Each pair of plans.** A later rule never decides while an earlier one could apply.
   - However the unknown facts turn out, no rule that was passed over applies, and the deciding rule still puts the same plan first.
@@ -147,29 +168,33 @@ The proofs start from the records and rules, once they've been read, and end at 
   - After that first day, a completed order starts, ends or changes only on a listed date.
 - **Contradictions.** `reports.of` lists every fact that's disputed on the days asked about, and each is disputed on all the days given. The other two calls treat those facts as unknown, and don't list them.
   - A fact is disputed if two records answer it differently, or if two people's relationships to each other don't fit together. So a marriage is known from both sides or from neither, and no two people are each known as the other's child.
-  - A `held_since` is disputed on any earlier day when the plan covers someone, and throughout any unbroken coverage of the holder that began before it. **On other days it's used, even if a dependent's coverage is older,** and a report of just those days gives no warning.
+  - A `held_since` is disputed throughout anyone's unbroken coverage that began before it, and on no other day.
+  - A reason for Medicare is also disputed on days when Medicare covers the holder and it doesn't fit their age.
 - **Refused families.** `Family.of` refuses records just when:
   - a name is repeated, or isn't listed;
   - coverage, a `held_since` or an `esrd` record is from before that person's recorded birth;
-  - a Medicare plan covers anyone but its holder, or someone holds two; or
-  - an `until_age` has no birth date to count from, or ends before its record's `from`.
+  - a Medicare plan covers anyone but its holder, or someone holds two;
+  - an `until_age` has no birth date to count from, or ends before its record's `from`;
+  - a child is in their own `responsible`, or alone in their `household`; or
+  - a `household` leaves out a stepparent who holds a plan and is married into it.
+- **Unnamed kinds.** Given accepted rules and a listed member, the three calls refuse just when the family has Medicare or Medicaid and no rule names it.
 - **Refused rules.** A rule is refused as one that can never apply just if it couldn't decide any pair of plans, even as the only rule. An `across_medicare` rule is never refused for that. No accepted rule can put each of two plans before the other.
 
 Where the proofs stop:
 - They rely on two files of definitions, which aren't proved themselves. src/recorded.stet says what a record means. src/meaning.stet says what a rule means, what an unknown fact could be and which pairs of plans a member could have. The tables of each trait's topic, and of the trait for each `status`, `size` and `is`, are shared by those files and the code, and are only tested.
-- An unknown date counts as any date at all, even one that would be refused. So a `held_since` may be asked for though every acceptable answer gives the same order.
+- An unknown date counts as any date at all, even one that would be refused. So a `held_since` may be asked for though every acceptable answer gives the same order. Likewise, an unknown court order counts as one that could name the child, an unknown household as any household, and an unknown reason for Medicare as any reason, whatever the holder's age.
 - A question is proved to matter to the rule that its pair is waiting on, but not to lead to a completed order. With three plans or more, every answer may end in a circle or a tie.
 - They're about calls that return. That none crashes or runs forever is only tested.
 - What makes one record or rule valid, such as dates that are in order or an `esrd` record's `from`, is checked at run time as it's read or built.
 
 Only tested:
-- Reading JSON (where a missing `kind` becomes `private`) and the command's options, the refusals' messages, the report's text, `Report.is_settled` and the exit code.
+- Reading JSON (where a missing `kind` becomes `private`) and the command's options, the refusals' messages and the names and dates in them, the report's text, `Report.is_settled` and the exit code.
 - That a circle or a contradiction is listed just once, and that the order of the records decides nothing.
 - That an `across_medicare` rule still waits, as described above, when its pairs with Medicare are waiting but no answer could put Medicare between the plans.
 - That answering only what's asked ends in the order that knowing everything would give.
 
 The proved rules are also tested against models that use neither file of definitions:
-- Facts, age limits, contradictions and timelines, a day at a time on made-up families.
+- Facts, age limits, households, contradictions and timelines, a day at a time on made-up families.
 - Decisions and questions, by brute force on two to five plans, with and without Medicare.
 - A rule's refusal, by searching for a family that it would decide.
 - Whether an order is completed, open or for review, for every way of ruling on four plans.
