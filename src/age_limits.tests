@@ -1,5 +1,5 @@
 import ./records { Kind }
-import ./samples { age_limit_family, date, example_family, medicare_family }
+import ./samples { age_limit_family, changed, date, example_family, medicare_family }
 
 test last_day_of_month_reaching {
   26, date("2000-10-01")  => date("2026-10-31")
@@ -16,24 +16,25 @@ test "an age is written out as the earlier of its day and `through`, and nothing
   (given, last) =
     each(("2026-10-30", "2026-10-30"), ("2026-10-31", "2026-10-31"), ("2026-11-01", "2026-10-31"))
   limit = `"until_age": 26`
-  expect written_out(records.read(age_limit_family([(limit, "{limit}, \"through\": \"{given}\"")])))
-    == records.read(age_limit_family([(limit, "\"through\": \"{last}\"")]))
+  expect written_out(records.read(changed(age_limit_family, [
+    (limit, "{limit}, \"through\": \"{given}\""),
+  ]))) == records.read(changed(age_limit_family, [(limit, "\"through\": \"{last}\"")]))
 }
 
 test "records with no age limit are left as they are" {
-  supplied = records.read(each(example_family(), medicare_family()))
+  supplied = records.read(each(example_family, medicare_family))
   expect written_out(supplied) == supplied
 }
 
 test "a limit goes by its own member's birth, even the holder's, in any kind of plan" {
-  var supplied = records.read(age_limit_family())
+  var supplied = records.read(age_limit_family)
   supplied.plans[0].kind = each(Kind.all)
   supplied.plans[0].covers = [Coverage { member: "Ray", from: date("2005-01-01"), until_age: 65 }]
   expect written_out(supplied).plans[0].covers[0].through == date("2035-07-31")
 }
 
 test "a limit needs its member's birth date, even beside a `through`, and nobody else's" {
-  var supplied = records.read(age_limit_family())
+  var supplied = records.read(age_limit_family)
   supplied.plans[0].covers[0].through = each(date("2005-01-01"), last_day)
   supplied.people[0].born = none
   _ = written_out(supplied)
@@ -43,7 +44,7 @@ test "a limit needs its member's birth date, even beside a `through`, and nobody
 }
 
 test "a record can start on its limit's last day, and no later" {
-  var supplied = records.read(age_limit_family())
+  var supplied = records.read(age_limit_family)
   supplied.plans[0].covers[0].from = date("2026-10-31")
   _ = written_out(supplied)
 

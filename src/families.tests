@@ -1,8 +1,8 @@
 import ./records { Coverage, Entitlement, Kind, Reason }
-import ./samples { date, example_family, example_family_with }
+import ./samples { changed, date, example_family }
 
 fn active_names(member: Name, day: Str) -> List<Name> {
-  read(example_family()).active_plans(member, date(day)).map(profile => profile.plan)
+  read(example_family).active_plans(member, date(day)).map(profile => profile.plan)
 }
 
 test "a plan is active from its first day through its last" {
@@ -13,7 +13,7 @@ test "a plan is active from its first day through its last" {
 }
 
 test "a profile gathers the facts of its day" {
-  expect read(example_family()).active_plans("Mia", date("2026-07-01"))[1] == Profile {
+  expect read(example_family).active_plans("Mia", date("2026-07-01"))[1] == Profile {
     plan: "County Schools",
     holder: "Dana",
     covered_since: date("2019-09-01"),
@@ -31,25 +31,26 @@ test "a gap in coverage starts its length again, and a renewal doesn't" {
   (earlier_end, since) = each(("2024-03-31", "2021-01-01"), ("2024-03-30", "2024-04-01"))
   mia = `{"member": "Mia", "from": "2024-04-01"}`
   earlier = `, {"member": "Mia", "from": "2021-01-01", "through": "` + earlier_end + `"}`
-  family = read(example_family_with(mia, mia + earlier))
+  family = read(changed(example_family, [(mia, mia + earlier)]))
   expect family.active_plans("Mia", date("2025-01-01"))[0].covered_since == date(since)
 }
 
 test "the day that the holder joined is the one supplied, or else comes from their own coverage" {
   day = date("2025-01-01")
-  supplied = example_family_with(`"holder": "Dana"`, `"holder": "Dana", "held_since": "2001-02-03"`)
+  supplied =
+    changed(example_family, [(`"holder": "Dana"`, `"holder": "Dana", "held_since": "2001-02-03"`)])
   expect read(supplied).active_plans("Mia", day)[1].held_since == date("2001-02-03")
-  uncovered = example_family_with(`{"member": "Dana", "from": "2019-09-01"},`, "")
+  uncovered = changed(example_family, [(`{"member": "Dana", "from": "2019-09-01"},`, "")])
   expect read(uncovered).active_plans("Mia", day)[1].held_since is none
 }
 
 test "the turning points are each record's first day and the day after its last" {
-  expect read(example_family()).turning_points().map(day => "{day}").join(" ")
+  expect read(example_family).turning_points().map(day => "{day}").join(" ")
     == "0000-01-01 2016-01-01 2019-09-01 2024-04-01 2025-10-01 2026-07-01 2026-10-01"
 }
 
 test "any plan's coverage of anyone before their birth is refused, though it's built without JSON" {
-  var supplied = records.read(example_family())
+  var supplied = records.read(example_family)
   at = each(0..supplied.plans.size)
   person = supplied.people[each(0..supplied.people.size)]
   born = person.born else panic("the example gives every birth")
@@ -63,7 +64,7 @@ test "any plan's coverage of anyone before their birth is refused, though it's b
 }
 
 test "a plan that's held from before its holder's birth is refused, whoever else is younger" {
-  var supplied = records.read(example_family())
+  var supplied = records.read(example_family)
   supplied.plans[2].held_since = date("1979-07-02")
   _ = Family.of(supplied)
 
@@ -76,7 +77,7 @@ test "a plan that's held from before its holder's birth is refused, whoever else
 }
 
 test "a child in her own care is refused, though it's built without JSON" {
-  var supplied = records.read(example_family())
+  var supplied = records.read(example_family)
   supplied.custody[1].household = ["Mia"]
   expect Family.of(supplied) fails :alone_in_household("Mia")
 
@@ -93,13 +94,13 @@ fn own_plan(name: Name, holder: Name, kind: Kind, year: Str) -> Plan {
 }
 
 fn with_plans(more: [Plan]) -> Family {
-  var supplied = records.read(example_family())
+  var supplied = records.read(example_family)
   supplied.plans.extend(more)
   Family.of(supplied)
 }
 
 test "a plan is private unless it says otherwise" {
-  expect read(example_family()).plans.all(plan => plan.kind == :private)
+  expect read(example_family).plans.all(plan => plan.kind == :private)
 }
 
 test "only Medicare is refused for covering someone besides its holder" {
@@ -128,7 +129,7 @@ test "nobody holds two Medicare plans, even in different years" {
 
 test "only kidney failure is refused for starting before its holder's birth, even if it has ended" {
   reason = each(Reason.all)
-  var supplied = records.read(example_family())
+  var supplied = records.read(example_family)
   supplied.plans.push(own_plan("Medicare", "Ray", :medicare, "2020"))
   supplied.plans[3].entitlement.push(Entitlement { reason, from: date("1979-07-02") })
   _ = Family.of(supplied)

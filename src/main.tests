@@ -2,17 +2,15 @@
 import json
 import server/scenarios { CommandResult, run_command, write_file }
 import ./samples {
-  age_limit_family, changed, example_family, example_family_with, medicare_family, usual_rules,
+  age_limit_family, changed, circle_family, example_family, example_rules, medicare_family,
+  only_rule, usual_rules,
 }
-
-const example_rules: [u8] = embed "../examples/rules.json"
-const example_circle: [u8] = embed "../examples/circle.json"
 
 fn with_examples(scene: fn()) {
   scenarios.run(main, autostart: false, () => {
     write_file("rules", example_rules)
-    write_file("family", example_family())
-    write_file("circle", example_circle)
+    write_file("family", example_family)
+    write_file("circle", circle_family)
     scene()
   })
 }
@@ -53,7 +51,7 @@ test "a circle is shown with the rule behind each of its links" with scenarios {
 
 test "bad input is refused, and no order is shown" with scenarios {
   with_examples(() => {
-    write_file("typo", example_family_with(`"holder": "Dana"`, `"holder": "Danna"`))
+    write_file("typo", changed(example_family, [(`"holder": "Dana"`, `"holder": "Danna"`)]))
     expect run_command("rules typo")
       == refusal(`can't use the family: "Danna" isn't listed in ` + "`people`")
     expect run_command("rules x") == refusal(`can't use the family: "x": no such file or folder`)
@@ -66,7 +64,7 @@ test "bad input is refused, and no order is shown" with scenarios {
 }
 
 test "damaged records are refused or reported on, and never crash" (position: u16, new_byte: u8?) {
-  var source = each(example_family(), medicare_family(), age_limit_family()).into_bytes()
+  var source = each(example_family, medicare_family, age_limit_family).into_bytes()
   at = Int(position) % source.size
   if new_byte is some(byte) { source[at] = byte } else { source.truncate(at) }
   family = families.read(source) catch _ { return }
@@ -94,8 +92,6 @@ const stepfamily = `
   "custody": [{"child": "Mia", "arrangement": "sole_custody", "household": ["Dana", "Sam"]}],
   "court_orders": [{"child": "Mia", "responsible": []}]}
   `
-
-fn only_rule(parts: Str) -> Text { `[{"name": "Only", ` + parts + "}]" }
 
 fn never_applies(name: Str) -> CommandResult {
   refusal(
@@ -205,11 +201,11 @@ test "coverage isn't checked against a birth that's left out, and nothing is ask
 
 test "a misspelled status or relationship is refused with just the words that fit" with scenarios {
   with_examples(() => {
-    expect run_on(example_rules, example_family_with("continuation", "retird")) == refusal(
+    expect run_on(example_rules, changed(example_family, [("continuation", "retird")])) == refusal(
       `can't use the family: "plans[2].employment[1].status": `
         + "must be active, laid_off, retired, continuation or not_through_a_job"
     )
-    expect run_on(example_rules, example_family_with("spouse", "daughter")) == refusal(
+    expect run_on(example_rules, changed(example_family, [("spouse", "daughter")])) == refusal(
       `can't use the family: "relationships[0].is": `
         + "must be spouse, child, stepchild or other_dependent"
     )
@@ -218,7 +214,7 @@ test "a misspelled status or relationship is refused with just the words that fi
 
 // Runs the command on the example of a retiree with Medicare, after these changes to it.
 fn run_on_ray(changes: [(Str, Str)], days: Str = "--on 2027-01-07") -> CommandResult {
-  write_file("family", medicare_family(changes))
+  write_file("family", changed(medicare_family, changes))
   run_command("rules family {days}")
 }
 
@@ -419,7 +415,7 @@ test "a circle around Medicare goes to review" with scenarios {
       == circle.replace("RULE", "rule 6 (No coordination clause)")
 
     across = `{"name": "Either side of Medicare", "across_medicare": true},`
-    expect outline(run_on(example_rules.replace(across, ""), medicare_family()))
+    expect outline(run_on(example_rules.replace(across, ""), medicare_family))
       == circle.replace("RULE", "rule 7 (Own plan first)")
   })
 }
@@ -462,7 +458,7 @@ test "a second Medicare plan is refused" with scenarios {
 
 test "a rule across Medicare that has another part is refused" with scenarios {
   with_examples(() => {
-    expect run_on(only_rule(`"across_medicare": true, "when": ["retired"]`), medicare_family())
+    expect run_on(only_rule(`"across_medicare": true, "when": ["retired"]`), medicare_family)
       == refusal(
         "can't use the rules: \"[0]\": `across_medicare` goes with a name and no other part"
       )
@@ -492,7 +488,7 @@ test "kidney failure can start on the day of its holder's birth, and no sooner" 
 
 // Runs the command on the example of a child who turns 26, after these changes to it.
 fn run_on_mia(changes: [(Str, Str)], days: Str = "--from 2026-01-01") -> CommandResult {
-  write_file("family", age_limit_family(changes))
+  write_file("family", changed(age_limit_family, changes))
   run_command("rules family {days}")
 }
 
@@ -869,7 +865,7 @@ fn keep_rules(is_kept: fn(Int) -> Bool) {
 // Ray's family, with all that the older rules would ask about Medicare if it were a private plan.
 fn fully_answered() -> Text {
   answers = `"coordinates": true, "employment": [{"status": "not_through_a_job"}], `
-  medicare_family([("at_least_100", "from_20_to_99"), (`"kind"`, answers + `"kind"`)])
+  changed(medicare_family, [("at_least_100", "from_20_to_99"), (`"kind"`, answers + `"kind"`)])
 }
 
 fn unnamed_kind(plan: Str, kind: Str) -> CommandResult {
@@ -904,8 +900,8 @@ test "rules that never name Medicaid are refused only for a family that has it" 
 }
 
 test "rules that name no kind still order private plans" with scenarios {
-  (start, _) = medicare_family().cut_text(`{"name": "Medicare"`)
-  (_, some(rest)) = medicare_family().cut_text(`"2023-07-01"}]},`) else panic("that ends Medicare")
+  (start, _) = medicare_family.cut_text(`{"name": "Medicare"`)
+  (_, some(rest)) = medicare_family.cut_text(`"2023-07-01"}]},`) else panic("that ends Medicare")
   with_examples(() => {
     keep_rules(number => number >= 6)
     expect rays_orders(run_changed(start + rest, [("at_least_100", "from_20_to_99")]))

@@ -1,12 +1,7 @@
-import ./samples { date, example_family, example_family_with, medicare_family }
-
-fn refusal(piece: Str, replacement: Str) -> Text {
-  read(example_family_with(piece, replacement)).check_names() catch e { return "{e}" }
-  "accepted"
-}
+import ./samples { changed, date, example_family, medicare_family, refusal_of }
 
 test "the example family is read, and dates that are left out are open" {
-  supplied = read(example_family())
+  supplied = read(example_family)
   supplied.check_names()
   expect supplied.plans[0].covers[1].days() == Span { from: date("2024-04-01") }
   expect supplied.relationships[0].days.value == Span { through: date("2026-06-30") }
@@ -14,22 +9,27 @@ test "the example family is read, and dates that are left out are open" {
 }
 
 test "a name can't stand for two people or two plans" {
-  expect refusal(`"name": "Dana"`, `"name": "Ray"`) == "\"Ray\" is listed twice in `people`"
-  expect refusal("Acme Paving", "Laborers Fund") == "\"Laborers Fund\" is listed twice in `plans`"
+  two_rays = read(changed(example_family, [(`"name": "Dana"`, `"name": "Ray"`)]))
+  expect refusal_of(() => two_rays.check_names()) == "\"Ray\" is listed twice in `people`"
+  two_funds = read(changed(example_family, [("Acme Paving", "Laborers Fund")]))
+  expect refusal_of(() => two_funds.check_names()) == "\"Laborers Fund\" is listed twice in `plans`"
 }
 
 test "a person who isn't listed is refused, wherever they're mentioned" {
-  (field, name) = each(
-    (`"holder": "`, "Dana"),
-    (`"member": "`, "Mia"),
-    (`"person": "`, "Dana"),
-    (`"of": "`, "Dana"),
-    (`"household": ["`, "Dana"),
-    (`"responsible": ["`, "Ray"),
+  (piece, name) = each(
+    (`"holder": "Dana"`, "Dana"),
+    (`"member": "Mia", "from": "2024`, "Mia"),
+    (`"member": "Mia", "from": "2019`, "Mia"),
+    (`"person": "Dana"`, "Dana"),
+    (`"of": "Dana"`, "Dana"),
+    (`"child": "Mia", "arrangement": "parents_together"`, "Mia"),
+    (`"child": "Mia", "arrangement": "sole_custody"`, "Mia"),
+    (`"household": ["Dana"`, "Dana"),
+    (`"child": "Mia", "responsible"`, "Mia"),
+    (`"responsible": ["Ray"`, "Ray"),
   )
-  expect refusal(field + name, field + "Zed") == "\"Zed\" isn't listed in `people`"
-  rest = each(`", "arrangement`, `", "responsible`)
-  expect refusal("Mia" + rest, "Zed" + rest) == "\"Zed\" isn't listed in `people`"
+  supplied = read(changed(example_family, [(piece, piece.replace(name, "Zed"))]))
+  expect refusal_of(() => supplied.check_names()) == "\"Zed\" isn't listed in `people`"
 }
 
 test "a record that makes no sense is refused, with its place" {
@@ -47,7 +47,7 @@ test "a record that makes no sense is refused, with its place" {
     ("sole_custody", "joint_custody", "custody[1]", "household"),
     ("Acme Paving", `Acme\nPaving`, "plans[2].name", "one line"),
   )
-  message = refusal(piece, replacement)
+  message = refusal_of(() => read(changed(example_family, [(piece, replacement)])))
   expect message.contains(place) and message.contains(why)
 }
 
@@ -74,21 +74,22 @@ test "a reason for Medicare is refused with its place, unless it fits its plan a
     ),
   )
   holder = `"holder": "Dana",`
-  expect refusal(holder, "{holder} \"kind\": \"{kind}\", \"entitlement\": [{record}],")
-    .starts_with(expected)
+  fields = "{holder} \"kind\": \"{kind}\", \"entitlement\": [{record}],"
+  source = changed(example_family, [(holder, fields)])
+  expect refusal_of(() => read(source).check_names()).starts_with(expected)
 }
 
 test "an age limit is refused, with its place, anywhere but in a plan's `covers`" {
   (source, field, place) = each(
-    (example_family(), `"people":`, ""),
-    (example_family(), `"born":`, "people[0]."),
-    (example_family(), `"holder":`, "plans[0]."),
-    (example_family(), `"status":`, "plans[0].employment[0]."),
-    (medicare_family(), `"size":`, "plans[2].employer_size[0]."),
-    (medicare_family(), `"reason":`, "plans[1].entitlement[0]."),
-    (example_family(), `"is":`, "relationships[0]."),
-    (example_family(), `"arrangement":`, "custody[0]."),
-    (example_family(), `"responsible":`, "court_orders[0]."),
+    (example_family, `"people":`, ""),
+    (example_family, `"born":`, "people[0]."),
+    (example_family, `"holder":`, "plans[0]."),
+    (example_family, `"status":`, "plans[0].employment[0]."),
+    (medicare_family, `"size":`, "plans[2].employer_size[0]."),
+    (medicare_family, `"reason":`, "plans[1].entitlement[0]."),
+    (example_family, `"is":`, "relationships[0]."),
+    (example_family, `"arrangement":`, "custody[0]."),
+    (example_family, `"responsible":`, "court_orders[0]."),
   )
   expect read(source.replace(field, `"until_age": 26, ` + field)) fails json.Error { path, .. }
     and path == "{place}until_age"

@@ -1,11 +1,11 @@
-import ./samples { example_family, example_family_with, medicare_family, span, usual_rules }
+import ./samples { changed, example_family, medicare_family, span, usual_rules }
 
 fn report_on(source: Str, day: Str) -> Report {
   of(families.read(source), usual_rules(), span(day, day))
 }
 
 test "a timeline shows each order, its rule, the facts behind it and what's still open" {
-  report = of(families.read(example_family()), usual_rules())
+  report = of(families.read(example_family), usual_rules())
   expect not report.is_settled()
   expect report.timeline_text(report.timelines[2]) == """
     Mia
@@ -41,7 +41,7 @@ test "a member who was never covered is shown as that" {
 }
 
 test "a contradiction is shown if it touches the window, even if no order depends on it" {
-  source = example_family_with(`"through": "2024-03-31"`, `"through": "2024-04-02"`)
+  source = changed(example_family, [(`"through": "2024-03-31"`, `"through": "2024-04-02"`)])
     .replace("2025-09-30", "2020-01-01")
   report = report_on(source, "2024-04-02")
   expect report.text().starts_with("""
@@ -56,7 +56,7 @@ test "a contradiction is shown if it touches the window, even if no order depend
 }
 
 test "a tie is shown for review" {
-  report = of(families.read(example_family()), [], span("2027-01-01", "2027-01-31"))
+  report = of(families.read(example_family), [], span("2027-01-01", "2027-01-31"))
   expect not report.is_settled()
   expect report.timeline_text(report.timelines[2]) == """
     Mia
@@ -169,7 +169,7 @@ test "a day of joining counts from that day, if nobody's unbroken coverage is ol
 
 test "each entry point refuses a rule that can never apply, though it's built without JSON" {
   listed = usual_rules() + [Rule { name: "Own birthday", when: [:holder], earlier: :birthday }]
-  family = families.read(example_family())
+  family = families.read(example_family)
   nobody = families.read(`{"people": [], "plans": []}`)
   expect of(each(family, nobody), listed) fails NeverApplies { rule: "Own birthday" }
   expect timelines.of(family, listed, "Mia") fails NeverApplies { rule: "Own birthday" }
@@ -180,7 +180,7 @@ test "each entry point refuses a rule that can never apply, though it's built wi
 
 test "each entry point refuses a kind that no rule names, whoever and whenever it's asked about" {
   listed = usual_rules()[5..]
-  family = families.read(medicare_family())
+  family = families.read(medicare_family)
   expect of(family, listed) fails UnnamedKind { plan: "Medicare", .. }
   expect timelines.of(family, listed, "Dana") fails UnnamedKind { plan: "Medicare", .. }
   expect timelines.order_on(family, listed, "Dana", first_day) fails UnnamedKind {

@@ -1,12 +1,7 @@
-const example: [u8] = embed "../examples/rules.json"
-
-fn refusal(source: Str) -> Text {
-  _ = read(source) catch e { return "{e}" }
-  "accepted"
-}
+import ./samples { example_rules, only_rule, refusal_of }
 
 test "the example rules are read in order" {
-  listed = read(example)
+  listed = read(example_rules)
   expect listed.size == 16
   expect listed[5].first == [:does_not_coordinate] and listed[5].before == [:coordinates]
   expect listed[15] == Rule { name: "Longer coverage", earlier: :covered_since }
@@ -34,12 +29,14 @@ test "a rule that could put each plan before the other is refused" {
     `"first": ["active"], "before": ["child"]`,
     `"first": ["active", "retired"], "before": ["retired"]`,
   )
-  expect refusal(`[{"name": "Vague", ` + parts + "}]").contains("needs `earlier`")
+  expect refusal_of(() => read(only_rule(parts))).contains("needs `earlier`")
 }
 
 test "a misspelled field or trait is refused" {
-  expect refusal(`[{"name": "A", "earlier": "birthday", "wen": ["child"]}]`).contains("wen")
-  expect refusal(`[{"name": "A", "earlier": "birthday", "when": ["kid"]}]`).contains("when[0]")
+  expect refusal_of(() => read(only_rule(`"earlier": "birthday", "wen": ["child"]`)))
+    .contains("wen")
+  expect refusal_of(() => read(only_rule(`"earlier": "birthday", "when": ["kid"]`)))
+    .contains("when[0]")
 }
 
 test "`medicare` stands for its four reasons, and for no other kind" {
@@ -48,8 +45,9 @@ test "`medicare` stands for its four reasons, and for no other kind" {
     each(:medicare_age, :medicare_disability, :medicare_early_esrd, :medicare_late_esrd)
   )
   expect not rule.accepts_first(each(:private, :medicaid))
-  expect refusal(`[{"name": "A", "first": ["medicare"], "before": ["private", "medicare_age"]}]`)
-    .contains("needs `earlier`")
+  expect refusal_of(
+    () => read(only_rule(`"first": ["medicare"], "before": ["private", "medicare_age"]`))
+  ).contains("needs `earlier`")
 }
 
 test "a rule can never apply if it needs two Medicare plans, or someone else's" {
@@ -61,12 +59,12 @@ test "a rule can never apply if it needs two Medicare plans, or someone else's" 
     `"when": ["child"], "first": ["medicaid"], "before": ["medicare_late_esrd"]`,
     `"first": ["medicare", "custodial"], "before": ["holder", "noncustodial"]`,
   )
-  expect refusal(`[{"name": "A", ` + parts + "}]").starts_with(`the rule "A" can never apply`)
+  expect refusal_of(() => read(only_rule(parts))).starts_with(`the rule "Only" can never apply`)
 }
 
 test "a rule across Medicare has a name and no other part" {
-  start = `[{"name": "A", "across_medicare": true`
-  expect read(start + "}]") == [Rule { name: "A", earlier: none, across_medicare: true }]
+  across = `"across_medicare": true`
+  expect read(only_rule(across)) == [Rule { name: "Only", earlier: none, across_medicare: true }]
   part = each(
     `"when": ["retired"]`,
     `"first": ["active"]`,
@@ -74,9 +72,9 @@ test "a rule across Medicare has a name and no other part" {
     `"earlier": "birthday"`,
     `"different_holders": true`,
   )
-  expect refusal("{start}, {part}}]")
+  expect refusal_of(() => read(only_rule("{across}, {part}")))
     == "\"[0]\": `across_medicare` goes with a name and no other part"
-  expect refusal(`[{"name": "A", "across_medicare": false}]`).contains("needs `earlier`")
+  expect refusal_of(() => read(only_rule(`"across_medicare": false`))).contains("needs `earlier`")
 }
 
 test "a kind is named just by its own words, in any of a rule's three lists" {

@@ -158,7 +158,7 @@ fn possible_worlds(world: World, hidden: [Fact], covers: [Cover]) -> List<World>
   possible
 }
 
-// The ticket's words on an `across_medicare` rule, a direction at a time. None passes it over.
+// What README.md says of an `across_medicare` rule, a direction at a time. None passes it over.
 fn expected_across(
   at: Size,
   listed: [Rule],
@@ -546,7 +546,7 @@ fn several_with_medicare(edit rng: Rng) -> List<Cover> {
   covers
 }
 
-test "a rule across Medicare decides, waits and asks exactly as the ticket's words do" {
+test "a rule across Medicare decides, waits and asks exactly as README.md says" {
   set_time_limit(120s)
   var rng = random.new(5), decided = 0, waiting = 0
   for _ in 0..400 {

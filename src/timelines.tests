@@ -1,8 +1,8 @@
 import ./orders { Outcome }
-import ./samples { date, example_family, example_family_with, span, usual_rules }
+import ./samples { changed, date, example_family, span, usual_rules }
 
 fn example(member: Name, window: Span = Span {}) -> Timeline {
-  of(families.read(example_family()), usual_rules(), member, window)
+  of(families.read(example_family), usual_rules(), member, window)
 }
 
 fn Timeline.outcomes(self) -> List<(Span, Outcome)> {
@@ -33,7 +33,8 @@ test "other people's changes don't split a period" {
 
 test "a new reason for the same order starts a period, but isn't a change" {
   answer = `{"child": "Mia", "responsible": [], "through": "2026-09-30"},`
-  family = families.read(example_family_with(`"court_orders": [`, `"court_orders": [` + answer))
+  family =
+    families.read(changed(example_family, [(`"court_orders": [`, `"court_orders": [` + answer)]))
   timeline = of(family, usual_rules(), "Mia", Span { from: date("2025-01-01") })
   expect timeline.periods.size == 3
   expect timeline.changes() == [date("2026-10-01")]

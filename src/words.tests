@@ -1,7 +1,7 @@
 // Tries every word of the two formats, and some that are in neither, wherever a word goes.
 import ./records { Arrangement, Reason }
 import ./rules
-import ./samples { example_family_with, medicare_family }
+import ./samples { changed, example_family, medicare_family, only_rule, refusal_of }
 import ./traits { DateKind, Trait }
 
 fn trait_words() -> List<Text> { Trait.all.map(it => "{it.name}") }
@@ -12,16 +12,6 @@ fn all_words() -> List<Text> {
     + Reason.all.map(it => "{it.name}")
     + DateKind.all.map(it => "{it.name}")
     + ["retird", "Child", ""]
-}
-
-fn family_refusal(source: Str) -> Text {
-  _ = records.read(source) catch e { return "{e}" }
-  "accepted"
-}
-
-fn rule_refusal(parts: Str) -> Text {
-  _ = rules.read(`[{"name": "A", ` + parts + "}]") catch e { return "{e}" }
-  "accepted"
 }
 
 // Every other word's refusal has to give the place, and all of the allowed words and no others.
@@ -47,7 +37,8 @@ test "a wrong word in a family is refused with just the words allowed there" {
     ("sole_custody", "custody[1].arrangement", "parents_together joint_custody sole_custody"),
   )
   expect_just(allowed.words().map(it => "{it}"), place, word => {
-    family_refusal(example_family_with(piece, word))
+    source = changed(example_family, [(piece, word)])
+    refusal_of(() => records.read(source))
   })
 }
 
@@ -63,19 +54,22 @@ test "a wrong kind, size or reason is refused with just the words allowed there"
     ("reason", "age", "plans[1].entitlement[0].reason", "age disability esrd"),
   )
   expect_just(allowed.words().map(it => "{it}"), place, word => {
-    family_refusal(medicare_family([("\"{field}\": \"{piece}\"", "\"{field}\": \"{word}\"")]))
+    source = changed(medicare_family, [("\"{field}\": \"{piece}\"", "\"{field}\": \"{word}\"")])
+    refusal_of(() => records.read(source))
   })
 }
 
 test "a wrong trait in a rule is refused with every trait" {
   field = each("when", "first", "before")
   expect_just(trait_words(), "[0].{field}[0]", word => {
-    rule_refusal("\"{field}\": [\"{word}\"], \"earlier\": \"held_since\"")
+    source = only_rule("\"{field}\": [\"{word}\"], \"earlier\": \"held_since\"")
+    refusal_of(() => rules.read(source))
   })
 }
 
 test "a wrong date in a rule is refused with just the dates" {
   expect_just(["birthday", "held_since", "covered_since"], "[0].earlier", word => {
-    rule_refusal("\"earlier\": \"{word}\"")
+    source = only_rule("\"earlier\": \"{word}\"")
+    refusal_of(() => rules.read(source))
   })
 }
