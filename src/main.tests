@@ -1,9 +1,7 @@
 // These tests run the real main on a simulated machine. This file has the helpers for that, and
 // tests the options, the files and the exit codes. command/ has the rest, with a file to a subject.
 import server/scenarios { CommandResult, run_command, write_file }
-import ./samples {
-  age_limit_family, changed, circle_family, example_family, example_rules, medicare_family,
-}
+import ./samples { age_limit_family, changed, example_family, example_rules, medicare_family }
 
 // Runs the command on files that have these texts.
 pub fn run_on(family: Str, options: Str, rules: Str = example_rules) -> CommandResult {
@@ -59,18 +57,6 @@ test "the exit code says whether the days that are shown need attention" with sc
       + "Dana\n  2017-01-01: no coverage\n\n"
       + "Mia\n  2017-01-01: no coverage\n",
   }
-}
-
-test "a circle is shown with the rule behind each of its links" with scenarios {
-  shown = run_on(circle_family, "--on 2027-01-07")
-  expect outline(shown, "Luis", :rulings) == """
-    exit 1
-    2027-01-07: REVIEW, no order for Ironworkers Fund, Steel Co Retirees, Private Policy
-    Circular precedence among Ironworkers Fund, Private Policy, Steel Co Retirees
-    Ironworkers Fund before Steel Co Retirees, by rule 14 (Active employee)
-    Private Policy before Ironworkers Fund, by rule 16 (Longer coverage)
-    Steel Co Retirees before Private Policy, by rule 16 (Longer coverage)
-    """
 }
 
 test "bad input is refused, and no order is shown" with scenarios {

@@ -77,6 +77,16 @@ test "a circle around Medicare goes to review" with scenarios {
   expect outline(shown, "Ray", :rulings) == circle.replace("RULE", "rule 7 (Own plan first)")
 }
 
+test "a plan with no kind is private, even if it's named Medicare" with scenarios {
+  family = changed(medicare_family, [
+    (`"kind": "medicare"`, `"coordinates": true`),
+    (`"entitlement": [{"reason": "age"}]`, `"employment": [{"status": "not_through_a_job"}]`),
+  ])
+  shown = run_on(family, "--on 2027-01-08")
+  expect outline(shown, "Ray", :orders) == "exit 0\n2027-01-08: Fund, then Medicare, then School"
+  expect shown.stdout.contains("Fund before Medicare, by rule 16 ")
+}
+
 // One more plan of Ray's, of this kind, and then the start of School's record.
 fn with_state_plan(kind: Str) -> Text {
   `{"name": "State", "holder": "Ray", "kind": "`

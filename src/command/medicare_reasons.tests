@@ -161,3 +161,21 @@ test "Medicare pays first after thirty months of kidney failure, on a date that 
   broken = run_on(with_kidney_failure("2026-01-02"), "--from 2026-01-02")
   expect outline(broken, "Ray", :rulings).starts_with("exit 0\nThe order changes on 2028-07-01.\n")
 }
+
+test "days on which another reason disputes kidney failure count toward its thirty months"
+    with scenarios {
+  reasons = `{"reason": "esrd", "from": "2023-07-01"}, `
+    + `{"reason": "age", "from": "2024-01-01", "through": "2024-12-31"}`
+  family = changed(medicare_family, [(by_age, reasons)])
+  expect outline(run_on(family, "--from 2023-07-01"), "Ray", :orders) == """
+    exit 1
+    {contradictions}
+    2024-01-01 through 2024-12-31: Why does Ray have Medicare?
+    The order changes on 2024-01-01, 2025-01-01, 2026-01-01.
+    2023-07-01 through 2023-12-31: Fund, then School, then Medicare
+    2024-01-01 through 2024-12-31: OPEN, no order yet for Fund, Medicare, School
+    Question: Why does Ray have Medicare?
+    2025-01-01 through 2025-12-31: Fund, then School, then Medicare
+    From 2026-01-01: Medicare, then Fund, then School
+    """
+}
