@@ -6,11 +6,13 @@ import time { Date }
 import ./age_limits
 import ./history { History }
 import ./households
+import ./joining
 import ./names { Name }
 import ./profiles { Fact, Profile }
-import ./recorded { is_active, is_start_of_coverage, precedes_all_coverage }
+import ./recorded { is_active, precedes_all_coverage }
 import ./records { Person, Plan, Records }
-import ./spans { Span }
+import ./rosters { Roster, are_the_rosters }
+import ./spans
 import ./traits { Trait }
 
 pub type Contradiction = history.Contradiction
@@ -19,7 +21,7 @@ pub type Family {
   pub readonly people: List<Person>,
   pub readonly plans: List<Plan>,
   history: History,
-  runs: Map<Name, List<Span>>,                // everyone's unbroken coverage under each plan
+  rosters: List<Roster>,                      // one for each plan
   pub readonly supplied: ProofOnly<Records>,  // its records with ages written out, for claims
 }
   claim records.have_different_names(@plans)
@@ -27,9 +29,7 @@ pub type Family {
   claim @people == @supplied.people and @plans == @supplied.plans
   claim @plans.all(plan => plan.covers.all(it => it.until_age is none))
   claim @history.is_drawn_from(@supplied)
-  claim every plan in @plans {
-    @runs.get(plan.name) is some(runs) and are_everyones_runs(runs, plan)
-  }
+  claim are_the_rosters(@rosters, @plans)
   claim @supplied.covers_nobody_before_birth() and @supplied.has_nobody_join_before_birth()
   claim @supplied.has_no_esrd_before_birth()
   claim @supplied.has_sound_medicare()
@@ -64,7 +64,8 @@ pub fn Family.of(supplied: Records) -> Family fails records.Mistake {
         every day: Date {
           is_active(result.plans[at], member, day) == any it in plan.covers {
             it.member == member
-              and it.days().has(day)
+              and it.from <= day
+              and day <= it.through
               and not recorded.has_aged_out(supplied.people, it, day)
           }
         }
@@ -83,11 +84,12 @@ pub fn Family.of(supplied: Records) -> Family fails records.Mistake {
   dated = age_limits.written_out(supplied)
   supplied.check_children()
   households.check(supplied)
+  covered = dated.plans.map(plan => Roster.of(plan))
   Family {
     people: dated.people,
     plans: dated.plans,
-    history: History.of(dated),
-    runs: Map.of(dated.plans, plan => (plan.name, unbroken_runs(plan))),
+    history: History.of(dated, covered),
+    rosters: covered,
     supplied: proof_only(dated),
   }
 }
@@ -106,10 +108,13 @@ pub fn Family.contradictions(self) -> List<Contradiction> {
     }
   }
 
-  @history.contradictions() + @plans.flat_map(held_since_contradictions)
+  var found = @history.contradictions()
+  for at, plan in @plans { found += held_since_contradictions(plan, @rosters[at]) }
+  found
 }
 
-fn held_since_contradictions(plan: Plan) -> List<Contradiction> {
+fn held_since_contradictions(plan: Plan, roster: Roster) -> List<Contradiction> {
+  proved require roster.plan == plan
   claim every fact: Fact {
     every day: Date {
       history.is_listed(result, fact, day)
@@ -117,7 +122,8 @@ fn held_since_contradictions(plan: Plan) -> List<Contradiction> {
     }
   }
 
-  days_against_held_since(plan).map(days => Contradiction { fact: :held_since(plan.name), days })
+  joining.days_against_held_since(plan, roster)
+    .map(days => Contradiction { fact: :held_since(plan.name), days })
 }
 
 pub spec fn has_believable_dates(profile: Profile, day: Date) -> Bool {
@@ -174,40 +180,45 @@ internal fn Family.active_plans(self, member: Name, day: Date) -> List<Profile> 
     }
   }
 
-  covering = @plans.filter(plan => covers(plan, member, day))
-  active = covering.map(plan => @profile(plan, member, day))
+  var active = List<Profile>()
+  for at, plan in @plans {
+    if @profile(plan, @rosters[at], member, day) is some(profile) { active.push(profile) }
+  }
+
+  spec covering = recorded.covering(@supplied, member, day)
   prove active.map(profile => profile.plan) == covering.map(plan => plan.name)
   prove @are_the_active_plans(covering.map(plan => plan.name), member, day)
   active
 }
 
-fn covers(plan: Plan, member: Name, day: Date) -> Bool {
-  plan.covers.any(coverage => coverage.member == member and coverage.days().has(day))
-}
+// What's known about the plan, or none if it doesn't cover the member on that day.
+fn Family.profile(self, plan: Plan, roster: Roster, member: Name, day: Date) -> Profile? {
+  proved require @plans.has(plan) and roster.plan == plan
+  claim (result is not none) == is_active(plan, member, day)
+  claim if result is some(it) {
+    recorded.describes(it, @supplied, plan, member, day)
+      and it.is_medicare() == (plan.kind == :medicare)
+      and has_believable_dates(it, day)
+      and has_believable_reason(it, day)
+  }
 
-fn Family.profile(self, plan: Plan, member: Name, day: Date) -> Profile {
-  proved require @plans.has(plan)
-  claim result.plan == plan.name
-  claim recorded.describes(result, @supplied, plan, member, day)
-  claim has_believable_dates(result, day)
-  claim if result.held_since is some(joined) { precedes_all_coverage(joined, plan, day) }
-  claim if is_active(plan, member, day) { has_believable_reason(result, day) }
-  claim if result.holder_born is some(born) and result.held_since is some(joined) { born <= joined }
+  claim if result is some(it) and it.held_since is some(joined) {
+    precedes_all_coverage(joined, plan, day) and if it.holder_born is some(born) { born <= joined }
+  }
 
-  claim result.is_medicare() == (plan.kind == :medicare)
-
+  covered_since = try roster.covered_since(member, day)
   holder = plan.holder
   person = @people.first_where(it => it.name == holder) else panic("every holder is listed")
   Profile {
     plan: plan.name,
     holder,
-    covered_since: covered_since(plan, member, day) else panic("the plan covers the member"),
+    covered_since,
     kind: match plan.kind {
       :private => :private
       :medicaid => :medicaid
       :medicare => @reason_for_medicare(holder, day) else :medicare
     },
-    held_since: @held_since(plan, day),
+    held_since: joining.held_since(plan, roster, day),
     holder_born: person.born,
     coordination: match plan.coordinates {
       some(true) => :coordinates
@@ -237,97 +248,8 @@ fn Family.reason_for_medicare(self, holder: Name, day: Date) -> Trait? {
   @history.trait_on(:entitlement(holder), holder, day)
 }
 
-// The start of the person's unbroken coverage, or none if they aren't covered on that day.
-fn covered_since(plan: Plan, person: Name, day: Date) -> Date? {
-  claim match result {
-    some(start) => is_start_of_coverage(start, plan, person, day)
-    none => not is_active(plan, person, day)
-  }
-
-  spans.run_around(records.days_covered(plan, person), day)?.from
-}
-
-// If it's left out, the start of the holder's own coverage stands in. Neither is believed while
-// anyone's coverage is older.
-fn Family.held_since(self, plan: Plan, day: Date) -> Date? {
-  proved require @plans.has(plan)
-  claim recorded.is_day_of_joining(result, plan, day)
-  claim if result is some(joined) { precedes_all_coverage(joined, plan, day) }
-
-  joined = plan.held_since else try covered_since(plan, plan.holder, day)
-  if @runs[plan.name].any(run => run.has(day) and run.from < joined) { none } else { joined }
-}
-
-// The days on which the plan's coverage shows that its holder had joined before its `held_since`.
-fn days_against_held_since(plan: Plan) -> List<Span> {
-  claim every day: Date {
-    spans.any_has(result, day) == recorded.belies_held_since(plan, day)
-  }
-
-  joined = plan.held_since else return []
-  spans.merged(unbroken_runs(plan).filter(run => run.from < joined))
-}
-
-// Each spell of anyone's unbroken coverage. One person's never carries on another's.
-fn unbroken_runs(plan: Plan) -> List<Span> {
-  claim are_everyones_runs(result, plan)
-
-  people = Set.of(plan.covers.map(it => it.member)).keys()
-  runs = people.flat_map(person => runs_of(plan, person))
-  prove every run in runs {
-    every day: Date {
-      if run.has(day) {
-        any person: Name { is_start_of_coverage(run.from, plan, person, day) }
-      }
-    }
-  }
-
-  prove every person: Name {
-    every start: Date {
-      every day: Date {
-        if is_start_of_coverage(start, plan, person, day) {
-          any run in runs { run.has(day) and run.from == start }
-        }
-      }
-    }
-  } by {
-    prove is_active(plan, person, day)
-    prove people.has(person)
-  }
-
-  runs
-}
-
-spec fn are_everyones_runs(runs: [Span], plan: Plan) -> Bool {
-  opaque
-  every joined: Date {
-    every day: Date {
-      (any run in runs { run.has(day) and run.from < joined })
-        == not precedes_all_coverage(joined, plan, day)
-    }
-  }
-}
-
-fn runs_of(plan: Plan, person: Name) -> List<Span> {
-  claim every run in result {
-    every day: Date {
-      if run.has(day) { is_start_of_coverage(run.from, plan, person, day) }
-    }
-  }
-
-  claim every start: Date {
-    every day: Date {
-      if is_start_of_coverage(start, plan, person, day) {
-        any run in result { run.has(day) and run.from == start }
-      }
-    }
-  }
-
-  spans.merged(records.days_covered(plan, person))
-}
-
-// The days on which a record, a contradiction or a stage of kidney failure starts or has just
-// ended, in order. Nothing changes on any other day.
+// The days on which someone's coverage, another record, a contradiction or a stage of kidney
+// failure starts or has just ended, in order. Nothing changes on any other day.
 internal fn Family.turning_points(self) -> List<Date> {
   claim every j in 0..result.size {
     every i in 0..j { result[i] < result[j] }
@@ -339,11 +261,7 @@ internal fn Family.turning_points(self) -> List<Date> {
     }
   }
 
-  stated = @history.spans()
-  covered = @plans.flat_map(plan => plan.covers.map(coverage => coverage.days()))
-  prove every plan in @plans {
-    every coverage in plan.covers { covered.has(coverage.days()) }
-  }
-
-  spans.boundaries(stated + covered + @plans.flat_map(days_against_held_since))
+  var dated = @history.spans() + @rosters.flat_map(roster => roster.spans())
+  for at, plan in @plans { dated += joining.days_against_held_since(plan, @rosters[at]) }
+  spans.boundaries(dated)
 }

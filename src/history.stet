@@ -8,6 +8,7 @@ import ./names { Name }
 import ./profiles { Fact }
 import ./recorded { Assertion }
 import ./records { CourtOrder, Custody, Person, Plan, Records, Relationship }
+import ./rosters { Roster, are_the_rosters }
 import ./spans { Span }
 import ./traits { Trait }
 
@@ -29,7 +30,8 @@ pub spec fn History.is_drawn_from(self, supplied: Records) -> Bool {
   every it: Assertion { @says(it) == recorded.says(supplied, it) }
 }
 
-pub fn History.of(supplied: Records) -> History {
+pub fn History.of(supplied: Records, covered: [Roster]) -> History {
+  proved require are_the_rosters(covered, supplied.plans)
   claim result.is_drawn_from(supplied)
 
   var history = History { statements: Map() }
@@ -42,7 +44,7 @@ pub fn History.of(supplied: Records) -> History {
 
     history.add_employment(plan)
     history.add_employer_size(plan)
-    history.add_entitlement(plan, supplied.people)
+    history.add_entitlement(plan, covered[at], supplied.people)
   }
 
   history.add_relationships(supplied.relationships)
@@ -81,7 +83,8 @@ fn History.add_employer_size(edit self, plan: Plan) {
   }
 }
 
-fn History.add_entitlement(edit self, plan: Plan, people: [Person]) {
+fn History.add_entitlement(edit self, plan: Plan, roster: Roster, people: [Person]) {
+  proved require roster.plan == plan
   claim every it: Assertion {
     @says(it)
       == ((old self).says(it)
@@ -97,7 +100,7 @@ fn History.add_entitlement(edit self, plan: Plan, people: [Person]) {
   @add_each(fact, stages.late, :medicare_late_esrd)
 
   // The holder's birth disputes a reason that it rules out, and gives none of its own.
-  @add_each(fact, medicare_age.days_against_reason(plan, people), :medicare)
+  @add_each(fact, medicare_age.days_against_reason(plan, roster, people), :medicare)
 }
 
 fn History.add_each(edit self, fact: Fact, dated: [Span], gives: Trait) {

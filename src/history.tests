@@ -1,6 +1,9 @@
 import ./samples { changed, date, example_family, span }
 
-fn history_of(source: Str) -> History { History.of(records.read(source)) }
+fn history_of(source: Str) -> History {
+  supplied = records.read(source)
+  History.of(supplied, supplied.plans.map(plan => Roster.of(plan)))
+}
 
 test "a fact holds from its first day through its last, and is unknown outside them" {
   history = history_of(example_family)

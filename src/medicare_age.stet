@@ -2,19 +2,21 @@
 import time { Date }
 import ./recorded
 import ./records { Person, Plan }
+import ./rosters { Roster }
 import ./spans { Span, last_day }
 
 const age = 65
 
 // The days on which the plan covers its holder for a reason that doesn't fit their age.
-pub fn days_against_reason(plan: Plan, people: [Person]) -> List<Span> {
+pub fn days_against_reason(plan: Plan, roster: Roster, people: [Person]) -> List<Span> {
+  proved require roster.plan == plan
   claim every day: Date {
     spans.any_has(result, day) == recorded.belies_reason(plan, people, day)
   }
 
   people.flat_map(person => {
     if person.name == plan.holder and person.born is some(born) {
-      spans.in_both(days_at_wrong_age(plan, born), records.days_covered(plan, plan.holder))
+      spans.in_both(days_at_wrong_age(plan, born), roster.days_covering(plan.holder))
     } else {
       []
     }

@@ -45,17 +45,6 @@ pub data Coverage { member: Name, from: Date, through: Date = last_day, until_ag
 // A null `until_age` is refused, since skipping it would extend the record forever.
 pub Coverage is Json { null_is_none = false }
 
-// This goes by dates alone. In a Family's plans, each `until_age` has been written out as one.
-pub fn Coverage.days(self) -> Span { Span { from: @from, through: @through } }
-
-pub fn days_covered(plan: Plan, person: Name) -> List<Span> {
-  claim every day: Date {
-    spans.any_has(result, day) == recorded.is_active(plan, person, day)
-  }
-
-  plan.covers.filter_map(it => if it.member == person { it.days() } else { none })
-}
-
 pub table Status    | as_trait: Trait {
   active            | :active
   laid_off          | :laid_off

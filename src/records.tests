@@ -3,7 +3,8 @@ import ./samples { changed, date, example_family, medicare_family, refusal_of }
 test "the example family is read, and dates that are left out are open" {
   supplied = read(example_family)
   supplied.check_names()
-  expect supplied.plans[0].covers[1].days() == Span { from: date("2024-04-01") }
+  expect supplied.plans[0].covers[1]
+    == Coverage { member: "Mia", from: date("2024-04-01"), through: last_day }
   expect supplied.relationships[0].days.value == Span { through: date("2026-06-30") }
   expect supplied.relationships[1].days.value == Span {}
 }
