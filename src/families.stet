@@ -108,22 +108,7 @@ pub fn Family.contradictions(self) -> List<Contradiction> {
     }
   }
 
-  var found = @history.contradictions()
-  for at, plan in @plans { found += held_since_contradictions(plan, @rosters[at]) }
-  found
-}
-
-fn held_since_contradictions(plan: Plan, roster: Roster) -> List<Contradiction> {
-  proved require roster.plan == plan
-  claim every fact: Fact {
-    every day: Date {
-      history.is_listed(result, fact, day)
-        == (fact == :held_since(plan.name) and recorded.belies_held_since(plan, day))
-    }
-  }
-
-  joining.days_against_held_since(plan, roster)
-    .map(days => Contradiction { fact: :held_since(plan.name), days })
+  @history.contradictions()
 }
 
 pub spec fn has_believable_dates(profile: Profile, day: Date) -> Bool {
@@ -218,7 +203,7 @@ fn Family.profile(self, plan: Plan, roster: Roster, member: Name, day: Date) -> 
       :medicaid => :medicaid
       :medicare => @reason_for_medicare(holder, day) else :medicare
     },
-    held_since: joining.held_since(plan, roster, day),
+    held_since: @held_since(plan, roster, day),
     holder_born: person.born,
     coordination: match plan.coordinates {
       some(true) => :coordinates
@@ -244,8 +229,16 @@ fn Family.reason_for_medicare(self, holder: Name, day: Date) -> Trait? {
     if plan.holder == holder and recorded.belies_reason(plan, @people, day) { result is none }
   }
 
-  proof recorded.belied_reasons_are_disputed(@supplied, day)
   @history.trait_on(:entitlement(holder), holder, day)
+}
+
+fn Family.held_since(self, plan: Plan, roster: Roster, day: Date) -> Date? {
+  proved require @plans.has(plan) and roster.plan == plan
+  claim recorded.is_day_of_joining(result, plan, day)
+  claim if result is some(joined) { precedes_all_coverage(joined, plan, day) }
+
+  joined = plan.held_since else return joining.stand_in(plan, roster, day)
+  if @history.is_ruled_out(:held_since(plan.name), day) { none } else { joined }
 }
 
 // The days on which someone's coverage, another record, a contradiction or a stage of kidney
@@ -261,7 +254,5 @@ internal fn Family.turning_points(self) -> List<Date> {
     }
   }
 
-  var dated = @history.spans() + @rosters.flat_map(roster => roster.spans())
-  for at, plan in @plans { dated += joining.days_against_held_since(plan, @rosters[at]) }
-  spans.boundaries(dated)
+  spans.boundaries(@history.spans() + @rosters.flat_map(roster => roster.spans()))
 }

@@ -1,13 +1,15 @@
 // The facts that can change over time, by what they're about, and the contradictions among them.
+// A fact is contradicted if two records dispute it, or if records of another sort rule it out.
 part proofs/history
 
 import time { Date }
+import ./joining
 import ./kidney_failure
 import ./medicare_age
 import ./names { Name }
 import ./profiles { Fact }
 import ./recorded { Assertion }
-import ./records { CourtOrder, Custody, Person, Plan, Records, Relationship }
+import ./records { CourtOrder, Custody, Plan, Records, Relationship }
 import ./rosters { Roster, are_the_rosters }
 import ./spans { Span }
 import ./traits { Trait }
@@ -17,40 +19,83 @@ type Answer = for_any_holder(Trait) | household(List<Name>) | responsible(List<N
 
 type Statement { days: Span, answer: Answer }
 
-pub type History { statements: Map<Fact, List<Statement>> }
+pub type History {
+  statements: Map<Fact, List<Statement>>,
+  ruled_out: Map<Fact, List<Span>>,  // the days on which what's recorded of a fact can't be true
+}
   claim every _, listed in @statements {
     every statement in listed { is_tidy(statement.answer) }
   }
 
-// Two records disagree about a fact on these days.
+// A fact is disputed or ruled out on these days.
 pub data Contradiction { fact: Fact, days: Span }
 
 // Whether the history says all that the records do, and nothing else.
 pub spec fn History.is_drawn_from(self, supplied: Records) -> Bool {
-  every it: Assertion { @says(it) == recorded.says(supplied, it) }
+  (every it: Assertion { @says(it) == recorded.says(supplied, it) }) and every fact: Fact {
+    every day: Date {
+      @is_ruled_out(fact, day) == recorded.is_ruled_out(supplied, fact, day)
+    }
+  }
 }
 
 pub fn History.of(supplied: Records, covered: [Roster]) -> History {
   proved require are_the_rosters(covered, supplied.plans)
   claim result.is_drawn_from(supplied)
 
-  var history = History { statements: Map() }
+  var history = History { statements: Map(), ruled_out: Map() }
   for at, plan in supplied.plans {
     invariant every it: Assertion {
-      history.says(it) == any done in supplied.plans[..at] {
-        recorded.plan_says(done, it) or recorded.birth_says(done, supplied.people, it)
-      }
+      history.says(it) == any done in supplied.plans[..at] { recorded.plan_says(done, it) }
     }
 
     history.add_employment(plan)
     history.add_employer_size(plan)
-    history.add_entitlement(plan, covered[at], supplied.people)
+    history.add_entitlement(plan)
   }
 
   history.add_relationships(supplied.relationships)
   history.add_custody(supplied.custody)
   history.add_court_orders(supplied.court_orders)
+  history.add_ruled_out(supplied, covered)
   history
+}
+
+// The holder's birth can rule out a reason for Medicare, and older coverage a `held_since`.
+fn History.add_ruled_out(edit self, supplied: Records, covered: [Roster]) {
+  proved require are_the_rosters(covered, supplied.plans)
+  claim every fact: Fact {
+    every day: Date {
+      @is_ruled_out(fact, day)
+        == ((old self).is_ruled_out(fact, day) or recorded.is_ruled_out(supplied, fact, day))
+    }
+  }
+
+  for at, plan in supplied.plans {
+    invariant every fact: Fact {
+      every day: Date {
+        @is_ruled_out(fact, day)
+          == ((old self).is_ruled_out(fact, day) or any done in supplied.plans[..at] {
+            recorded.plan_rules_out(done, supplied.people, fact, day)
+          })
+      }
+    }
+
+    at_wrong_age = medicare_age.days_against_reason(plan, covered[at], supplied.people)
+    @rule_out(:entitlement(plan.holder), at_wrong_age)
+    @rule_out(:held_since(plan.name), joining.days_against_held_since(plan, covered[at]))
+  }
+}
+
+fn History.rule_out(edit self, fact: Fact, dated: [Span]) {
+  claim every other: Fact {
+    every day: Date {
+      @is_ruled_out(other, day)
+        == ((old self).is_ruled_out(other, day) or (other == fact and spans.any_has(dated, day)))
+    }
+  }
+
+  if not dated.is_empty() { @ruled_out.get_or_insert(fact, []).extend(dated) }
 }
 
 fn History.add_employment(edit self, plan: Plan) {
@@ -83,13 +128,9 @@ fn History.add_employer_size(edit self, plan: Plan) {
   }
 }
 
-fn History.add_entitlement(edit self, plan: Plan, roster: Roster, people: [Person]) {
-  proved require roster.plan == plan
+fn History.add_entitlement(edit self, plan: Plan) {
   claim every it: Assertion {
-    @says(it)
-      == ((old self).says(it)
-        or recorded.entitlement_says(plan, it)
-        or recorded.birth_says(plan, people, it))
+    @says(it) == ((old self).says(it) or recorded.entitlement_says(plan, it))
   }
 
   fact: Fact = :entitlement(plan.holder)
@@ -98,9 +139,6 @@ fn History.add_entitlement(edit self, plan: Plan, roster: Roster, people: [Perso
   @add_each(fact, records.days_with(plan.entitlement, :disability), :medicare_disability)
   @add_each(fact, stages.early, :medicare_early_esrd)
   @add_each(fact, stages.late, :medicare_late_esrd)
-
-  // The holder's birth disputes a reason that it rules out, and gives none of its own.
-  @add_each(fact, medicare_age.days_against_reason(plan, roster, people), :medicare)
 }
 
 fn History.add_each(edit self, fact: Fact, dated: [Span], gives: Trait) {
@@ -180,8 +218,12 @@ fn History.add(edit self, fact: Fact, days: Span, take answer: Answer) {
   @statements.get_or_insert(fact, []).push(Statement { days, answer })
 }
 
+pub fn History.is_ruled_out(self, fact: Fact, day: Date) -> Bool {
+  @ruled_out.get(fact) is some(dated) and dated.any(days => days.has(day))
+}
+
 // The trait that a fact gives a plan of this holder on a day. It's none if no record says, or if
-// two disagree.
+// the fact is contradicted.
 pub fn History.trait_on(self, fact: Fact, holder: Name, day: Date) -> Trait? {
   claim every supplied: Records {
     if @is_drawn_from(supplied) { recorded.is_known_as(result, supplied, fact, holder, day) }
@@ -191,8 +233,10 @@ pub fn History.trait_on(self, fact: Fact, holder: Name, day: Date) -> Trait? {
 
   statements = try @statements.get(fact)
   found = try statements.first_where(statement => statement.days.has(day))
+  if @is_ruled_out(fact, day) { return none }
   if statements.any(other => other.days.has(day) and other.answer != found.answer) { return none }
-  if @converse(fact).any(other => other.days.has(day) and other.answer.rules_out(found.answer)) {
+  if @converse(fact)
+      .any(other => other.days.has(day) and other.answer.conflicts_with(found.answer)) {
     return none
   }
 
@@ -206,7 +250,7 @@ fn History.converse(self, fact: Fact) -> [Statement] {
 }
 
 // Whether two people can't be related like this in one direction, and like that in the other.
-fn Answer.rules_out(self, converse: Answer) -> Bool {
+fn Answer.conflicts_with(self, converse: Answer) -> Bool {
   @is_spouse() != converse.is_spouse() or (@is_child() and converse.is_child())
 }
 
@@ -240,18 +284,22 @@ pub fn History.contradictions(self) -> List<Contradiction> {
     disputes_agree(self, supplied, fact, day)
   }
 
-  var found = List<Contradiction>()
-  for fact, statements in @statements {
-    invariant every done: Fact {
-      every day: Date {
-        is_listed(found, done, day) == (not _rest.has(done) and @differs_on(done, day))
-      }
-    }
+  facts = Set.of(@statements.keys() + @ruled_out.keys()).keys()
+  facts.flat_map(fact => @contradictions_of(fact))
+}
 
-    found += disputed_days(statements, @converse(fact)).map(days => Contradiction { fact, days })
+// Days that touch make one contradiction, whether the fact is disputed or ruled out on them.
+fn History.contradictions_of(self, fact: Fact) -> List<Contradiction> {
+  claim every other: Fact {
+    every day: Date {
+      is_listed(result, other, day)
+        == (other == fact and (@differs_on(fact, day) or @is_ruled_out(fact, day)))
+    }
   }
 
-  found
+  disputed = disputed_days(@statements.get(fact) else [], @converse(fact))
+  ruled_out = @ruled_out.get(fact) else []
+  spans.merged(disputed + ruled_out).map(days => Contradiction { fact, days })
 }
 
 fn disputed_days(statements: [Statement], converse: [Statement]) -> List<Span> {
@@ -288,23 +336,33 @@ fn clashes(one: Statement, others: [Statement]) -> List<Span> {
 fn denials(one: Statement, converse: [Statement]) -> List<Span> {
   claim every day: Date {
     spans.any_has(result, day) == any other in converse {
-      one.days.has(day) and other.days.has(day) and other.answer.rules_out(one.answer)
+      one.days.has(day) and other.days.has(day) and other.answer.conflicts_with(one.answer)
     }
   }
 
   converse.filter_map(other => {
     days = try one.days.overlap(other.days)
-    if other.answer.rules_out(one.answer) { days } else { none }
+    if other.answer.conflicts_with(one.answer) { days } else { none }
   })
 }
 
-// The days of every record.
+// The days of every record, and those on which a fact is ruled out.
 pub fn History.spans(self) -> List<Span> {
   claim every supplied: Records {
     every it: Assertion {
       every day: Date {
         if @is_drawn_from(supplied) and spans.treat_alike(result, it.day, day) {
           recorded.says(supplied, it) == recorded.says(supplied, Assertion { ..it, day })
+        }
+      }
+    }
+  }
+
+  claim every fact: Fact {
+    every one: Date {
+      every other: Date {
+        if spans.treat_alike(result, one, other) {
+          @is_ruled_out(fact, one) == @is_ruled_out(fact, other)
         }
       }
     }
@@ -317,5 +375,5 @@ pub fn History.spans(self) -> List<Span> {
     }
   }
 
-  dated
+  dated + @ruled_out.values().flat_map(days => days)
 }

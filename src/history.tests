@@ -1,4 +1,4 @@
-import ./samples { changed, date, example_family, span }
+import ./samples { changed, date, example_family, medicare_family, span }
 
 fn history_of(source: Str) -> History {
   supplied = records.read(source)
@@ -57,4 +57,18 @@ test "an employer's size is unknown on the days when records disagree" {
   expect history.trait_on(fact, "Dana", date("2026-01-02")) == :at_least_100
   expect history.contradictions()
     == [Contradiction { fact, days: span("2026-01-01", "2026-01-01") }]
+}
+
+test "a reason that doesn't fit the age is ruled out, and so is a late day of joining" {
+  late = `"name": "Fund", "held_since": "1990-01-02",`
+  history =
+    history_of(changed(medicare_family, [("2023-07-01", "2023-06-30"), (`"name": "Fund",`, late)]))
+  (fact, days) = each(
+    (Fact.entitlement("Ray"), span("2023-06-30", "2023-06-30")),
+    (Fact.held_since("Fund"), span("1990-01-01", "9999-12-31")),
+  )
+  expect history.contradictions().has(Contradiction { fact, days })
+  for day in ["1989-12-31", "1990-01-01", "2023-06-29", "2023-06-30", "2023-07-01"] {
+    expect history.is_ruled_out(fact, date(day)) == days.has(date(day))
+  }
 }

@@ -16,13 +16,13 @@ pub fn days_against_held_since(plan: Plan, roster: Roster) -> List<Span> {
   roster.days_of_older_coverage(joined)
 }
 
-// If it's left out, the start of the holder's own coverage stands in. Neither is believed while
-// anyone's coverage is older.
-pub fn held_since(plan: Plan, roster: Roster, day: Date) -> Date? {
-  proved require roster.plan == plan
+// What stands in for a `held_since` that's left out: the start of the holder's own unbroken
+// coverage, unless anyone's is older.
+pub fn stand_in(plan: Plan, roster: Roster, day: Date) -> Date? {
+  proved require roster.plan == plan and plan.held_since is none
   claim recorded.is_day_of_joining(result, plan, day)
   claim if result is some(joined) { precedes_all_coverage(joined, plan, day) }
 
-  joined = plan.held_since else try roster.covered_since(plan.holder, day)
-  if roster.has_older_coverage(joined, day) { none } else { joined }
+  start = try roster.covered_since(plan.holder, day)
+  if roster.has_older_coverage(start, day) { none } else { start }
 }

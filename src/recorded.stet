@@ -183,14 +183,6 @@ pub spec fn entitlement_says(plan: Plan, it: Assertion) -> Bool {
   }
 }
 
-// A birth that rules out the recorded reason gives a different answer, which is Medicare for no
-// known reason. So the two are disputed, like any other records that disagree.
-pub spec fn birth_says(plan: Plan, people: [Person], it: Assertion) -> Bool {
-  it.fact == :entitlement(plan.holder)
-    and it.gives == :medicare
-    and belies_reason(plan, people, it.day)
-}
-
 pub spec fn plan_says(plan: Plan, it: Assertion) -> Bool {
   (any job in plan.employment { job_says(plan.name, job, it) })
     or entitlement_says(plan, it)
@@ -254,7 +246,7 @@ pub spec fn court_says(order: CourtOrder, it: Assertion) -> Bool {
 }
 
 pub spec fn says(supplied: Records, it: Assertion) -> Bool {
-  (any plan in supplied.plans { plan_says(plan, it) or birth_says(plan, supplied.people, it) })
+  (any plan in supplied.plans { plan_says(plan, it) })
     or (any link in supplied.relationships { link_says(link, it) })
     or (any custody in supplied.custody { custody_says(custody, it) })
     or any order in supplied.court_orders { court_says(order, it) }
@@ -290,35 +282,21 @@ pub spec fn can_be_mutual(one: Trait, other: Trait) -> Bool {
   }
 }
 
-// Whether the records disagree about the fact on that day, in any way.
+// Whether records of another sort show that what's recorded of the fact can't be true on that day.
+pub spec fn is_ruled_out(supplied: Records, fact: Fact, day: Date) -> Bool {
+  any plan in supplied.plans { plan_rules_out(plan, supplied.people, fact, day) }
+}
+
+pub spec fn plan_rules_out(plan: Plan, people: [Person], fact: Fact, day: Date) -> Bool {
+  (fact == :held_since(plan.name) and belies_held_since(plan, day))
+    or (fact == :entitlement(plan.holder) and belies_reason(plan, people, day))
+}
+
 pub spec fn is_contradicted(supplied: Records, fact: Fact, day: Date) -> Bool {
-  is_disputed(supplied, fact, day) or any plan in supplied.plans {
-    fact == :held_since(plan.name) and belies_held_since(plan, day)
-  }
+  is_disputed(supplied, fact, day) or is_ruled_out(supplied, fact, day)
 }
 
-// A reason for Medicare that doesn't fit its holder's age is always a contradiction.
-pub proof fn belied_reasons_are_disputed(supplied: Records, day: Date) {
-  claim every plan in supplied.plans {
-    if belies_reason(plan, supplied.people, day) {
-      is_disputed(supplied, :entitlement(plan.holder), day)
-    }
-  } by {
-    spec denial = Assertion {
-      fact: :entitlement(plan.holder),
-      day,
-      holder: plan.holder,
-      gives: :medicare,
-    }
-
-    // The birth gives one answer, and the record that it rules out gives another.
-    prove says(supplied, denial)
-    prove says(supplied, Assertion { ..denial, gives: :medicare_age })
-      or says(supplied, Assertion { ..denial, gives: :medicare_disability })
-  }
-}
-
-// A trait is known if a record says so and none disagrees, and otherwise it's none.
+// A trait is known if a record says so and none contradicts it, and otherwise it's none.
 pub spec fn is_known_as(
   known: Trait?,
   supplied: Records,
@@ -326,7 +304,7 @@ pub spec fn is_known_as(
   holder: Name,
   day: Date,
 ) -> Bool {
-  if is_disputed(supplied, fact, day) { return known is none }
+  if is_contradicted(supplied, fact, day) { return known is none }
   match known {
     some(gives) => says(supplied, Assertion { fact, day, holder, gives })
     none => every gives: Trait { not says(supplied, Assertion { fact, day, holder, gives }) }
@@ -449,8 +427,11 @@ pub spec fn say_the_same(supplied: Records, one: Date, other: Date) -> Bool {
       says(supplied, it) == says(supplied, Assertion { ..it, day: other })
     }
   })
+    and (every fact: Fact {
+      is_ruled_out(supplied, fact, one) == is_ruled_out(supplied, fact, other)
+    })
     and every plan in supplied.plans {
-      belies_held_since(plan, one) == belies_held_since(plan, other) and every person: Name {
+      every person: Name {
         is_active(plan, person, one) == is_active(plan, person, other)
       }
     }

@@ -15,7 +15,7 @@ spec fn differ_on(listed: [Statement], converse: [Statement], day: Date) -> Bool
   })
     or any one in listed {
       any other in converse {
-        one.days.has(day) and other.days.has(day) and other.answer.rules_out(one.answer)
+        one.days.has(day) and other.days.has(day) and other.answer.conflicts_with(one.answer)
       }
     }
 }
@@ -77,11 +77,11 @@ proof fn disputes_agree(history: History, supplied: Records, fact: Fact, day: Da
         and recorded.are_at_odds(first, second)
     }
 
-    // A statement that's ruled out from the other direction is at odds with a record too.
+    // A statement that conflicts with the other direction's is at odds with a record too.
     if fact is :relationship(member, holder) {
       prove every one in listed {
         every other in history.converse(fact) {
-          if one.days.has(day) and other.days.has(day) and other.answer.rules_out(one.answer) {
+          if one.days.has(day) and other.days.has(day) and other.answer.conflicts_with(one.answer) {
             recorded.is_disputed(supplied, fact, day)
           }
         }
