@@ -1,46 +1,53 @@
 // Age limits. Each `until_age` is written out as its record's `through`, once, so that nothing else
 // has to know about ages.
 import time { Date }
-import ./names { Name }
 import ./recorded
-import ./records { Age, Coverage, Mistake, Person, Plan, Records }
+import ./records { Age, Coverage, Person, Plan, Records }
+import ./soundness
 import ./spans { last_day }
 
 // The same records as the clerk would have written by working out each last day by hand.
-pub fn written_out(supplied: Records) -> Records fails Mistake {
+pub fn written_out(supplied: Records) -> Records {
   proved require supplied.people.all_distinct(person => person.name)
-  claim succeeds == supplied.has_sound_age_limits()
-  claim if succeeds { recorded.writes_out(result, supplied) }
+  proved require soundness.has_sound_age_limits(supplied)
+  claim recorded.writes_out(result, supplied)
 
   Records { ..supplied, plans: supplied.plans.map(plan => plan_written_out(plan, supplied.people)) }
 }
 
-fn plan_written_out(plan: Plan, people: [Person]) -> Plan fails Mistake {
+fn plan_written_out(plan: Plan, people: [Person]) -> Plan {
   proved require people.all_distinct(person => person.name)
-  claim succeeds == every it in plan.covers { recorded.has_sound_limit(people, it) }
-  claim if succeeds { recorded.writes_out_plan(result, plan, people) }
+  proved require every it in plan.covers { recorded.has_sound_limit(people, it) }
+  claim recorded.writes_out_plan(result, plan, people)
 
-  Plan { ..plan, covers: plan.covers.map(it => coverage_written_out(it, plan.name, people)) }
+  Plan { ..plan, covers: plan.covers.map(it => coverage_written_out(it, people)) }
 }
 
-fn coverage_written_out(coverage: Coverage, plan: Name, people: [Person]) -> Coverage
-    fails Mistake {
+fn coverage_written_out(coverage: Coverage, people: [Person]) -> Coverage {
   proved require people.all_distinct(person => person.name)
-  claim succeeds == recorded.has_sound_limit(people, coverage)
-  claim if succeeds { recorded.writes_out_coverage(result, coverage, people) }
+  proved require recorded.has_sound_limit(people, coverage)
+  claim recorded.writes_out_coverage(result, coverage, people)
 
-  age = coverage.until_age else return coverage
   Coverage { member, from, through, .. } = coverage
+  limit = last_day_allowed(coverage, people) else panic("the age limits were checked")
+  Coverage { member, from, through: if limit < through { limit } else { through } }
+}
 
-  // Without a birth date, any last day would be a guess.
-  born = people.first_where(it => it.name == member)?.born
-    else fail Mistake.age_without_birth(plan, member)
-  limit = last_day_of_month_reaching(age, born)
-  if limit < from {
-    fail Mistake.aged_out_before_start(plan, member, from, limit)
+// The last day that the record's `until_age` lets it cover, or the calendar's if it has no limit.
+// It's none if the member's birth date is left out, since any day would be a guess.
+pub fn last_day_allowed(coverage: Coverage, people: [Person]) -> Date? {
+  proved require people.all_distinct(person => person.name)
+  claim (result is some(limit) and coverage.from <= limit)
+    == recorded.has_sound_limit(people, coverage)
+  claim if result is some(limit) {
+    every day: Date {
+      (limit < day) == recorded.has_aged_out(people, coverage, day)
+    }
   }
 
-  Coverage { member, from, through: if limit < through { limit } else { through } }
+  age = coverage.until_age else return last_day
+  born = try people.first_where(it => it.name == coverage.member)?.born
+  last_day_of_month_reaching(age, born)
 }
 
 // The calendar may end before that month does.

@@ -32,23 +32,3 @@ test "a limit goes by its own member's birth, even the holder's, in any kind of 
   supplied.plans[0].covers = [Coverage { member: "Ray", from: date("2005-01-01"), until_age: 65 }]
   expect written_out(supplied).plans[0].covers[0].through == date("2035-07-31")
 }
-
-test "a limit needs its member's birth date, even beside a `through`, and nobody else's" {
-  var supplied = records.read(age_limit_family)
-  supplied.plans[0].covers[0].through = each(date("2005-01-01"), last_day)
-  supplied.people[0].born = none
-  _ = written_out(supplied)
-
-  supplied.people[2].born = none
-  expect written_out(supplied) fails :age_without_birth("Fund", "Mia")
-}
-
-test "a record can start on its limit's last day, and no later" {
-  var supplied = records.read(age_limit_family)
-  supplied.plans[0].covers[0].from = date("2026-10-31")
-  _ = written_out(supplied)
-
-  supplied.plans[0].covers[0].from = date("2026-11-01")
-  expect written_out(supplied) fails :aged_out_before_start(plan, member, from, limit)
-    and "{plan} {member} {from} {limit}" == "Fund Mia 2026-11-01 2026-10-31"
-}

@@ -4,14 +4,16 @@ pub module
 import json
 import time { Date }
 import ./age_limits
+import ./checks
 import ./history { History }
-import ./households
 import ./joining
+import ./mistakes { Mistake }
 import ./names { Name }
 import ./profiles { Fact, Profile }
 import ./recorded { is_active, precedes_all_coverage }
 import ./records { Person, Plan, Records }
 import ./rosters { Roster, are_the_rosters }
+import ./soundness
 import ./spans
 import ./traits { Trait }
 
@@ -24,16 +26,17 @@ pub type Family {
   rosters: List<Roster>,                      // one for each plan
   pub readonly supplied: ProofOnly<Records>,  // its records with ages written out, for claims
 }
-  claim records.have_different_names(@plans)
+  claim soundness.have_different_names(@plans)
   claim @people.all_distinct(person => person.name)
   claim @people == @supplied.people and @plans == @supplied.plans
   claim @plans.all(plan => plan.covers.all(it => it.until_age is none))
   claim @history.is_drawn_from(@supplied)
   claim are_the_rosters(@rosters, @plans)
-  claim @supplied.covers_nobody_before_birth() and @supplied.has_nobody_join_before_birth()
-  claim @supplied.has_no_esrd_before_birth()
-  claim @supplied.has_sound_medicare()
-  claim @supplied.has_no_child_in_own_care()
+  claim soundness.covers_nobody_before_birth(@supplied)
+    and soundness.has_nobody_join_before_birth(@supplied)
+  claim soundness.has_no_esrd_before_birth(@supplied)
+  claim soundness.has_sound_medicare(@supplied)
+  claim soundness.has_no_child_in_own_care(@supplied)
 
 // Whether these are the names of the member's active plans, each exactly once, and nothing else.
 pub spec fn Family.are_the_active_plans(self, listed: [Name], member: Name, day: Date) -> Bool {
@@ -45,16 +48,8 @@ pub spec fn Family.are_the_active_plans(self, listed: [Name], member: Name, day:
     }
 }
 
-pub fn Family.of(supplied: Records) -> Family fails records.Mistake {
-  claim succeeds
-    == (supplied.has_sound_names()
-      and supplied.covers_nobody_before_birth()
-      and supplied.has_nobody_join_before_birth()
-      and supplied.has_no_esrd_before_birth()
-      and supplied.has_sound_medicare()
-      and supplied.has_sound_age_limits()
-      and supplied.has_no_child_in_own_care()
-      and supplied.leaves_out_no_stepparent())
+pub fn Family.of(supplied: Records) -> Family fails Mistake {
+  claim succeeds == soundness.is_sound(supplied)
   claim if succeeds { recorded.writes_out(result.supplied, supplied) }
 
   // A plan never stays in an order after its records have aged out, or leaves it any sooner.
@@ -78,12 +73,8 @@ pub fn Family.of(supplied: Records) -> Family fails records.Mistake {
     result.supplied == supplied
   }
 
-  supplied.check_names()
-  supplied.check_births()
-  supplied.check_medicare()
+  checks.check_all(supplied)
   dated = age_limits.written_out(supplied)
-  supplied.check_children()
-  households.check(supplied)
   covered = dated.plans.map(plan => Roster.of(plan))
   Family {
     people: dated.people,
@@ -95,9 +86,7 @@ pub fn Family.of(supplied: Records) -> Family fails records.Mistake {
 }
 
 // Reads a family from JSON.
-pub fn read(source: [u8]) -> Family fails json.Error | records.Mistake {
-  Family.of(records.read(source))
-}
+pub fn read(source: [u8]) -> Family fails json.Error | Mistake { Family.of(records.read(source)) }
 
 pub fn Family.has_member(self, name: Str) -> Bool { @people.any(person => person.name == name) }
 

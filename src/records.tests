@@ -2,35 +2,10 @@ import ./samples { changed, date, example_family, medicare_family, refusal_of }
 
 test "the example family is read, and dates that are left out are open" {
   supplied = read(example_family)
-  supplied.check_names()
   expect supplied.plans[0].covers[1]
     == Coverage { member: "Mia", from: date("2024-04-01"), through: last_day }
   expect supplied.relationships[0].days.value == Span { through: date("2026-06-30") }
   expect supplied.relationships[1].days.value == Span {}
-}
-
-test "a name can't stand for two people or two plans" {
-  two_rays = read(changed(example_family, [(`"name": "Dana"`, `"name": "Ray"`)]))
-  expect refusal_of(() => two_rays.check_names()) == "\"Ray\" is listed twice in `people`"
-  two_funds = read(changed(example_family, [("Acme Paving", "Laborers Fund")]))
-  expect refusal_of(() => two_funds.check_names()) == "\"Laborers Fund\" is listed twice in `plans`"
-}
-
-test "a person who isn't listed is refused, wherever they're mentioned" {
-  (piece, name) = each(
-    (`"holder": "Dana"`, "Dana"),
-    (`"member": "Mia", "from": "2024`, "Mia"),
-    (`"member": "Mia", "from": "2019`, "Mia"),
-    (`"person": "Dana"`, "Dana"),
-    (`"of": "Dana"`, "Dana"),
-    (`"child": "Mia", "arrangement": "parents_together"`, "Mia"),
-    (`"child": "Mia", "arrangement": "sole_custody"`, "Mia"),
-    (`"household": ["Dana"`, "Dana"),
-    (`"child": "Mia", "responsible"`, "Mia"),
-    (`"responsible": ["Ray"`, "Ray"),
-  )
-  supplied = read(changed(example_family, [(piece, piece.replace(name, "Zed"))]))
-  expect refusal_of(() => supplied.check_names()) == "\"Zed\" isn't listed in `people`"
 }
 
 test "a record that makes no sense is refused, with its place" {
@@ -77,7 +52,7 @@ test "a reason for Medicare is refused with its place, unless it fits its plan a
   holder = `"holder": "Dana",`
   fields = "{holder} \"kind\": \"{kind}\", \"entitlement\": [{record}],"
   source = changed(example_family, [(holder, fields)])
-  expect refusal_of(() => read(source).check_names()).starts_with(expected)
+  expect refusal_of(() => read(source)).starts_with(expected)
 }
 
 test "an age limit is refused, with its place, anywhere but in a plan's `covers`" {

@@ -6,12 +6,14 @@ part proofs/timelines
 import time { Date }
 import ./families { Family }
 import ./meaning
+import ./mistakes { Mistake }
 import ./names { Name }
 import ./orders { Order }
 import ./profiles { Fact, Profile }
 import ./recorded { Assertion }
-import ./records { Mistake, Plan, Records }
+import ./records { Plan, Records }
 import ./rules { NeverApplies, Rule, UnnamedKind, check_kinds, check_rules }
+import ./soundness
 import ./spans { Span }
 import ./traits { Trait }
 

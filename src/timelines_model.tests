@@ -4,7 +4,6 @@ import format { Flat }
 import random { Rng }
 import time { Date }
 import ./families { Family }
-import ./households
 import ./names { Name }
 import ./orders { Order }
 import ./profiles { Fact, Profile }
@@ -16,6 +15,7 @@ import ./reports
 import ./rules { Rule }
 import ./samples { date, usual_rules }
 import ./spans { Span }
+import ./stepparents
 import ./timelines
 import ./traits { Trait }
 import ./wording
@@ -188,15 +188,9 @@ fn any_records(edit rng: Rng) -> Records {
 fn add_stepparents(edit supplied: Records) {
   for at in 0..supplied.custody.size {
     loop {
-      households.check(Records {
-        ..supplied,
-        custody: [supplied.custody[at]],
-      }) catch :stepparent_left_out(_, stepparent, _, _) {
-        supplied.custody[at].household.push(stepparent)
-        continue
-      }
-
-      break
+      one_household = Records { ..supplied, custody: [supplied.custody[at]] }
+      omission = stepparents.earliest_omission(one_household) else break
+      supplied.custody[at].household.push(omission.stepparent)
     }
   }
 }

@@ -63,6 +63,9 @@ fn main() {
   _ = reports.of(with_medicaid, listed) catch rules.UnnamedKind(e) {
     Console.print("refused {e.plan}")
   }
+
+  twins = Records { people: [Person { name: "Al" }, Person { name: "Al" }], plans: [] }
+  _ = Family.of(twins) catch records.Mistake(e) { Console.print("{e}") }
 }
 END
 
@@ -76,4 +79,5 @@ What is the holder's employment status under Fund?
 0 contradictions, settled: false
 refused Own birthday
 refused State
+"Al" is listed twice in `people`
 END

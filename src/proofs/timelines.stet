@@ -8,7 +8,7 @@ proof fn one_days_profiles_belong_together(
   day: Date,
 ) {
   require recorded.are_the_profiles(active, supplied, member, day)
-  require records.have_different_names(supplied.plans),
+  require soundness.have_different_names(supplied.plans),
     supplied.people.all_distinct(person => person.name)
   claim orders.belong_together(active)
 

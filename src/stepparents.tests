@@ -2,6 +2,7 @@ import format { Flat }
 import random { Rng }
 import ./families { Family }
 import ./records { Kinship, Person, Plan }
+import ./spans { first_day }
 
 const everyone: List<Name> = ["Mia", "Leo", "Dana", "Sam", "Ray"]
 const kinds: List<Kinship> = [:stepchild, :stepchild, :spouse, :spouse, :child, :other_dependent]

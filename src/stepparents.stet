@@ -1,25 +1,17 @@
-// A stepparent who holds a plan and is married into a custodial household belongs in it. If they
-// were left out, their plan would count as noncustodial, and the other parent's would pay too soon.
+// Finds a stepparent who holds a plan and is married into a custodial household, but is left out.
 import time { Date }
 import ./names { Name }
 import ./recorded { is_recorded_as, leaves_out_stepparent }
-import ./records { Custody, Mistake, Records, Relationship }
-import ./spans { Span, first_day }
+import ./records { Custody, Records, Relationship }
+import ./soundness
+import ./spans { Span }
 
-data Omission { child: Name, stepparent: Name, spouse: Name, from: Date }
+pub data Omission { child: Name, stepparent: Name, spouse: Name, from: Date }
 
-// Fails with the earliest omission, if there is one.
-pub fn check(supplied: Records) fails Mistake {
-  claim succeeds == supplied.leaves_out_no_stepparent()
+pub fn earliest_omission(supplied: Records) -> Omission? {
+  claim (result is none) == soundness.leaves_out_no_stepparent(supplied)
 
-  found = supplied.custody.filter_map(custody => first_omission(custody, supplied))
-  Omission { child, stepparent, spouse, from } = found.min_by(it => it.from) else return
-  fail Mistake.stepparent_left_out(
-    child,
-    stepparent,
-    spouse,
-    if from == first_day { none } else { from },
-  )
+  supplied.custody.filter_map(custody => first_omission(custody, supplied)).min_by(it => it.from)
 }
 
 fn first_omission(custody: Custody, supplied: Records) -> Omission? {
