@@ -2,6 +2,7 @@
 // third plan, so it's passed over here, and tried by either_side.stet.
 part proofs/pairs, proofs/questions
 
+import ./applicability
 import ./meaning {
   Truth, World, could_settle, know_the_same, turns_on, is_earlier, is_possible, none_applies,
   puts_first, trait_of,
@@ -133,7 +134,7 @@ pub proof fn no_rule_cuts_both_ways(
   require meaning.could_decide(rule), is_possible(one, other, left, right)
   claim not (puts_first(rule, one, other) and puts_first(rule, other, one))
 
-  rules.an_accepted_rule_takes_sides(rule)
+  applicability.an_accepted_rule_takes_sides(rule)
   applies_by_topic(rule, left, right, one, other)
   applies_by_topic(rule, right, left, other, one)
 }

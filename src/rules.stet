@@ -1,14 +1,11 @@
 // The coordination rules that the clerk supplies, in the order in which they're tried.
 pub module
 
-part proofs/rules
-
 import json { Json }
-import ./meaning { Truth, World, trait_of }
+import ./applicability
+import ./meaning
 import ./names { Name }
-import ./profiles { go_together }
 import ./records { Kind, Plan }
-import ./spans { first_day, last_day }
 import ./traits { DateKind, Topic, Trait }
 
 // A rule puts one plan before another if all of its parts hold. In a list of traits, those of one
@@ -29,7 +26,7 @@ pub data Rule {
     across_medicare
       or earlier is not none
       or Topic.all.any(topic => separates(first, before, topic))
-      or not can_be_met(when, first, before, different_holders),
+      or not applicability.some_two_plans_fit(when, first, before, different_holders),
     "needs `earlier`, or else `first` and `before` with different traits of one topic"
 
 pub Rule is Json
@@ -40,7 +37,8 @@ pub fn separates(first: [Trait], before: [Trait], topic: Topic) -> Bool {
   Trait.all.all(it => it.topic != topic or not (accepts(first, it) and accepts(before, it)))
 }
 
-fn accepts(listed: [Trait], candidate: Trait) -> Bool {
+// Whether the list has this trait, or a word that stands for it, or says nothing of its topic.
+internal fn accepts(listed: [Trait], candidate: Trait) -> Bool {
   listed.has(candidate)
     or (candidate.is_medicare_reason() and listed.has(:medicare))
     or listed.all(other => other.topic != candidate.topic)
@@ -62,68 +60,6 @@ pub fn Rule.mentions(self, topic: Topic) -> Bool {
 
 fn mentions(listed: [Trait], topic: Topic) -> Bool { listed.any(it => it.topic == topic) }
 
-// Whether two plans of one member could meet all of the rule's parts, in some family.
-fn Rule.can_apply(self) -> Bool {
-  claim result == meaning.could_decide(self) by { pairing_is_exact(self) }
-
-  @across_medicare
-    or can_be_met(@when, @first, @before, @different_holders or @earlier == :birthday)
-}
-
-// Whose a plan is, which limits its traits under several topics at once.
-type Ownership = own_medicare | own_other | someone_elses
-
-type Owners = (Ownership, Ownership)
-
-// Two plans can't both be Medicare, since a member has only their own, and only one.
-const possible_owners: List<Owners> = Ownership.all
-  .flat_map(one => Ownership.all.map(other => (one, other)))
-  .filter(owners => owners != (:own_medicare, :own_medicare))
-
-fn can_be_met(when: [Trait], first: [Trait], before: [Trait], needs_two_holders: Bool) -> Bool {
-  possible_owners.any(owners => {
-    for_first = allowed(when, first, owners.0)
-    for_second = allowed(when, before, owners.1)
-    can_pair_up(for_first, for_second, has_same_holder: false)
-      or (not needs_two_holders and can_pair_up(for_first, for_second, has_same_holder: true))
-  })
-}
-
-fn allowed(when: [Trait], side: [Trait], ownership: Ownership) -> List<Trait> {
-  claim every it: Trait {
-    result.has(it) == (accepts(when, it) and accepts(side, it) and ownership.allows(it))
-  }
-
-  Trait.all.filter(it => accepts(when, it) and accepts(side, it) and ownership.allows(it))
-}
-
-// Whether such a plan can have this trait.
-fn Ownership.allows(self, candidate: Trait) -> Bool {
-  is_own = self != :someone_elses
-  match candidate.topic {
-    :kind => if self == :own_medicare {
-      candidate.is_medicare_reason()
-    } else {
-      candidate is :private | :medicaid
-    }
-    :relationship => (candidate == :holder) == is_own
-    :court_order => not (is_own and candidate == :responsible)
-    else => true
-  }
-}
-
-// Whether, under every topic, two of a member's plans could each have a trait from its own list.
-fn can_pair_up(for_first: [Trait], for_second: [Trait], has_same_holder: Bool) -> Bool {
-  Topic.all.all(topic => for_first.any(one => {
-    one.topic == topic and for_second.any(other => can_both_be(one, other, has_same_holder))
-  }))
-}
-
-fn can_both_be(one: Trait, other: Trait, has_same_holder: Bool) -> Bool {
-  member_holds_both = one == :holder and other == :holder
-  if member_holds_both { has_same_holder } else { go_together(one, other, has_same_holder) }
-}
-
 pub data NeverApplies { rule: Name }
 
 pub NeverApplies is Shown {
@@ -138,7 +74,7 @@ pub fn check_rules(listed: [Rule]) fails NeverApplies {
   claim succeeds == meaning.could_each_decide(listed)
 
   for rule in listed {
-    if not rule.can_apply() { fail NeverApplies { rule: rule.name } }
+    if not applicability.can_ever_apply(rule) { fail NeverApplies { rule: rule.name } }
   }
 }
 

@@ -1,10 +1,10 @@
-// Why `can_apply` is true of just the rules that could decide some pair of plans.
-part of rules
+// Why `can_ever_apply` is true of just the rules that could decide some pair of plans.
+part of applicability
 
 spec fn pairs_up(rule: Rule, owners: Owners, has_same_holder: Bool) -> Bool {
-  can_pair_up(
-    allowed(rule.when, rule.first, owners.0),
-    allowed(rule.when, rule.before, owners.1),
+  every_topic_pairs_up(
+    candidate_traits(rule.when, rule.first, owners.0),
+    candidate_traits(rule.when, rule.before, owners.1),
     has_same_holder,
   )
 }
@@ -12,9 +12,9 @@ spec fn pairs_up(rule: Rule, owners: Owners, has_same_holder: Bool) -> Bool {
 spec fn suit(one: Trait, other: Trait, rule: Rule, owners: Owners, has_same_holder: Bool) -> Bool {
   rule.accepts_first(one)
     and rule.accepts_second(other)
-    and owners.0.allows(one)
-    and owners.1.allows(other)
-    and can_both_be(one, other, has_same_holder)
+    and owners.0.could_have(one)
+    and owners.1.could_have(other)
+    and traits_are_compatible(one, other, has_same_holder)
 }
 
 spec fn suitable_traits(
@@ -31,8 +31,8 @@ spec fn suitable_traits(
       and suit(result.0, result.1, rule, owners, has_same_holder)
   }
 
-  for_first = allowed(rule.when, rule.first, owners.0)
-  for_second = allowed(rule.when, rule.before, owners.1)
+  for_first = candidate_traits(rule.when, rule.first, owners.0)
+  for_second = candidate_traits(rule.when, rule.before, owners.1)
   paired_traits(topic, for_first, for_second, has_same_holder)
 }
 
@@ -44,20 +44,21 @@ spec fn paired_traits(
 ) -> (Trait, Trait) {
   opaque
 
-  claim if can_pair_up(for_first, for_second, has_same_holder) {
+  claim if every_topic_pairs_up(for_first, for_second, has_same_holder) {
     result.0.topic == topic
       and result.1.topic == topic
       and for_first.has(result.0)
       and for_second.has(result.1)
-      and can_both_be(result.0, result.1, has_same_holder)
+      and traits_are_compatible(result.0, result.1, has_same_holder)
   }
 
   prove Topic.all.has(topic)
 
   one = for_first.first_where(
-    it => it.topic == topic and any other in for_second { can_both_be(it, other, has_same_holder) }
+    it => it.topic == topic
+      and any other in for_second { traits_are_compatible(it, other, has_same_holder) }
   ) else :holder
-  (one, for_second.first_where(it => can_both_be(one, it, has_same_holder)) else :holder)
+  (one, for_second.first_where(it => traits_are_compatible(one, it, has_same_holder)) else :holder)
 }
 
 // Makes up two plans that the rule decides.
@@ -135,11 +136,12 @@ proof fn a_decided_pair_pairs_up(rule: Rule, world: World) {
 
   spec owners = owners_in(world)
   spec has_same_holder = world.first.holder == world.second.holder
-  spec for_first = allowed(rule.when, rule.first, owners.0)
-  spec for_second = allowed(rule.when, rule.before, owners.1)
+  spec for_first = candidate_traits(rule.when, rule.first, owners.0)
+  spec for_second = candidate_traits(rule.when, rule.before, owners.1)
   prove every topic in Topic.all {
     any one in for_first {
-      one.topic == topic and any other in for_second { can_both_be(one, other, has_same_holder) }
+      one.topic == topic
+        and any other in for_second { traits_are_compatible(one, other, has_same_holder) }
     }
   } by {
     spec mine = trait_of(world.first, topic)
