@@ -39,7 +39,6 @@ pub spec fn is_read_of(found: Ground, rule: Rule, profile: Profile) -> Bool {
 
 // Every known fact that the rule reads of the two plans.
 pub fn of(rule: Rule, first: Profile, second: Profile) -> List<Ground> {
-  claim every it in result { is_true_of(it, first) or is_true_of(it, second) }
   claim every it: Ground {
     result.has(it) == (is_read_of(it, rule, first) or is_read_of(it, rule, second))
   }

@@ -187,31 +187,17 @@ pub spec fn belong_together(active: [Profile]) -> Bool {
   }
 }
 
-// `active` has a profile for each plan that covers the member, and no two have the same plan.
+// `active` has a profile for each plan that covers the member.
 internal fn settle(rules: [Rule], member: Name, active: [Profile]) -> Order {
-  claim if result.outcome is :completed(line) {
-    is_permutation(line, active.map(profile => profile.plan))
-  }
-
-  claim if result.outcome is :completed(line) {
-    every pair in result.pairs { obeys(line, pair.left, pair.right, pair.ruling) }
-  }
-
-  claim every j in 0..active.size {
-    every i in 0..j {
-      has_ruling(
-        result.pairs,
-        active[i].plan,
-        active[j].plan,
-        either_side.compare(rules, member, active[i], active[j], medicare_among(active)).ruling,
-      )
-    }
-  }
-
-  claim result.plans == active.map(profile => profile.plan)
+  proved require active.all_distinct(profile => profile.plan)
   claim if meaning.could_each_decide(rules) and belong_together(active) {
     follows_the_rules(result, rules, member, active)
   }
+
+  // Unlike that claim, these hold for any rules and profiles.
+  claim result.plans == active.map(profile => profile.plan)
+  claim has_each_ruling(result.pairs, rules, member, active, active.size)
+  claim is_called_for(result.outcome, result.plans, result.pairs)
 
   claim if active.all_distinct(profile => profile.plan) {
     is_called_for(result.outcome, result.plans, result.pairs)
@@ -268,57 +254,38 @@ internal proof fn no_order_contradicts_medicares_place(
   }
 }
 
-pub spec fn has_ruling(compared: [Pair], left: Name, right: Name, ruling: Ruling) -> Bool {
-  any pair in compared {
-    pair.left == left and pair.right == right and pair.ruling == ruling
-  }
-}
-
-// A circle is a list of plans in which each was ruled to pay before the next, and the last is the
-// first again. No order that has one is completed.
-pub proof fn a_circle_is_never_broken(
+// Whether each of the first `count` plans has been compared with every plan that's listed after it.
+pub spec fn has_each_ruling(
+  compared: [Pair],
   rules: [Rule],
   member: Name,
   active: [Profile],
-  circle: [Name],
-) {
-  require circle.size >= 2, circle[0] == circle[circle.size - 1]
-  require every plan in circle { active.map(profile => profile.plan).has(plan) }
-  claim if settle(rules, member, active) returns order and has_chain(order.pairs, circle) {
-    order.outcome is not :completed(_)
-  }
-
-  if settle(rules, member, active) returns order
-      and order.outcome is :completed(line)
-      and has_chain(order.pairs, circle) {
-    chain_moves_forward(line, order.pairs, circle)
-  }
-}
-
-// Whether each plan in the chain was ruled to pay before the next.
-pub spec fn has_chain(compared: [Pair], chain: [Name]) -> Bool {
-  every at in 1..chain.size {
-    any pair in compared { pair.precedence() == (chain[at - 1], chain[at]) }
-  }
-}
-
-fn compare_all(rules: [Rule], member: Name, active: [Profile]) -> List<Pair> {
-  claim every j in 0..active.size {
-    every i in 0..j {
+  count: Int,
+) -> Bool {
+  every j in 0..active.size {
+    every i in 0..min(j, count) {
       has_ruling(
-        result,
+        compared,
         active[i].plan,
         active[j].plan,
         either_side.compare(rules, member, active[i], active[j], medicare_among(active)).ruling,
       )
     }
   }
+}
 
+pub spec fn has_ruling(compared: [Pair], left: Name, right: Name, ruling: Ruling) -> Bool {
+  any pair in compared {
+    pair.left == left and pair.right == right and pair.ruling == ruling
+  }
+}
+
+fn compare_all(rules: [Rule], member: Name, active: [Profile]) -> List<Pair> {
+  proved require active.all_distinct(profile => profile.plan)
+  claim has_each_ruling(result, rules, member, active, active.size) and has_no_rematch(result)
   claim every pair in result {
     is_a_comparison(pair, rules, member, active) and asks_if_waiting(pair)
   }
-
-  claim if active.all_distinct(profile => profile.plan) { has_no_rematch(result) }
 
   medicare: Profile? = active.first_where(it => it.is_medicare())
   var compared = List<Pair>()
@@ -331,17 +298,7 @@ fn compare_all(rules: [Rule], member: Name, active: [Profile]) -> List<Pair> {
       any i in 0..at { pair.left == active[i].plan }
     }
 
-    invariant if active.all_distinct(profile => profile.plan) { has_no_rematch(compared) }
-    invariant every j in 0..active.size {
-      every i in 0..min(j, at) {
-        has_ruling(
-          compared,
-          active[i].plan,
-          active[j].plan,
-          either_side.compare(rules, member, active[i], active[j], medicare_among(active)).ruling,
-        )
-      }
-    }
+    invariant has_each_ruling(compared, rules, member, active, at) and has_no_rematch(compared)
 
     compared += active[at + 1..].map(right => explained_pair(rules, member, left, right, medicare))
   }
@@ -374,16 +331,12 @@ fn explained_pair(
 }
 
 fn assemble(plans: [Name], compared: [Pair]) -> Outcome {
-  claim if result is :completed(line) {
-    is_permutation(line, plans)
-      and every pair in compared { obeys(line, pair.left, pair.right, pair.ruling) }
-  }
-
-  claim if is_round_robin(plans, compared) { is_called_for(result, plans, compared) }
+  proved require is_round_robin(plans, compared)
+  claim is_called_for(result, plans, compared)
 
   if line_up(plans, compared) is some(line) { return :completed(line) }
   groups = circles.find(plans, compared.filter_map(pair => pair.precedence()))
-  prove if is_round_robin(plans, compared) and groups.size > 0 {
+  prove if groups.size > 0 {
     circles.share_a_circle(links_of(compared), groups[0][0], groups[0][0])
   }
 
@@ -412,21 +365,14 @@ fn questions_for(compared: [Pair]) -> List<Fact> {
 // The order that every pair has decided on, if there is one. In such an order, a plan's place is
 // the number of plans that pay before it.
 fn line_up(plans: [Name], compared: [Pair]) -> List<Name>? {
-  claim if result is some(line) { is_permutation(line, plans) }
-  claim if result is some(line) {
-    every pair in compared { obeys(line, pair.left, pair.right, pair.ruling) }
-  }
-
-  claim if is_round_robin(plans, compared) {
-    (result is not none) == (are_all_decided(compared) and not has_circle(compared))
-  }
+  proved require is_round_robin(plans, compared)
+  claim (result is not none) == (are_all_decided(compared) and not has_circle(compared))
+  claim if result is some(line) { is_called_for(:completed(line), plans, compared) }
 
   places = try count_places(compared)
   for pair in compared {
     (first, second) = try pair.precedence()
-    prove if is_round_robin(plans, compared) and not has_circle(compared) {
-      losses(compared, first) < losses(compared, second)
-    } by {
+    prove if not has_circle(compared) { losses(compared, first) < losses(compared, second) } by {
       the_first_has_fewer_losses(plans, compared, first, second)
     }
 

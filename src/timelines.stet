@@ -177,9 +177,6 @@ pub fn Timeline.changes(self) -> List<Date> {
     == range_list(1, @periods.size)
       .filter(at => not rank_alike(@periods[at - 1].order, @periods[at].order))
       .map(at => @periods[at].days.from)
-  claim every at in 1..@periods.size {
-    rank_alike(@periods[at - 1].order, @periods[at].order) or result.has(@periods[at].days.from)
-  }
 
   var days = List<Date>()
   for at in 1..@periods.size {

@@ -1,14 +1,6 @@
 // Why a completed order can't hold a circle, and why one without a circle is completed.
 part of orders
 
-proof fn chain_moves_forward(line: [Name], compared: [Pair], chain: [Name]) {
-  require chain.size >= 2, has_chain(compared, chain), every plan in chain { line.has(plan) }
-  require every pair in compared { obeys(line, pair.left, pair.right, pair.ruling) }
-  claim is_ahead(line, chain[0], chain[chain.size - 1])
-
-  if chain.size > 2 { chain_moves_forward(line, compared, chain[..chain.size - 1]) }
-}
-
 spec fn is_between(pair: Pair, one: Name, other: Name) -> Bool {
   (pair.left == one and pair.right == other) or (pair.left == other and pair.right == one)
 }
