@@ -57,10 +57,6 @@ internal fn settle(rules: [Rule], member: Name, active: [Profile]) -> Order {
   claim has_each_ruling(result.pairs, rules, member, active, active.size)
   claim is_called_for(result.outcome, result.plans, result.pairs)
 
-  claim if active.all_distinct(profile => profile.plan) {
-    is_called_for(result.outcome, result.plans, result.pairs)
-  }
-
   plans = active.map(profile => profile.plan)
   compared = compare_all(rules, member, active)
   order = Order { plans, pairs: compared, outcome: assemble(plans, compared) }
