@@ -177,7 +177,11 @@ fn Family.profile(self, plan: Plan, roster: Roster, member: Name, day: Date) -> 
   }
 
   claim if result is some(it) and it.held_since is some(joined) {
-    precedes_all_coverage(joined, plan, day) and if it.holder_born is some(born) { born <= joined }
+    precedes_all_coverage(joined, plan, day)
+  }
+
+  claim if result is some(it) and it.held_since is some(joined) and it.holder_born is some(born) {
+    born <= joined
   }
 
   covered_since = try roster.covered_since(member, day)
@@ -225,6 +229,11 @@ fn Family.held_since(self, plan: Plan, roster: Roster, day: Date) -> Date? {
   proved require @plans.has(plan) and roster.plan == plan
   claim recorded.is_day_of_joining(result, plan, day)
   claim if result is some(joined) { precedes_all_coverage(joined, plan, day) }
+  claim every person in @people {
+    if person.name == plan.holder and person.born is some(born) and result is some(joined) {
+      born <= joined
+    }
+  }
 
   joined = plan.held_since else return joining.stand_in(plan, roster, day)
   if @history.is_ruled_out(:held_since(plan.name), day) { none } else { joined }
@@ -243,5 +252,21 @@ internal fn Family.turning_points(self) -> List<Date> {
     }
   }
 
-  spans.boundaries(@history.spans() + @rosters.flat_map(roster => roster.spans()))
+  stated = @history.spans()
+  covered = @rosters.flat_map(roster => roster.spans())
+  prove every one: Date {
+    every other: Date {
+      every at, plan in @plans {
+        every person: Name {
+          if spans.treat_alike(covered, one, other) {
+            is_active(plan, person, one) == is_active(plan, person, other)
+          }
+        }
+      }
+    }
+  } by {
+    prove spans.treat_alike(@rosters[at].spans(), one, other)
+  }
+
+  spans.boundaries(stated + covered)
 }

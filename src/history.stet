@@ -276,7 +276,7 @@ pub fn History.contradictions(self) -> List<Contradiction> {
     every fact: Fact {
       every day: Date {
         if @is_drawn_from(supplied) {
-          is_listed(result, fact, day) == recorded.is_disputed(supplied, fact, day)
+          is_listed(result, fact, day) == recorded.is_contradicted(supplied, fact, day)
         }
       }
     }
@@ -285,7 +285,16 @@ pub fn History.contradictions(self) -> List<Contradiction> {
   }
 
   facts = Set.of(@statements.keys() + @ruled_out.keys()).keys()
-  facts.flat_map(fact => @contradictions_of(fact))
+  found = facts.flat_map(fact => @contradictions_of(fact))
+  prove every fact: Fact {
+    every day: Date {
+      if @differs_on(fact, day) or @is_ruled_out(fact, day) { is_listed(found, fact, day) }
+    }
+  } by {
+    prove facts.has(fact)
+  }
+
+  found
 }
 
 // Days that touch make one contradiction, whether the fact is disputed or ruled out on them.

@@ -48,25 +48,21 @@ pub fn Pair.precedence(self) -> (Name, Name)? {
 // `active` has a profile for each plan that covers the member.
 internal fn settle(rules: [Rule], member: Name, active: [Profile]) -> Order {
   proved require active.all_distinct(profile => profile.plan)
-  claim if meaning.could_each_decide(rules) and belong_together(active) {
-    follows_the_rules(result, rules, member, active)
-  }
 
-  // Unlike that claim, these hold for any rules and profiles.
+  // The last claim says more, but only these three hold for any rules and profiles.
   claim result.plans == active.map(profile => profile.plan)
   claim has_each_ruling(result.pairs, rules, member, active, active.size)
   claim is_called_for(result.outcome, result.plans, result.pairs)
 
-  plans = active.map(profile => profile.plan)
-  compared = compare_all(rules, member, active)
-  order = Order { plans, pairs: compared, outcome: assemble(plans, compared) }
-  prove if meaning.could_each_decide(rules) and belong_together(active) {
-    follows_the_rules(order, rules, member, active)
+  claim if meaning.could_each_decide(rules) and belong_together(active) {
+    follows_the_rules(result, rules, member, active)
   } by {
-    right_pairs_make_a_right_order(order, rules, member, active)
+    right_pairs_make_a_right_order(result, rules, member, active)
   }
 
-  order
+  plans = active.map(profile => profile.plan)
+  compared = compare_all(rules, member, active)
+  Order { plans, pairs: compared, outcome: assemble(plans, compared) }
 }
 
 fn compare_all(rules: [Rule], member: Name, active: [Profile]) -> List<Pair> {
@@ -131,15 +127,16 @@ fn assemble(plans: [Name], compared: [Pair]) -> Outcome {
 
   ties = compared.filter(pair => pair.ruling is :tied)
   if not groups.is_empty() or not ties.is_empty() { return :review(groups, ties) }
+  prove every pair in compared {
+    if pair.ruling is :waiting(_, needs) { is_needed(compared, needs[0]) }
+  }
+
   :open(questions_for(compared))
 }
 
 fn questions_for(compared: [Pair]) -> List<Fact> {
   claim result.all_distinct(fact => fact)
   claim every fact: Fact { result.has(fact) == is_needed(compared, fact) }
-  claim every pair in compared {
-    if pair.ruling is :waiting(_, needs) and needs.size > 0 { result.has(needs[0]) }
-  }
 
   var questions = Set<Fact>()
   for at, pair in compared {

@@ -1,5 +1,7 @@
 // Who a plan covers, and since when. Its records are merged into unbroken runs once, and every
 // question about coverage is answered from those.
+part proofs/rosters
+
 import time { Date }
 import ./names { Name }
 import ./recorded { is_active, is_start_of_coverage, precedes_all_coverage }
@@ -10,20 +12,8 @@ import ./spans { Span }
 data Run { member: Name, days: Span }
 
 pub type Roster { runs: List<Run>, pub readonly plan: ProofOnly<Plan> }
-  claim every member: Name { have_the_runs_of(@runs, @plan, member) }
-
-// Whether the member's runs have just the days on which they're covered, and each begins when that
-// unbroken coverage did.
-spec fn have_the_runs_of(runs: [Run], plan: Plan, member: Name) -> Bool {
-  every day: Date {
-    is_active(plan, member, day) == (any run in runs { run.member == member and run.days.has(day) })
-      and every run in runs {
-        if run.member == member and run.days.has(day) {
-          is_start_of_coverage(run.days.from, plan, member, day)
-        }
-      }
-  }
-}
+  claim every run in @runs { is_unbroken(run, @plan) }
+  claim every member: Name { miss_no_day(@runs, @plan, member) }
 
 // Whether each plan has its roster at the same position.
 pub spec fn are_the_rosters(listed: [Roster], plans: [Plan]) -> Bool {
@@ -35,18 +25,29 @@ pub fn Roster.of(plan: Plan) -> Roster {
   claim result.plan == plan
 
   members = Set.of(plan.covers.map(it => it.member)).keys()
-  Roster { runs: members.flat_map(member => runs_of(plan, member)), plan: proof_only(plan) }
+  runs = members.flat_map(member => runs_of(plan, member))
+  prove every member: Name {
+    every day: Date {
+      if is_active(plan, member, day) { members.has(member) }
+    }
+  }
+
+  prove every member in members { miss_no_day(runs, plan, member) }
+  Roster { runs, plan: proof_only(plan) }
 }
 
 fn runs_of(plan: Plan, member: Name) -> List<Run> {
-  claim have_the_runs_of(result, plan, member)
-  claim every run in result { run.member == member }
+  claim miss_no_day(result, plan, member)
+  claim every run in result { is_unbroken(run, plan) }
 
   covered = plan.covers.filter_map(it => {
     if it.member == member { Span { from: it.from, through: it.through } } else { none }
   })
 
-  spans.merged(covered).map(days => Run { member, days })
+  prove every day: Date { spans.any_has(covered, day) == is_active(plan, member, day) }
+  merged = spans.merged(covered)
+  proof merged_days_are_unbroken(merged, plan, member)
+  merged.map(days => Run { member, days })
 }
 
 // The start of the member's unbroken coverage, or none if they aren't covered on that day.
@@ -79,7 +80,7 @@ pub fn Roster.days_of_older_coverage(self, start: Date) -> List<Span> {
     spans.any_has(result, day) == not precedes_all_coverage(start, @plan, day)
   }
 
-  spans.merged(@spans().filter(days => days.from < start))
+  spans.merged(@runs.filter_map(run => if run.days.from < start { run.days } else { none }))
 }
 
 // The days of every run.

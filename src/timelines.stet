@@ -211,6 +211,8 @@ pub proof fn no_change_goes_unlisted(
     ranks_every_pair(after, supplied, rules, timeline.member)
     completes_alike(before.order, after.order)
     completes_alike(after.order, before.order)
+  } else {
+    prove range_list(1, timeline.periods.size)[at - 1] == at
   }
 }
 
