@@ -104,34 +104,6 @@ pub fn in_both(ones: [Span], others: [Span]) -> List<Span> {
   merged(ones).flat_map(one => runs.filter_map(run => run.overlap(one)))
 }
 
-// The unbroken run that the day is in, if any span has it.
-pub fn run_around(spans: [Span], day: Date) -> Span? {
-  claim match result {
-    some(run) => run.has(day) and every other: Date {
-      if run.has(other) { any_has(spans, other) }
-    }
-    none => not any_has(spans, day)
-  }
-
-  claim if result is some(run) and day_before(run.from) is some(before) {
-    not any_has(spans, before)
-  }
-
-  claim if result is some(run) and day_after(run.through) is some(after) {
-    not any_has(spans, after)
-  }
-
-  runs = merged(spans)
-  run = try runs.first_where(it => it.has(day))
-
-  // This step spares the prover a long search.
-  prove every other in runs {
-    other == run or is_gap(other.through, run.from) or run.from < other.from
-  }
-
-  run
-}
-
 // Whether none of the days falls in the run from `from` through `through`, except on its first day.
 pub spec fn is_uninterrupted(days: [Date], from: Date, through: Date) -> Bool {
   from <= through and every day in days { day <= from or through < day }
