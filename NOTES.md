@@ -26,10 +26,7 @@ Neither SPEC.md nor README.md gives these.
 
 ### What the records mean
 - A marriage needs recording only once. Other relationships hold only in the direction that's given, and none is inferred from others. If one record marries two people and another relates them in any other way, or each is the other's child or stepchild, both directions are a contradiction, and are unknown.
-- Two marriages at once, and sole custody while the parents are married, are taken as given.
-- Coverage records that touch or overlap count as unbroken. A gap of one day starts the length of coverage again.
 - Age ends only a coverage record that has an `until_age`. No plan has a limit by default.
-- Employment belongs to a plan, so continuation coverage for just one dependent is entered as a plan of its own.
 - Days on which another reason contradicts `esrd` still count toward the thirty months.
 - An empty list, or `"different_holders": false`, counts as left out. So any plan may have `"entitlement": []`, and an `across_medicare` rule may have `"when": []`.
 

@@ -1,29 +1,58 @@
 # Which Plan Pays First
 
-A library, with a small command, that orders a family's overlapping health plans by the coordination rules that you supply. For each family member it shows the order, the rule and the facts behind each precedence, the dates when the order changes, and any contradiction or unanswered question.
+When several health plans cover one person, coordination rules say which of them pays first. This program works that out for a health fund's clerk, who supplies a family's records and the fund's rules. It shows each person's order of plans, the rule and the facts behind it, and the dates when it changes. If it lacks a fact that it needs, it asks. It's a library, with a small command that drives it.
+
+This page and the reports use these words:
+- A **member** is a person in the family. Each member has their own order, of the plans that cover them.
+- A plan's **holder** is the member in whose name it's held, usually through their job. It may cover other members too.
+- The rules compare two plans at a time. An order is **completed** when they've decided every pair, and the decisions fit in one line.
+- An order is **open** when a pair is waiting for a fact. The report asks for that fact.
+- A **circle** is a set of decisions that fit in no line, as when A pays before B, B before C, and C before A. A **tie** is a pair that no rule separates. Either one sends the order to a person for **review**, and the program never breaks it.
+- A **contradiction** is a fact that two records disagree on, or that other records rule out. The report lists it, and the fact is unknown on those days.
+
+An example comes first. After it are the formats of [the family](#the-family) and [the rules](#the-rules), the [limits](#limits), [the library](#the-library), and [what's proved and what's only tested](#whats-proved-and-whats-only-tested).
+
+## An example
+In examples/family.json, Ray and Dana each hold a plan that covers their daughter Mia. Their marriage ended in June 2026, and Mia lives with Dana. Run `stet build`, which writes the program to tmp/main, and then ask about a day that August:
+
+```console
+$ tmp/main examples/rules.json examples/family.json --on 2026-08-01
+Ray
+  2026-08-01: Laborers Fund only
+
+Dana
+  2026-08-01: County Schools only
+
+Mia
+  2026-08-01: OPEN, no order yet for Laborers Fund, County Schools
+    Question: Has a court made anyone responsible for Mia's coverage, and whom?
+    Laborers Fund and County Schools: rule 9 (Court order) could apply, but lacks a fact
+```
+
+Mia's order is open. The file has a court order from 2026-10-01, but doesn't say whether there was one before that.
+
+To answer a question, add the fact to the family's file, or mend the records that contradict each other about it, and run the command again. Suppose that there was no court order yet. You say so with a record in `court_orders` that makes nobody responsible. Any editor will do, and here `sed` adds it to a copy:
+
+```console
+$ sed 's/"court_orders": \[/&{"child": "Mia", "responsible": [], "through": "2026-09-30"},/' examples/family.json > tmp/answered.json
+$ tmp/main examples/rules.json tmp/answered.json --on 2026-08-01
+Ray
+  2026-08-01: Laborers Fund only
+
+Dana
+  2026-08-01: County Schools only
+
+Mia
+  2026-08-01: County Schools, then Laborers Fund
+    County Schools before Laborers Fund, by rule 12 (Custodial household)
+      Mia is Dana's child.
+      Mia is Ray's child.
+      Dana is in Mia's custodial household.
+      Ray isn't in Mia's custodial household.
+```
 
 ## The command
-`stet build` writes the program to tmp/main.
-
-    tmp/main examples/rules.json examples/family.json                    # every date
-    tmp/main examples/rules.json examples/family.json --from 2026-01-01  # there's also --through
-    tmp/main examples/rules.json examples/circle.json --on 2027-01-07    # a circle, on one day
-    tmp/main examples/rules.json examples/medicare.json --on 2027-01-07  # a retiree with Medicare
-    tmp/main examples/rules.json examples/age_limit.json                 # a child who turns 26
-
-The second ends like this, with the facts under each decision left out:
-
-    Mia
-      The order changes on 2026-07-01, 2026-10-01.
-      2026-01-01 through 2026-06-30: County Schools, then Laborers Fund
-        County Schools before Laborers Fund, by rule 10 (Birthday rule)
-      2026-07-01 through 2026-09-30: OPEN, no order yet for Laborers Fund, County Schools
-        Question: Has a court made anyone responsible for Mia's coverage, and whom?
-        Laborers Fund and County Schools: rule 9 (Court order) could apply, but lacks a fact
-      From 2026-10-01: Laborers Fund, then County Schools
-        Laborers Fund before County Schools, by rule 9 (Court order)
-
-To answer a question, add the fact to the family's file, or mend the records that contradict each other about it, and run it again. Here, to say that there was no court order yet, add `{"child": "Mia", "responsible": [], "through": "2026-09-30"}` to `court_orders`.
+The command takes the rules' file and then the family's. It shows every date, unless you give `--on DATE` for one day, or `--from DATE`, `--through DATE` or both. If a member's order changes within those dates, the report lists each date of change and each period. To see a circle, run it on examples/circle.json.
 
 It exits with 0 if every order shown is completed, 1 if there's a question, a tie, a circle or a contradiction, 2 for bad input, and 3 if the report couldn't be written. A closed pipe ends it quietly, by the usual signal.
 
@@ -42,20 +71,21 @@ examples/family.json shows the format. A record's `from` and `through` dates are
 | `custody` | `child`, `arrangement` (`parents_together`, `joint_custody` or `sole_custody`) and dates. Sole custody has a `household`: the custodial parent, and any other holder in that home |
 | `court_orders` | `child`, `responsible` (a list of people, which is empty if there's no order) and dates |
 
-**Coverage from before its member's `born` is refused** as bad input, whatever dates are asked about, and so is a `held_since` or an `esrd` record from before its holder's. The message gives the plan, the person and both dates. The day of birth itself is accepted. If `born` is left out, this isn't checked, and it isn't asked for on that account.
+Each person and each plan is listed once, and everyone who is mentioned has to be in `people`. A member's coverage under a plan is **unbroken** while its records touch or overlap. A gap of one day starts its length again.
+
+**Coverage from before its member's `born` is refused** as bad input, whatever dates are asked about, and so is a `held_since` or an `esrd` record from before its holder's. The message gives the plan, the person and both dates. The day of birth itself is accepted.
 
 ### Households and court orders
 These are refused as bad input, whatever dates are asked about:
 - **A sole-custody record whose `household` leaves out a stepparent who's married into it.** That's any plan's holder who, on one of the record's days, is recorded as both the child's stepparent and the spouse of someone in that household. The message gives the child, both spouses and, if any of those records has a `from`, the first such day. Such a stepparent belongs in `household`, wherever they live. So on a remarriage, end the custody record, and start another that has both spouses.
 - **A court order whose `responsible` includes its child, or a `household` with nobody but its child.** The message gives the child and that field. A child may be listed in a `household` along with someone else.
 
-The first needs both the marriage and the `stepchild` record, since neither is inferred. It counts them even if other records dispute them, and even if the stepparent's plan doesn't cover the child. Nothing notices a stepparent who stays in `household` after a divorce, or one adult's name typed for another's.
+The first needs both the marriage and the `stepchild` record, since neither is inferred. It counts them even if other records dispute them, and even if the stepparent's plan doesn't cover the child.
 
 ### When the holder joined
 **A `held_since` is a contradiction throughout anyone's unbroken coverage under that plan that began before it,** and is unknown on those days. If it's left out, the start of the holder's own unbroken coverage stands in, but only on days when they're covered and nobody's unbroken coverage under that plan began earlier. Otherwise it's unknown, but no contradiction.
-- Each person's coverage counts by itself. Once all of the older coverage has ended or had a day's gap, the date is used, and a report of just those days gives no warning.
-- A `held_since` that's too early is noticed only if it's before the holder's birth.
-- For a holder who left and rejoined, leave it out and list each spell of their coverage. If a dependent stayed covered in between, it may be asked for, and can't be later than the start of that coverage.
+
+For a holder who left and rejoined, leave it out and list each spell of their coverage. If a dependent stayed covered in between, it may be asked for, and can't be later than the start of that coverage.
 
 ### Age limits
 examples/age_limit.json shows one. A record in a plan's `covers` may have an `until_age`, a whole number from 1 through 120. It then covers its member **through the last day of the calendar month in which they reach that age**, just as if that day were written in `through`. So for Mia, born on 2000-10-09, `{"member": "Mia", "from": "2005-01-01", "until_age": 26}` ends on 2026-10-31.
@@ -77,13 +107,6 @@ Kidney failure is **early** through the last day of its 30th calendar month, and
 **The reason has to fit the holder's age.** Medicare by age begins on the first of the month of the 65th birthday, or a month earlier for someone born on a first. On days when Medicare covers the holder, an `age` record before then is a contradiction, and so is a `disability` record from then on. The reason is unknown on those days, and `born` stays known. `esrd` fits any age.
 
 **The rules have to name the kind.** A family with a Medicare plan is refused, whatever dates are asked about, if no rule has `medicare` or one of its four traits. `across_medicare` doesn't count. A Medicaid plan is refused if no rule has `medicaid`. The message gives the plan.
-
-These are the limits:
-- The clerk records the one reason for Medicare that governs. Two different reasons on one day are a contradiction.
-- No birthday changes the reason. If it changes at 65, end one record and start another. A `disability` record with no end shows as a contradiction in any report that reaches that day, even years ahead.
-- If `born` is left out, the reason isn't checked, and `born` isn't asked for on that account.
-- One mention of a kind, in any rule's `when`, `first` or `before`, is enough. Nothing checks that the rules provide for each reason, or put the plan in the right place.
-- A fund of several employers records the size that governs.
 
 ## The rules
 The rules are a list, tried in order on each pair of plans. examples/rules.json has a common set, as an illustration: check it against your fund's own documents. A rule has a `name`, and puts one plan before another if all of its other parts hold.
@@ -123,6 +146,34 @@ A Medicare plan whose reason is unknown could be any of the last four kinds. In 
 
 A rule with a useless alternative is accepted if another alternative can apply. So is a rule that earlier rules always get ahead of.
 
+## Limits
+A clerk could meet any of these.
+
+**Some slips change an order with no warning.**
+- A plan with no `kind` is private, even if it's named Medicare.
+- A leftover record with no `until_age` carries the coverage on, though another record has the limit. Put the limit in the record that's already there.
+- A gap of one day between `esrd` records starts the thirty months again, even if Medicare's coverage has no gap.
+- If `born` is left out, no date and no reason for Medicare is checked against it, and it isn't asked for on that account.
+- A `held_since` that's too early is noticed only if it's before the holder's birth.
+- A `held_since` that's too late is noticed only while someone's older coverage lasts, and each person's counts by itself. Once all of it has ended or had a day's gap, the date is used, and a report of just those days gives no warning.
+- Nothing notices a stepparent who stays in `household` after a divorce, or one adult's name typed for another's.
+- Two marriages at once, and sole custody while the parents are married, are taken as given.
+- One mention of Medicare or Medicaid, in any rule's `when`, `first` or `before`, is enough. Nothing checks that the rules provide for each reason, or put the plan in the right place.
+
+**The report doesn't explain every date.**
+- It doesn't say that an age limit ended a plan. The plan just leaves the order, so a mistyped `born` can be hard to spot.
+- It doesn't say when the thirty months began.
+
+**A question can be needless,** though that never causes a wrong order.
+- An unknown fact counts as having any value, even one that can't be recorded. So a court order may be asked for though only the child's own name in it could matter, or a `held_since` though every acceptable date gives the same order. Likewise, an unknown household counts as any household, and an unknown reason for Medicare as any reason, whatever the holder's age.
+- A parent who's covered under her children's plans can be asked about her own custody and court order. Record her as each child's `other_dependent`, and those questions go away.
+
+**The clerk has to record the one fact that governs.**
+- Two different reasons for Medicare on one day are a contradiction.
+- No birthday changes that reason. If it changes at 65, end one record and start another. A `disability` record with no end shows as a contradiction in any report that reaches that day, even years ahead.
+- A plan has one employer's size, so a fund of several employers records the size that governs.
+- Employment belongs to a plan, so continuation coverage for just one dependent is entered as a plan of its own.
+
 ## The library
 Everything in src/ but main.stet is the library, which reads no files and prints nothing. Another project adds it with `stet add DIR/src fund/timelines`, where DIR is this folder. `timelines.order_on` gives one day's order, `timelines.of` a member's periods, and `reports.of` the whole family's, with its contradictions and its text. `families.Family.of` takes records that you've built without JSON. In the family's `plans`, each `until_age` has been replaced by the `through` that it comes to. If an `across_medicare` rule decided a pair, the pair's `crossing` has the positions of the two rules behind it.
 
@@ -148,7 +199,7 @@ pub fn pays_first(family_json: Str, rules_json: Str, day: Date) -> Text {
 The proofs start from the records and rules, once they've been read, and end at what `timelines.order_on`, `timelines.of` and `reports.of` return. These are proved for any family, any rules and every day that's asked about.
 
 - **The facts.** An order rests on exactly what the records say of that day, with length of coverage and the thirty months counted as above.
-  - A fact that's left out or disputed is unknown. But a missing `held_since` is the start of the holder's own unbroken coverage, if they're covered that day and nobody's is older.
+  - A fact that's left out or contradicted is unknown. But a missing `held_since` is the start of the holder's own unbroken coverage, if they're covered that day and nobody's is older.
   - No plan is ranked by a day of joining or of coverage that hasn't come yet, or that's before that person's recorded birth.
   - Nor is it ranked by a day of joining that's later than the start of anyone's unbroken coverage under it that day, or by a reason for Medicare that the holder's recorded birth rules out.
 - **Age limits.** No record covers anyone after the month in which they reach its `until_age`, and the limit takes no earlier day away. Giving the age is just like writing that month's last day in `through`, unless `through` is already earlier. So it gets the same orders, reasons and dates of change.
@@ -166,10 +217,10 @@ The proofs start from the records and rules, once they've been read, and end at 
 - **Dates.** A report has a timeline for each member. Each day is in exactly one of its periods, and that period's order is right for that day, even where no record gives the date, as when kidney failure turns late.
   - A date is listed as a change just if the plans, or who pays first in some pair, differ from the day before. The first day that's asked about is never listed, even if the order changes then.
   - After that first day, a completed order starts, ends or changes only on a listed date.
-- **Contradictions.** `reports.of` lists every fact that's disputed on the days asked about, and each is disputed on all the days given. The other two calls treat those facts as unknown, and don't list them.
+- **Contradictions.** `reports.of` lists every fact that's disputed or ruled out on the days asked about, and each is so on all the days given. The other two calls treat those facts as unknown, and don't list them.
   - A fact is disputed if two records answer it differently, or if two people's relationships to each other don't fit together. So a marriage is known from both sides or from neither, and no two people are each known as the other's child.
-  - A `held_since` is disputed throughout anyone's unbroken coverage that began before it, and on no other day.
-  - A reason for Medicare is also disputed on days when Medicare covers the holder and it doesn't fit their age.
+  - A `held_since` is ruled out throughout anyone's unbroken coverage that began before it, and on no other day.
+  - A reason for Medicare is ruled out on days when Medicare covers the holder and it doesn't fit their age.
 - **Refused families.** `Family.of` refuses records just when:
   - a name is repeated, or isn't listed;
   - coverage, a `held_since` or an `esrd` record is from before that person's recorded birth;
@@ -180,20 +231,20 @@ The proofs start from the records and rules, once they've been read, and end at 
 - **Unnamed kinds.** Given accepted rules and a listed member, the three calls refuse just when the family has Medicare or Medicaid and no rule names it.
 - **Refused rules.** A rule is refused as one that can never apply just if it couldn't decide any pair of plans, even as the only rule. An `across_medicare` rule is never refused for that. No accepted rule can put each of two plans before the other.
 
-Where the proofs stop:
-- They rely on two files of definitions, which aren't proved themselves. src/recorded.stet says what a record means. src/meaning.stet says what a rule means, what an unknown fact could be and which pairs of plans a member could have. The tables of each trait's topic, and of the trait for each `status`, `size` and `is`, are shared by those files and the code, and are only tested.
-- An unknown date counts as any date at all, even one that would be refused. So a `held_since` may be asked for though every acceptable answer gives the same order. Likewise, an unknown court order counts as one that could name the child, an unknown household as any household, and an unknown reason for Medicare as any reason, whatever the holder's age.
+The proofs stop short in these ways:
+- They rely on definitions, which aren't proved themselves. src/recorded.stet says what a record means, src/soundness.stet which records are acceptable, and src/claims/orders.stet what makes an order right. src/meaning.stet says what a rule means, what an unknown fact could be and which pairs of plans a member could have. The tables of each trait's topic, and of the trait for each `status`, `size` and `is`, are shared by those files and the code, and are only tested.
+- Those definitions let an unknown fact have values that can't be recorded, so the proofs allow the needless questions under [Limits](#limits).
 - A question is proved to matter to the rule that its pair is waiting on, but not to lead to a completed order. With three plans or more, every answer may end in a circle or a tie.
 - They're about calls that return. That none crashes or runs forever is only tested.
 - What makes one record or rule valid, such as dates that are in order or an `esrd` record's `from`, is checked at run time as it's read or built.
 
-Only tested:
-- Reading JSON (where a missing `kind` becomes `private`) and the command's options, the refusals' messages and the names and dates in them, the report's text, `Report.is_settled` and the exit code.
-- That a circle or a contradiction is listed just once, and that the order of the records decides nothing.
+These are only tested:
+- Reading JSON (where a missing `kind` becomes `private`) and the command's options, which of several mistakes is named, the refusals' messages and the names and dates in them, the report's text, `Report.is_settled` and the exit code.
+- That a circle or a contradiction is listed just once, the order in which contradictions are listed, and that the order of the records decides nothing.
 - That an `across_medicare` rule still waits, as described above, when its pairs with Medicare are waiting but no answer could put Medicare between the plans.
 - That answering only what's asked ends in the order that knowing everything would give.
 
-The proved rules are also tested against models that use neither file of definitions:
+The proved rules are also tested against models that use none of those definitions:
 - Facts, age limits, households, contradictions and timelines, a day at a time on made-up families.
 - Decisions and questions, by brute force on two to five plans, with and without Medicare.
 - A rule's refusal, by searching for a family that it would decide.

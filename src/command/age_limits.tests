@@ -86,6 +86,13 @@ test "another record carries coverage past an age limit, unbroken if it touches"
   expect broken.stdout.contains("Mill before Fund, by rule 16 ")
 }
 
+test "a leftover record with no limit carries the coverage on" with scenarios {
+  leftover = `}, {"member": "Mia", "from": "2005-01-01"`
+  family = changed(age_limit_family, [(until_26, until_26 + leftover)])
+  expect outline(run_on(family, "--from 2026-01-01"), "Mia", :orders)
+    == "exit 0\nFrom 2026-01-01: Shop, then School, then Fund"
+}
+
 test "a record that starts after its age limit is refused, whatever dates are asked about"
     with scenarios {
   days = each("--from 2026-01-01", "--on 2001-01-01")

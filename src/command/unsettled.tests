@@ -48,3 +48,25 @@ test "an unknown fact counts as having values that can't be recorded" with scena
     Shop before School, by rule 9 (Own plan first)
     """
 }
+
+const covered_parent = `
+  {"people": [{"name": "Gran"}, {"name": "Ray"}, {"name": "Jo"}],
+   "plans": [
+     {"name": "Fund", "holder": "Ray", "coordinates": true, "employment": [{"status": "active"}],
+      "covers": [{"member": "Gran", "from": "2020-01-01"}]},
+     {"name": "Mill", "holder": "Jo", "coordinates": true, "employment": [{"status": "active"}],
+      "covers": [{"member": "Gran", "from": "2022-01-01"}]}],
+   "relationships": [
+     {"person": "Ray", "is": "child", "of": "Gran"}, {"person": "Jo", "is": "child", "of": "Gran"}]}
+  `
+
+test "a parent's custody is asked for until she's recorded as her children's dependent"
+    with scenarios {
+  expect run_on(covered_parent, "--on 2027-01-08").stdout.contains("custody arrangement for Gran?")
+
+  answers = `"relationships": [{"person": "Gran", "is": "other_dependent", "of": "Ray"},`
+    + `{"person": "Gran", "is": "other_dependent", "of": "Jo"},`
+  answered = changed(covered_parent, [(`"relationships": [`, answers)])
+  expect outline(run_on(answered, "--on 2027-01-08"), "Gran", :orders)
+    == "exit 0\n2027-01-08: Fund, then Mill"
+}
