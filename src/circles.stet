@@ -103,7 +103,10 @@ fn reach_of(plans: [Name], links: [Link]) -> Reach {
 
   var reach = direct_reach(plans, links)
   for via in 0..plans.size {
+    // The table has every path by way of the plans so far.
     invariant is_square(reach, plans.size) and is_closed(reach, via)
+
+    // It keeps the links, and has nothing that they don't lead to.
     invariant if are_among(links, plans) {
       has_links(reach, plans, links) and is_sound(reach, plans, links)
     }

@@ -105,13 +105,7 @@ fn History.add_employment(edit self, plan: Plan) {
         or any job in plan.employment { recorded.job_says(plan.name, job, it) })
   }
 
-  for at, job in plan.employment {
-    invariant every it: Assertion {
-      @says(it)
-        == ((old self).says(it)
-          or any done in plan.employment[..at] { recorded.job_says(plan.name, done, it) })
-    }
-
+  for job in plan.employment {
     @add(:employment(plan.name), job.days.value, :for_any_holder(job.status.as_trait))
   }
 }

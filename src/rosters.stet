@@ -26,12 +26,6 @@ pub fn Roster.of(plan: Plan) -> Roster {
 
   members = Set.of(plan.covers.map(it => it.member)).keys()
   runs = members.flat_map(member => runs_of(plan, member))
-  prove every member: Name {
-    every day: Date {
-      if is_active(plan, member, day) { members.has(member) }
-    }
-  }
-
   prove every member in members { miss_no_day(runs, plan, member) }
   Roster { runs, plan: proof_only(plan) }
 }
@@ -44,7 +38,6 @@ fn runs_of(plan: Plan, member: Name) -> List<Run> {
     if it.member == member { Span { from: it.from, through: it.through } } else { none }
   })
 
-  prove every day: Date { spans.any_has(covered, day) == is_active(plan, member, day) }
   merged = spans.merged(covered)
   proof merged_days_are_unbroken(merged, plan, member)
   merged.map(days => Run { member, days })

@@ -162,6 +162,7 @@ proof fn group_is_a_circle(
   prove every one in group {
     every other: Name { group.has(other) == share_a_circle(links, one, other) }
   } by {
+    // Each of those two facts needs a path in both directions.
     paths_join(links, one, hub, other)
     paths_join(links, other, hub, one)
     paths_join(links, hub, one, other)

@@ -72,6 +72,8 @@ proof fn disputes_agree(history: History, supplied: Records, fact: Fact, day: Da
       spec first = Assertion { fact, day, holder, gives: one.answer.trait_for(holder) }
       spec second = Assertion { fact, day, holder, gives: other.answer.trait_for(holder) }
       prove history.says(first) and history.says(second)
+
+      // So the records say both too, and these are the two that are at odds.
       prove recorded.says(supplied, first)
         and recorded.says(supplied, second)
         and recorded.are_at_odds(first, second)

@@ -80,7 +80,6 @@ proof fn wins_carry_over(plans: [Name], compared: [Pair], other: Name, first: Na
   claim beats(compared, other, second)
 
   circles.short_circles_count(links_of(compared), other, first, second)
-  prove other != second and not beats(compared, second, other)
   prove any pair in compared { is_between(pair, other, second) }
 }
 
@@ -285,6 +284,4 @@ proof fn is_sorted_by_wins(line: [Name], plans: [Name], compared: [Pair]) {
       beats(compared, line[i], line[j]) and not beats(compared, line[j], line[i])
     }
   }
-
-  prove plans.all_distinct(plan => plan)
 }

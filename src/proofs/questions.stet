@@ -143,6 +143,7 @@ proof fn matches_are_possible(
   require one.holder != other.holder or one.holder_born == other.holder_born
   claim is_possible(one, other, first, second)
 
+  // The same argument covers both plans.
   possible_traits_fill_in(one, first)
   possible_traits_fill_in(other, second)
 }

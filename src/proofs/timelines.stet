@@ -13,7 +13,6 @@ proof fn one_days_profiles_belong_together(
   claim orders.belong_together(active)
 
   spec plans = recorded.covering(supplied, member, day)
-  prove plans.all_distinct(plan => plan.name)
   prove every i, one in active {
     every j, other in active { meaning.know_the_same(one, other) }
   } by {
